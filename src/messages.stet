@@ -1,0 +1,32 @@
+// What the machines say to each other. Any message may be lost, late or repeated.
+//
+// A time in a message is from its first sender's clock, and is only compared with other times from
+// that clock.
+import ./station { Id, Station, Term }
+
+pub data Message { from: Id, to: Id, body: Body }
+
+pub type Body =
+  | poll(Duration)  // A node asks the transmitter what's on air, and says when it asked.
+  | report(Report)  // The transmitter answers a poll.
+  | feed(Command)   // The winner of a term tells the transmitter to carry it.
+
+pub data Command { term: Term, source: Id, sent_at: Duration }
+
+// `term` is the newest that the transmitter has accepted.
+pub data Report { asked_at: Duration, term: Term, air: Air }
+
+pub type Air =
+  | off               // The transmitter is down.
+  | resuming          // It has just restarted, and is waiting for its last source.
+  | playing(Command)  // This is the last command that it accepted.
+  | dead              // It has had no command for a timeout.
+
+// Whether `candidate` may be elected to take the air. A studio's show is never open to a rival.
+pub fn Air.is_open_to(self, candidate: Id, station: Station) -> Bool {
+  match self {
+    :off | :resuming => false
+    :playing(show) => show.source == station.fallback() and station.is_studio(candidate)
+    :dead => true
+  }
+}

@@ -1,0 +1,23 @@
+// The machines of one station and their timeouts, which all of them are configured with.
+
+// The studios are numbered from 0, in order of precedence. The fallback player follows them, and
+// the transmitter is last. The studios and the fallback player are the nodes, and each has a vote.
+pub type Id = Size
+
+// Elections are numbered from 1, so 0 means that there hasn't been one.
+pub type Term = Int where it >= 0
+
+pub const min_timeout = 10ms
+
+pub data Station { studios: Size, timeout: Duration = 1s }
+  where studios >= 1, timeout >= min_timeout
+
+pub fn Station.fallback(self) -> Id { @studios }
+pub fn Station.transmitter(self) -> Id { @studios + 1 }
+pub fn Station.voters(self) -> Size { @studios + 1 }
+pub fn Station.machines(self) -> Size { @studios + 2 }
+pub fn Station.is_studio(self, id: Id) -> Bool { id < @studios }
+
+// How often a machine acts by itself. Whatever it's waiting for, it asks for again on each beat, so
+// it has ten tries before a timeout.
+pub fn Station.beat(self) -> Duration { @timeout / 10 }

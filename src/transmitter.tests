@@ -1,0 +1,48 @@
+const show = Command { term: 2, source: 1, sent_at: 5s }
+
+fn carrying_show() -> Transmitter {
+  var transmitter = Transmitter(1s)
+  expect transmitter.obey(show, 5s) == :accepted
+  transmitter
+}
+
+test "only a newer term, or a later command from the same source, is accepted" {
+  (command, verdict) = each(
+    (Command { term: 3, source: 0, sent_at: 1s }, Verdict.accepted),
+    (Command { ..show, sent_at: 6s }, Verdict.accepted),
+    (Command { term: 1, source: 0, sent_at: 6s }, Verdict.older_term),
+    (Command { term: 1, source: 1, sent_at: 6s }, Verdict.older_term),
+    (Command { term: 2, source: 0, sent_at: 6s }, Verdict.rival_source),
+    (show, Verdict.out_of_date),
+    (Command { ..show, sent_at: 4s }, Verdict.out_of_date),
+  )
+
+  var transmitter = carrying_show()
+  expect transmitter.obey(command, 6s) == verdict
+  expect transmitter.air == :playing(if verdict is :accepted { command } else { show })
+}
+
+test "the air is dead after a timeout, which a repeated command doesn't put off" {
+  var transmitter = carrying_show()
+  _ = transmitter.obey(show, 5.9s)
+  transmitter.beat(5.999s)
+  expect transmitter.air == :playing(show)
+  transmitter.beat(6s)
+  expect transmitter.report(5.5s) == Report { asked_at: 5.5s, term: 2, air: :dead }
+  expect transmitter.obey(Command { term: 1, source: 0, sent_at: 7s }, 7s) == :older_term
+}
+
+test "a restarted transmitter still rejects older terms, and waits for its last source" {
+  var transmitter = carrying_show()
+  transmitter.crash()
+  transmitter.beat(7s)
+  expect transmitter.report(7s) is none
+  expect transmitter.obey(Command { ..show, term: 3 }, 7s) == :unheard
+
+  transmitter.restart(8s)
+  expect transmitter.obey(Command { term: 1, source: 0, sent_at: 8s }, 8s) == :older_term
+  transmitter.beat(8.9s)
+  expect transmitter.air == :resuming
+  transmitter.beat(9s)
+  expect transmitter.air == :dead
+}
