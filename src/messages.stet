@@ -9,7 +9,11 @@ pub data Message { from: Id, to: Id, body: Body }
 pub type Body =
   | poll(Duration)  // A node asks the transmitter what's on air, and says when it asked.
   | report(Report)  // The transmitter answers a poll.
-  | feed(Command)   // The winner of a term tells the transmitter to carry it.
+  | canvass(Duration)  // A node asks if it would get a vote, and says when its canvass began.
+  | endorse(began: Duration, last_voted: Term)  // A voter answers yes. A no is never sent.
+  | ask_vote(Term)  // A candidate asks for a vote.
+  | vote(Term)  // A voter has saved its vote for the recipient.
+  | feed(Command)  // The winner of a term tells the transmitter to carry it.
 
 pub data Command { term: Term, source: Id, sent_at: Duration }
 

@@ -21,3 +21,7 @@ pub fn Station.is_studio(self, id: Id) -> Bool { id < @studios }
 // How often a machine acts by itself. Whatever it's waiting for, it asks for again on each beat, so
 // it has ten tries before a timeout.
 pub fn Station.beat(self) -> Duration { @timeout / 10 }
+
+// How long a voter refuses other candidates after it votes. Its candidate has a timeout to win and
+// another to get on air, and a rival that won the next term meanwhile would cut into the new show.
+pub fn Station.loyalty(self) -> Duration { @timeout * 2 }
