@@ -1,28 +1,55 @@
 // The rules that each studio and the fallback player follow. A node reads no clock and sends
 // nothing itself: its host passes in an input and the time, saves `ballot`, and only then sends the
 // messages that are returned.
-import ./messages { Message, Report }
-import ./station { Id, Station, Term }
+//
+// Every node polls the transmitter. One that finds the air open first canvasses the voters, and
+// only stands for a new term if a majority endorses it. So a node that can't win doesn't use up
+// anyone's vote. The winner feeds the transmitter until it hears that a newer term has replaced it.
+import ./messages { Body, Command, Message, Report }
+import ./station { Id, Station, Term, is_majority }
 
 // A node's vote in a term.
 pub data Ballot { term: Term, candidate: Id }
 
-pub type Role = down | listening
+pub type Role = down | listening | canvassing(Canvass) | standing(Election) | feeding(Tenure)
 
-pub type Input = beat | receive(Message) | crash | restart
+// `newest_term` is the newest that any backer has voted in.
+pub data Canvass { began: Duration, backers: List<Bool>, newest_term: Term }
+
+pub data Election { term: Term, began: Duration, votes: List<Bool> }
+
+// A winner gives up at `give_up_at` unless it has heard that it's on air. Otherwise one that was
+// cut off as it won could come back much later, and cut into a show that has an older term.
+pub data Tenure { won: Election, give_up_at: Duration? }
+
+pub type Input = beat | receive(Message) | set_ready(Bool) | crash | restart
 
 pub type Node {
   pub readonly id: Id,
   pub readonly station: Station,
   // The node's last vote, which is all that it saves. Term 0 means that it has never voted.
   pub readonly ballot: Ballot,
+  // Whether it has something to play. This is a switch on the desk, which a crash doesn't move.
+  pub readonly is_ready: Bool,
   pub readonly role: Role = :listening,
   report: Report? = none,  // This answers the latest poll that the transmitter has answered.
   loyal_until: Duration = 0s,
+  open_since: Duration? = none,  // When it began to want the air, if it does.
+  yields_until: Duration = 0s,   // It has heard from a candidate that takes precedence.
 }
 
 pub fn Node.new(id: Id, station: Station) -> Node {
-  Node { id, station, ballot: Ballot { term: 0, candidate: id } }
+  Node {
+    id,
+    station,
+    ballot: Ballot { term: 0, candidate: id },
+    is_ready: id == station.fallback(),
+  }
+}
+
+// Returns the term that the node is feeding the transmitter in, if any.
+pub fn Node.winning_term(self) -> Term? {
+  if @role is :feeding(tenure) { tenure.won.term } else { none }
 }
 
 pub fn Node.step(edit self, input: Input, now: Duration) -> List<Message> {
@@ -40,11 +67,21 @@ pub fn Node.step(edit self, input: Input, now: Duration) -> List<Message> {
   match input {
     :beat => if @role is not :down { return @beat(now) }
     :receive(message) => if @role is not :down { return @receive(message, now) }
-    :crash => self = Node { id: @id, station: @station, ballot: @ballot, role: :down }
+    :set_ready(is_ready) => @set_ready(is_ready)
+    :crash => @crash()
     :restart => @restart(now)
   }
 
   []
+}
+
+fn Node.set_ready(edit self, is_ready: Bool) {
+  @is_ready = is_ready
+  if not is_ready and @role is not :down { @role = :listening }
+}
+
+fn Node.crash(edit self) {
+  self = Node { id: @id, station: @station, ballot: @ballot, is_ready: @is_ready, role: :down }
 }
 
 fn Node.restart(edit self, now: Duration) {
@@ -55,9 +92,48 @@ fn Node.restart(edit self, now: Duration) {
   if @ballot.term > 0 { @loyal_until = now + @station.loyalty() }
 }
 
-fn Node.beat(self, now: Duration) -> List<Message> {
-  [Message { from: @id, to: @station.transmitter(), body: :poll(now) }]
+fn Node.beat(edit self, now: Duration) -> List<Message> {
+  @open_since = if @wants_air(now) { @open_since else now } else { none }
+  if @is_role_over(now) { @role = :listening }
+  if @role is :listening and @may_stand(now) {
+    @role = :canvassing(Canvass { began: now, backers: @only_self(), newest_term: 0 })
+  }
+
+  @requests(now) + [Message { from: @id, to: @station.transmitter(), body: :poll(now) }]
 }
+
+fn Node.is_role_over(self, now: Duration) -> Bool {
+  match @role {
+    :down | :listening => false
+    :canvassing(canvass) => now - canvass.began >= @station.timeout or not @may_stand(now)
+    :standing(election) => now - election.began >= @station.timeout or not @wants_air(now)
+    :feeding(tenure) => tenure.give_up_at is some(deadline) and now >= deadline
+  }
+}
+
+// Returns what the node sends as it takes on its role, and again on each beat.
+fn Node.requests(self, now: Duration) -> List<Message> {
+  match @role {
+    :down | :listening => []
+    :canvassing(canvass) => @ask_the_rest(canvass.backers, :canvass(canvass.began))
+    :standing(election) => @ask_the_rest(election.votes, :ask_vote(election.term))
+    :feeding(tenure) => {
+      command = Command { term: tenure.won.term, source: @id, sent_at: now }
+      [Message { from: @id, to: @station.transmitter(), body: :feed(command) }]
+    }
+  }
+}
+
+fn Node.ask_the_rest(self, backers: [Bool], body: Body) -> List<Message> {
+  var requests = List<Message>()
+  for voter, has_answered in backers {
+    if not has_answered { requests.push(Message { from: @id, to: voter, body }) }
+  }
+
+  requests
+}
+
+fn Node.only_self(self) -> List<Bool> { List.filled_by(@station.voters(), voter => voter == @id) }
 
 fn Node.receive(edit self, message: Message, now: Duration) -> List<Message> {
   sender = message.from
@@ -66,8 +142,10 @@ fn Node.receive(edit self, message: Message, now: Duration) -> List<Message> {
     :canvass(began) => if @would_back(sender, now) {
       return [Message { from: @id, to: sender, body: :endorse(began, @ballot.term) }]
     }
+    :endorse(began, last_voted) => return @count_backer(sender, began, last_voted, now)
     :ask_vote(term) => return @consider_vote(Ballot { term, candidate: sender }, now)
-    :poll(_) | :feed(_) | :endorse(_, _) | :vote(_) => {}
+    :vote(term) => return @count_vote(sender, term, now)
+    :poll(_) | :feed(_) => {}
   }
 
   []
@@ -76,12 +154,26 @@ fn Node.receive(edit self, message: Message, now: Duration) -> List<Message> {
 fn Node.hear_report(edit self, report: Report) {
   if @report is some(held) and held.asked_at > report.asked_at { return }
   @report = report
+  :feeding(tenure) = edit @role else return
+  if report.term == tenure.won.term { tenure.give_up_at = none }
+  if report.term > tenure.won.term { @role = :listening }
 }
 
 // Returns none if the node is out of touch with the transmitter.
 fn Node.fresh_report(self, now: Duration) -> Report? {
   report = try @report
   if now - report.asked_at <= @station.timeout { report } else { none }
+}
+
+// A node that's out of touch with the transmitter couldn't feed it, so it doesn't try.
+fn Node.wants_air(self, now: Duration) -> Bool {
+  @is_ready and @fresh_report(now) is some(report) and report.air.is_open_to(@id, @station)
+}
+
+fn Node.may_stand(self, now: Duration) -> Bool {
+  open_since = @open_since else return false
+  turn = max(open_since, @yields_until) + @station.wait_to_stand(@id)
+  now >= turn and @wants_air(now) and @would_back(@id, now)
 }
 
 // A voter that can't hear the transmitter takes the candidate's word that the air is open.
@@ -94,7 +186,14 @@ fn Node.would_back(self, candidate: Id, now: Duration) -> Bool {
 // A request that it has already granted is granted again, since the first answer may have been
 // lost.
 fn Node.consider_vote(edit self, asked: Ballot, now: Duration) -> List<Message> {
-  if asked.term > @ballot.term and @would_back(asked.candidate, now) { @cast(asked, now) }
+  // After a split vote, this leaves the next term to the candidate with precedence.
+  if asked.candidate < @id { @yields_until = now + @station.loyalty() }
+
+  if asked.term > @ballot.term and @would_back(asked.candidate, now) {
+    @cast(asked, now)
+    if @role is :canvassing(_) | :standing(_) { @role = :listening }
+  }
+
   if @ballot != asked { return [] }
   [Message { from: @id, to: asked.candidate, body: :vote(asked.term) }]
 }
@@ -102,4 +201,35 @@ fn Node.consider_vote(edit self, asked: Ballot, now: Duration) -> List<Message> 
 fn Node.cast(edit self, ballot: Ballot, now: Duration) {
   @ballot = ballot
   @loyal_until = now + @station.loyalty()
+}
+
+fn Node.count_backer(
+  edit self,
+  voter: Id,
+  began: Duration,
+  last_voted: Term,
+  now: Duration,
+) -> List<Message> {
+  :canvassing(canvass) = edit @role else return []
+  if began != canvass.began { return [] }
+  canvass.backers[voter] = true
+  canvass.newest_term = max(canvass.newest_term, last_voted)
+  if not is_majority(canvass.backers) { return [] }
+
+  // Any majority has a voter from each term that was won, so this is newer than the transmitter's.
+  term = max(canvass.newest_term, @ballot.term) + 1
+  if not @may_stand(now) { return [] }
+  @cast(Ballot { term, candidate: @id }, now)
+  @role = :standing(Election { term, began: now, votes: @only_self() })
+  @requests(now)
+}
+
+fn Node.count_vote(edit self, voter: Id, term: Term, now: Duration) -> List<Message> {
+  :standing(election) = edit @role else return []
+  if term != election.term { return [] }
+  election.votes[voter] = true
+  if not is_majority(election.votes) { return [] }
+
+  @role = :feeding(Tenure { won: election, give_up_at: now + @station.timeout })
+  @requests(now)
 }

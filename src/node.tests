@@ -1,4 +1,4 @@
-import ./messages { Air, Body, Command }
+import ./messages { Air }
 
 // Four studios and the fallback player vote, so a majority is three.
 const five_voters = Station { studios: 4 }
@@ -65,4 +65,108 @@ test "a late report of dead air doesn't replace a newer report" {
   voter.hear_air(show_by(0, 1), 1, 5s)
   _ = voter.hear(transmitter_id, :report(Report { asked_at: 4.9s, term: 0, air: :dead }), 5.1s)
   expect voter.hear(1, :ask_vote(2), 5.1s).is_empty()
+}
+
+// Reports the air to the node and gives it a beat. Returns what it sends to `to`, apart from a
+// poll.
+fn Node.beat_during(edit self, air: Air, now: Duration, to: Id = 3) -> List<Body> {
+  @hear_air(air, 0, now)
+  sent = @step(:beat, now)
+  sent
+    .filter(message => message.to == to and message.body is not :poll(_))
+    .map(message => message.body)
+}
+
+fn ready_node(id: Id) -> Node {
+  var node = Node(id, five_voters)
+  _ = node.step(:set_ready(true), 0s)
+  node
+}
+
+// Returns studio 0, standing for term 8 at 0s.
+fn standing_studio() -> Node {
+  var studio = ready_node(0)
+  expect studio.beat_during(:dead, 0s) == [:canvass(0s)]
+  expect studio.hear(1, :endorse(0s, 7), 0s).is_empty()
+  expect studio.hear(2, :endorse(0s, 3), 0s) == [:ask_vote(8)]
+  studio
+}
+
+fn winning_studio() -> Node {
+  var studio = standing_studio()
+  for voter in 1..=2 { _ = studio.hear(voter, :vote(8), 0s) }
+  expect studio.winning_term() == 8
+  studio
+}
+
+test "a node only stands if it's ready, and the transmitter says that the air is open" {
+  var unready = Node(0, five_voters), studio = ready_node(0)
+  expect unready.beat_during(:dead, 0s).is_empty()
+  expect studio.step(:beat, 0s).map(message => message.body) == [:poll(0s)]
+  expect studio.beat_during(each(show_by(1, 1), Air.resuming), 1s).is_empty()
+  expect studio.beat_during(show_by(fallback_id, 1), 2s) == [:canvass(2s)]
+}
+
+test "studios stand in order of precedence, and the fallback player last" {
+  (id, turn) = each((1, 250ms), (2, 500ms), (fallback_id, 3s))
+  var node = ready_node(id)
+  expect node.beat_during(:dead, 0s).is_empty()
+  expect node.beat_during(:dead, turn - 1ms).is_empty()
+  expect node.beat_during(:dead, turn) == [:canvass(turn)]
+}
+
+test "a node waits for its turn again after it hears from a candidate with precedence" {
+  var fallback = Node(fallback_id, five_voters)
+  _ = fallback.beat_during(:dead, 0s)
+  _ = fallback.hear(1, :ask_vote(1), 1s)
+  expect fallback.beat_during(:dead, 5.9s).is_empty()
+  expect fallback.beat_during(:dead, 6s) == [:canvass(6s)]
+}
+
+test "repeated and old endorsements don't start an election" {
+  var studio = ready_node(0)
+  _ = studio.beat_during(:dead, 5s)
+  for _ in 0..3 { _ = studio.hear(1, :endorse(5s, 0), 5s) }
+  _ = studio.hear(2, :endorse(4s, 0), 5s)
+  expect studio.ballot.term == 0
+}
+
+test "repeated and old votes don't win an election" {
+  var studio = standing_studio()
+  for _ in 0..3 { _ = studio.hear(1, :vote(8), 0s) }
+  _ = studio.hear(2, :vote(7), 0s)
+  expect studio.winning_term() is none
+  expect studio.beat_during(:dead, 100ms) == [:ask_vote(8)]
+}
+
+test "a candidate that crashes or runs out of time can't win with late votes" {
+  var studio = standing_studio()
+  inputs: List<Input> = if each(true, false) { [:crash, :restart] } else { [:beat] }
+  for input in inputs { _ = studio.step(input, 1s) }
+  for voter in 1..=3 { _ = studio.hear(voter, :vote(8), 1s) }
+  expect studio.winning_term() is none
+}
+
+test "a winner gives up if it doesn't get on air within a timeout" {
+  var studio = winning_studio()
+  expect studio.beat_during(:dead, 900ms, to: transmitter_id)
+    == [:feed(Command { term: 8, source: 0, sent_at: 900ms })]
+  expect studio.beat_during(:dead, 1s, to: transmitter_id).is_empty()
+}
+
+test "a source that got on air feeds until the transmitter has a newer term" {
+  var studio = winning_studio()
+  studio.hear_air(show_by(0, 8), 8, 100ms)
+  _ = studio.step(:beat, 1m)
+  expect studio.hear(1, :ask_vote(9), 1m) == [:vote(9)]
+  expect studio.winning_term() == 8
+
+  studio.hear_air(show_by(1, 9), 9, 1m)
+  expect studio.winning_term() is none
+}
+
+test "a source that's no longer ready stops feeding" {
+  var studio = winning_studio()
+  _ = studio.step(:set_ready(false), 100ms)
+  expect studio.beat_during(:dead, 100ms, to: transmitter_id).is_empty()
 }

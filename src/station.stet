@@ -25,3 +25,15 @@ pub fn Station.beat(self) -> Duration { @timeout / 10 }
 // How long a voter refuses other candidates after it votes. Its candidate has a timeout to win and
 // another to get on air, and a rival that won the next term meanwhile would cut into the new show.
 pub fn Station.loyalty(self) -> Duration { @timeout * 2 }
+
+// How long a node sees the air open before it stands. The studios take turns within one timeout, so
+// that they seldom split the vote, and the fallback player gives them all time to go first.
+pub fn Station.wait_to_stand(self, id: Id) -> Duration {
+  if @is_studio(id) { @timeout / @studios * id } else { @timeout * 3 }
+}
+
+// `backers` has an item for each voter, so that a repeated message can't count twice.
+pub fn is_majority(backers: [Bool]) -> Bool { backers.count(backs => backs) * 2 > backers.size }
+
+expect is_majority([true, false, true])
+expect not is_majority([true, false, true, false])
