@@ -37,6 +37,22 @@ pub type Node {
   open_since: Duration? = none,  // When it began to want the air, if it does.
   yields_until: Duration = 0s,   // It has heard from a candidate that takes precedence.
 }
+  claim if @role is :standing(election) { election.votes.size == @station.studios + 1 }
+
+  // A node only feeds the transmitter if it has counted the votes of more than half of the nodes.
+  claim if @role is :feeding(tenure) {
+    tenure.won.votes.size == @station.studios + 1
+      and tenure.won.votes.count(has_voted => has_voted) * 2 > @station.studios + 1
+  }
+
+// Whether the node believes that it has this voter's vote in this term.
+pub spec fn Node.counts(self, voter: Int, term: Int) -> Bool {
+  match @role {
+    :standing(election) => election.term == term and election.votes.get(voter) == true
+    :feeding(tenure) => tenure.won.term == term and tenure.won.votes.get(voter) == true
+    :down | :listening | :canvassing(_) => false
+  }
+}
 
 pub fn Node.new(id: Id, station: Station) -> Node {
   Node {
@@ -62,6 +78,20 @@ pub fn Node.step(edit self, input: Input, now: Duration) -> List<Message> {
   claim every message in result {
     message.from == @id
       and if message.body is :vote(term) { @ballot == Ballot { term, candidate: message.to } }
+  }
+
+  // A command is only sent in a term that the node has won.
+  claim every message in result {
+    if message.body is :feed(command) { command.source == @id and @winning_term() == command.term }
+  }
+
+  // A vote is only counted if it's the node's own, or has been received.
+  claim every voter: Id, term: Term {
+    if @counts(voter, term) {
+      (old self).counts(voter, term)
+        or (voter == @id and @ballot == Ballot { term, candidate: @id })
+        or (input is :receive(message) and message.from == voter and message.body == :vote(term))
+    }
   }
 
   match input {

@@ -1,0 +1,196 @@
+// All of a station's machines, with the proof that their rules hold together. The network isn't
+// here: a caller may deliver any message that was ever sent, at any time, as often as it likes.
+import ./messages { Message }
+import ./node { Ballot, Input, Node }
+import ./station { Id, Station, Term }
+import ./transmitter { Transmitter, Verdict }
+
+data Vote { voter: Id, ballot: Ballot }
+
+pub type Cluster {
+  pub readonly station: Station,
+  pub readonly nodes: List<Node>,
+  pub readonly transmitter: Transmitter,
+  // These record all that has ever happened, for the proof. They take no memory.
+  pub readonly sent: ProofOnly<List<Message>> = proof_only([]),
+  votes: ProofOnly<List<Vote>> = proof_only([]),
+  wins: ProofOnly<List<Ballot>> = proof_only([]),
+}
+  claim @nodes.size == @station.studios + 1
+  claim every id, node in @nodes { node.id == id and node.station == @station }
+
+  // No term ever has two winners.
+  claim every a in @wins {
+    every b in @wins {
+      if a.term == b.term { a == b }
+    }
+  }
+
+  // Every node that feeds is a winner, and so is whatever the transmitter carries.
+  claim every id, node in @nodes {
+    if node.winning_term() is some(term) { @wins.has(Ballot { term, candidate: id }) }
+  }
+
+  claim if @transmitter.latest is some(command) {
+    @wins.has(Ballot { term: command.term, candidate: command.source })
+  }
+
+  // A majority voted for each winner, and nobody voted twice in a term.
+  claim every win in @wins { has_majority(@votes, @nodes.size, win) }
+  claim is_one_vote_each(@votes)
+
+  // A voter's saved ballot keeps it from contradicting any vote that it has cast.
+  claim every vote in @votes {
+    vote.voter < @nodes.size
+      and (vote.ballot == @nodes[vote.voter].ballot
+        or vote.ballot.term < @nodes[vote.voter].ballot.term)
+  }
+
+  // No vote is counted or sent unless it was cast, and no command is sent unless its term was won.
+  claim every id in 0..@nodes.size { counts_only_cast_votes(@nodes[id], @votes) }
+  claim every message in @sent { is_backed(message, @votes, @wins) }
+
+spec fn has_majority(votes: [Vote], voters: Size, ballot: Ballot) -> Bool {
+  range_list(0, voters).count(voter => has_voted(votes, voter, ballot)) * 2 > voters
+}
+
+spec fn has_voted(votes: [Vote], voter: Int, ballot: Ballot) -> Bool {
+  any vote in votes { vote.voter == voter and vote.ballot == ballot }
+}
+
+spec fn is_one_vote_each(votes: [Vote]) -> Bool {
+  every a in votes {
+    every b in votes {
+      if a.voter == b.voter and a.ballot.term == b.ballot.term { a == b }
+    }
+  }
+}
+
+spec fn counts_only_cast_votes(node: Node, votes: [Vote]) -> Bool {
+  every voter: Id, term: Term {
+    if node.counts(voter, term) { has_voted(votes, voter, Ballot { term, candidate: node.id }) }
+  }
+}
+
+spec fn is_backed(message: Message, votes: [Vote], wins: [Ballot]) -> Bool {
+  match message.body {
+    :vote(term) => has_voted(votes, message.from, Ballot { term, candidate: message.to })
+    :feed(command) => wins.has(Ballot { term: command.term, candidate: command.source })
+    else => true
+  }
+}
+
+spec fn win_of(node: Node) -> [Ballot] {
+  if node.winning_term() is some(term) { [Ballot { term, candidate: node.id }] } else { [] }
+}
+
+pub fn Cluster.new(station: Station) -> Cluster {
+  claim result.station == station
+
+  nodes = List.filled_by(station.voters(), id => Node(id, station))
+  Cluster { station, nodes, transmitter: Transmitter(station.timeout) }
+}
+
+// Gives a node an input, and returns the messages that it sends.
+pub fn Cluster.step_node(edit self, id: Id, input: Input, now: Duration) -> List<Message> {
+  require id < @nodes.size
+  proved require if input is :receive(message) { message.to == id and @sent.has(message) }
+  claim @sent == old @sent + result and @station == old @station
+  claim (old @wins).is_prefix_of(@wins)
+
+  outbox = @nodes[id].step(input, now)
+  @sent = proof_only(@sent + outbox)
+  @votes = proof_only(@votes + [Vote { voter: id, ballot: @nodes[id].ballot }])
+  @wins = proof_only(@wins + win_of(@nodes[id]))
+
+  prove counts_only_cast_votes(@nodes[id], @votes)
+  prove is_one_vote_each(@votes)
+  prove every win in old @wins { has_majority(@votes, @nodes.size, win) } by {
+    majority_lasts(old @votes, @votes, @nodes.size, win)
+  }
+
+  proof winner_has_majority(@nodes[id], @votes)
+  prove every win in @wins { has_majority(@votes, @nodes.size, win) }
+  prove every a in @wins {
+    every b in @wins {
+      if a.term == b.term { a == b }
+    }
+  } by {
+    one_majority_per_term(@votes, @nodes.size, a, b)
+  }
+
+  outbox
+}
+
+// Two majorities share a voter, and that voter has only one vote in the term.
+proof fn one_majority_per_term(votes: [Vote], voters: Size, a: Ballot, b: Ballot) {
+  require is_one_vote_each(votes), has_majority(votes, voters, a), has_majority(votes, voters, b)
+  claim if a.term == b.term { a == b }
+
+  counts_overlap(
+    range_list(0, voters),
+    voter => has_voted(votes, voter, a),
+    voter => has_voted(votes, voter, b),
+  )
+}
+
+proof fn majority_lasts(before: [Vote], after: [Vote], voters: Size, ballot: Ballot) {
+  require before.is_prefix_of(after), has_majority(before, voters, ballot)
+  claim has_majority(after, voters, ballot)
+
+  prove every voter in 0..voters {
+    if has_voted(before, voter, ballot) { has_voted(after, voter, ballot) }
+  }
+}
+
+proof fn winner_has_majority(node: Node, votes: [Vote]) {
+  require counts_only_cast_votes(node, votes)
+  claim every win in win_of(node) { has_majority(votes, node.station.studios + 1, win) }
+
+  if node.role is :feeding(tenure) {
+    ballot = Ballot { term: tenure.won.term, candidate: node.id }
+    prove every voter, is_counted in tenure.won.votes {
+      if is_counted { node.counts(voter, ballot.term) }
+    }
+
+    tally_is_at_most_the_votes(tenure.won.votes, votes, ballot)
+  }
+}
+
+proof fn tally_is_at_most_the_votes(tally: [Bool], votes: [Vote], ballot: Ballot) {
+  require every voter, is_counted in tally {
+    if is_counted { has_voted(votes, voter, ballot) }
+  }
+
+  claim tally.count(is_counted => is_counted)
+    <= range_list(0, tally.size).count(voter => has_voted(votes, voter, ballot))
+}
+
+// The transmitter answers a poll with a report, and a command only with a verdict for the log.
+pub data Response { outbox: List<Message> = [], verdict: Verdict? = none }
+
+pub fn Cluster.step_transmitter(edit self, input: Input, now: Duration) -> Response {
+  proved require if input is :receive(message) { @sent.has(message) }
+  claim @sent == old @sent + result.outbox and @station == old @station
+  claim @wins == old @wins
+
+  match input {
+    :beat => @transmitter.beat(now)
+    :crash => @transmitter.crash()
+    :restart => @transmitter.restart(now)
+    :set_ready(_) => panic("only a node can be ready")
+    :receive(message) => {
+      if message.body is :feed(command) {
+        return Response { verdict: @transmitter.obey(command, now) }
+      }
+
+      if message.body is :poll(asked_at) and @transmitter.report(asked_at) is some(report) {
+        answer = Message { from: @station.transmitter(), to: message.from, body: :report(report) }
+        @sent = proof_only(@sent + [answer])
+        return Response { outbox: [answer] }
+      }
+    }
+  }
+
+  Response {}
+}
