@@ -1,0 +1,186 @@
+// Reads a scenario, which says what the station has and what happens to it. README.md has the
+// format.
+import time
+import ./network { Change, Delay, Percent }
+import ./station { Id, Station, min_timeout }
+
+// `names` is indexed by Id, and `cues` is in order of time.
+pub data Scenario {
+  station: Station,
+  names: List<Text>,
+  seed: Int,
+  length: Duration,
+  cues: List<Cue>,
+}
+
+// `text` is the action as it was written, for the log.
+pub data Cue { at: Duration, action: Action, text: Text }
+
+pub type Action = ready(Id, Bool) | crash(Id) | restart(Id) | network(Change)
+
+// There's no line number if the mistake is that a line is missing.
+pub data Mistake { line_number: Int?, message: Text }
+
+type BadLine { message: Text }
+
+// What has been read so far.
+type Draft {
+  studios: List<Text>? = none,
+  length: Duration? = none,
+  timeout: Duration? = none,
+  seed: Int? = none,
+}
+
+pub fn parse(text: Str) -> Scenario {
+  lines = text.lines().map(line => line.cut('#').0.words().list())
+
+  // The settings are read first, so that they can be anywhere in the file.
+  var draft = Draft {}
+  for index, words in lines {
+    if words is [] | ["at", ..] { continue }
+    draft.read_setting(words) catch e {
+      fail Mistake { line_number: index + 1, message: e.message }
+    }
+  }
+
+  var scenario = draft.finish()
+  for index, words in lines {
+    if words is not ["at", ..] { continue }
+    cue = scenario.read_cue(words) catch e {
+      fail Mistake { line_number: index + 1, message: e.message }
+    }
+
+    scenario.cues.push(cue)
+  }
+
+  scenario.cues.sort_by(cue => cue.at)
+  scenario
+}
+
+fn Draft.read_setting(edit self, words: [Str]) {
+  was_set = match words {
+    ["studios", _, ..] => replace(edit @studios, read_studios(words[1..])) is not none
+    ["length", word] => replace(edit @length, read_duration(word)) is not none
+    ["timeout", word] => replace(edit @timeout, read_timeout(word)) is not none
+    ["seed", word] => replace(edit @seed, read_seed(word)) is not none
+    else => fail BadLine {
+      message: "expected `studios NAME...`, `length TIME`, `timeout TIME`, `seed NUMBER` or `at TIME ACTION`",
+    }
+  }
+
+  if was_set { fail BadLine { message: "`{words[0]}` is set twice" } }
+}
+
+fn Draft.finish(self) -> Scenario {
+  studios = @studios else fail Mistake { line_number: none, message: "there's no `studios` line" }
+  length = @length else fail Mistake { line_number: none, message: "there's no `length` line" }
+  var station = Station { studios: studios.size }
+  if @timeout is some(timeout) { station.timeout = timeout }
+  Scenario { station, names: studios + fixed_names, seed: @seed else 1, length, cues: [] }
+}
+
+// The machines that every station has, in the order of their ids.
+const fixed_names: List<Text> = ["fallback", "transmitter"]
+
+fn read_studios(names: [Str]) -> List<Text> {
+  var taken = Set.of(fixed_names), studios = List<Text>()
+  for name in names {
+    if name.chars.any(char => char.is_unsafe_to_print()) {
+      fail BadLine { message: "a studio's name can't have control characters" }
+    }
+
+    if not taken.add(name) { fail BadLine { message: "the name `{name}` is taken" } }
+    studios.push(name)
+  }
+
+  studios
+}
+
+fn Scenario.read_cue(self, words: [Str]) -> Cue {
+  ["at", when, _, ..] = words else fail BadLine { message: "expected `at TIME ACTION`" }
+  at = read_duration(when)
+  if at >= @length { fail BadLine { message: "the run is over by {when}" } }
+  Cue { at, action: @read_action(words[2..]), text: words[2..].join(" ") }
+}
+
+fn Scenario.read_action(self, words: [Str]) -> Action {
+  match words {
+    ["ready", name] => :ready(@studio(name), true)
+    ["unready", name] => :ready(@studio(name), false)
+    ["crash", name] => :crash(@machine(name))
+    ["restart", name] => :restart(@machine(name))
+    ["loss", rate] => :network(:loss(read_percent(rate)))
+    ["repeat", rate] => :network(:repeat(read_percent(rate)))
+    ["delay", shortest, longest] => :network(:delay(read_delay(shortest, longest)))
+    ["partition", _, ..] => :network(:partition(words[1..].map(name => @machine(name))))
+    ["cut", from, to] => :network(:cut(@machine(from), @machine(to)))
+    ["heal"] => :network(:heal)
+    else => fail BadLine { message: usage_of(words[0]) }
+  }
+}
+
+table ActionWord | operands: Str {
+  ready          | " STUDIO"
+  unready        | " STUDIO"
+  crash          | " MACHINE"
+  restart        | " MACHINE"
+  loss           | " PERCENT"
+  repeat         | " PERCENT"
+  delay          | " SHORTEST LONGEST"
+  partition      | " MACHINE..."
+  cut            | " FROM TO"
+  heal           | ""
+}
+
+fn usage_of(word: Str) -> Text {
+  if ActionWord.from_name(word) is some(known) { return "expected `{word}{known.operands}`" }
+  choices = ActionWord.all.map(known => known.name).join(", ")
+  "`{word}` isn't one of the actions: {choices}"
+}
+
+fn Scenario.machine(self, name: Str) -> Id {
+  @names.find_where(known => known == name)
+    else fail BadLine { message: "there's no machine named `{name}`" }
+}
+
+fn Scenario.studio(self, name: Str) -> Id {
+  id = @machine(name)
+  if not @station.is_studio(id) { fail BadLine { message: "`{name}` isn't a studio" } }
+  id
+}
+
+fn read_duration(word: Str) -> Duration {
+  if time.parse_duration(word) is some(duration) and duration >= 0s { return duration }
+  fail BadLine { message: "`{word}` isn't a time, such as 250ms, 1.5s or 2m" }
+}
+
+fn read_timeout(word: Str) -> Duration {
+  timeout = read_duration(word)
+  if timeout < min_timeout {
+    fail BadLine { message: "the timeout has to be at least {min_timeout}" }
+  }
+
+  timeout
+}
+
+fn read_delay(shortest_word: Str, longest_word: Str) -> Delay {
+  shortest = read_duration(shortest_word)
+  longest = read_duration(longest_word)
+  if shortest > longest {
+    fail BadLine { message: "the shortest delay has to come first" }
+  }
+
+  Delay { shortest, longest }
+}
+
+fn read_seed(word: Str) -> Int {
+  word.to_int() else fail BadLine { message: "`{word}` isn't a whole number of 64 bits" }
+}
+
+fn read_percent(word: Str) -> Percent {
+  if word.strip_suffix("%")?.to_int() is some(number) and Percent.of(number) is some(percent) {
+    return percent
+  }
+
+  fail BadLine { message: "`{word}` isn't a whole percentage from 0% to 100%" }
+}
