@@ -166,7 +166,7 @@ proof fn tally_is_at_most_the_votes(tally: [Bool], votes: [Vote], ballot: Ballot
     <= range_list(0, tally.size).count(voter => has_voted(votes, voter, ballot))
 }
 
-// The transmitter answers a poll with a report, and a command only with a verdict for the log.
+// `verdict` is there if the input was a command.
 pub data Response { outbox: List<Message> = [], verdict: Verdict? = none }
 
 pub fn Cluster.step_transmitter(edit self, input: Input, now: Duration) -> Response {
@@ -179,18 +179,22 @@ pub fn Cluster.step_transmitter(edit self, input: Input, now: Duration) -> Respo
     :crash => @transmitter.crash()
     :restart => @transmitter.restart(now)
     :set_ready(_) => panic("only a node can be ready")
-    :receive(message) => {
-      if message.body is :feed(command) {
-        return Response { verdict: @transmitter.obey(command, now) }
+    :receive(message) => match message.body {
+      :poll(asked_at) => return Response { outbox: @send_report(message.from, asked_at) }
+      :feed(command) => {
+        verdict = @transmitter.obey(command, now)
+        return Response { outbox: @send_report(message.from, command.sent_at), verdict }
       }
-
-      if message.body is :poll(asked_at) and @transmitter.report(asked_at) is some(report) {
-        answer = Message { from: @station.transmitter(), to: message.from, body: :report(report) }
-        @sent = proof_only(@sent + [answer])
-        return Response { outbox: [answer] }
-      }
+      else => {}
     }
   }
 
   Response {}
+}
+
+fn Cluster.send_report(edit self, to: Id, asked_at: Duration) -> List<Message> {
+  report = @transmitter.report(asked_at) else return []
+  answer = Message { from: @station.transmitter(), to, body: :report(report) }
+  @sent = proof_only(@sent + [answer])
+  [answer]
 }

@@ -8,7 +8,7 @@ pub data Message { from: Id, to: Id, body: Body }
 
 pub type Body =
   | poll(Duration)  // A node asks the transmitter what's on air, and says when it asked.
-  | report(Report)  // The transmitter answers a poll.
+  | report(Report)  // The transmitter answers a poll or a command.
   | canvass(Duration)  // A node asks if it would get a vote, and says when its canvass began.
   | endorse(began: Duration, last_voted: Term)  // A voter answers yes. A no is never sent.
   | ask_vote(Term)  // A candidate asks for a vote.

@@ -32,7 +32,7 @@ pub type Node {
   // Whether it has something to play. This is a switch on the desk, which a crash doesn't move.
   pub readonly is_ready: Bool,
   pub readonly role: Role = :listening,
-  report: Report? = none,  // This answers the latest poll that the transmitter has answered.
+  report: Report? = none,  // The transmitter's answer to the latest request that got one.
   loyal_until: Duration = 0s,
   open_since: Duration? = none,  // When it began to want the air, if it does.
   yields_until: Duration = 0s,   // It has heard from a candidate that takes precedence.
@@ -182,7 +182,10 @@ fn Node.receive(edit self, message: Message, now: Duration) -> List<Message> {
 }
 
 fn Node.hear_report(edit self, report: Report) {
-  if @report is some(held) and held.asked_at > report.asked_at { return }
+  if @report is some(held) and (held.term, held.asked_at) > (report.term, report.asked_at) {
+    return
+  }
+
   @report = report
   :feeding(tenure) = edit @role else return
   if report.term == tenure.won.term { tenure.give_up_at = none }

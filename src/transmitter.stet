@@ -64,7 +64,7 @@ pub fn Transmitter.obey(edit self, command: Command, now: Duration) -> Verdict {
   verdict
 }
 
-// Returns the answer to a poll, or none if the transmitter is down.
+// Returns the answer to a poll or a command, or none if the transmitter is down.
 pub fn Transmitter.report(self, asked_at: Duration) -> Report? {
   if @air is :off { none } else { Report { asked_at, term: @term(), air: @air } }
 }

@@ -1,0 +1,99 @@
+import ./scenario as scenarios
+
+// Three studios and the fallback player vote, so a majority is three. The cues are separated by
+// semicolons.
+fn station_with(cues: Str) -> Scenario {
+  lines = cues.split(';').map(cue => "at {cue}\n").join("")
+  scenarios.parse("studios news music sport\nlength 1m\n{lines}")
+}
+
+// Returns what listeners hear, as "news, dead, music".
+fn heard_in(scenario: Scenario) -> Text {
+  var heard = List<Text>()
+  for entry in run(scenario).entries {
+    if entry.event is :on_air(source, _) { heard.push(scenario.names[source]) }
+    if entry.event is :dead_air(_) { heard.push("dead") }
+  }
+
+  heard.join(", ")
+}
+
+// Checks the cues on a quiet network, and then on a slow one that loses and repeats messages.
+fn expect_heard(cues: Str, expected: Str) {
+  weather = each("0s heal", "0s loss 10%; 0s repeat 20%; 0s delay 0ms 100ms")
+  for seed in 0..10 {
+    expect heard_in(Scenario { ..station_with("{weather}; {cues}"), seed }) == expected
+  }
+}
+
+test "the fallback player fills in until a studio is ready, and after its show" {
+  expect_heard("10s ready music; 20s unready music", "fallback, music, dead, fallback")
+}
+
+test "a ready studio replaces a source that disappears, ahead of the fallback player" {
+  for outage in ["crash news", "partition news", "cut news transmitter", "unready news"] {
+    expect heard_in(station_with("0s ready news; 5s ready sport; 10s {outage}"))
+      == "news, dead, sport"
+  }
+
+  expect_heard("0s ready news; 5s ready sport; 10s crash news", "news, dead, sport")
+}
+
+test "a studio that returns from an outage doesn't cut in, though it has precedence" {
+  show = "0s ready news; 5s ready sport"
+  expect_heard("{show}; 10s crash news; 20s restart news", "news, dead, sport")
+  expect_heard("{show}; 10s partition news; 20s heal", "news, dead, sport")
+}
+
+test "the returning studio's commands are rejected, even by a transmitter that has restarted" {
+  scenario = station_with(
+    "0s ready news; 5s ready sport; 10s partition news; 20s crash transmitter; 21s restart transmitter; 21s heal"
+  )
+  expect run(scenario).entries
+    .any(entry => entry.event is :rejected(command, 2) and command.term == 1)
+  expect heard_in(scenario) == "news, dead, sport, dead, sport"
+}
+
+test "a show resumes after the transmitter's own outage" {
+  expect_heard(
+    "0s ready sport; 5s ready news; 10s crash transmitter; 20s restart transmitter",
+    "sport, dead, sport",
+  )
+}
+
+test "a source that only loses the other nodes stays on air" {
+  expect_heard("0s ready sport; 5s ready news; 10s partition sport transmitter", "sport")
+}
+
+test "nobody is elected without a majority" {
+  outage = "0s ready news; 5s ready sport; 9s crash music; 10s crash news"
+  expect_heard(outage, "news, dead")
+  expect_heard("0s partition news music transmitter; 0s ready news", "")
+}
+
+test "a ready studio that can't win or can't feed doesn't hold up the fallback player" {
+  for links in [
+    "cut news transmitter",
+    "cut transmitter news",
+    "cut music news; 0s cut sport news",
+  ] {
+    expect heard_in(station_with("0s ready news; 0s {links}")) == "fallback"
+  }
+}
+
+fn wins_in(scenario: Scenario) -> List<(Id, Term)> {
+  run(scenario).entries
+    .filter_map(entry => if entry.event is :won(id, term) { (id, term) } else { none })
+}
+
+const slow_network = "0s delay 450ms 450ms"
+
+test "a winner stays on air when a round trip takes nearly a timeout" {
+  expect wins_in(station_with("{slow_network}; 0s ready news")) == [(0, 1)]
+}
+
+test "a split vote goes to the studio with precedence in the next term" {
+  // Both stand before either hears from the other, and each needs all three of the votes left.
+  scenario = station_with("{slow_network}; 0s crash fallback; 0s ready news; 0s ready music")
+  expect wins_in(scenario) == [(0, 2)]
+}
