@@ -1,0 +1,82 @@
+// Turns a recording into the text that the engineer reads.
+import unicode
+import ./scenario { Scenario }
+import ./simulation { Entry, Event, Recording }
+import ./station { Id, Term }
+
+// A stretch of time with one source and term on air, or with dead air if `show` is none.
+pub data Span { from: Duration, to: Duration, show: (Id, Term)? }
+
+// Returns spans that cover the whole run, in order.
+pub fn timeline(entries: [Entry], length: Duration) -> List<Span> {
+  var spans = List<Span>(), current = Span { from: 0s, to: length, show: none }
+  for entry in entries {
+    next = match entry.event {
+      :on_air(source, term) => Span { from: entry.at, to: length, show: (source, term) }
+      :dead_air(since) => Span { from: since, to: length, show: none }
+      else => continue
+    }
+
+    spans.push(Span { ..current, to: next.from })
+    current = next
+  }
+
+  spans + [current]
+}
+
+pub fn write(scenario: Scenario, recording: Recording) -> Text {
+  names = scenario.names
+  events = recording.entries.map(entry => entry_row(entry, names))
+  spans = timeline(recording.entries, scenario.length).map(span => span_row(span, names))
+  traffic = recording.traffic
+
+  var text = unicode.format_table(events, [:right])
+  text += "\nWho was on air\n"
+  text += unicode.format_table(spans, [:right, :left, :right])
+  text += "\nMessages: {traffic.sent} sent, {traffic.lost} lost, {traffic.repeated} repeated "
+  text + "(seed {scenario.seed})\n"
+}
+
+fn entry_row(entry: Entry, names: [Text]) -> List<Text> {
+  [clock(entry.at), describe(entry.event, names)]
+}
+
+fn describe(event: Event, names: [Text]) -> Text {
+  match event {
+    :cue(text) => "> {text}"
+    :voted(voter, ballot) if voter == ballot.candidate =>
+      "  {names[voter]} stands for term {ballot.term}"
+    :voted(voter, ballot) =>
+      "  {names[voter]} votes for {names[ballot.candidate]} in term {ballot.term}"
+    :won(id, term) => "  {names[id]} wins term {term}"
+    :stopped_feeding(id, term) => "  {names[id]} stops feeding in term {term}"
+    :on_air(source, term) => "ON AIR: {names[source]} (term {term})"
+    :dead_air(since) => "DEAD AIR since {clock(since)}"
+    :rejected(command, newer_term) => "  transmitter rejects {names[command.source]}: term {command.term} is older than {newer_term}"
+  }
+}
+
+fn span_row(span: Span, names: [Text]) -> List<Text> {
+  who = if span.show is some((source, term)) { "{names[source]} (term {term})" } else { "dead air" }
+  [clock(span.from), "to", clock(span.to), who]
+}
+
+fn clock(time: Duration) -> Text { "{time.seconds()}.{(time.ms() % 1000).zero_pad(3)}s" }
+
+expect clock(61.0059s) == "61.005s"
+
+test "dead air is counted from the last command, and not from when it was noticed" {
+  entries = [
+    Entry { at: 1s, event: :on_air(0, 1) },
+    Entry { at: 2s, event: :won(1, 2) },
+    Entry { at: 3s, event: :on_air(1, 2) },
+    Entry { at: 6s, event: :dead_air(5s) },
+  ]
+
+  expect timeline(entries, 9s) == [
+    Span { from: 0s, to: 1s, show: none },
+    Span { from: 1s, to: 3s, show: (0, 1) },
+    Span { from: 3s, to: 5s, show: (1, 2) },
+    Span { from: 5s, to: 9s, show: none },
+  ]
+}
