@@ -178,7 +178,7 @@ pub fn Cluster.step_transmitter(edit self, input: Input, now: Duration) -> Respo
     :beat => @transmitter.beat(now)
     :crash => @transmitter.crash()
     :restart => @transmitter.restart(now)
-    :set_ready(_) => panic("only a node can be ready")
+    :set_ready(_) | :hand_over(_) => panic("only a node can have a show")
     :receive(message) => match message.body {
       :poll(asked_at) => return Response { outbox: @send_report(message.from, asked_at) }
       :feed(command) => {

@@ -15,7 +15,8 @@ pub type Body =
   | vote(Term)  // A voter has saved its vote for the recipient.
   | feed(Command)  // The winner of a term tells the transmitter to carry it.
 
-pub data Command { term: Term, source: Id, sent_at: Duration }
+// A source names a `successor` to invite it to take over.
+pub data Command { term: Term, source: Id, sent_at: Duration, successor: Id? = none }
 
 // `term` is the newest that the transmitter has accepted.
 pub data Report { asked_at: Duration, term: Term, air: Air }
@@ -26,11 +27,17 @@ pub type Air =
   | playing(Command)  // This is the last command that it accepted.
   | dead              // It has had no command for a timeout.
 
-// Whether `candidate` may be elected to take the air. A studio's show is never open to a rival.
+// Whether `candidate` may be elected to take the air. A studio's show is only open to its
+// successor.
 pub fn Air.is_open_to(self, candidate: Id, station: Station) -> Bool {
   match self {
     :off | :resuming => false
-    :playing(show) => show.source == station.fallback() and station.is_studio(candidate)
+    :playing(show) =>
+      @invites(candidate) or (show.source == station.fallback() and station.is_studio(candidate))
     :dead => true
   }
+}
+
+pub fn Air.invites(self, candidate: Id) -> Bool {
+  self is :playing(show) and show.successor == candidate
 }

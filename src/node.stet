@@ -20,9 +20,15 @@ pub data Election { term: Term, began: Duration, votes: List<Bool> }
 
 // A winner gives up at `give_up_at` unless it has heard that it's on air. Otherwise one that was
 // cut off as it won could come back much later, and cut into a show that has an older term.
-pub data Tenure { won: Election, give_up_at: Duration? }
+pub data Tenure { won: Election, give_up_at: Duration?, successor: Id? = none }
 
-pub type Input = beat | receive(Message) | set_ready(Bool) | crash | restart
+pub type Input =
+  | beat
+  | receive(Message)
+  | set_ready(Bool)
+  | hand_over(successor: Id)
+  | crash
+  | restart
 
 pub type Node {
   pub readonly id: Id,
@@ -98,6 +104,7 @@ pub fn Node.step(edit self, input: Input, now: Duration) -> List<Message> {
     :beat => if @role is not :down { return @beat(now) }
     :receive(message) => if @role is not :down { return @receive(message, now) }
     :set_ready(is_ready) => @set_ready(is_ready)
+    :hand_over(successor) => @hand_over(successor)
     :crash => @crash()
     :restart => @restart(now)
   }
@@ -105,9 +112,19 @@ pub fn Node.step(edit self, input: Input, now: Duration) -> List<Message> {
   []
 }
 
+// Getting ready again calls off a handover.
 fn Node.set_ready(edit self, is_ready: Bool) {
   @is_ready = is_ready
   if not is_ready and @role is not :down { @role = :listening }
+  if edit @role is :feeding(tenure) { tenure.successor = none }
+}
+
+// The studio feeds until its successor has won a term and replaced it, so there's no dead air. It's
+// no longer ready, or it would take the air straight back from the fallback player.
+fn Node.hand_over(edit self, successor: Id) {
+  :feeding(tenure) = edit @role else return
+  tenure.successor = successor
+  @is_ready = false
 }
 
 fn Node.crash(edit self) {
@@ -148,7 +165,13 @@ fn Node.requests(self, now: Duration) -> List<Message> {
     :canvassing(canvass) => @ask_the_rest(canvass.backers, :canvass(canvass.began))
     :standing(election) => @ask_the_rest(election.votes, :ask_vote(election.term))
     :feeding(tenure) => {
-      command = Command { term: tenure.won.term, source: @id, sent_at: now }
+      command = Command {
+        term: tenure.won.term,
+        source: @id,
+        sent_at: now,
+        successor: tenure.successor,
+      }
+
       [Message { from: @id, to: @station.transmitter(), body: :feed(command) }]
     }
   }
@@ -205,7 +228,9 @@ fn Node.wants_air(self, now: Duration) -> Bool {
 
 fn Node.may_stand(self, now: Duration) -> Bool {
   open_since = @open_since else return false
-  turn = max(open_since, @yields_until) + @station.wait_to_stand(@id)
+  is_invited = @report is some(report) and report.air.invites(@id)
+  wait = if is_invited { 0s } else { @station.wait_to_stand(@id) }
+  turn = max(open_since, @yields_until) + wait
   now >= turn and @wants_air(now) and @would_back(@id, now)
 }
 

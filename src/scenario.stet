@@ -16,7 +16,12 @@ pub data Scenario {
 // `text` is the action as it was written, for the log.
 pub data Cue { at: Duration, action: Action, text: Text }
 
-pub type Action = ready(Id, Bool) | crash(Id) | restart(Id) | network(Change)
+pub type Action =
+  | ready(Id, Bool)
+  | handover(from: Id, to: Id)
+  | crash(Id)
+  | restart(Id)
+  | network(Change)
 
 // There's no line number if the mistake is that a line is missing.
 pub data Mistake { line_number: Int?, message: Text }
@@ -107,6 +112,7 @@ fn Scenario.read_action(self, words: [Str]) -> Action {
   match words {
     ["ready", name] => :ready(@studio(name), true)
     ["unready", name] => :ready(@studio(name), false)
+    ["handover", from, to] => @read_handover(from, to)
     ["crash", name] => :crash(@machine(name))
     ["restart", name] => :restart(@machine(name))
     ["loss", rate] => :network(:loss(read_percent(rate)))
@@ -119,9 +125,20 @@ fn Scenario.read_action(self, words: [Str]) -> Action {
   }
 }
 
+fn Scenario.read_handover(self, from_name: Str, to_name: Str) -> Action {
+  from = @studio(from_name)
+  to = @machine(to_name)
+  if to == from or to == @station.transmitter() {
+    fail BadLine { message: "a handover has to be to another studio or to `fallback`" }
+  }
+
+  :handover(from, to)
+}
+
 table ActionWord | operands: Str {
   ready          | " STUDIO"
   unready        | " STUDIO"
+  handover       | " STUDIO SUCCESSOR"
   crash          | " MACHINE"
   restart        | " MACHINE"
   loss           | " PERCENT"

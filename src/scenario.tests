@@ -24,6 +24,7 @@ test "each action is read" {
   (text, action) = each(
     ("ready music", Action.ready(1, true)),
     ("unready news", Action.ready(0, false)),
+    ("handover music fallback", Action.handover(1, 2)),
     ("crash fallback", Action.crash(2)),
     ("restart transmitter", Action.restart(3)),
     ("loss 100%", Action.network(:loss(100))),
@@ -56,6 +57,8 @@ test "a mistake is explained, with its line" {
     ("at 1s crash", "expected `crash MACHINE`"),
     ("at 1s crash jazz", "there's no machine named `jazz`"),
     ("at 1s ready transmitter", "`transmitter` isn't a studio"),
+    ("at 1s handover news news", "a handover has to be to another studio or to `fallback`"),
+    ("at 1s handover news transmitter", "a handover has to be to another studio or to `fallback`"),
     ("at 1s loss 101%", "`101%` isn't a whole percentage from 0% to 100%"),
     ("at 1s loss 5", "`5` isn't a whole percentage from 0% to 100%"),
     ("at 1s delay 2s 1s", "the shortest delay has to come first"),

@@ -11,6 +11,7 @@ pub type Event =
   | voted(voter: Id, Ballot)  // A node stands by voting for itself.
   | won(Id, Term)
   | stopped_feeding(Id, Term)
+  | nothing_to_hand_over(Id)
   | on_air(Id, Term)
   | dead_air(since: Duration)  // The transmitter takes a timeout to notice that its source is gone.
   | rejected(Command, newer_term: Term)  // This is only recorded once for each old term.
@@ -69,6 +70,10 @@ fn Simulation.perform(edit self, cue: Cue) {
   @record(:cue(cue.text))
   match cue.action {
     :ready(studio, is_ready) => @act(studio, :set_ready(is_ready))
+    :handover(from, to) => {
+      if @cluster.nodes[from].winning_term() is none { @record(:nothing_to_hand_over(from)) }
+      @act(from, :hand_over(to))
+    }
     :crash(machine) => @act(machine, :crash)
     :restart(machine) => @act(machine, :restart)
     :network(change) => @network.apply(change)

@@ -97,3 +97,27 @@ test "a split vote goes to the studio with precedence in the next term" {
   scenario = station_with("{slow_network}; 0s crash fallback; 0s ready news; 0s ready music")
   expect wins_in(scenario) == [(0, 2)]
 }
+
+test "a handover goes to the chosen successor, with no dead air" {
+  show = "0s ready music; 5s ready news; 5s ready sport"
+  expect_heard("{show}; 10s handover music sport", "music, sport")
+}
+
+test "a studio that hands over to the fallback player doesn't take the air back" {
+  expect_heard("0s ready news; 10s handover news fallback", "news, fallback")
+}
+
+test "a show goes on until its successor can take over" {
+  expect_heard("0s ready news; 10s handover news sport", "news")
+  expect_heard("0s ready news; 10s handover news sport; 30s ready sport", "news, sport")
+}
+
+test "getting ready again calls off a handover" {
+  expect_heard("0s ready news; 10s handover news sport; 20s ready news; 30s ready sport", "news")
+}
+
+test "a studio that isn't feeding has nothing to hand over, and stays ready" {
+  scenario = station_with("0s ready news; 5s ready music; 10s handover music sport; 20s crash news")
+  expect run(scenario).entries.has(Entry { at: 10s, event: :nothing_to_hand_over(1) })
+  expect heard_in(scenario) == "news, dead, music"
+}
