@@ -1,0 +1,159 @@
+// Plays random scenarios, and checks the rules in NOTES.md against their logs.
+import random { Rng }
+import ./network { Delay }
+import ./scenario { Action, Cue, Scenario }
+import ./simulation { Entry }
+import ./station { Id, Station, Term }
+
+const storm_length = 40s
+const longest_delay = 3s
+
+fn Scenario.cue(edit self, at: Duration, action: Action) {
+  @cues.push(Cue { at, action, text: "{action}" })
+}
+
+// Returns a station of 1 to 7 studios, to which nothing happens yet.
+fn any_station(edit rng: Rng, length: Duration) -> Scenario {
+  station = Station { studios: rng.between(1, 7) }
+  Scenario { station, names: [], seed: rng.below(1 << 30), length, cues: [] }
+}
+
+fn any_delay(edit rng: Rng, limit: Duration) -> Action {
+  longest = rng.between(0, limit.ms())
+  :network(:delay(Delay { shortest: rng.between(0, longest) * 1ms, longest: longest * 1ms }))
+}
+
+fn any_action(edit rng: Rng, station: Station) -> Action {
+  studio = rng.below(station.studios)
+  machine = rng.below(station.machines())
+  match rng.below(20) {
+    0..=2 => :ready(studio, true)
+    3 => :ready(studio, false)
+    4 => :handover(studio, (studio + rng.between(1, station.studios)) % station.voters())
+    5..=6 => :crash(machine)
+    7..=11 => :restart(machine)
+    12 => :network(:loss(rng.below(60)))
+    13 => :network(:repeat(rng.below(101)))
+    14 => any_delay(edit rng, if rng.chance(0.3) { longest_delay } else { 400ms })
+    15 => :network(:partition([machine, rng.below(station.machines())]))
+    16 => :network(:cut(machine, rng.below(station.machines())))
+    else => :network(:heal)
+  }
+}
+
+fn any_storm(edit rng: Rng, length: Duration) -> Scenario {
+  var scenario = any_station(edit rng, length), at = 0s
+  longest_gap = rng.between(100, 2000)
+  while at < storm_length {
+    scenario.cue(at, any_action(edit rng, scenario.station))
+    at += rng.below(longest_gap) * 1ms
+  }
+
+  scenario
+}
+
+// Returns each change of what's on air: its time, and the source, or none for dead air.
+fn changes_in(entries: [Entry]) -> List<(Duration, Id?)> {
+  var changes = List<(Duration, Id?)>()
+  for entry in entries {
+    if entry.event is :on_air(source, _) { changes.push((entry.at, source)) }
+    if entry.event is :dead_air(_) { changes.push((entry.at, none)) }
+  }
+
+  changes
+}
+
+test "in any storm, each term has one winner, and only the newest is on air" (seed: u64) {
+  var rng = random.new(seed)
+  scenario = any_storm(edit rng, storm_length)
+  var votes = Map<(Term, Id), Id>(), winners = Map<Term, Id>(), newest_on_air = 0
+  for entry in simulation.run(scenario).entries {
+    match entry.event {
+      :voted(voter, ballot) => {
+        expect not votes.has((ballot.term, voter))
+        votes[(ballot.term, voter)] = ballot.candidate
+      }
+      :won(id, term) => {
+        expect not winners.has(term)
+        expect votes.count((key, candidate) => key.0 == term and candidate == id) * 2
+          > scenario.station.studios + 1
+        winners[term] = id
+      }
+      :on_air(source, term) => {
+        expect term >= newest_on_air and winners.get(term) == source
+        newest_on_air = term
+      }
+      else => {}
+    }
+  }
+}
+
+// An election that began before a show did may still end it. That election's last sight of open air
+// is good for a timeout, its winner tries for another, and each is checked once a beat.
+const settling_time = 2.2s + longest_delay
+
+test "in any storm, nobody cuts into a studio's show once it has settled" (seed: u64) {
+  var rng = random.new(seed)
+  scenario = any_storm(edit rng, storm_length)
+  changes = changes_in(simulation.run(scenario).entries)
+  for index in 1..changes.size {
+    (began, some(source)) = changes[index - 1] else continue
+    (ended, some(next)) = changes[index] else continue
+    was_invited = scenario.cues.any(cue => cue.at < ended and cue.action == :handover(source, next))
+    expect source == scenario.station.fallback() or was_invited or ended - began <= settling_time
+  }
+}
+
+test "after any storm, a majority that can talk puts its best source on air to stay" (seed: u64) {
+  var rng = random.new(seed)
+  var scenario = any_storm(edit rng, storm_length + 30s)
+  station = scenario.station
+
+  var nodes: List<Id> = List.filled_by(station.voters(), id => id)
+  rng.shuffle(edit nodes)
+  majority = nodes[..rng.between(nodes.size / 2 + 1, nodes.size)]
+  ready = majority.filter(id => station.is_studio(id) and rng.chance(0.4))
+  reachable: List<Id> = majority + [station.transmitter()]
+
+  scenario.cue(storm_length, :network(:heal))
+  scenario.cue(storm_length, :network(:partition(reachable)))
+  scenario.cue(storm_length, :network(:loss(rng.below(11))))
+  scenario.cue(storm_length, any_delay(edit rng, 300ms))
+  for id in reachable {
+    scenario.cue(storm_length, :restart(id))
+    if station.is_studio(id) { scenario.cue(storm_length, :ready(id, ready.has(id))) }
+  }
+
+  (since, source) = changes_in(simulation.run(scenario).entries).last() else (0s, none)
+  expect since < storm_length + 15s
+  if ready.is_empty() {
+    expect source == if majority.has(station.fallback()) { station.fallback() } else { none }
+  } else {
+    expect source is some(studio) and ready.has(studio)
+  }
+}
+
+test "when a source crashes, a ready studio follows it, and the fallback player doesn't" (
+  seed: u64,
+) {
+  var rng = random.new(seed)
+  var scenario = any_station(edit rng, 30s)
+  scenario.station.studios += 1
+  source = rng.below(scenario.station.studios)
+  others = List.filled_by(scenario.station.studios, id => id).filter(id => id != source)
+  ready = rng.sample(others, rng.between(1, others.size))
+  crash_at = 10s + rng.below(1000) * 1ms
+
+  scenario.cue(0s, :ready(source, true))
+  scenario.cue(5s, :network(:loss(rng.below(11))))
+  scenario.cue(5s, :network(:repeat(rng.below(101))))
+  scenario.cue(5s, any_delay(edit rng, 300ms))
+  for id in ready { scenario.cue(5s, :ready(id, true)) }
+  scenario.cue(crash_at, :crash(source))
+
+  changes = changes_in(simulation.run(scenario).entries)
+  expect changes.size == 3
+  expect changes[0].1 == source and changes[1].1 is none
+  expect changes[2].1 is some(next) and ready.has(next)
+  expect changes[2].0 < crash_at + 10s
+}
