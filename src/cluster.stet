@@ -149,9 +149,6 @@ proof fn winner_has_majority(node: Node, votes: [Vote]) {
 
   if node.role is :feeding(tenure) {
     ballot = Ballot { term: tenure.won.term, candidate: node.id }
-    prove every voter, is_counted in tenure.won.votes {
-      if is_counted { node.counts(voter, ballot.term) }
-    }
 
     tally_is_at_most_the_votes(tenure.won.votes, votes, ballot)
   }
