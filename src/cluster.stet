@@ -97,6 +97,7 @@ pub fn Cluster.step_node(edit self, id: Id, input: Input, now: Duration) -> List
   proved require if input is :receive(message) { message.to == id and @sent.has(message) }
   claim @sent == old @sent + result and @station == old @station
   claim (old @wins).is_prefix_of(@wins)
+  claim identical(@transmitter, old @transmitter)
 
   outbox = @nodes[id].step(input, now)
   @sent = proof_only(@sent + outbox)
@@ -120,6 +121,43 @@ pub fn Cluster.step_node(edit self, id: Id, input: Input, now: Duration) -> List
   }
 
   outbox
+}
+
+// `verdict` is there if the input was a command.
+pub data Response { outbox: List<Message> = [], verdict: Verdict? = none }
+
+pub fn Cluster.step_transmitter(edit self, input: Input, now: Duration) -> Response {
+  proved require if input is :receive(message) { @sent.has(message) }
+  claim @sent == old @sent + result.outbox and @station == old @station
+  claim @wins == old @wins
+
+  // No input, not even a crash, lets an older term back on air.
+  claim @transmitter.term() >= (old @transmitter).term()
+  claim if @transmitter.air is :playing(show) { show.term == @transmitter.term() }
+
+  match input {
+    :beat => @transmitter.beat(now)
+    :crash => @transmitter.crash()
+    :restart => @transmitter.restart(now)
+    :set_ready(_) | :hand_over(_) => panic("only a node can have a show")
+    :receive(message) => match message.body {
+      :poll(asked_at) => return Response { outbox: @send_report(message.from, asked_at) }
+      :feed(command) => {
+        verdict = @transmitter.obey(command, now)
+        return Response { outbox: @send_report(message.from, command.sent_at), verdict }
+      }
+      else => {}
+    }
+  }
+
+  Response {}
+}
+
+fn Cluster.send_report(edit self, to: Id, asked_at: Duration) -> List<Message> {
+  report = @transmitter.report(asked_at) else return []
+  answer = Message { from: @station.transmitter(), to, body: :report(report) }
+  @sent = proof_only(@sent + [answer])
+  [answer]
 }
 
 // Two majorities share a voter, and that voter has only one vote in the term.
@@ -149,7 +187,6 @@ proof fn winner_has_majority(node: Node, votes: [Vote]) {
 
   if node.role is :feeding(tenure) {
     ballot = Ballot { term: tenure.won.term, candidate: node.id }
-
     tally_is_at_most_the_votes(tenure.won.votes, votes, ballot)
   }
 }
@@ -161,37 +198,4 @@ proof fn tally_is_at_most_the_votes(tally: [Bool], votes: [Vote], ballot: Ballot
 
   claim tally.count(is_counted => is_counted)
     <= range_list(0, tally.size).count(voter => has_voted(votes, voter, ballot))
-}
-
-// `verdict` is there if the input was a command.
-pub data Response { outbox: List<Message> = [], verdict: Verdict? = none }
-
-pub fn Cluster.step_transmitter(edit self, input: Input, now: Duration) -> Response {
-  proved require if input is :receive(message) { @sent.has(message) }
-  claim @sent == old @sent + result.outbox and @station == old @station
-  claim @wins == old @wins
-
-  match input {
-    :beat => @transmitter.beat(now)
-    :crash => @transmitter.crash()
-    :restart => @transmitter.restart(now)
-    :set_ready(_) | :hand_over(_) => panic("only a node can have a show")
-    :receive(message) => match message.body {
-      :poll(asked_at) => return Response { outbox: @send_report(message.from, asked_at) }
-      :feed(command) => {
-        verdict = @transmitter.obey(command, now)
-        return Response { outbox: @send_report(message.from, command.sent_at), verdict }
-      }
-      else => {}
-    }
-  }
-
-  Response {}
-}
-
-fn Cluster.send_report(edit self, to: Id, asked_at: Duration) -> List<Message> {
-  report = @transmitter.report(asked_at) else return []
-  answer = Message { from: @station.transmitter(), to, body: :report(report) }
-  @sent = proof_only(@sent + [answer])
-  [answer]
 }
