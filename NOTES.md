@@ -20,3 +20,23 @@
 5. When the source on air disappears and a majority can still talk, a replacement takes over.
 6. A ready studio is preferred to the fallback player.
 7. The same scenario and seed always give the same log.
+
+## Other rules that a user would notice
+- Readiness survives a crash, like a switch on the desk, and can be changed while a studio is down.
+- A handover has no time limit. The studio is unready from then on, and `ready` calls the handover
+  off, unless the successor's election is already under way. A studio that isn't feeding ignores it.
+- After a handover to the fallback player, any other ready studio takes the air from it.
+- A source that's cut off or whose transmitter restarts resumes in its old term, if nobody replaced
+  it. A restarted transmitter waits a timeout for it before it reports dead air.
+- A winner that doesn't hear within a timeout that it's on air gives up its term.
+- A restarted voter refuses all but its last candidate for two timeouts.
+- A node that hears a request for votes from an earlier studio waits two timeouts, and then its turn
+  again, before it stands. The fallback player does so for any studio.
+- Dead air is logged when the transmitter notices it, and counted from the last accepted command.
+  A gap that's shorter than a timeout isn't logged.
+- Only the first rejected command of each old term is logged, and repeated commands aren't.
+- Actions at the same time happen in the order written. One at or after `length` is a mistake.
+  Crashing a machine that's down, or restarting one that's running, does nothing.
+- A change to the network doesn't affect messages that are already on their way.
+- The count of lost messages includes those that were cut off, but not those that reach a machine
+  that's down.
