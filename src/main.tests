@@ -41,6 +41,52 @@ test "the log of an election in which the deciding voter crashes" with scenarios
   })
 }
 
+test "the log of elections among studios, with the fallback player down" with scenarios {
+  with_tool(() => {
+    input = """
+      studios news music sport talk
+      length 10s
+      at 0s crash fallback
+      at 0s delay 10ms 10ms
+      at 0s ready music
+      at 2s ready news
+      at 5s crash music
+      """
+
+    stdout = """
+      0.000s  > crash fallback
+      0.000s  > delay 10ms 10ms
+      0.000s  > ready music
+      0.436s    music stands for term 1
+      0.446s    news votes for music in term 1
+      0.446s    sport votes for music in term 1
+      0.446s    talk votes for music in term 1
+      0.456s    music wins term 1
+      0.466s  ON AIR: music (term 1)
+      2.000s  > ready news
+      5.000s  > crash music
+      5.000s    music stops feeding in term 1
+      5.983s  DEAD AIR since 4.926s
+      6.120s    news stands for term 2
+      6.130s    sport votes for news in term 2
+      6.130s    talk votes for news in term 2
+      6.140s    news wins term 2
+      6.150s  ON AIR: news (term 2)
+
+      Who was on air
+      0.000s  to   0.466s  dead air
+      0.466s  to   4.926s  music (term 1)
+      4.926s  to   6.150s  dead air
+      6.150s  to  10.000s  news (term 2)
+
+      Messages: 896 sent, 0 lost, 0 repeated (seed 1)
+
+      """
+
+    expect run_command("", input: input) == CommandResult { stdout }
+  })
+}
+
 test "a seed always gives the same log, and --seed replaces the scenario's" with scenarios {
   with_tool(() => {
     log = run_command("storm").stdout

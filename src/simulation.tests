@@ -121,3 +121,48 @@ test "a studio that isn't feeding has nothing to hand over, and stays ready" {
   expect run(scenario).entries.has(Entry { at: 10s, event: :nothing_to_hand_over(1) })
   expect heard_in(scenario) == "news, dead, music"
 }
+
+// Returns each time that a source went on air, as "music 1, news 2" with the terms.
+fn shows_in(scenario: Scenario) -> Text {
+  run(scenario).entries
+    .filter_map(entry => {
+      :on_air(source, term) = entry.event else return none
+      "{scenario.names[source]} {term}"
+    })
+    .join(", ")
+}
+
+test "a ready studio goes ahead of the fallback player when a majority comes back" {
+  outage = each(
+    "9s crash sport; 20.05s restart sport",
+    "9s partition sport; 14.15s heal",  // This is just as the fallback player's turn comes.
+  )
+  expect shows_in(station_with("0s ready music; 5s ready news; 10s crash music; {outage}"))
+    == "music 1, news 2"
+}
+
+test "a show that resumes after an outage isn't ended by the fallback player" {
+  outage = "10s partition fallback transmitter; 20s heal"
+  expect shows_in(station_with("0s ready music; {outage}")) == "music 1, music 1"
+
+  two_studios = scenarios.parse("""
+    studios news music
+    length 30s
+    seed 2
+    at 0s ready news
+    at 10s partition fallback transmitter
+    at 20s heal
+    """)
+  expect shows_in(two_studios) == "news 1, news 1"
+}
+
+test "with no studio that can take the air, the fallback player follows in good time" {
+  (cues, deadline) = each(
+    ("9s crash sport; 20s restart sport", 26s),
+    ("5s ready news; 9s cut news transmitter; 9s crash sport; 20s restart sport", 26s),
+    ("0s heal", 14.5s),
+  )
+  scenario = station_with("0s ready music; 10s crash music; {cues}")
+  expect shows_in(scenario) == "music 1, fallback 2"
+  expect shows_in(Scenario { ..scenario, length: deadline }) == "music 1, fallback 2"
+}
