@@ -4,6 +4,7 @@ import ./network { Delay }
 import ./scenario { Action, Cue, Scenario }
 import ./simulation { Entry }
 import ./station { Id, Station, Term }
+import ./logbook
 
 const storm_length = 40s
 const longest_delay = 3s
@@ -156,4 +157,155 @@ test "when a source crashes, a ready studio follows it, and the fallback player 
   expect changes[0].1 == source and changes[1].1 is none
   expect changes[2].1 is some(next) and ready.has(next)
   expect changes[2].0 < crash_at + 10s
+}
+
+// The rest of these tests play outages on a network that loses nothing.
+
+// What's broken for a while. A cut is one way.
+data Faults { down: List<Id> = [], cuts: List<(Id, Id)> = [] }
+
+fn Faults.can_talk(self, a: Id, b: Id) -> Bool {
+  not (@down.has(a) or @down.has(b) or @cuts.has((a, b)) or @cuts.has((b, a)))
+}
+
+// Whether the node can reach the transmitter and a majority.
+fn Faults.lets_through(self, id: Id, station: Station) -> Bool {
+  reached = List.filled_by(station.voters(), voter => @can_talk(id, voter))
+  @can_talk(id, station.transmitter()) and reached.count(can => can) * 2 > station.voters()
+}
+
+fn any_faults(edit rng: Rng, station: Station) -> Faults {
+  var faults = Faults {}
+  for _ in 0..rng.below(station.machines()) {
+    machine = rng.below(station.machines())
+    others = List.filled_by(station.machines(), id => id).filter(id => id != machine)
+    match rng.below(5) {
+      0 => faults.down.push(machine)
+      1 => for other in others { faults.cuts += [(machine, other), (other, machine)] }
+      2 => faults.cuts.push((machine, station.transmitter()))
+      else => faults.cuts.push((others[rng.below(others.size)], machine))
+    }
+  }
+
+  faults
+}
+
+// Draws until the fallback player is, or isn't, let through.
+fn any_faults_for_fallback(edit rng: Rng, station: Station, is_let_through: Bool) -> Faults {
+  loop {
+    faults = any_faults(edit rng, station)
+    if faults.lets_through(station.fallback(), station) == is_let_through { return faults }
+  }
+}
+
+// From `at` on, these are the only faults.
+fn Scenario.impose(edit self, at: Duration, faults: Faults) {
+  @cue(at, :network(:heal))
+  for (from, to) in faults.cuts { @cue(at, :network(:cut(from, to))) }
+  for id in 0..@station.machines() {
+    @cue(at, if faults.down.has(id) { :crash(id) } else { :restart(id) })
+  }
+}
+
+const quick_delay = 100ms
+
+// The outage keeps the fallback player from the transmitter or a majority, from `begins` until
+// `ends`. `has_studio` says whether a ready studio can reach both from then on, as it can.
+data Outage { scenario: Scenario, begins: Duration, ends: Duration, has_studio: Bool }
+
+// A show ends at 6s, and the outage begins before, during or after the wait that follows.
+fn any_outage(edit rng: Rng) -> Outage {
+  var scenario = any_station(edit rng, 0s)
+  station = scenario.station
+  longest = rng.between(0, quick_delay.ms())
+  delay = Delay { shortest: rng.between(0, longest) * 1ms, longest: longest * 1ms }
+  scenario.cue(0s, :network(:delay(delay)))
+
+  source = rng.below(station.studios)
+  scenario.cue(0s, :ready(source, true))
+  scenario.impose(5s, any_faults(edit rng, station))
+  if rng.chance(0.8) { scenario.cue(6s, :ready(source, false)) }
+
+  // A shorter outage might not touch any message.
+  shortest_outage = station.beat() + delay.longest
+  begins = 6s + rng.below(6000) * 1ms
+  ends = begins + shortest_outage + rng.below(if rng.chance(0.5) { 1000 } else { 8000 }) * 1ms
+  scenario.impose(begins, any_faults_for_fallback(edit rng, station, false))
+
+  ready = List.filled_by(station.studios, _ => rng.chance(0.3))
+  for studio, is_ready in ready { scenario.cue(begins, :ready(studio, is_ready)) }
+
+  after = any_faults_for_fallback(edit rng, station, true)
+  scenario.impose(ends, after)
+  scenario.length = ends + 10s
+  var has_studio = false
+  for studio, is_ready in ready {
+    if is_ready and after.lets_through(studio, station) { has_studio = true }
+  }
+
+  Outage { scenario, begins, ends, has_studio }
+}
+
+test "after any outage, the fallback player doesn't go ahead of a ready studio" (seed: u64) {
+  var rng = random.new(seed)
+  var outage = any_outage(edit rng)
+  while not outage.has_studio { outage = any_outage(edit rng) }
+  fallback = outage.scenario.station.fallback()
+  entries = simulation.run(outage.scenario).entries
+
+  // It may stand on answers that were sent before the outage.
+  old_terms = entries.filter_map(entry => {
+    :voted(voter, ballot) = entry.event else return none
+    is_standing = voter == fallback and ballot.candidate == fallback
+    if is_standing and entry.at <= outage.begins + quick_delay { ballot.term } else { none }
+  })
+
+  for entry in entries {
+    :on_air(source, term) = entry.event else continue
+    expect source != fallback or old_terms.has(term)
+  }
+
+  expect changes_in(entries).last() is some((_, some(source))) and source != fallback
+}
+
+test "after any outage, a studio that can't win or feed doesn't keep the air dead" (seed: u64) {
+  var rng = random.new(seed)
+  var outage = any_outage(edit rng)
+  while outage.has_studio { outage = any_outage(edit rng) }
+  spans = logbook.timeline(simulation.run(outage.scenario).entries, outage.scenario.length)
+
+  // A studio may be on air instead: one that still feeds in its old term, which takes no majority,
+  // or for a timeout, one that can feed the transmitter but has just stopped hearing from it.
+  deadline = outage.ends + 6s
+  expect spans.any(
+    span => span.show is not none and span.from <= deadline and span.to > outage.ends
+  )
+  expect spans.last()?.show is not none
+}
+
+test "if the majority never left, the fallback player only waits its turn" (seed: u64) {
+  var rng = random.new(seed)
+  var scenario = any_station(edit rng, 15s)
+  station = scenario.station
+  delay = rng.between(0, quick_delay.ms()) * 1ms
+  source = rng.below(station.studios)
+  faults = any_faults_for_fallback(edit rng, station, true)
+  ends = 6s + rng.below(1000) * 1ms
+
+  scenario.cue(0s, :network(:delay(Delay { shortest: delay, longest: delay })))
+  scenario.cue(0s, :ready(source, true))
+  scenario.impose(5s, faults)
+  for studio in 0..station.studios {
+    if not faults.lets_through(studio, station) and studio != source {
+      scenario.cue(5s, :ready(studio, true))
+    }
+  }
+
+  scenario.cue(ends, :ready(source, false))
+
+  // It takes up to two beats and a round trip to hear of the dead air, three timeouts to wait, and
+  // five messages in a row to get on air.
+  [_, (dead_at, none), (on_air_at, next)] = changes_in(simulation.run(scenario).entries)
+    else panic("expected a show, dead air and the fallback player")
+  expect next == station.fallback() and on_air_at <= dead_at + 3.2s + delay * 7
 }
