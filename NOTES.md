@@ -1,15 +1,7 @@
 # Notes
 
 ## Open questions about the spec
-- **Does the fallback player vote?** Here it does, as every studio does, ready or not. The
-  transmitter doesn't. So a station with two studios has three voters, and survives losing one.
-- **Has a source "disappeared" if it loses the other nodes but still reaches the transmitter?** Here
-  it hasn't, and it stays on air, since listeners still hear it. One that loses only the transmitter
-  has, and is replaced.
-- **What if a majority can talk, but none of them has anything to play?** With no ready studio and no
-  fallback player among those that reach the transmitter, the air stays dead.
-- **Does a studio that becomes ready displace the fallback player?** Here it does, by an election,
-  since the fallback is for "when nobody is live". It doesn't displace another studio.
+There are none.
 
 ## Rules that must always hold
 1. No term ever has two winners, even if a voter crashes and comes back midway through an election.
@@ -18,10 +10,17 @@
    after its own restart.
 4. A studio that returns from an outage doesn't cut into the current show.
 5. When the source on air disappears and a majority can still talk, a replacement takes over.
-6. A ready studio is preferred to the fallback player.
-7. The same scenario and seed always give the same log.
+6. A ready studio is preferred to the fallback player, also after an outage.
+7. A studio that can't win or can't feed never keeps the fallback player off the air.
+8. The same scenario and seed always give the same log.
 
 ## Other rules that a user would notice
+- The fallback player votes, as every studio does, ready or not. The transmitter doesn't.
+- A source that loses the other nodes but still reaches the transmitter stays on air. One that loses
+  only the transmitter is replaced.
+- If no ready studio and no fallback player reaches the transmitter, the air stays dead.
+- A studio that becomes ready displaces the fallback player, by an election, but not another studio.
+  One that only becomes ready or reachable during the fallback player's wait doesn't lengthen it.
 - Readiness survives a crash, like a switch on the desk, and can be changed while a studio is down.
 - A handover has no time limit. The studio is unready from then on, and `ready` calls the handover
   off, unless the successor's election is already under way. A studio that isn't feeding ignores it.
@@ -30,8 +29,9 @@
   it. A restarted transmitter waits a timeout for it before it reports dead air.
 - A winner that doesn't hear within a timeout that it's on air gives up its term.
 - A restarted voter refuses all but its last candidate for two timeouts.
-- A node that hears a request for votes from an earlier studio waits two timeouts, and then its turn
-  again, before it stands. The fallback player does so for any studio.
+- A voter misses the roll call for a timeout after it votes or restarts.
+- A studio that hears a request for votes from an earlier studio waits two timeouts, and then its
+  turn again, before it stands. The fallback player does so for any studio, but waits one timeout.
 - Dead air is logged when the transmitter notices it, and counted from the last accepted command.
   A gap that's shorter than a timeout isn't logged.
 - Only the first rejected command of each old term is logged, and repeated commands aren't.

@@ -53,10 +53,13 @@ The studios and the fallback player are the nodes, and each has a vote (src/node
    node if it's dead, to a ready studio if the fallback player has it, and to a named successor.
 2. A node that finds it open waits its turn: under one timeout for a studio, three for the fallback
    player, and none for a successor. It then canvasses, and stands for a new term if a majority agrees.
-3. A voter saves its vote before it sends it, and has one vote in a term. It refuses other candidates
+3. Unless it's the successor, the fallback player also calls the roll as it waits
+   (src/roll_call.stet). It only stands once the transmitter and a majority have answered every call
+   for three timeouts, or for half a timeout if the transmitter hears from no ready studio.
+4. A voter saves its vote before it sends it, and has one vote in a term. It refuses other candidates
    for two timeouts after that, and refuses anyone to whom it can see that the air isn't open.
-4. The winner sends commands until it hears of a newer term on air.
-5. The transmitter accepts a newer term, or a later command from its current source, and nothing else
+5. The winner sends commands until it hears of a newer term on air.
+6. The transmitter accepts a newer term, or a later command from its current source, and nothing else
    (src/transmitter.stet). After a timeout without a command, the air is dead.
 
 Set the timeout well above a round trip. If every round trip takes longer, nobody is elected.
@@ -77,10 +80,16 @@ that no message is forged or altered, which is proved of the simulated network.
 These depend on timing. They're tested on scripted scenarios, and on random ones of up to eight studios.
 
 - When the source disappears and a majority can still talk, a replacement takes over.
-- A ready studio follows it, and not the fallback player. If the network keeps every studio from
-  standing for three timeouts, the fallback player goes first, and a studio then replaces it.
+- A ready studio follows it, and not the fallback player.
 - Nobody cuts into a studio's show. An election that was already under way as the show began can
   still end it, within 2.2 timeouts plus the longest delay.
 - A handover leaves no dead air.
+
+These are tested on a network that loses nothing, with round trips of up to a fifth of a timeout.
+
+- After an outage, the fallback player isn't elected if a ready studio can reach the transmitter and
+  a majority no later than it can.
+- With no such studio, it's on air within six timeouts of the majority's return. If the majority
+  never left, it only waits its turn.
 
 Reading scenarios, the network's rates, the log, and that a seed repeats its log are also only tested.

@@ -88,7 +88,7 @@ pub fn Cluster.new(station: Station) -> Cluster {
   claim result.station == station
 
   nodes = List.filled_by(station.voters(), id => Node(id, station))
-  Cluster { station, nodes, transmitter: Transmitter(station.timeout) }
+  Cluster { station, nodes, transmitter: Transmitter(station) }
 }
 
 // Gives a node an input, and returns the messages that it sends.
@@ -141,10 +141,13 @@ pub fn Cluster.step_transmitter(edit self, input: Input, now: Duration) -> Respo
     :restart => @transmitter.restart(now)
     :set_ready(_) | :hand_over(_) => panic("only a node can have a show")
     :receive(message) => match message.body {
-      :poll(asked_at) => return Response { outbox: @send_report(message.from, asked_at) }
+      :poll(asked_at, is_ready) => {
+        @transmitter.hear_poll(message.from, is_ready, now)
+        return Response { outbox: @send_report(message.from, asked_at, now) }
+      }
       :feed(command) => {
         verdict = @transmitter.obey(command, now)
-        return Response { outbox: @send_report(message.from, command.sent_at), verdict }
+        return Response { outbox: @send_report(message.from, command.sent_at, now), verdict }
       }
       else => {}
     }
@@ -153,8 +156,8 @@ pub fn Cluster.step_transmitter(edit self, input: Input, now: Duration) -> Respo
   Response {}
 }
 
-fn Cluster.send_report(edit self, to: Id, asked_at: Duration) -> List<Message> {
-  report = @transmitter.report(asked_at) else return []
+fn Cluster.send_report(edit self, to: Id, asked_at: Duration, now: Duration) -> List<Message> {
+  report = @transmitter.report(asked_at, now) else return []
   answer = Message { from: @station.transmitter(), to, body: :report(report) }
   @sent = proof_only(@sent + [answer])
   [answer]

@@ -5,7 +5,10 @@
 // Every node polls the transmitter. One that finds the air open first canvasses the voters, and
 // only stands for a new term if a majority endorses it. So a node that can't win doesn't use up
 // anyone's vote. The winner feeds the transmitter until it hears that a newer term has replaced it.
+//
+// The fallback player also needs its roll call to show that the studios have had their chance.
 import ./messages { Body, Command, Message, Report }
+import ./roll_call { RollCall }
 import ./station { Id, Station, Term, is_majority }
 
 // A node's vote in a term.
@@ -42,6 +45,7 @@ pub type Node {
   loyal_until: Duration = 0s,
   open_since: Duration? = none,  // When it began to want the air, if it does.
   yields_until: Duration = 0s,   // It has heard from a candidate that takes precedence.
+  roll_call: RollCall,           // Only the fallback player uses this.
 }
   claim if @role is :standing(election) { election.votes.size == @station.studios + 1 }
 
@@ -66,6 +70,7 @@ pub fn Node.new(id: Id, station: Station) -> Node {
     station,
     ballot: Ballot { term: 0, candidate: id },
     is_ready: id == station.fallback(),
+    roll_call: RollCall(station),
   }
 }
 
@@ -128,7 +133,7 @@ fn Node.hand_over(edit self, successor: Id) {
 }
 
 fn Node.crash(edit self) {
-  self = Node { id: @id, station: @station, ballot: @ballot, is_ready: @is_ready, role: :down }
+  self = Node { ..Node(@id, @station), ballot: @ballot, is_ready: @is_ready, role: :down }
 }
 
 fn Node.restart(edit self, now: Duration) {
@@ -146,7 +151,15 @@ fn Node.beat(edit self, now: Duration) -> List<Message> {
     @role = :canvassing(Canvass { began: now, backers: @only_self(), newest_term: 0 })
   }
 
-  @requests(now) + [Message { from: @id, to: @station.transmitter(), body: :poll(now) }]
+  poll = Message { from: @id, to: @station.transmitter(), body: :poll(now, @is_ready) }
+  @requests(now) + [poll] + @call_roll(now)
+}
+
+// The transmitter's part in the call is to answer the poll of the same beat.
+fn Node.call_roll(edit self, now: Duration) -> List<Message> {
+  if not (@defers_to_studios() and @wants_air(now)) { return [] }
+  @roll_call.call(now)
+  @ask_the_rest(@only_self(), :roll_call(now))
 }
 
 fn Node.is_role_over(self, now: Duration) -> Bool {
@@ -191,14 +204,21 @@ fn Node.only_self(self) -> List<Bool> { List.filled_by(@station.voters(), voter 
 fn Node.receive(edit self, message: Message, now: Duration) -> List<Message> {
   sender = message.from
   match message.body {
-    :report(report) => @hear_report(report)
+    :report(report) => {
+      @hear_report(report)
+      return @count_present(sender, report.asked_at, now)
+    }
+    :roll_call(called_at) => if @is_settled(now) {
+      return [Message { from: @id, to: sender, body: :present(called_at) }]
+    }
+    :present(called_at) => return @count_present(sender, called_at, now)
     :canvass(began) => if @would_back(sender, now) {
       return [Message { from: @id, to: sender, body: :endorse(began, @ballot.term) }]
     }
     :endorse(began, last_voted) => return @count_backer(sender, began, last_voted, now)
     :ask_vote(term) => return @consider_vote(Ballot { term, candidate: sender }, now)
     :vote(term) => return @count_vote(sender, term, now)
-    :poll(_) | :feed(_) => {}
+    :poll(_, _) | :feed(_) => {}
   }
 
   []
@@ -226,10 +246,17 @@ fn Node.wants_air(self, now: Duration) -> Bool {
   @is_ready and @fresh_report(now) is some(report) and report.air.is_open_to(@id, @station)
 }
 
+fn Node.is_invited(self) -> Bool { @report is some(report) and report.air.invites(@id) }
+
+fn Node.defers_to_studios(self) -> Bool { @id == @station.fallback() and not @is_invited() }
+
+// A voter misses the roll call for a timeout after it votes or restarts. So however quickly it
+// restarts, most of the studios' head start is still to come when its loyalty ends.
+fn Node.is_settled(self, now: Duration) -> Bool { @loyal_until - now <= @station.timeout }
+
 fn Node.may_stand(self, now: Duration) -> Bool {
   open_since = @open_since else return false
-  is_invited = @report is some(report) and report.air.invites(@id)
-  wait = if is_invited { 0s } else { @station.wait_to_stand(@id) }
+  wait = if @is_invited() { 0s } else { @station.wait_to_stand(@id) }
   turn = max(open_since, @yields_until) + wait
   now >= turn and @wants_air(now) and @would_back(@id, now)
 }
@@ -245,7 +272,7 @@ fn Node.would_back(self, candidate: Id, now: Duration) -> Bool {
 // lost.
 fn Node.consider_vote(edit self, asked: Ballot, now: Duration) -> List<Message> {
   // After a split vote, this leaves the next term to the candidate with precedence.
-  if asked.candidate < @id { @yields_until = now + @station.loyalty() }
+  if asked.candidate < @id { @yields_until = now + @station.wait_to_yield(@id) }
 
   if asked.term > @ballot.term and @would_back(asked.candidate, now) {
     @cast(asked, now)
@@ -272,6 +299,23 @@ fn Node.count_backer(
   if began != canvass.began { return [] }
   canvass.backers[voter] = true
   canvass.newest_term = max(canvass.newest_term, last_voted)
+  if @defers_to_studios() { [] } else { @stand_if_backed(now) }
+}
+
+// The fallback player only stands as its roll call is answered, since an endorsement doesn't show
+// whether there was an outage just before it.
+fn Node.count_present(edit self, from: Id, called_at: Duration, now: Duration) -> List<Message> {
+  if not @defers_to_studios() { return [] }
+  @roll_call.hear(from, called_at)
+
+  // If no ready studio has polled the transmitter, one that's just back only needs time to do so.
+  has_ready_studio = @report is some(report) and report.has_ready_studio
+  span = if has_ready_studio { @station.head_start() } else { @station.timeout / 2 }
+  if @roll_call.has_held(span, called_at) { @stand_if_backed(now) } else { [] }
+}
+
+fn Node.stand_if_backed(edit self, now: Duration) -> List<Message> {
+  :canvassing(canvass) = @role else return []
   if not is_majority(canvass.backers) { return [] }
 
   // Any majority has a voter from each term that was won, so this is newer than the transmitter's.

@@ -68,12 +68,12 @@ test "a late report of dead air doesn't replace a newer report" {
 }
 
 // Reports the air to the node and gives it a beat. Returns what it sends to `to`, apart from a
-// poll.
+// poll or a roll call.
 fn Node.beat_during(edit self, air: Air, now: Duration, to: Id = 3) -> List<Body> {
   @hear_air(air, 0, now)
   sent = @step(:beat, now)
   sent
-    .filter(message => message.to == to and message.body is not :poll(_))
+    .filter(message => message.to == to and message.body is not :poll(_, _) | :roll_call(_))
     .map(message => message.body)
 }
 
@@ -102,7 +102,7 @@ fn winning_studio() -> Node {
 test "a node only stands if it's ready, and the transmitter says that the air is open" {
   var unready = Node(0, five_voters), studio = ready_node(0)
   expect unready.beat_during(:dead, 0s).is_empty()
-  expect studio.step(:beat, 0s).map(message => message.body) == [:poll(0s)]
+  expect studio.step(:beat, 0s).map(message => message.body) == [:poll(0s, true)]
   expect studio.beat_during(each(show_by(1, 1), Air.resuming), 1s).is_empty()
   expect studio.beat_during(show_by(fallback_id, 1), 2s) == [:canvass(2s)]
 }
@@ -116,11 +116,24 @@ test "studios stand in order of precedence, and the fallback player last" {
 }
 
 test "a node waits for its turn again after it hears from a candidate with precedence" {
-  var fallback = Node(fallback_id, five_voters)
-  _ = fallback.beat_during(:dead, 0s)
-  _ = fallback.hear(1, :ask_vote(1), 1s)
-  expect fallback.beat_during(:dead, 5.9s).is_empty()
-  expect fallback.beat_during(:dead, 6s) == [:canvass(6s)]
+  (id, turn) = each((2, 3.5s), (fallback_id, 5s))
+  var node = ready_node(id)
+  _ = node.beat_during(:dead, 0s)
+  _ = node.hear(1, :ask_vote(1), 1s)
+  expect node.beat_during(:dead, turn - 1ms).is_empty()
+  expect node.beat_during(:dead, turn) == [:canvass(turn)]
+}
+
+test "a voter misses the roll call for a timeout after it votes or restarts" {
+  var voter = Node(2, five_voters)
+  expect voter.hear(fallback_id, :roll_call(0s), 0s) == [:present(0s)]
+  _ = voter.hear(fallback_id, :ask_vote(1), 0s)
+  expect voter.hear(fallback_id, :roll_call(0.9s), 0.9s).is_empty()
+  expect voter.hear(fallback_id, :roll_call(1s), 1s) == [:present(1s)]
+
+  for input in [Input.crash, :restart] { _ = voter.step(input, 5s) }
+  expect voter.hear(fallback_id, :roll_call(5.9s), 5.9s).is_empty()
+  expect voter.hear(fallback_id, :roll_call(6s), 6s) == [:present(6s)]
 }
 
 test "repeated and old endorsements don't start an election" {

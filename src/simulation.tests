@@ -141,6 +141,22 @@ test "a ready studio goes ahead of the fallback player when a majority comes bac
     == "music 1, news 2"
 }
 
+test "an outage of one beat gives a studio that comes back with it the whole head start" {
+  show = "0s ready music; 5s ready sport; 9s cut sport transmitter; 10s unready music"
+  outage = each("partition fallback", "partition transmitter", "partition news music")
+  for heal_ms in 13_000..=14_200 by 50 {
+    expect shows_in(station_with("{show}; {heal_ms - 100}ms {outage}; {heal_ms}ms heal"))
+      == "music 1, sport 2"
+  }
+}
+
+test "a studio that stands but can't win doesn't keep the air dead for over six timeouts" {
+  // news is endorsed by everyone as the majority comes back, and then hears only the transmitter.
+  outage = "0s delay 50ms 50ms; 0s partition music sport; 0s ready news; 10s heal"
+  deaf = "10.06s cut music news; 10.06s cut sport news; 10.06s cut fallback news"
+  expect shows_in(Scenario { ..station_with("{outage}; {deaf}"), length: 16s }) == "fallback 2"
+}
+
 test "a show that resumes after an outage isn't ended by the fallback player" {
   outage = "10s partition fallback transmitter; 20s heal"
   expect shows_in(station_with("0s ready music; {outage}")) == "music 1, music 1"

@@ -29,7 +29,18 @@ pub fn Station.loyalty(self) -> Duration { @timeout * 2 }
 // How long a node sees the air open before it stands. The studios take turns within one timeout, so
 // that they seldom split the vote, and the fallback player gives them all time to go first.
 pub fn Station.wait_to_stand(self, id: Id) -> Duration {
-  if @is_studio(id) { @timeout / @studios * id } else { @timeout * 3 }
+  if @is_studio(id) { @timeout / @studios * id } else { @head_start() }
+}
+
+// How long the studios have before the fallback player. It covers a voter's loyalty, or a restarted
+// transmitter's wait and then the last studio's turn, with a timeout to spare.
+pub fn Station.head_start(self) -> Duration { @timeout * 3 }
+
+// How long a node puts off its turn after a request for votes from a candidate with precedence. The
+// fallback player's turn is long already, and the candidate may be one that can't win or can't
+// feed.
+pub fn Station.wait_to_yield(self, id: Id) -> Duration {
+  if @is_studio(id) { @loyalty() } else { @timeout }
 }
 
 // `backers` has an item for each voter, so that a repeated message can't count twice.

@@ -1,6 +1,6 @@
 // The transmitter's rules for accepting commands.
 import ./messages { Air, Command, Report }
-import ./station { Term }
+import ./station { Id, Station, Term }
 
 pub type Verdict =
   | accepted
@@ -11,12 +11,13 @@ pub type Verdict =
   | unheard      // The transmitter is down.
 
 pub type Transmitter {
-  timeout: Duration,
+  station: Station,
   // The last command that was accepted. It's saved before it takes effect, and is all that survives
   // a crash.
   pub readonly latest: Command? = none,
   pub readonly air: Air = :dead,
   dead_at: Duration = 0s,
+  ready_until: Duration = 0s,  // A ready studio polled it a timeout before this.
 }
   // The term never goes back, even in a crash.
   claim every method { @term() >= (old self).term() }
@@ -24,7 +25,7 @@ pub type Transmitter {
   // What's on air is the last command that was accepted.
   claim if @air is :playing(show) { @latest == show }
 
-pub fn Transmitter.new(timeout: Duration) -> Transmitter { Transmitter { timeout } }
+pub fn Transmitter.new(station: Station) -> Transmitter { Transmitter { station } }
 
 pub fn Transmitter.term(self) -> Term { @latest?.term else 0 }
 
@@ -58,15 +59,21 @@ pub fn Transmitter.obey(edit self, command: Command, now: Duration) -> Verdict {
   if verdict is :accepted {
     @latest = command
     @air = :playing(command)
-    @dead_at = now + @timeout
+    @dead_at = now + @station.timeout
   }
 
   verdict
 }
 
+pub fn Transmitter.hear_poll(edit self, from: Id, is_ready: Bool, now: Duration) {
+  if @air is :off { return }
+  if is_ready and @station.is_studio(from) { @ready_until = now + @station.timeout }
+}
+
 // Returns the answer to a poll or a command, or none if the transmitter is down.
-pub fn Transmitter.report(self, asked_at: Duration) -> Report? {
-  if @air is :off { none } else { Report { asked_at, term: @term(), air: @air } }
+pub fn Transmitter.report(self, asked_at: Duration, now: Duration) -> Report? {
+  if @air is :off { return none }
+  Report { asked_at, term: @term(), air: @air, has_ready_studio: now < @ready_until }
 }
 
 pub fn Transmitter.beat(edit self, now: Duration) {
@@ -74,7 +81,7 @@ pub fn Transmitter.beat(edit self, now: Duration) {
 }
 
 pub fn Transmitter.crash(edit self) {
-  self = Transmitter { timeout: @timeout, latest: @latest, air: :off }
+  self = Transmitter { station: @station, latest: @latest, air: :off }
 }
 
 // The last source gets a timeout to resume, so that the transmitter's own outage doesn't end a
@@ -82,5 +89,5 @@ pub fn Transmitter.crash(edit self) {
 pub fn Transmitter.restart(edit self, now: Duration) {
   if @air is not :off { return }
   @air = :resuming
-  @dead_at = now + @timeout
+  @dead_at = now + @station.timeout
 }

@@ -1,7 +1,7 @@
 const show = Command { term: 2, source: 1, sent_at: 5s }
 
 fn carrying_show() -> Transmitter {
-  var transmitter = Transmitter(1s)
+  var transmitter = Transmitter(Station { studios: 2 })
   expect transmitter.obey(show, 5s) == :accepted
   transmitter
 }
@@ -28,7 +28,7 @@ test "the air is dead after a timeout, which a repeated command doesn't put off"
   transmitter.beat(5.999s)
   expect transmitter.air == :playing(show)
   transmitter.beat(6s)
-  expect transmitter.report(5.5s) == Report { asked_at: 5.5s, term: 2, air: :dead }
+  expect transmitter.report(5.5s, 6s) == Report { asked_at: 5.5s, term: 2, air: :dead }
   expect transmitter.obey(Command { term: 1, source: 0, sent_at: 7s }, 7s) == :older_term
 }
 
@@ -36,7 +36,7 @@ test "a restarted transmitter still rejects older terms, and waits for its last 
   var transmitter = carrying_show()
   transmitter.crash()
   transmitter.beat(7s)
-  expect transmitter.report(7s) is none
+  expect transmitter.report(7s, 7s) is none
   expect transmitter.obey(Command { ..show, term: 3 }, 7s) == :unheard
 
   transmitter.restart(8s)

@@ -1,0 +1,63 @@
+// Four studios and the fallback player vote, so two studios complete its majority.
+const five_voters = Station { studios: 4 }
+const enough: List<Id> = [0, 1, 5]
+
+// Calls the roll on each of these beats, with the same answers each time.
+fn RollCall.call_on(edit self, first_beat: Int, last_beat: Int, answers: [Id]) {
+  for beat in first_beat..=last_beat {
+    @call(beat * 100ms)
+    for id in answers { @hear(id, beat * 100ms) }
+  }
+}
+
+test "a call is met by the transmitter and a majority, whichever voters are in it" {
+  var roll_call = RollCall(five_voters)
+  roll_call.call_on(0, 14, enough)
+  roll_call.call_on(15, 30, [2, 3, 5])
+  expect not roll_call.has_held(3s, 2.9s)
+  expect roll_call.has_held(3s, 3s)
+}
+
+test "one missed call starts the span again, unless its answers were only late" {
+  too_few: List<Id> = if each(true, false) { [0, 0, 5] } else { [0, 1, 2, 3] }
+  var roll_call = RollCall(five_voters)
+  roll_call.call_on(0, 28, enough)
+  roll_call.call_on(29, 29, too_few)
+  roll_call.call_on(30, 59, enough)
+  expect not roll_call.has_held(3s, 5.9s)
+
+  for id in enough { roll_call.hear(id, 2.9s) }
+  expect roll_call.has_held(3s, 5.9s)
+}
+
+test "missed calls are put down to loss once the transmitter's answers have flickered twice" {
+  (missed, is_loss) = each(
+    ([2, 26, 28, 29], false),  // The last three might only be late.
+    ([2, 3, 6, 7], false),
+    ([2, 6, 7, 12], true),
+    ([2, 3, 5, 12], true),
+  )
+
+  var roll_call = RollCall(five_voters)
+  for beat in 0..=30 {
+    roll_call.call_on(beat, beat, if missed.has(beat) { [] } else { enough })
+  }
+
+  expect roll_call.has_held(3s, 3s) == is_loss
+}
+
+// No call is met, since the machines answer in turn.
+fn RollCall.call_with_loss(edit self, first_beat: Int, last_beat: Int) {
+  for beat in first_beat..=last_beat { @call_on(beat, beat, [enough[beat % 3]]) }
+}
+
+test "on a network that loses messages, an outage of a timeout still starts the span again" {
+  var roll_call = RollCall(five_voters)
+  roll_call.call_with_loss(0, 50)
+  expect roll_call.has_held(3s, 5s)
+
+  roll_call.call_on(51, 59, [])
+  roll_call.call_with_loss(60, 92)
+  expect not roll_call.has_held(3s, 9.1s)
+  expect roll_call.has_held(3s, 9.2s)
+}
