@@ -182,3 +182,24 @@ test "with no studio that can take the air, the fallback player follows in good 
   expect shows_in(scenario) == "music 1, fallback 2"
   expect shows_in(Scenario { ..scenario, length: deadline }) == "music 1, fallback 2"
 }
+
+test "the fallback player doesn't resume ahead of a studio that got ready during an outage" {
+  outage = each(
+    "9s crash sport; 10s partition fallback; 20s heal",
+    "10s partition transmitter; 20s heal",
+    "10s crash transmitter; 20s restart transmitter",
+    "11.9s crash transmitter; 12.1s restart transmitter",
+  )
+  expect shows_in(station_with("12s ready music; {outage}")) == "fallback 1, music 2"
+}
+
+test "with no studio that can take the air, the fallback player resumes in its old term" {
+  (cues, deadline) = each(
+    ("10s crash transmitter; 20s restart transmitter", 20.3s),
+    ("10s partition fallback; 15s crash news; 15s crash music; 20s heal", 20.3s),
+    ("10s partition fallback; 11s crash news; 12s ready music; 20s heal; 20s cut sport music", 26s),
+  )
+  scenario = station_with(cues)
+  expect shows_in(scenario) == "fallback 1, fallback 1"
+  expect shows_in(Scenario { ..scenario, length: deadline }) == "fallback 1, fallback 1"
+}
