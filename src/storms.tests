@@ -253,8 +253,8 @@ test "after any outage, the fallback player doesn't go ahead of a ready studio" 
   fallback = outage.scenario.station.fallback()
   entries = simulation.run(outage.scenario).entries
 
-  // It may stand on answers that were sent before the outage.
-  old_terms = entries.filter_map(entry => {
+  // An election that the outage came too late to stop may put it on air, but only once.
+  var old_terms = entries.filter_map(entry => {
     :voted(voter, ballot) = entry.event else return none
     is_standing = voter == fallback and ballot.candidate == fallback
     if is_standing and entry.at <= outage.begins + quick_delay { ballot.term } else { none }
@@ -263,6 +263,7 @@ test "after any outage, the fallback player doesn't go ahead of a ready studio" 
   for entry in entries {
     :on_air(source, term) = entry.event else continue
     expect source != fallback or old_terms.has(term)
+    old_terms.retain(old_term => old_term != term)
   }
 
   expect changes_in(entries).last() is some((_, some(source))) and source != fallback
