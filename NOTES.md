@@ -1,7 +1,10 @@
 # Notes
 
 ## Open questions about the spec
-There are none.
+- **May a ready studio that can't win delay the fallback player's resuming?** Here it does, by up to
+  five timeouts after an outage between the fallback player and the transmitter, even if the majority
+  never left. The same goes for one that can't hear the transmitter. The transmitter can't tell
+  either from a studio that's about to win, so rule 6 was put ahead of resuming at once.
 
 ## Rules that must always hold
 1. No term ever has two winners, even if a voter crashes and comes back midway through an election.
@@ -27,6 +30,8 @@ There are none.
 - After a handover to the fallback player, any other ready studio takes the air from it.
 - A source that's cut off or whose transmitter restarts resumes in its old term, if nobody replaced
   it. A restarted transmitter waits a timeout for it before it reports dead air.
+- The fallback player's wait to resume starts as it reaches the transmitter, since it needs no
+  majority.
 - A winner that doesn't hear within a timeout that it's on air gives up its term.
 - A restarted voter refuses all but its last candidate for two timeouts.
 - A voter misses the roll call for a timeout after it votes or restarts.

@@ -60,7 +60,9 @@ The studios and the fallback player are the nodes, and each has a vote (src/node
    for two timeouts after that, and refuses anyone to whom it can see that the air isn't open.
 5. The winner sends commands until it hears of a newer term on air.
 6. The transmitter accepts a newer term, or a later command from its current source, and nothing else
-   (src/transmitter.stet). After a timeout without a command, the air is dead.
+   (src/transmitter.stet). After a timeout without a command, the air is dead. The fallback player
+   then has to wait before it resumes in its old term: a fifth of a timeout, or five timeouts if the
+   transmitter hears from a ready studio.
 
 Set the timeout well above a round trip. If every round trip takes longer, nobody is elected.
 
@@ -87,9 +89,22 @@ These depend on timing. They're tested on scripted scenarios, and on random ones
 
 These are tested on a network that loses nothing, with round trips of up to a fifth of a timeout.
 
-- After an outage, the fallback player isn't elected if a ready studio can reach the transmitter and
-  a majority no later than it can.
+- After an outage, the fallback player doesn't go on air if a ready studio can reach the transmitter
+  and a majority no later than it can.
 - With no such studio, it's on air within six timeouts of the majority's return. If the majority
   never left, it only waits its turn.
+
+The fallback player can still go first, and a ready studio then replaces it, in these cases.
+
+- Loss or long delays keep every studio from being elected while the fallback player waits. That's
+  at least three timeouts for an election, and five to resume.
+- Loss, or delays that vary by more than a tenth of a timeout, keep a ready studio's polls from the
+  transmitter as an outage ends, so that it takes the shorter wait.
+- An outage can't be seen: it touches no message, it's one of several so close together that they
+  look like loss, or it lasts under a timeout and begins after the fallback player's last call.
+- It was on air before the outage, and reaches the transmitter well before a majority is back.
+
+Under loss, the fallback player has no fixed time either. At 10% it typically follows a show as soon
+as with none. At 1% or 50%, a ready studio that can't win may put it off for tens of timeouts.
 
 Reading scenarios, the network's rates, the log, and that a seed repeats its log are also only tested.

@@ -142,7 +142,7 @@ pub fn Cluster.step_transmitter(edit self, input: Input, now: Duration) -> Respo
     :set_ready(_) | :hand_over(_) => panic("only a node can have a show")
     :receive(message) => match message.body {
       :poll(asked_at, is_ready) => {
-        @transmitter.hear_poll(message.from, is_ready, now)
+        @transmitter.hear_poll(message.from, asked_at, is_ready, now)
         return Response { outbox: @send_report(message.from, asked_at, now) }
       }
       :feed(command) => {

@@ -253,11 +253,12 @@ test "after any outage, the fallback player doesn't go ahead of a ready studio" 
   fallback = outage.scenario.station.fallback()
   entries = simulation.run(outage.scenario).entries
 
-  // An election that the outage came too late to stop may put it on air, but only once.
+  // An election that the outage came too late to stop may put it on air, but only once. Its last
+  // roll call takes a round trip.
   var old_terms = entries.filter_map(entry => {
     :voted(voter, ballot) = entry.event else return none
     is_standing = voter == fallback and ballot.candidate == fallback
-    if is_standing and entry.at <= outage.begins + quick_delay { ballot.term } else { none }
+    if is_standing and entry.at <= outage.begins + quick_delay * 2 { ballot.term } else { none }
   })
 
   for entry in entries {
