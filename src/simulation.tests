@@ -81,6 +81,15 @@ test "a ready studio that can't win or can't feed doesn't hold up the fallback p
   }
 }
 
+test "lost roll calls don't let such a studio keep the fallback player off the air" {
+  loss = each(1, 10, 33)
+  links = each("cut transmitter news", "cut music news; 0s cut sport news")
+  for seed in 0..5 {
+    scenario = station_with("0s loss {loss}%; 0s ready news; 0s {links}")
+    expect heard_in(Scenario { ..scenario, seed }).starts_with("fallback")
+  }
+}
+
 fn wins_in(scenario: Scenario) -> List<(Id, Term)> {
   run(scenario).entries
     .filter_map(entry => if entry.event is :won(id, term) { (id, term) } else { none })
