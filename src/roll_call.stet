@@ -17,7 +17,6 @@ pub type RollCall {
   calls: List<Call> = [],  // The oldest is first.
   // It's in touch if the last timeout's answers, taken together, would meet a call.
   in_touch_since: Duration = 0s,
-  is_lossy: Bool = false,
 }
 
 pub fn RollCall.new(station: Station) -> RollCall { RollCall { station } }
@@ -25,12 +24,8 @@ pub fn RollCall.new(station: Station) -> RollCall { RollCall { station } }
 pub fn RollCall.call(edit self, now: Duration) {
   @calls.retain(call => now - call.at <= @station.timeout * remembered_timeouts)
 
-  // The calls from here on may still be answered.
-  first_open = @calls.partition_point(call => now - call.at > @station.timeout)
-  @is_lossy = @count_flickers(@calls[..first_open]) >= flickers_that_mean_loss
-
   var answered = Set<Id>()
-  for call in @calls[first_open..] { answered.add_all(call.answered) }
+  for call in @calls[@first_open(now)..] { answered.add_all(call.answered) }
   if not @is_enough(answered) { @in_touch_since = now }
 
   @calls.push(Call { at: now, answered: Set.of([@station.fallback()]) })
@@ -44,14 +39,13 @@ pub fn RollCall.hear(edit self, from: Id, called_at: Duration) {
 // Whether the transmitter and a majority were there for all of the `span` that ends with the call
 // at `until`.
 pub fn RollCall.has_held(self, span: Duration, until: Duration) -> Bool {
-  if @is_lossy and until - @in_touch_since >= span { return true }
   for call in reverse @calls {
     if call.at > until { continue }
-    if not @is_enough(call.answered) { return false }
+    if not @is_enough(call.answered) { break }
     if until - call.at >= span { return true }
   }
 
-  false
+  until - @in_touch_since >= span and @is_lossy(until)
 }
 
 // The transmitter has to answer, but has no vote.
@@ -59,13 +53,19 @@ fn RollCall.is_enough(self, answered: Set<Id>) -> Bool {
   answered.has(@station.transmitter()) and (answered.size - 1) * 2 > @station.voters()
 }
 
-// Counts the calls that the transmitter answered between two that it missed, or the reverse.
-fn RollCall.count_flickers(self, calls: [Call]) -> Int {
-  answers = calls.map(call => call.answered.has(@station.transmitter()))
+// A flicker is a call that the transmitter answered between two that it missed, or the reverse. The
+// last timeout's calls are left out, since they may still be answered.
+fn RollCall.is_lossy(self, now: Duration) -> Bool {
+  closed = @calls[..@first_open(now)]
+  answers = closed.map(call => call.answered.has(@station.transmitter()))
   var flickers = 0
   for last in 2..answers.size {
     if answers[last - 2] == answers[last] and answers[last - 1] != answers[last] { flickers += 1 }
   }
 
-  flickers
+  flickers >= flickers_that_mean_loss
+}
+
+fn RollCall.first_open(self, now: Duration) -> Size {
+  @calls.partition_point(call => now - call.at > @station.timeout)
 }

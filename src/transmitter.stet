@@ -53,12 +53,9 @@ fn Transmitter.holds_back(self, command: Command, now: Duration) -> Bool {
   if @air is :playing(_) or command.source != @station.fallback() { return false }
   comeback = @comeback else return true
   waited = min(command.sent_at - comeback.began, now - @restarted_at)
-  waited
-    < if @may_have_ready_studio(now) {
-      @station.loyalty() + @station.head_start()
-    } else {
-      @station.beat() * 2
-    }
+  time_to_poll = @station.beat() * 2
+  time_to_elect = @station.loyalty() + @station.head_start()
+  waited < if @may_have_ready_studio(now) { time_to_elect } else { time_to_poll }
 }
 
 fn Transmitter.may_have_ready_studio(self, now: Duration) -> Bool {
