@@ -23,7 +23,7 @@
   only the transmitter is replaced.
 - If no ready studio and no fallback player reaches the transmitter, the air stays dead.
 - A studio that becomes ready displaces the fallback player, by an election, but not another studio.
-  One that only becomes ready or reachable during the fallback player's wait doesn't lengthen it.
+  One that only becomes ready or reachable during the fallback player's wait may not go first.
 - Readiness survives a crash, like a switch on the desk, and can be changed while a studio is down.
 - A handover has no time limit. The studio is unready from then on, and `ready` calls the handover
   off, unless the successor's election is already under way. A studio that isn't feeding ignores it.

@@ -11,13 +11,13 @@ commands, and `onair`, a command that plays a scenario on a simulated network an
 The log has each scripted action, vote and win, and ends with a summary. From the first scenario:
 
     10.000s  > partition news
-    10.975s  DEAD AIR since 9.919s
-    11.655s    music stands for term 2
-    11.663s    fallback votes for music in term 2
-    11.672s    music wins term 2
-    11.679s  ON AIR: music (term 2)
+    10.975s  DEAD AIR since 9.906s
+    11.659s    music stands for term 2
+    11.669s    fallback votes for music in term 2
+    11.676s    music wins term 2
+    11.693s  ON AIR: music (term 2)
     15.000s  > heal
-    15.017s    transmitter rejects news: term 1 is older than 2
+    15.019s    transmitter rejects news: term 1 is older than 2
 
 With no file, it reads standard input. It exits with 1 for a mistake in the scenario, 2 for a wrong
 option or a file that can't be read, and 3 if output was lost.
@@ -55,7 +55,8 @@ The studios and the fallback player are the nodes, and each has a vote (src/node
    player, and none for a successor. It then canvasses, and stands for a new term if a majority agrees.
 3. Unless it's the successor, the fallback player also calls the roll as it waits
    (src/roll_call.stet). It only stands once the transmitter and a majority have answered every call
-   for three timeouts, or for half a timeout if the transmitter hears from no ready studio.
+   for three timeouts, or for half a timeout if the transmitter hears from no ready studio. If the
+   answers show that messages are being lost, hearing from them once in each timeout will do.
 4. A voter saves its vote before it sends it, and has one vote in a term. It refuses other candidates
    for two timeouts after that, and refuses anyone to whom it can see that the air isn't open.
 5. The winner sends commands until it hears of a newer term on air.
@@ -92,7 +93,7 @@ These are tested on a network that loses nothing, with round trips of up to a fi
 - After an outage, the fallback player doesn't go on air if a ready studio can reach the transmitter
   and a majority no later than it can.
 - With no such studio, it's on air within six timeouts of the majority's return. If the majority
-  never left, it only waits its turn.
+  never left, it only waits its turn, or to resume, the time in rule 6.
 
 The fallback player can still go first, and a ready studio then replaces it, in these cases.
 
