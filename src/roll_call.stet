@@ -6,8 +6,6 @@
 // run might ever be long enough, so there it only takes being in touch.
 import ./station { Id, Station }
 
-// Loss makes answers come and go from one call to the next, which an outage does once at most.
-const flickers_that_mean_loss = 2
 const remembered_timeouts = 20
 
 data Call { at: Duration, answered: Set<Id> }
@@ -17,6 +15,7 @@ pub type RollCall {
   calls: List<Call> = [],  // The oldest is first.
   // It's in touch if the last timeout's answers, taken together, would meet a call.
   in_touch_since: Duration = 0s,
+  is_lossy: Bool = false,  // This is only looked for while it's in touch.
 }
 
 pub fn RollCall.new(station: Station) -> RollCall { RollCall { station } }
@@ -26,7 +25,9 @@ pub fn RollCall.call(edit self, now: Duration) {
 
   var answered = Set<Id>()
   for call in @calls[@first_open(now)..] { answered.add_all(call.answered) }
-  if not @is_enough(answered) { @in_touch_since = now }
+  is_in_touch = @is_enough(answered)
+  if not is_in_touch { @in_touch_since = now }
+  @is_lossy = is_in_touch and @shows_loss(now)
 
   @calls.push(Call { at: now, answered: Set.of([@station.fallback()]) })
 }
@@ -45,7 +46,7 @@ pub fn RollCall.has_held(self, span: Duration, until: Duration) -> Bool {
     if until - call.at >= span { return true }
   }
 
-  until - @in_touch_since >= span and @is_lossy(until)
+  until - @in_touch_since >= span and @is_lossy
 }
 
 // The transmitter has to answer, but has no vote.
@@ -53,17 +54,32 @@ fn RollCall.is_enough(self, answered: Set<Id>) -> Bool {
   answered.has(@station.transmitter()) and (answered.size - 1) * 2 > @station.voters()
 }
 
-// A flicker is a call that the transmitter answered between two that it missed, or the reverse. The
-// last timeout's calls are left out, since they may still be answered.
-fn RollCall.is_lossy(self, now: Duration) -> Bool {
+// Loss makes answers flicker again and again. One outage does that once at most, though it may
+// catch one machine in one call and another in the next. The last timeout's calls are left out,
+// since they may still be answered.
+fn RollCall.shows_loss(self, now: Duration) -> Bool {
   closed = @calls[..@first_open(now)]
-  answers = closed.map(call => call.answered.has(@station.transmitter()))
-  var flickers = 0
-  for last in 2..answers.size {
-    if answers[last - 2] == answers[last] and answers[last - 1] != answers[last] { flickers += 1 }
+  var first_flicker: Int? = none
+  for middle in 1..closed.size - 1 {
+    if not @is_flicker(closed[middle - 1], closed[middle], closed[middle + 1]) { continue }
+    first = first_flicker else middle
+    if middle - first >= 2 { return true }
+    first_flicker = first
   }
 
-  flickers >= flickers_that_mean_loss
+  false
+}
+
+// A flicker is a call that a machine missed between two that it answered, or for the transmitter,
+// the reverse too. Every machine counts, since a loss that can end a run has to count as loss.
+fn RollCall.is_flicker(self, before: Call, call: Call, after: Call) -> Bool {
+  // The roll isn't called during a show, and voters miss the last calls before one.
+  if after.at - before.at >= @station.beat() * 3 { return false }
+
+  transmitter = @station.transmitter()
+  is_lone_answer = call.answered.has(transmitter)
+    and not (before.answered.has(transmitter) or after.answered.has(transmitter))
+  is_lone_answer or before.answered.any(id => after.answered.has(id) and not call.answered.has(id))
 }
 
 fn RollCall.first_open(self, now: Duration) -> Size {

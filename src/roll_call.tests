@@ -46,6 +46,37 @@ test "missed calls are put down to loss once the transmitter's answers have flic
   expect roll_call.has_held(3s, 3s) == is_loss
 }
 
+test "a studio's lost answers show loss too, but one outage or two longer ones don't" {
+  (missed_by_first, missed_by_second, is_loss) = each(
+    ([3, 9], [28, 29], true),
+    ([3, 28], [5, 29], true),
+    ([3, 28], [3, 29], false),
+    ([3, 28], [4, 29], false),  // One outage can catch them in different calls.
+    ([3, 4], [9, 10], false),
+  )
+
+  var roll_call = RollCall(five_voters)
+  for beat in 0..=30 {
+    answers = enough.filter(
+      id => not (id == 0 and missed_by_first.has(beat) or id == 1 and missed_by_second.has(beat))
+    )
+    roll_call.call_on(beat, beat, answers)
+  }
+
+  expect roll_call.has_held(3s, 3s) == is_loss
+}
+
+test "a call that's missed as one wait ends isn't a flicker in the next" {
+  var roll_call = RollCall(five_voters)
+  roll_call.call_on(0, 4, enough)
+  roll_call.call_on(5, 5, [5])
+  for beat in 100..=140 {
+    roll_call.call_on(beat, beat, if beat == 120 { [5] } else { enough })
+  }
+
+  expect not roll_call.has_held(3s, 14s)
+}
+
 // No call is met, since the machines answer in turn.
 fn RollCall.call_with_loss(edit self, first_beat: Int, last_beat: Int) {
   for beat in first_beat..=last_beat { @call_on(beat, beat, [enough[beat % 3]]) }

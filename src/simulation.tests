@@ -90,6 +90,24 @@ test "lost roll calls don't let such a studio keep the fallback player off the a
   }
 }
 
+test "under light loss, such a studio seldom costs the fallback player over one more wait" {
+  set_time_limit(120s)
+
+  // Only a bare majority hears the roll call, so every lost message misses a call.
+  scenario = station_with(
+    "0s ready news; 5s loss 1%; 5s ready music; 5s cut transmitter music; 10s crash news"
+  )
+  var late = 0
+  for seed in 1..=200 {
+    entries = run(Scenario { ..scenario, seed, length: 22s }).entries
+    on_air = entries.first_where(entry => entry.event is :on_air(3, _))
+    expect on_air is not none
+    if on_air is some(entry) and entry.at > 18.5s { late += 1 }
+  }
+
+  expect late <= 2
+}
+
 fn wins_in(scenario: Scenario) -> List<(Id, Term)> {
   run(scenario).entries
     .filter_map(entry => if entry.event is :won(id, term) { (id, term) } else { none })
@@ -156,6 +174,20 @@ test "an outage of one beat gives a studio that comes back with it the whole hea
   for heal_ms in 13_000..=14_200 by 50 {
     expect shows_in(station_with("{show}; {heal_ms - 100}ms {outage}; {heal_ms}ms heal"))
       == "music 1, sport 2"
+  }
+}
+
+test "a studio that comes back with a second short outage still goes first" {
+  show = "0s ready music; 5s ready sport; 9s cut transmitter sport; 10s unready music"
+  length_ms = each(100, 200, 500)
+  for first_ms in [11_500, 13_500] {
+    first = "{first_ms}ms partition news music; {first_ms + length_ms}ms heal"
+    still_cut = "{first_ms + length_ms}ms cut transmitter sport"
+    for second_ms in first_ms + 600..=first_ms + 2_900 by 230 {
+      second = "{second_ms}ms partition news music; {second_ms + length_ms}ms heal"
+      scenario = station_with("{show}; {first}; {still_cut}; {second}")
+      expect shows_in(Scenario { ..scenario, length: 22s }) == "music 1, sport 2"
+    }
   }
 }
 

@@ -311,3 +311,50 @@ test "if the majority never left, the fallback player only waits its turn" (seed
     else panic("expected a show, dead air and the fallback player")
   expect next == station.fallback() and on_air_at <= dead_at + 3.2s + delay * 7
 }
+
+// The last test adds light loss.
+
+// Cuts off all but a bare majority from the fallback player, so that any lost answer misses a call.
+fn Faults.leave_bare_majority(edit self, station: Station) {
+  for studio in 0..station.studios {
+    fewer = Faults { ..self, cuts: @cuts + [(studio, station.fallback())] }
+    if fewer.lets_through(station.fallback(), station) { self = fewer }
+  }
+}
+
+// Keeps the studio from feeding, from hearing the transmitter, or from winning.
+fn Faults.hobble(edit self, edit rng: Rng, studio: Id, station: Station) {
+  match rng.below(3) {
+    0 => @cuts.push((studio, station.transmitter()))
+    1 => @cuts.push((station.transmitter(), studio))
+    else => for other in 0..station.studios { @cuts.push((other, studio)) }
+  }
+}
+
+test "under light loss, a studio that can't win or feed doesn't keep the air dead" (seed: u64) {
+  var rng = random.new(seed)
+  var scenario = any_station(edit rng, 20s)
+  scenario.station.studios += 2
+  station = scenario.station
+  [source, hobbled] =
+    rng.sample(List.filled_by(station.studios, id => id), 2) else panic("expected two studios")
+
+  var faults = Faults {}
+  faults.hobble(edit rng, hobbled, station)
+  if rng.chance(0.8) { faults.leave_bare_majority(station) }
+  expect faults.lets_through(station.fallback(), station)
+  expect not faults.lets_through(hobbled, station)
+
+  scenario.cue(0s, :ready(source, true))
+  scenario.impose(5s, faults)
+  scenario.cue(5s, :network(:loss(if rng.chance(0.6) { 1 } else { rng.between(2, 10) })))
+  scenario.cue(5s, any_delay(edit rng, quick_delay))
+  scenario.cue(5s, :ready(hobbled, true))
+  scenario.cue(6s + rng.below(1000) * 1ms, :ready(source, false))
+
+  // Two lost answers show loss, so it waits at most twice, and a timeout to be sure of the second.
+  // It waits a third time if one machine's answers are lost twice in a row, as in an outage.
+  changes = changes_in(simulation.run(scenario).entries)
+  expect changes.map(change => change.1) == [source, none, station.fallback()]
+  expect changes[2].0 <= changes[1].0 + 11s
+}
