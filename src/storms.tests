@@ -2,12 +2,14 @@
 import random { Rng }
 import ./network { Delay }
 import ./scenario { Action, Cue, Scenario }
-import ./simulation { Entry }
+import ./node { Ballot }
+import ./simulation { Entry, Event }
 import ./station { Id, Station, Term }
 import ./logbook
 
 const storm_length = 40s
 const longest_delay = 3s
+const quick_delay = 100ms
 
 fn Scenario.cue(edit self, at: Duration, action: Action) {
   @cues.push(Cue { at, action, text: "{action}" })
@@ -89,20 +91,144 @@ test "in any storm, each term has one winner, and only the newest is on air" (se
   }
 }
 
-// An election that began before a show did may still end it. That election's last sight of open air
-// is good for a timeout, its winner tries for another, and each is checked once a beat.
-const settling_time = 2.2s + longest_delay
+// Returns the latest that a message can arrive, if it's sent by `time`.
+fn Scenario.last_arrival(self, time: Duration) -> Duration {
+  var longest = 20ms, latest = 0s  // This is the default delay.
+  for cue in @cues {
+    :network(:delay(delay)) = cue.action else continue
+    if cue.at > time { break }
+    latest = max(latest, cue.at + longest)
+    longest = delay.longest
+  }
+
+  max(latest, time + longest)
+}
+
+// Returns the latest that an election can take the air, if the air was last open to it at `time`.
+// That sight of it is good for a timeout and a beat, and the winner tries for another timeout.
+fn Scenario.settled_by(self, time: Duration) -> Duration { @last_arrival(time + 2.1s) }
+
+// A handover that a feeding studio was given. It ends when it's called off or replaced, or the
+// studio stops feeding.
+data Offer { source: Id, term: Term, successor: Id, began: Duration, ended: Duration? = none }
+
+fn offers_in(scenario: Scenario, entries: [Entry]) -> List<Offer> {
+  var offers = List<Offer>(), feeding = Map<Id, Term>(), cues_done = 0
+  for entry in entries {
+    match entry.event {
+      :won(id, term) => feeding[id] = term
+      :stopped_feeding(id, _) => {
+        _ = feeding.swap_remove(id)
+        end_offers(edit offers, id, entry.at)
+      }
+      :cue(_) => {
+        action = scenario.cues[cues_done].action
+        cues_done += 1
+        if action is :ready(id, _) | :handover(id, _) { end_offers(edit offers, id, entry.at) }
+        if action is :handover(source, successor) and feeding.get(source) is some(term) {
+          offers.push(Offer { source, term, successor, began: entry.at })
+        }
+      }
+      else => {}
+    }
+  }
+
+  offers
+}
+
+fn end_offers(edit offers: List<Offer>, source: Id, at: Duration) {
+  for edit offer in offers {
+    if offer.source == source { offer.ended = offer.ended else at }
+  }
+}
+
+// Returns the last time that the transmitter can have shown the offer. It shows a command until
+// the next, or for a timeout and a beat.
+fn Offer.shown_until(self, scenario: Scenario) -> Duration {
+  if @ended is some(ended) { scenario.last_arrival(ended) + 1.1s } else { scenario.length }
+}
+
+// Whoever ends a studio's show has to have stood within a timeout of the air being open to it:
+// before the show began, or during a handover to it.
+fn expect_no_cut_ins(scenario: Scenario) {
+  entries = simulation.run(scenario).entries
+  offers = offers_in(scenario, entries)
+  spans = logbook.timeline(entries, scenario.length)
+  for index in 1..spans.size {
+    show = spans[index - 1]
+    (some((source, term)), some((next, next_term))) = (show.show, spans[index].show) else continue
+    if source == scenario.station.fallback() { continue }
+
+    var open_until = show.from
+    for offer in offers {
+      if (offer.source, offer.term, offer.successor) == (source, term, next)
+          and offer.began < show.to {
+        open_until = max(open_until, offer.shown_until(scenario))
+      }
+    }
+
+    own_vote = Event.voted(next, Ballot { term: next_term, candidate: next })
+    expect entries.any(entry => entry.event == own_vote and entry.at <= open_until + 1s)
+    expect show.to <= scenario.settled_by(open_until)
+  }
+}
 
 test "in any storm, nobody cuts into a studio's show once it has settled" (seed: u64) {
   var rng = random.new(seed)
-  scenario = any_storm(edit rng, storm_length)
-  changes = changes_in(simulation.run(scenario).entries)
-  for index in 1..changes.size {
-    (began, some(source)) = changes[index - 1] else continue
-    (ended, some(next)) = changes[index] else continue
-    was_invited = scenario.cues.any(cue => cue.at < ended and cue.action == :handover(source, next))
-    expect source == scenario.station.fallback() or was_invited or ended - began <= settling_time
+  expect_no_cut_ins(any_storm(edit rng, storm_length))
+}
+
+// A storm seldom leaves an election half done as a show resumes, which is when a cut-in can happen.
+test "a studio whose election an outage held up doesn't cut in later" (seed: u64) {
+  var rng = random.new(seed)
+  var scenario = any_station(edit rng, 15s)
+  scenario.station.studios += 2
+  transmitter = scenario.station.transmitter()
+  [source, rival] = rng.sample(List.filled_by(scenario.station.studios, id => id), 2)
+    else panic("expected two studios")
+
+  scenario.cue(0s, any_delay(edit rng, quick_delay))
+  scenario.cue(0s, :ready(source, true))
+  scenario.cue(4s, :ready(rival, true))
+  scenario.cue(5s, :network(:partition([source])))
+
+  // The source gets the transmitter back, the rival gets the other voters, and then all is well.
+  var at = 6s + rng.below(1200) * 1ms
+  scenario.cue(at, :network(:heal))
+  scenario.cue(at, :network(:partition([source, transmitter])))
+  if rng.chance(0.5) {
+    scenario.cue(at, :network(:partition([rival])))
+    at += rng.below(2000) * 1ms
+    scenario.cue(at, :network(:heal))
+    scenario.cue(at, :network(:partition([source, transmitter])))
   }
+
+  scenario.cue(at + rng.below(3000) * 1ms, :network(:heal))
+  expect_no_cut_ins(scenario)
+}
+
+// A storm seldom hands over from the studio that's on air, or calls that off.
+test "nobody cuts in on a handover that was ignored, called off or replaced" (seed: u64) {
+  var rng = random.new(seed)
+  var scenario = any_station(edit rng, 20s)
+  scenario.station.studios += 2
+  [source, successor, other] = rng.sample(List.filled_by(scenario.station.studios, id => id), 3)
+    else panic("expected three studios")
+
+  scenario.cue(0s, :network(:loss(rng.below(11))))
+  scenario.cue(0s, :network(:repeat(rng.below(101))))
+  scenario.cue(0s, any_delay(edit rng, 300ms))
+  scenario.cue(rng.below(2) * 1s, :ready(source, true))
+  offered_at = 1s + rng.below(4000) * 1ms
+  scenario.cue(offered_at, :handover(source, successor))
+
+  ended_at = offered_at + rng.below(2000) * 1ms
+  scenario.cue(
+    ended_at,
+    if rng.chance(0.6) { :ready(source, true) } else { :handover(source, other) },
+  )
+  scenario.cue(ended_at + rng.below(8000) * 1ms, :ready(successor, true))
+  expect_no_cut_ins(scenario)
 }
 
 test "after any storm, a majority that can talk puts its best source on air to stay" (seed: u64) {
@@ -206,8 +332,6 @@ fn Scenario.impose(edit self, at: Duration, faults: Faults) {
     @cue(at, if faults.down.has(id) { :crash(id) } else { :restart(id) })
   }
 }
-
-const quick_delay = 100ms
 
 // The outage keeps the fallback player from the transmitter or a majority, from `begins` until
 // `ends`. `has_studio` says whether a ready studio can reach both from then on, as it can.
