@@ -3,7 +3,7 @@
 import ./messages { Message }
 import ./node { Ballot, Input, Node }
 import ./station { Id, Station, Term }
-import ./transmitter { Transmitter, Verdict }
+import ./transmitter { Response, Transmitter }
 
 data Vote { voter: Id, ballot: Ballot }
 
@@ -84,6 +84,16 @@ spec fn win_of(node: Node) -> [Ballot] {
   if node.winning_term() is some(term) { [Ballot { term, candidate: node.id }] } else { [] }
 }
 
+spec fn transmitter_after(
+  before: Transmitter,
+  input: Input,
+  now: Duration,
+) -> (Transmitter, Response) {
+  var transmitter = before
+  response = transmitter.step(input, now)
+  (transmitter, response)
+}
+
 pub fn Cluster.new(station: Station) -> Cluster {
   claim result.station == station
 
@@ -123,44 +133,21 @@ pub fn Cluster.step_node(edit self, id: Id, input: Input, now: Duration) -> List
   outbox
 }
 
-// `verdict` is there if the input was a command.
-pub data Response { outbox: List<Message> = [], verdict: Verdict? = none }
-
 pub fn Cluster.step_transmitter(edit self, input: Input, now: Duration) -> Response {
   proved require if input is :receive(message) { @sent.has(message) }
   claim @sent == old @sent + result.outbox and @station == old @station
-  claim @wins == old @wins
+  claim @wins == old @wins and identical(@nodes, old @nodes)
+
+  // The transmitter does take the step, so all that's claimed of its steps holds here.
+  claim identical((@transmitter, result), transmitter_after(old @transmitter, input, now))
 
   // No input, not even a crash, lets an older term back on air.
   claim @transmitter.term() >= (old @transmitter).term()
   claim if @transmitter.air is :playing(show) { show.term == @transmitter.term() }
 
-  match input {
-    :beat => @transmitter.beat(now)
-    :crash => @transmitter.crash()
-    :restart => @transmitter.restart(now)
-    :set_ready(_) | :hand_over(_) => panic("only a node can have a show")
-    :receive(message) => match message.body {
-      :poll(asked_at, is_ready) => {
-        @transmitter.hear_poll(message.from, asked_at, is_ready, now)
-        return Response { outbox: @send_report(message.from, asked_at, now) }
-      }
-      :feed(command) => {
-        verdict = @transmitter.obey(command, now)
-        return Response { outbox: @send_report(message.from, command.sent_at, now), verdict }
-      }
-      else => {}
-    }
-  }
-
-  Response {}
-}
-
-fn Cluster.send_report(edit self, to: Id, asked_at: Duration, now: Duration) -> List<Message> {
-  report = @transmitter.report(asked_at, now) else return []
-  answer = Message { from: @station.transmitter(), to, body: :report(report) }
-  @sent = proof_only(@sent + [answer])
-  [answer]
+  response = @transmitter.step(input, now)
+  @sent = proof_only(@sent + response.outbox)
+  response
 }
 
 // Two majorities share a voter, and that voter has only one vote in the term.

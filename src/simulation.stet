@@ -1,10 +1,11 @@
 // Plays a scenario on a cluster and a network, in simulated time, and records what happens.
-import ./cluster { Cluster, Response }
+import ./cluster { Cluster }
 import ./messages { Air, Command, Message }
 import ./network { Network, Traffic }
 import ./node { Ballot, Input }
 import ./scenario { Cue, Scenario }
 import ./station { Id, Term }
+import ./transmitter { Response }
 
 pub type Event =
   | cue(Text)

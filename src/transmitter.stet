@@ -1,5 +1,6 @@
 // The transmitter's rules for accepting commands.
-import ./messages { Air, Command, Report }
+import ./messages { Air, Command, Message, Report }
+import ./node { Input }
 import ./station { Id, Station, Term }
 
 pub type Verdict =
@@ -29,12 +30,126 @@ pub type Transmitter {
   // The term never goes back, even in a crash.
   claim every method { @term() >= (old self).term() }
 
+  claim every method { @station == old @station }
+
   // What's on air is the last command that was accepted.
   claim if @air is :playing(show) { @latest == show }
 
 pub fn Transmitter.new(station: Station) -> Transmitter { Transmitter { station } }
 
 pub fn Transmitter.term(self) -> Term { @latest?.term else 0 }
+
+// `verdict` is there if the input was a command.
+pub data Response { outbox: List<Message> = [], verdict: Verdict? = none }
+
+pub fn Transmitter.step(edit self, input: Input, now: Duration) -> Response {
+  // A running transmitter accepts any newer term, and each later command of its current source,
+  // unless that's the fallback player and its wait isn't over.
+  claim if input is :receive(message) and message.body is :feed(command) and old @air != :off {
+    if command.term > (old self).term()
+        or ((old self).is_next_command(command) and (old self).has_no_wait(command, now)) {
+      result.verdict == :accepted and @air == :playing(command)
+    }
+  }
+
+  // The fallback player's wait begins with its first poll, and later ones keep it going. Only a
+  // crash, a command that's accepted or a timeout with no poll makes it begin again.
+  claim if input is :receive(message)
+      and message.body is :poll(asked_at, _)
+      and message.from >= @station.studios
+      and (old @air) is :resuming | :dead {
+    @comeback is some(comeback)
+      and comeback.began == ((old @comeback)?.began else asked_at)
+      and comeback.lapses_at == now + @station.timeout
+  } else if @comeback != old @comeback {
+    @comeback is none
+      and old @comeback is some(before)
+      and (input is :crash or result.verdict == :accepted or now >= before.lapses_at)
+  }
+
+  // A restart waits a timeout for the last source. Nothing but a crash changes when it was.
+  claim if input is :restart and old @air == :off {
+    @air == :resuming and @restarted_at == now and @dead_at == now + @station.timeout
+  } else {
+    input is :crash or @restarted_at == old @restarted_at
+  }
+
+  // Only a command that's accepted is saved or put on air.
+  claim if result.verdict == :accepted {
+    input is :receive(message)
+      and message.body is :feed(command)
+      and (@latest == command and @air == :playing(command))
+      and @dead_at == now + @station.timeout
+  } else {
+    @latest == old @latest
+  }
+
+  // Otherwise the air only changes with a crash, a restart, or the first beat that finds it dead.
+  claim match input {
+    :crash => @air == :off
+    :restart if old @air == :off => true
+    :beat if old @air != :off and now >= old @dead_at => @air == :dead
+    else => result.verdict == :accepted or (@air == old @air and @dead_at == old @dead_at)
+  }
+
+  // A running transmitter answers each poll and command with what's on air, and sends nothing else.
+  claim if @air != :off and input is :receive(message) and time_asked(message) is some(time) {
+    result.outbox is [answer]
+      and answer.to == message.from
+      and answer.body is :report(report)
+      and (report.asked_at, report.term, report.air) == (time, @term(), @air)
+  } else {
+    result.outbox.is_empty()
+  }
+
+  match input {
+    :beat => @beat(now)
+    :crash => @crash()
+    :restart => @restart(now)
+    :set_ready(_) | :hand_over(_) => panic("only a node can have a show")
+    :receive(message) => match message.body {
+      :poll(asked_at, is_ready) => {
+        @hear_poll(message.from, asked_at, is_ready, now)
+        return Response { outbox: @answer(message.from, asked_at, now) }
+      }
+      :feed(command) => {
+        verdict = @obey(command, now)
+        return Response { outbox: @answer(message.from, command.sent_at, now), verdict }
+      }
+      else => {}
+    }
+  }
+
+  Response {}
+}
+
+spec fn Transmitter.is_next_command(self, command: Command) -> Bool {
+  @latest is some(latest)
+    and (command.term, command.source) == (latest.term, latest.source)
+    and command.sent_at > latest.sent_at
+}
+
+// Only the fallback player waits, only to resume, and for five timeouts at most.
+spec fn Transmitter.has_no_wait(self, command: Command, now: Duration) -> Bool {
+  if command.source != @station.studios or @air is :playing(_) { return true }
+  @comeback is some(comeback)
+    and command.sent_at - comeback.began >= @station.timeout * 5
+    and now - @restarted_at >= @station.timeout * 5
+}
+
+// Returns when a poll or a command was sent, or none for any other message.
+spec fn time_asked(message: Message) -> Duration? {
+  match message.body {
+    :poll(asked_at, _) => asked_at
+    :feed(command) => command.sent_at
+    else => none
+  }
+}
+
+fn Transmitter.answer(self, to: Id, asked_at: Duration, now: Duration) -> List<Message> {
+  report = @report(asked_at, now) else return []
+  [Message { from: @station.transmitter(), to, body: :report(report) }]
+}
 
 fn Transmitter.judge(self, command: Command, now: Duration) -> Verdict {
   if @air is :off { return :unheard }
@@ -62,7 +177,7 @@ fn Transmitter.may_have_ready_studio(self, now: Duration) -> Bool {
   now < @ready_until or (@comeback is some(comeback) and comeback.had_ready_studio)
 }
 
-pub fn Transmitter.obey(edit self, command: Command, now: Duration) -> Verdict {
+fn Transmitter.obey(edit self, command: Command, now: Duration) -> Verdict {
   // An older term is always rejected, and a running transmitter always accepts a newer one.
   claim if command.term < (old self).term() { result != :accepted }
   claim if command.term > (old self).term() and old @air != :off { result == :accepted }
@@ -95,13 +210,7 @@ pub fn Transmitter.obey(edit self, command: Command, now: Duration) -> Verdict {
   verdict
 }
 
-pub fn Transmitter.hear_poll(
-  edit self,
-  from: Id,
-  asked_at: Duration,
-  is_ready: Bool,
-  now: Duration,
-) {
+fn Transmitter.hear_poll(edit self, from: Id, asked_at: Duration, is_ready: Bool, now: Duration) {
   if @air is :off { return }
   lapses_at = now + @station.timeout
   if @station.is_studio(from) {
@@ -116,23 +225,23 @@ pub fn Transmitter.hear_poll(
 }
 
 // Returns the answer to a poll or a command, or none if the transmitter is down.
-pub fn Transmitter.report(self, asked_at: Duration, now: Duration) -> Report? {
+fn Transmitter.report(self, asked_at: Duration, now: Duration) -> Report? {
   if @air is :off { return none }
   Report { asked_at, term: @term(), air: @air, has_ready_studio: now < @ready_until }
 }
 
-pub fn Transmitter.beat(edit self, now: Duration) {
+fn Transmitter.beat(edit self, now: Duration) {
   if @air is not :off and now >= @dead_at { @air = :dead }
   if @comeback is some(comeback) and now >= comeback.lapses_at { @comeback = none }
 }
 
-pub fn Transmitter.crash(edit self) {
+fn Transmitter.crash(edit self) {
   self = Transmitter { station: @station, latest: @latest, air: :off }
 }
 
 // The last source gets a timeout to resume, so that the transmitter's own outage doesn't end a
 // show.
-pub fn Transmitter.restart(edit self, now: Duration) {
+fn Transmitter.restart(edit self, now: Duration) {
   if @air is not :off { return }
   @air = :resuming
   @restarted_at = now
