@@ -5,7 +5,7 @@ import ./scenario { Action, Cue, Scenario }
 import ./node { Ballot }
 import ./simulation { Entry, Event }
 import ./station { Id, Station, Term }
-import ./logbook
+import ./logbook { Span }
 
 const storm_length = 40s
 const longest_delay = 3s
@@ -148,12 +148,13 @@ fn Offer.shown_until(self, scenario: Scenario) -> Duration {
   if @ended is some(ended) { scenario.last_arrival(ended) + 1.1s } else { scenario.length }
 }
 
-// Whoever ends a studio's show has to have stood within a timeout of the air being open to it:
-// before the show began, or during a handover to it.
-fn expect_no_cut_ins(scenario: Scenario) {
+// Returns the studios' shows that were cut into. Whoever ends one has to have stood within a
+// timeout of the air being open to it: before the show began, or during a handover to it.
+fn shows_cut_short(scenario: Scenario) -> List<Span> {
   entries = simulation.run(scenario).entries
   offers = offers_in(scenario, entries)
   spans = logbook.timeline(entries, scenario.length)
+  var cut_short = List<Span>()
   for index in 1..spans.size {
     show = spans[index - 1]
     (some((source, term)), some((next, next_term))) = (show.show, spans[index].show) else continue
@@ -168,14 +169,16 @@ fn expect_no_cut_ins(scenario: Scenario) {
     }
 
     own_vote = Event.voted(next, Ballot { term: next_term, candidate: next })
-    expect entries.any(entry => entry.event == own_vote and entry.at <= open_until + 1s)
-    expect show.to <= scenario.settled_by(open_until)
+    stood_in_time = entries.any(entry => entry.event == own_vote and entry.at <= open_until + 1s)
+    if not stood_in_time or show.to > scenario.settled_by(open_until) { cut_short.push(show) }
   }
+
+  cut_short
 }
 
 test "in any storm, nobody cuts into a studio's show once it has settled" (seed: u64) {
   var rng = random.new(seed)
-  expect_no_cut_ins(any_storm(edit rng, storm_length))
+  expect shows_cut_short(any_storm(edit rng, storm_length)) == []
 }
 
 // A storm seldom leaves an election half done as a show resumes, which is when a cut-in can happen.
@@ -204,7 +207,7 @@ test "a studio whose election an outage held up doesn't cut in later" (seed: u64
   }
 
   scenario.cue(at + rng.below(3000) * 1ms, :network(:heal))
-  expect_no_cut_ins(scenario)
+  expect shows_cut_short(scenario) == []
 }
 
 // A storm seldom hands over from the studio that's on air, or calls that off.
@@ -228,7 +231,7 @@ test "nobody cuts in on a handover that was ignored, called off or replaced" (se
     if rng.chance(0.6) { :ready(source, true) } else { :handover(source, other) },
   )
   scenario.cue(ended_at + rng.below(8000) * 1ms, :ready(successor, true))
-  expect_no_cut_ins(scenario)
+  expect shows_cut_short(scenario) == []
 }
 
 test "after any storm, a majority that can talk puts its best source on air to stay" (seed: u64) {
