@@ -84,6 +84,12 @@ spec fn win_of(node: Node) -> [Ballot] {
   if node.winning_term() is some(term) { [Ballot { term, candidate: node.id }] } else { [] }
 }
 
+spec fn nodes_after(before: [Node], id: Id, input: Input, now: Duration) -> ([Node], [Message]) {
+  var node = before[id]
+  outbox = node.step(input, now)
+  (before.with_item_at(id, node), outbox)
+}
+
 spec fn transmitter_after(
   before: Transmitter,
   input: Input,
@@ -108,6 +114,9 @@ pub fn Cluster.step_node(edit self, id: Id, input: Input, now: Duration) -> List
   claim @sent == old @sent + result and @station == old @station
   claim (old @wins).is_prefix_of(@wins)
   claim identical(@transmitter, old @transmitter)
+
+  // The node does take the step, so all that's claimed of its steps holds here.
+  claim identical((@nodes, result), nodes_after(old @nodes, id, input, now))
 
   outbox = @nodes[id].step(input, now)
   @sent = proof_only(@sent + outbox)

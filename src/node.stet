@@ -7,6 +7,8 @@
 // anyone's vote. The winner feeds the transmitter until it hears that a newer term has replaced it.
 //
 // The fallback player also needs its roll call to show that the studios have had their chance.
+part node_rules
+
 import ./messages { Body, Command, Message, Report }
 import ./roll_call { RollCall }
 import ./station { Id, Station, Term, is_majority }
@@ -104,6 +106,9 @@ pub fn Node.step(edit self, input: Input, now: Duration) -> List<Message> {
         or (input is :receive(message) and message.from == voter and message.body == :vote(term))
     }
   }
+
+  // It does vote, and what stops it doesn't last.
+  claim Step { before: old self, input, now, after: self, sent: result }.does_a_voters_part()
 
   match input {
     :beat => if @role is not :down { return @beat(now) }
