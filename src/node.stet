@@ -110,6 +110,9 @@ pub fn Node.step(edit self, input: Input, now: Duration) -> List<Message> {
   // It does vote, and what stops it doesn't last.
   claim Step { before: old self, input, now, after: self, sent: result }.does_a_voters_part()
 
+  // It only stands for air that's open to it, and then it does stand, win and feed.
+  claim Step { before: old self, input, now, after: self, sent: result }.does_a_candidates_part()
+
   match input {
     :beat => if @role is not :down { return @beat(now) }
     :receive(message) => if @role is not :down { return @receive(message, now) }
@@ -196,8 +199,17 @@ fn Node.requests(self, now: Duration) -> List<Message> {
 }
 
 fn Node.ask_the_rest(self, backers: [Bool], body: Body) -> List<Message> {
+  claim every message in result { message.from == @id and message.body == body }
+  claim every voter, has_answered in backers {
+    has_answered or any message in result { message.to == voter and message.body == body }
+  }
+
   var requests = List<Message>()
   for voter, has_answered in backers {
+    invariant every asked in 0..voter {
+      backers[asked] or any message in requests { message.to == asked and message.body == body }
+    }
+
     if not has_answered { requests.push(Message { from: @id, to: voter, body }) }
   }
 

@@ -15,6 +15,16 @@ spec fn Step.does_a_voters_part(self) -> Bool {
     and @is_only_down_after_a_crash()
 }
 
+spec fn Step.does_a_candidates_part(self) -> Bool {
+  @polls_on_every_beat()
+    and @keeps_its_turn()
+    and @canvasses_in_its_turn()
+    and @stands_with_a_majority()
+    and @only_stands_for_open_air()
+    and @wins_with_a_majority()
+    and @feeds_until_it_has_cause_to_stop()
+}
+
 // Returns the message that the node was given, unless it was down.
 spec fn Step.heard(self) -> Message? {
   if @before.role is not :down and @input is :receive(message) { message } else { none }
@@ -81,4 +91,136 @@ spec fn Step.keeps_the_newest_report(self) -> Bool {
 
 spec fn Step.is_only_down_after_a_crash(self) -> Bool {
   (@after.role is :down) == (@input is :crash or (@before.role is :down and @input is not :restart))
+}
+
+spec fn Step.is_beat(self) -> Bool { @input is :beat and @before.role is not :down }
+
+spec fn Step.sends(self, to: Int, body: Body) -> Bool {
+  any message in @sent { message.to == to and message.body == body }
+}
+
+spec fn Step.asks_every_other_voter(self, body: Body) -> Bool {
+  every voter in 0..@before.station.studios + 1 { voter == @before.id or @sends(voter, body) }
+}
+
+spec fn Step.polls_on_every_beat(self) -> Bool {
+  not @is_beat() or @sends(@before.station.studios + 1, :poll(@now, @before.is_ready))
+}
+
+spec fn Node.could_go_on(self, now: Duration) -> Bool {
+  @is_ready and @is_in_touch(now) and @saw_room_for(@id)
+}
+
+// Its wait runs from the first beat on which it could go on. Only an earlier candidate's request
+// for votes puts it off, and by two timeouts at most.
+spec fn Step.keeps_its_turn(self) -> Bool {
+  if @input is :crash {
+    return @after.open_since is none and @after.yields_until == 0s
+  }
+
+  open_since: Duration? = if not @is_beat() {
+    @before.open_since
+  } else if @before.could_go_on(@now) {
+    @before.open_since else @now
+  } else {
+    none
+  }
+
+  may_yield =
+    @heard() is some(request) and request.body is :ask_vote(_) and request.from < @before.id
+  @after.open_since == open_since
+    and (@after.yields_until == @before.yields_until
+      or (may_yield and @after.yields_until <= @now + @before.station.timeout * 2))
+}
+
+// Every studio's turn comes within a timeout. The fallback player's also depends on its roll call.
+spec fn Node.is_studio_past_its_turn(self, now: Duration) -> Bool {
+  @id < @station.studios
+    and @open_since is some(since)
+    and now >= max(since, @yields_until) + @station.timeout
+    and @could_go_on(now)
+    and not @objects_to(@id, now)
+}
+
+spec fn Step.canvasses_in_its_turn(self) -> Bool {
+  if not (@is_beat() and @before.role is :listening and @before.is_studio_past_its_turn(@now)) {
+    return true
+  }
+
+  @after.role is :canvassing(canvass)
+    and canvass.began == @now
+    and @asks_every_other_voter(:canvass(@now))
+}
+
+// A studio counts each endorsement, and with over half, stands for a term that none has voted in.
+spec fn Step.stands_with_a_majority(self) -> Bool {
+  :canvassing(canvass) = @before.role else return true
+  message = @heard() else return true
+  :endorse(began, last_voted) = message.body else return true
+  if began != canvass.began or message.from >= canvass.backers.size { return true }
+  if not @before.is_studio_past_its_turn(@now) { return true }
+
+  backers = canvass.backers.with_item_at(message.from, true)
+  newest_term = max(canvass.newest_term, last_voted)
+  if backers.count(backs => backs) * 2 > backers.size {
+    @after.role is :standing(election)
+      and election.term > newest_term
+      and @asks_every_other_voter(:ask_vote(election.term))
+  } else {
+    @after.role is :canvassing(counted)
+      and counted.began == began
+      and counted.backers == backers
+      and counted.newest_term == newest_term
+  }
+}
+
+// So a studio that's back from an outage has to hear from the transmitter before it can stand.
+spec fn Step.only_stands_for_open_air(self) -> Bool {
+  :standing(election) = @after.role else return true
+  if @before.role is :standing(earlier) and earlier.term == election.term { return true }
+  @after.could_go_on(@now)
+}
+
+// A candidate counts each vote for its term, and feeds as soon as it has over half of them.
+spec fn Step.wins_with_a_majority(self) -> Bool {
+  :standing(election) = @before.role else return true
+  message = @heard() else return true
+  if message.body != :vote(election.term) or message.from >= election.votes.size { return true }
+
+  votes = election.votes.with_item_at(message.from, true)
+  if votes.count(has_voted => has_voted) * 2 > votes.size {
+    @after.role is :feeding(tenure)
+      and tenure.give_up_at == @now + @before.station.timeout
+      and @sends_command(election.term)
+  } else {
+    @after.role is :standing(counted) and counted.term == election.term and counted.votes == votes
+  }
+}
+
+spec fn Step.sends_command(self, term: Term) -> Bool {
+  any message in @sent {
+    message.to == @before.station.studios + 1
+      and message.body is :feed(command)
+      and (command.term, command.sent_at) == (term, @now)
+  }
+}
+
+// A winner sends a command on every beat. It only stops for a crash, the end of its show, news of a
+// newer term, or a timeout without hearing that it's on air.
+spec fn Step.feeds_until_it_has_cause_to_stop(self) -> Bool {
+  :feeding(tenure) = @before.role else return true
+  term = tenure.won.term
+  news: Term? = match @input {
+    :receive(Message { body: :report(report), .. }) if @after.report == report => report.term
+    else => none
+  }
+
+  has_cause = @input is :crash | :set_ready(false)
+    or (news is some(newest) and newest > term)
+    or (@input is :beat and tenure.give_up_at is some(deadline) and @now >= deadline)
+  :feeding(kept) = @after.role else return has_cause
+  not has_cause
+    and kept.won.term == term
+    and kept.give_up_at == (if news == term { none } else { tenure.give_up_at })
+    and (@input is not :beat or @sends_command(term))
 }
