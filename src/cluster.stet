@@ -1,11 +1,14 @@
 // All of a station's machines, with the proof that their rules hold together. The network isn't
 // here: a caller may deliver any message that was ever sent, at any time, as often as it likes.
-import ./messages { Message }
+import ./messages { Air, Message }
 import ./node { Ballot, Input, Node }
 import ./station { Id, Station, Term }
 import ./transmitter { Response, Transmitter }
 
 data Vote { voter: Id, ballot: Ballot }
+
+// What the transmitter was carrying just after one of its steps.
+pub data Sample { at: Duration, air: Air }
 
 pub type Cluster {
   pub readonly station: Station,
@@ -15,6 +18,8 @@ pub type Cluster {
   pub readonly sent: ProofOnly<List<Message>> = proof_only([]),
   votes: ProofOnly<List<Vote>> = proof_only([]),
   wins: ProofOnly<List<Ballot>> = proof_only([]),
+  // This has a sample for each command that's accepted, and each step that leaves nothing playing.
+  pub readonly carried: ProofOnly<List<Sample>> = proof_only([Sample { at: 0s, air: :dead }]),
 }
   claim @nodes.size == @station.studios + 1
   claim every id, node in @nodes { node.id == id and node.station == @station }
@@ -102,6 +107,7 @@ spec fn transmitter_after(
 
 pub fn Cluster.new(station: Station) -> Cluster {
   claim result.station == station
+  claim result.transmitter.air == :dead and result.carried == [Sample { at: 0s, air: :dead }]
 
   nodes = List.filled_by(station.voters(), id => Node(id, station))
   Cluster { station, nodes, transmitter: Transmitter(station) }
@@ -113,7 +119,7 @@ pub fn Cluster.step_node(edit self, id: Id, input: Input, now: Duration) -> List
   proved require if input is :receive(message) { message.to == id and @sent.has(message) }
   claim @sent == old @sent + result and @station == old @station
   claim (old @wins).is_prefix_of(@wins)
-  claim identical(@transmitter, old @transmitter)
+  claim identical(@transmitter, old @transmitter) and @carried == old @carried
 
   // The node does take the step, so all that's claimed of its steps holds here.
   claim identical((@nodes, result), nodes_after(old @nodes, id, input, now))
@@ -154,8 +160,19 @@ pub fn Cluster.step_transmitter(edit self, input: Input, now: Duration) -> Respo
   claim @transmitter.term() >= (old @transmitter).term()
   claim if @transmitter.air is :playing(show) { show.term == @transmitter.term() }
 
+  // The samples miss nothing, since a step that isn't sampled leaves the air as it was.
+  claim if result.verdict == :accepted or @transmitter.air is not :playing(_) {
+    @carried == old @carried + [Sample { at: now, air: @transmitter.air }]
+  } else {
+    @carried == old @carried and @transmitter.air == old @transmitter.air
+  }
+
   response = @transmitter.step(input, now)
   @sent = proof_only(@sent + response.outbox)
+  if response.verdict is some(:accepted) or @transmitter.air is not :playing(_) {
+    @carried = proof_only(@carried + [Sample { at: now, air: @transmitter.air }])
+  }
+
   response
 }
 

@@ -1,7 +1,7 @@
 // Turns a recording into the text that the engineer reads.
 import unicode
+import ./recording { Entry, Event, Recording }
 import ./scenario { Scenario }
-import ./simulation { Entry, Event, Recording }
 import ./station { Id, Term }
 
 // A stretch of time with one source and term on air, or with dead air if `show` is none.

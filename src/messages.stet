@@ -44,3 +44,8 @@ pub fn Air.is_open_to(self, candidate: Id, station: Station) -> Bool {
 pub fn Air.invites(self, candidate: Id) -> Bool {
   self is :playing(show) and show.successor == candidate
 }
+
+// The source and term that are on air, if any.
+pub spec fn Air.show(self) -> (Id, Term)? {
+  if self is :playing(command) { (command.source, command.term) } else { none }
+}

@@ -1,25 +1,11 @@
 // Plays a scenario on a cluster and a network, in simulated time, and records what happens.
-import ./cluster { Cluster }
-import ./messages { Air, Command, Message }
-import ./network { Network, Traffic }
+import ./cluster { Cluster, Sample }
+import ./messages { Air, Message }
+import ./network { Network }
 import ./node { Ballot, Input }
+import ./recording { Entry, Event, Recording, changes_in, is_true_to, last_show, last_time }
 import ./scenario { Cue, Scenario }
 import ./station { Id, Term }
-import ./transmitter { Response }
-
-pub type Event =
-  | cue(Text)
-  | voted(voter: Id, Ballot)  // A node stands by voting for itself.
-  | won(Id, Term)
-  | stopped_feeding(Id, Term)
-  | nothing_to_hand_over(Id)
-  | on_air(Id, Term)
-  | dead_air(since: Duration)  // The transmitter takes a timeout to notice that its source is gone.
-  | rejected(Command, newer_term: Term)  // This is only recorded once for each old term.
-
-pub data Entry { at: Duration, event: Event }
-
-pub data Recording { entries: List<Entry>, traffic: Traffic }
 
 type Simulation {
   cluster: Cluster,
@@ -31,6 +17,12 @@ type Simulation {
 }
   // This is all that the cluster's proof asks of a network.
   claim @network.only_carries(@cluster.sent)
+
+  // After every step, the log is true to all that the transmitter has carried.
+  claim is_true_to(changes_in(@entries), @cluster.carried)
+  claim last_show(@cluster.carried) == @cluster.transmitter.air.show()
+  claim last_time(@cluster.carried) <= @now
+  claim if @cluster.transmitter.air is :playing(_) { @last_fed == last_time(@cluster.carried) }
 
 pub fn run(scenario: Scenario) -> Recording {
   station = scenario.station
@@ -52,17 +44,26 @@ pub fn run(scenario: Scenario) -> Recording {
       beats_done += 1
     } else {
       simulation.advance_to(scenario.length)
-      return Recording { entries: simulation.entries, traffic: simulation.network.traffic }
+      traffic = simulation.network.traffic
+      return Recording(simulation.entries, scenario.length, traffic, simulation.cluster.carried)
     }
   }
 }
 
 // Delivers the messages that arrive before `time`.
 fn Simulation.advance_to(edit self, time: Duration) {
+  claim @now == time
+
   while @network.next_before(time) is some(packet) {
-    @now = packet.arrives
+    @set_time(packet.arrives)
     @act(packet.message.to, :receive(packet.message))
   }
+
+  @set_time(time)
+}
+
+fn Simulation.set_time(edit self, time: Duration) {
+  require time >= @now
 
   @now = time
 }
@@ -88,10 +89,7 @@ fn Simulation.act(edit self, machine: Id, input: Input) {
   }
 
   if machine == @cluster.station.transmitter() {
-    air = @cluster.transmitter.air
-    response = @cluster.step_transmitter(input, @now)
-    @send(response.outbox)
-    @record_transmitter(air, input, response)
+    @step_transmitter(input)
   } else {
     ballot = @cluster.nodes[machine].ballot
     term = @cluster.nodes[machine].winning_term()
@@ -116,8 +114,26 @@ fn Simulation.record_node(edit self, id: Id, ballot_before: Ballot, term_before:
   if term is some(begun) { @record(:won(id, begun)) }
 }
 
-fn Simulation.record_transmitter(edit self, air_before: Air, input: Input, response: Response) {
+fn Simulation.step_transmitter(edit self, input: Input) {
+  proved require if input is :receive(message) { @cluster.sent.has(message) }
+
+  spec changes = changes_in(@entries)
+  spec carried = @cluster.carried
+  air_before = @cluster.transmitter.air
+  response = @cluster.step_transmitter(input, @now)
   if response.verdict is some(:accepted) { @last_fed = @now }
+  if air_event(air_before, @cluster.transmitter.air, @last_fed, @now) is some(event) {
+    @entries.push(Entry { at: @now, event })
+  }
+
+  // The log has gained just what this step calls for. Without this fact, the proof is slow.
+  spec sample = Sample { at: @now, air: @cluster.transmitter.air }
+  prove changes_in(@entries)
+    == changes
+      + if @cluster.carried == carried { [] } else { recording.changes_for(sample, carried) }
+  proof recording.stays_true(changes, carried, sample)
+
+  @send(response.outbox)
   if response.verdict is some(:older_term)
       and input is :receive(message)
       and message.body is :feed(command) {
@@ -125,14 +141,20 @@ fn Simulation.record_transmitter(edit self, air_before: Air, input: Input, respo
       @record(:rejected(command, @cluster.transmitter.term()))
     }
   }
+}
 
-  match (air_before, @cluster.transmitter.air) {
-    (:playing(before), :playing(show)) if before.term == show.term => {}
-    (_, :playing(show)) => @record(:on_air(show.source, show.term))
-    (:playing(_), :off) => @record(:dead_air(@now))
-    (:playing(_), _) => @record(:dead_air(@last_fed))
-    else => {}
+fn air_event(before: Air, after: Air, last_fed: Duration, now: Duration) -> Event? {
+  match (before, after) {
+    (:playing(earlier), :playing(show)) if earlier.term == show.term => none
+    (_, :playing(show)) => :on_air(show.source, show.term)
+    (:playing(_), :off) => :dead_air(now)
+    (:playing(_), _) => :dead_air(last_fed)
+    else => none
   }
 }
 
-fn Simulation.record(edit self, event: Event) { @entries.push(Entry { at: @now, event }) }
+fn Simulation.record(edit self, event: Event) {
+  proved require event is not :on_air(_, _) | :dead_air(_)
+
+  @entries.push(Entry { at: @now, event })
+}

@@ -3,7 +3,8 @@ import random { Rng }
 import ./network { Delay }
 import ./scenario { Action, Cue, Scenario }
 import ./node { Ballot }
-import ./simulation { Entry, Event }
+import ./recording { Entry, Event }
+import ./simulation
 import ./station { Id, Station, Term }
 import ./logbook { Span }
 
