@@ -1,16 +1,54 @@
 // Turns a recording into the text that the engineer reads.
 import unicode
-import ./recording { Entry, Event, Recording }
+import ./recording { Change, Entry, Event, Recording, changes_in, marks }
 import ./scenario { Scenario }
 import ./station { Id, Term }
 
 // A stretch of time with one source and term on air, or with dead air if `show` is none.
 pub data Span { from: Duration, to: Duration, show: (Id, Term)? }
 
-// Returns spans that cover the whole run, in order.
-pub fn timeline(entries: [Entry], length: Duration) -> List<Span> {
+// Returns the rows of "Who was on air".
+pub fn summary(recording: Recording) -> List<Span> {
+  // They cover the whole run, in order, with no gap or overlap.
+  claim result.size >= 1 and result[0].from == 0s and result[result.size - 1].to == recording.length
+  claim every span in result { span.from <= span.to }
+  claim every next in 1..result.size {
+    result[next - 1].to == result[next].from and result[next - 1].show != result[next].show
+  }
+
+  // Every command that was accepted is in a span of its source and term. Whenever the transmitter
+  // found nothing playing, that's in a span of dead air.
+  claim every sample in recording.carried {
+    any span in result {
+      span.from <= sample.at <= span.to and span.show == sample.air.show()
+    }
+  }
+
+  // It begins with dead air, and each later span begins with something that did happen.
+  claim result[0].show is none
+  claim every next in 1..result.size {
+    any sample in recording.carried {
+      sample.at == result[next].from and marks(sample, result[next - 1].show, result[next].show)
+    }
+  }
+
+  timeline(recording.entries, recording.length)
+}
+
+spec fn is_laid_out(spans: [Span], changes: [Change], length: Duration) -> Bool {
+  spans.size == changes.size and every at, span in spans {
+    (span.from, span.show) == (changes[at].from, changes[at].show)
+      and span.to == if at + 1 < changes.size { changes[at + 1].from } else { length }
+  }
+}
+
+fn timeline(entries: [Entry], length: Duration) -> List<Span> {
+  claim is_laid_out(result, changes_in(entries), length)
+
   var spans = List<Span>(), current = Span { from: 0s, to: length, show: none }
-  for entry in entries {
+  for done, entry in entries {
+    invariant is_laid_out(spans + [current], changes_in(entries[..done]), length)
+
     next = match entry.event {
       :on_air(source, term) => Span { from: entry.at, to: length, show: (source, term) }
       :dead_air(since) => Span { from: since, to: length, show: none }
@@ -27,7 +65,7 @@ pub fn timeline(entries: [Entry], length: Duration) -> List<Span> {
 pub fn write(scenario: Scenario, recording: Recording) -> Text {
   names = scenario.names
   events = recording.entries.map(entry => entry_row(entry, names))
-  spans = timeline(recording.entries, scenario.length).map(span => span_row(span, names))
+  spans = summary(recording).map(span => span_row(span, names))
   traffic = recording.traffic
 
   var text = unicode.format_table(events, [:right])

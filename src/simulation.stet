@@ -25,6 +25,8 @@ type Simulation {
   claim if @cluster.transmitter.air is :playing(_) { @last_fed == last_time(@cluster.carried) }
 
 pub fn run(scenario: Scenario) -> Recording {
+  claim result.length == scenario.length
+
   station = scenario.station
   var simulation = Simulation { cluster: Cluster(station), network: Network(scenario.seed) }
   var cues_done = 0, beats_done = 0

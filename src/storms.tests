@@ -152,9 +152,10 @@ fn Offer.shown_until(self, scenario: Scenario) -> Duration {
 // Returns the studios' shows that were cut into. Whoever ends one has to have stood within a
 // timeout of the air being open to it: before the show began, or during a handover to it.
 fn shows_cut_short(scenario: Scenario) -> List<Span> {
-  entries = simulation.run(scenario).entries
+  played = simulation.run(scenario)
+  entries = played.entries
   offers = offers_in(scenario, entries)
-  spans = logbook.timeline(entries, scenario.length)
+  spans = logbook.summary(played)
   var cut_short = List<Span>()
   for index in 1..spans.size {
     show = spans[index - 1]
@@ -402,7 +403,7 @@ test "after any outage, a studio that can't win or feed doesn't keep the air dea
   var rng = random.new(seed)
   var outage = any_outage(edit rng)
   while outage.has_studio { outage = any_outage(edit rng) }
-  spans = logbook.timeline(simulation.run(outage.scenario).entries, outage.scenario.length)
+  spans = logbook.summary(simulation.run(outage.scenario))
 
   // A studio may be on air instead: one that still feeds in its old term, which takes no majority,
   // or for a timeout, one that can feed the transmitter but has just stopped hearing from it.
