@@ -1,5 +1,6 @@
 // Plays random scenarios, and checks the rules in NOTES.md against their logs.
 import random { Rng }
+import time
 import ./network { Delay }
 import ./scenario { Action, Cue, Scenario }
 import ./node { Ballot }
@@ -90,6 +91,64 @@ test "in any storm, each term has one winner, and only the newest is on air" (se
       else => {}
     }
   }
+}
+
+// Reads a printed time, which is cut to whole milliseconds.
+fn read_ms(word: Str) -> Int? { time.parse_duration(word)?.ms() }
+
+// Reads "m2 (term 3)" or "dead air".
+fn read_show(words: [Str]) -> (Id, Term)? {
+  if words is ["dead", "air"] { return none }
+  [name, "(term", term] = words else panic("expected a source and its term")
+  (
+    name.trim_prefix("m").to_int() else panic("expected a name"),
+    term.trim_suffix(")").to_int() else panic("expected a term"),
+  )
+}
+
+// The proofs stop at the entries and the spans.
+test "in any storm, the printed log and summary read back as what was recorded" (seed: u64) {
+  var rng = random.new(seed)
+  var scenario = any_storm(edit rng, storm_length)
+  scenario.names = List.filled_by(scenario.station.machines(), id => "m{id}")
+  played = simulation.run(scenario)
+  text = logbook.write(scenario, played)
+  (log, some(rest)) = text.cut_text("\nWho was on air\n") else panic("expected a summary")
+
+  var changes = List<(Int?, (Id, Term)?)>()
+  expect log.lines().size == played.entries.size
+  for index, line in log.lines() {
+    words = line.words().list()
+    expect read_ms(words[0]) == played.entries[index].at.ms()
+    if words is [at, "ON", "AIR:", ..] { changes.push((read_ms(at), read_show(words[3..]))) }
+    if words is [_, "DEAD", "AIR", "since", since] { changes.push((read_ms(since), none)) }
+  }
+
+  spans = logbook.summary(played)
+  expect changes == spans[1..].map(span => (some(span.from.ms()), span.show))
+
+  rows = rest.cut_text("\nMessages: ").0.lines()
+  expect rows.size == spans.size
+  for index, span in spans {
+    words = rows[index].words().list()
+    expect read_ms(words[0]) == span.from.ms() and read_ms(words[2]) == span.to.ms()
+    expect read_show(words[3..]) == span.show
+  }
+}
+
+// The proofs don't say that the transmitter gets its beats, so one that slept could hide dead air.
+test "in any storm, dead air is logged at a crash, or within a beat of a timeout" (seed: u64) {
+  var rng = random.new(seed)
+  scenario = any_storm(edit rng, storm_length)
+  crashes = scenario.cues.filter(cue => cue.action == :crash(scenario.station.transmitter()))
+  expect simulation.run(scenario).entries.all(entry => {
+    :dead_air(since) = entry.event else return true
+    if since == entry.at {
+      crashes.any(cue => cue.at == since)
+    } else {
+      1s <= entry.at - since <= 1.1s
+    }
+  })
 }
 
 // Returns the latest that a message can arrive, if it's sent by `time`.
