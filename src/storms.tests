@@ -295,6 +295,44 @@ test "nobody cuts in on a handover that was ignored, called off or replaced" (se
   expect shows_cut_short(scenario) == []
 }
 
+// Returns the storm with every time multiplied by `factor`. Each delay is fixed at its longest,
+// since a seed draws other times from a wider range.
+fn Scenario.slowed(self, factor: Int) -> Scenario {
+  // A beat of this timeout divides evenly among up to nine machines.
+  station = Station { ..@station, timeout: 1.008s * factor }
+  var slow = Scenario { ..self, station, length: @length * factor, cues: [] }
+  for cue in [Cue { at: 0s, action: fixed_delay(10ms), text: "" }] + @cues {
+    action = if cue.action is :network(:delay(delay)) {
+      fixed_delay(delay.longest * factor)
+    } else {
+      cue.action
+    }
+
+    slow.cue(cue.at * factor, action)
+  }
+
+  slow
+}
+
+fn fixed_delay(delay: Duration) -> Action {
+  :network(:delay(Delay { shortest: delay, longest: delay }))
+}
+
+// The other tests of timing all use the default timeout.
+test "any storm plays the same way with a longer timeout, if all else is as much slower" (
+  seed: u64,
+) {
+  var rng = random.new(seed)
+  storm = any_storm(edit rng, storm_length)
+  factor = rng.between(2, 60)
+  usual = simulation.run(storm.slowed(1))
+  slow = simulation.run(storm.slowed(factor))
+
+  expect slow.traffic == usual.traffic
+  expect logbook.summary(slow) == logbook.summary(usual)
+    .map(span => Span { ..span, from: span.from * factor, to: span.to * factor })
+}
+
 test "after any storm, a majority that can talk puts its best source on air to stay" (seed: u64) {
   var rng = random.new(seed)
   var scenario = any_storm(edit rng, storm_length + 30s)
