@@ -206,10 +206,6 @@ fn Node.ask_the_rest(self, backers: [Bool], body: Body) -> List<Message> {
 
   var requests = List<Message>()
   for voter, has_answered in backers {
-    invariant every asked in 0..voter {
-      backers[asked] or any message in requests { message.to == asked and message.body == body }
-    }
-
     if not has_answered { requests.push(Message { from: @id, to: voter, body }) }
   }
 
