@@ -107,6 +107,8 @@ spec fn transmitter_after(
 
 pub fn Cluster.new(station: Station) -> Cluster {
   claim result.station == station
+  claim every id, node in result.nodes { identical(node, Node(id, station)) }
+  claim identical(result.transmitter, Transmitter(station))
   claim result.transmitter.air == :dead and result.carried == [Sample { at: 0s, air: :dead }]
 
   nodes = List.filled_by(station.voters(), id => Node(id, station))

@@ -10,13 +10,15 @@ spec data Step { before: Node, input: Input, now: Duration, after: Node, sent: L
 spec fn Step.does_a_voters_part(self) -> Bool {
   @votes_unless_it_objects()
     and @endorses_unless_it_objects()
+    and @only_votes_when_asked_or_standing()
     and @lets_loyalty_run_out()
     and @keeps_the_newest_report()
     and @is_only_down_after_a_crash()
 }
 
 spec fn Step.does_a_candidates_part(self) -> Bool {
-  @polls_on_every_beat()
+  @stays_ready_until_it_is_told()
+    and @polls_on_every_beat()
     and @keeps_its_turn()
     and @canvasses_in_its_turn()
     and @stands_with_a_majority()
@@ -67,6 +69,16 @@ spec fn Step.endorses_unless_it_objects(self) -> Bool {
   @only_answers(request, :endorse(began, @before.ballot.term))
 }
 
+spec fn Step.only_votes_when_asked_or_standing(self) -> Bool {
+  ballot = @after.ballot
+  ballot == @before.ballot
+    or (@heard() is some(request)
+      and request.from == ballot.candidate
+      and request.body == :ask_vote(ballot.term))
+    or (@after.role is :standing(election)
+      and ballot == Ballot { term: election.term, candidate: @after.id })
+}
+
 // Loyalty ends two timeouts after a new vote or a restart, and nothing else renews it.
 spec fn Step.lets_loyalty_run_out(self) -> Bool {
   if @input is :crash { return @after.loyal_until == 0s }
@@ -101,6 +113,14 @@ spec fn Step.sends(self, to: Int, body: Body) -> Bool {
 
 spec fn Step.asks_every_other_voter(self, body: Body) -> Bool {
   every voter in 0..@before.station.studios + 1 { voter == @before.id or @sends(voter, body) }
+}
+
+spec fn Step.stays_ready_until_it_is_told(self) -> Bool {
+  @after.is_ready == match @input {
+    :set_ready(is_ready) => is_ready
+    :hand_over(_) if @before.role is :feeding(_) => false
+    else => @before.is_ready
+  }
 }
 
 spec fn Step.polls_on_every_beat(self) -> Bool {

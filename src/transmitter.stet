@@ -35,7 +35,11 @@ pub type Transmitter {
   // What's on air is the last command that was accepted.
   claim if @air is :playing(show) { @latest == show }
 
-pub fn Transmitter.new(station: Station) -> Transmitter { Transmitter { station } }
+pub fn Transmitter.new(station: Station) -> Transmitter {
+  claim result.latest is none and result.comeback is none and result.restarted_at == 0s
+
+  Transmitter { station }
+}
 
 pub fn Transmitter.term(self) -> Term { @latest?.term else 0 }
 
