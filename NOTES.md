@@ -5,6 +5,10 @@
   five timeouts after an outage between the fallback player and the transmitter, even if the majority
   never left. The same goes for one that can't hear the transmitter. The transmitter can't tell
   either from a studio that's about to win, so rule 6 was put ahead of resuming at once.
+- **May one lost message start the fallback player's wait again?** Here it does, since it can't be
+  told from an outage of one beat that a ready studio comes back with. So under light loss, a ready
+  studio that can't win may cost about four more timeouts of dead air, and rarely more. Forgiving
+  the first loss would save most of that, but break rule 6 after the shortest outages.
 
 ## Rules that must always hold
 1. No term ever has two winners, even if a voter crashes and comes back midway through an election.
@@ -34,6 +38,8 @@
   majority.
 - A winner that doesn't hear within a timeout that it's on air gives up its term.
 - A restarted voter refuses all but its last candidate for two timeouts.
+- The roll call takes it as loss when a single answer, from any machine, goes missing twice in twenty
+  timeouts, at least two calls apart. So outages of one beat each can look like loss too.
 - A voter misses the roll call for a timeout after it votes or restarts.
 - A studio that hears a request for votes from an earlier studio waits two timeouts, and then its
   turn again, before it stands. The fallback player does so for any studio, but waits one timeout.

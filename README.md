@@ -76,17 +76,49 @@ that no message is forged or altered, which is proved of the simulated network.
 - No term ever has two winners, and no node votes for two candidates in a term.
 - Whatever the transmitter carries was voted for by a majority in that term.
 - Once the transmitter has accepted a term, it rejects every command from an older one, even after
-  its own restart. While it's running, it always accepts a newer one.
+  its own restart.
+
+Each machine also does its part, one input at a time (src/transmitter.stet, src/node_rules.stet).
+That these steps add up to a takeover is only tested, and so is the fallback player's path to
+standing, with its roll call.
+
+- A running transmitter accepts any newer term, and each later command of its current source. The
+  one exception is the fallback player's wait to resume. That's over in five timeouts, if one of its
+  polls arrives in each timeout and the transmitter stays up.
+- A running transmitter answers each poll and command with what's on air. A show stays on air until
+  another is accepted, the transmitter crashes, or a beat finds no command for a timeout.
+- A running node endorses a candidate, and votes for it in a newer term, unless it voted for another
+  or restarted within two timeouts, or has heard within one that the air isn't open to it.
+- A ready studio that still finds the air open after its turn canvasses, unless it's loyal to
+  another. It stands when a majority endorses it, and any candidate wins when a majority votes for it.
+- No node stands unless it's ready, and has heard within a timeout that the air is open to it.
+- A winner sends a command on every beat until it crashes, is made unready, hears of a newer term, or
+  goes its first timeout without hearing that it's on air.
+
+The log's ON AIR and DEAD AIR entries, and the rows of "Who was on air", are true to what the
+transmitter carried (src/recording.stet, src/logbook.stet).
+
+- The rows cover the run in order, with no gap or overlap. Each after the first has its entry.
+- Every accepted command is in a row of its source and term, and every time that the transmitter
+  found nothing playing is in a row of dead air.
+- A show's row begins with a command of its own that was accepted. It ends with the next show's
+  first command, its own last, the transmitter's crash or the end of the run.
+
+That proof stops before the entries and rows are turned into text. It relies on simulated time never
+running backwards, which is checked at run time. No proof says that the program can't panic.
 
 ## What's only tested
 
-These depend on timing. They're tested on scripted scenarios, and on random ones of up to eight studios.
+These depend on timing. They're tested on scripted scenarios, and on random ones of up to nine studios.
 
 - When the source disappears and a majority can still talk, a replacement takes over.
 - A ready studio follows it, and not the fallback player.
-- Nobody cuts into a studio's show. An election that was already under way as the show began can
-  still end it, within 2.2 timeouts plus the longest delay.
+- Nobody cuts into a studio's show. A node that found the air open just before the show began can
+  still end it, within 2.1 timeouts plus the delay at that time. A successor has as long from when
+  the transmitter last showed its handover, so one that was ignored or called off gives it no more.
 - A handover leaves no dead air.
+- Dead air is noticed within 1.1 timeouts of the last command.
+- Every wait scales with the timeout.
 
 These are tested on a network that loses nothing, with round trips of up to a fifth of a timeout.
 
@@ -105,7 +137,11 @@ The fallback player can still go first, and a ready studio then replaces it, in 
   look like loss, or it lasts under a timeout and begins after the fallback player's last call.
 - It was on air before the outage, and reaches the transmitter well before a majority is back.
 
-Under loss, the fallback player has no fixed time either. At 10% it typically follows a show as soon
-as with none. At 1% or 50%, a ready studio that can't win may put it off for tens of timeouts.
+Under loss, the fallback player has no fixed time, since a lost answer to its roll call starts its
+wait again until a second one shows loss. From 1% to 10%, with a ready studio that can't win or can't
+feed, it's tested to be on air within eleven timeouts of dead air being noticed, where it takes just
+over three with no loss. At 1%, which is the slowest of those rates, 99 runs in 100 take under 7.6.
+At 50%, such a studio may put it off for tens of timeouts.
 
-Reading scenarios, the network's rates, the log, and that a seed repeats its log are also only tested.
+These are also only tested: reading scenarios, the network's rates, the printed text, the log's other
+entries, and that a seed repeats its log.
