@@ -213,6 +213,19 @@ test "a show that resumes after an outage isn't ended by the fallback player" {
   expect shows_in(two_studios) == "news 1, news 1"
 }
 
+test "a winner that's back from an outage doesn't cut into a show that resumed meanwhile" {
+  outage = "0s delay 10ms 10ms; 0s ready music; 10s partition music"
+  rival = each(
+    "5s ready news; 11.135s heal; 11.135s partition news; 12s heal",
+    "14.195s heal; 14.195s partition fallback; 15s heal",
+    // Its one command arrives twenty seconds after it crashed.
+    "5s ready news; 11.135s delay 20s 20s; 11.145s delay 10ms 10ms; 11.145s crash news; 11.145s heal",
+  )
+  scenario = station_with("{outage}; {rival}")
+  expect shows_in(scenario) == "music 1, music 1"
+  expect wins_in(scenario).size == 2
+}
+
 test "with no studio that can take the air, the fallback player follows in good time" {
   (cues, deadline) = each(
     ("9s crash sport; 20s restart sport", 26s),
