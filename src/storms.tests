@@ -3,7 +3,6 @@ import random { Rng }
 import time
 import ./network { Delay }
 import ./scenario { Action, Cue, Scenario }
-import ./node { Ballot }
 import ./recording { Entry, Event }
 import ./simulation
 import ./station { Id, Station, Term }
@@ -164,10 +163,6 @@ fn Scenario.last_arrival(self, time: Duration) -> Duration {
   max(latest, time + longest)
 }
 
-// Returns the latest that an election can take the air, if the air was last open to it at `time`.
-// That sight of it is good for a timeout and a beat, and the winner tries for another timeout.
-fn Scenario.settled_by(self, time: Duration) -> Duration { @last_arrival(time + 2.1s) }
-
 // A handover that a feeding studio was given. It ends when it's called off or replaced, or the
 // studio stops feeding.
 data Offer { source: Id, term: Term, successor: Id, began: Duration, ended: Duration? = none }
@@ -208,36 +203,29 @@ fn Offer.shown_until(self, scenario: Scenario) -> Duration {
   if @ended is some(ended) { scenario.last_arrival(ended) + 1.1s } else { scenario.length }
 }
 
-// Returns the studios' shows that were cut into. Whoever ends one has to have stood within a
-// timeout of the air being open to it: before the show began, or during a handover to it.
+// Returns the studios' shows that another source ended, other than during a handover to it.
 fn shows_cut_short(scenario: Scenario) -> List<Span> {
   played = simulation.run(scenario)
-  entries = played.entries
-  offers = offers_in(scenario, entries)
+  offers = offers_in(scenario, played.entries)
   spans = logbook.summary(played)
   var cut_short = List<Span>()
   for index in 1..spans.size {
     show = spans[index - 1]
-    (some((source, term)), some((next, next_term))) = (show.show, spans[index].show) else continue
-    if source == scenario.station.fallback() { continue }
+    (some((source, term)), some((next, _))) = (show.show, spans[index].show) else continue
+    if source == scenario.station.fallback() or next == source { continue }
 
-    var open_until = show.from
-    for offer in offers {
-      if (offer.source, offer.term, offer.successor) == (source, term, next)
-          and offer.began < show.to {
-        open_until = max(open_until, offer.shown_until(scenario))
-      }
-    }
+    was_invited = offers.any(offer => {
+      (offer.source, offer.term, offer.successor) == (source, term, next)
+        and offer.began < show.to <= offer.shown_until(scenario)
+    })
 
-    own_vote = Event.voted(next, Ballot { term: next_term, candidate: next })
-    stood_in_time = entries.any(entry => entry.event == own_vote and entry.at <= open_until + 1s)
-    if not stood_in_time or show.to > scenario.settled_by(open_until) { cut_short.push(show) }
+    if not was_invited { cut_short.push(show) }
   }
 
   cut_short
 }
 
-test "in any storm, nobody cuts into a studio's show once it has settled" (seed: u64) {
+test "in any storm, nobody cuts into a studio's show" (seed: u64) {
   var rng = random.new(seed)
   expect shows_cut_short(any_storm(edit rng, storm_length)) == []
 }

@@ -47,6 +47,11 @@ pub fn Transmitter.term(self) -> Term { @latest?.term else 0 }
 pub data Response { outbox: List<Message> = [], verdict: Verdict? = none }
 
 pub fn Transmitter.step(edit self, input: Input, now: Duration) -> Response {
+  // Nobody cuts into a studio's show. Only the successor that it names can take the air from it.
+  claim if old @air is :playing(show) and @air is :playing(next) {
+    show.source == @station.studios or next.source == show.source or show.successor == next.source
+  }
+
   // A running transmitter accepts any newer term, and each later command of its current source,
   // unless that's the fallback player and its wait isn't over.
   claim if input is :receive(message) and message.body is :feed(command) and old @air != :off {
