@@ -30,7 +30,8 @@
   One that only becomes ready or reachable during the fallback player's wait may not go first.
 - Readiness survives a crash, like a switch on the desk, and can be changed while a studio is down.
 - A handover has no time limit. The studio is unready from then on, and `ready` calls the handover
-  off, unless the successor's election is already under way. A studio that isn't feeding ignores it.
+  off, if the transmitter hears of that before the successor is on air.
+  A studio that isn't feeding ignores it.
 - After a handover to the fallback player, any other ready studio takes the air from it.
 - A source that's cut off or whose transmitter restarts resumes in its old term, if nobody replaced
   it. A restarted transmitter waits a timeout for it before it reports dead air.
@@ -45,7 +46,7 @@
   turn again, before it stands. The fallback player does so for any studio, but waits one timeout.
 - Dead air is logged when the transmitter notices it, and counted from the last accepted command.
   A gap that's shorter than a timeout isn't logged.
-- Only the first rejected command of each old term is logged, and repeated commands aren't.
+- Only the first rejected command of each term is logged, and repeated commands aren't.
 - Actions at the same time happen in the order written. One at or after `length` is a mistake.
   Crashing a machine that's down, or restarting one that's running, does nothing.
 - A change to the network doesn't affect messages that are already on their way.

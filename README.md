@@ -60,10 +60,10 @@ The studios and the fallback player are the nodes, and each has a vote (src/node
 4. A voter saves its vote before it sends it, and has one vote in a term. It refuses other candidates
    for two timeouts after that, and refuses anyone to whom it can see that the air isn't open.
 5. The winner sends commands until it hears of a newer term on air.
-6. The transmitter accepts a newer term, or a later command from its current source, and nothing else
-   (src/transmitter.stet). After a timeout without a command, the air is dead. The fallback player
-   then has to wait before it resumes in its old term: a fifth of a timeout, or five timeouts if the
-   transmitter hears from a ready studio.
+6. The transmitter accepts a later command from its current source, or a newer term, unless that
+   would cut into another studio's show (src/transmitter.stet). After a timeout without a command,
+   the air is dead. The fallback player then has to wait before it resumes in its old term: a fifth
+   of a timeout, or five timeouts if the transmitter hears from a ready studio.
 
 Set the timeout well above a round trip. If every round trip takes longer, nobody is elected.
 
@@ -77,14 +77,16 @@ that no message is forged or altered, which is proved of the simulated network.
 - Whatever the transmitter carries was voted for by a majority in that term.
 - Once the transmitter has accepted a term, it rejects every command from an older one, even after
   its own restart.
+- While a studio is on air, no other source can take the air from it, except a successor that its
+  last accepted command names.
 
 Each machine also does its part, one input at a time (src/transmitter.stet, src/node_rules.stet).
 That these steps add up to a takeover is only tested, and so is the fallback player's path to
 standing, with its roll call.
 
-- A running transmitter accepts any newer term, and each later command of its current source. The
-  one exception is the fallback player's wait to resume. That's over in five timeouts, if one of its
-  polls arrives in each timeout and the transmitter stays up.
+- A running transmitter accepts any newer term that doesn't cut in, and each later command of its
+  current source. The one exception is the fallback player's wait to resume. That's over in five
+  timeouts, if one of its polls arrives in each timeout and the transmitter stays up.
 - A running transmitter answers each poll and command with what's on air. A show stays on air until
   another is accepted, the transmitter crashes, or a beat finds no command for a timeout.
 - A running node endorses a candidate, and votes for it in a newer term, unless it voted for another
@@ -113,9 +115,8 @@ These depend on timing. They're tested on scripted scenarios, and on random ones
 
 - When the source disappears and a majority can still talk, a replacement takes over.
 - A ready studio follows it, and not the fallback player.
-- Nobody cuts into a studio's show. A node that found the air open just before the show began can
-  still end it, within 2.1 timeouts plus the delay at that time. A successor has as long from when
-  the transmitter last showed its handover, so one that was ignored or called off gives it no more.
+- A handover that was ignored lets nobody on air. Nor does one that was called off or replaced, once
+  the transmitter has heard so.
 - A handover leaves no dead air.
 - Dead air is noticed within 1.1 timeouts of the last command.
 - Every wait scales with the timeout.

@@ -92,6 +92,8 @@ fn describe(event: Event, names: [Text]) -> Text {
     :on_air(source, term) => "ON AIR: {names[source]} (term {term})"
     :dead_air(since) => "DEAD AIR since {clock(since)}"
     :rejected(command, newer_term) => "  transmitter rejects {names[command.source]}: term {command.term} is older than {newer_term}"
+    :kept_from_cutting_in(command) =>
+      "  transmitter rejects {names[command.source]}: term {command.term} would cut into a show"
   }
 }
 

@@ -13,7 +13,9 @@ pub type Event =
   | nothing_to_hand_over(Id)
   | on_air(Id, Term)
   | dead_air(since: Duration)  // The transmitter takes a timeout to notice that its source is gone.
-  | rejected(Command, newer_term: Term)  // This is only recorded once for each old term.
+  // These two are only recorded for the first command that's turned away in a term.
+  | rejected(Command, newer_term: Term)
+  | kept_from_cutting_in(Command)
 
 pub data Entry { at: Duration, event: Event }
 

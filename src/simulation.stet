@@ -1,11 +1,12 @@
 // Plays a scenario on a cluster and a network, in simulated time, and records what happens.
 import ./cluster { Cluster, Sample }
-import ./messages { Air, Message }
+import ./messages { Air, Command, Message }
 import ./network { Network }
 import ./node { Ballot, Input }
 import ./recording { Entry, Event, Recording, changes_in, is_true_to, last_show, last_time }
 import ./scenario { Cue, Scenario }
 import ./station { Id, Term }
+import ./transmitter { Verdict }
 
 type Simulation {
   cluster: Cluster,
@@ -136,13 +137,19 @@ fn Simulation.step_transmitter(edit self, input: Input) {
   proof recording.stays_true(changes, carried, sample)
 
   @send(response.outbox)
-  if response.verdict is some(:older_term)
-      and input is :receive(message)
-      and message.body is :feed(command) {
-    if @rejected_terms.add(command.term) {
-      @record(:rejected(command, @cluster.transmitter.term()))
-    }
+  if response.verdict is some(verdict) and input is :receive(Message { body: :feed(command), .. }) {
+    @record_rejection(command, verdict)
   }
+}
+
+fn Simulation.record_rejection(edit self, command: Command, verdict: Verdict) {
+  event: Event = match verdict {
+    :older_term => :rejected(command, @cluster.transmitter.term())
+    :cuts_in => :kept_from_cutting_in(command)
+    else => return
+  }
+
+  if @rejected_terms.add(command.term) { @record(event) }
 }
 
 fn air_event(before: Air, after: Air, last_fed: Duration, now: Duration) -> Event? {

@@ -6,6 +6,7 @@ import ./station { Id, Station, Term }
 pub type Verdict =
   | accepted
   | older_term  // A newer term has been accepted.
+  | cuts_in     // The term is newer, but another studio is on air and isn't handing over to it.
   // The term belongs to another source. Nodes that follow the rules never cause this.
   | rival_source
   | out_of_date  // It repeats the last command, or was overtaken by it.
@@ -52,10 +53,10 @@ pub fn Transmitter.step(edit self, input: Input, now: Duration) -> Response {
     show.source == @station.studios or next.source == show.source or show.successor == next.source
   }
 
-  // A running transmitter accepts any newer term, and each later command of its current source,
-  // unless that's the fallback player and its wait isn't over.
+  // A running transmitter accepts any newer term that doesn't cut in, and each later command of its
+  // current source, unless that's the fallback player and its wait isn't over.
   claim if input is :receive(message) and message.body is :feed(command) and old @air != :off {
-    if command.term > (old self).term()
+    if (command.term > (old self).term() and (old self).has_room_for(command.source))
         or ((old self).is_next_command(command) and (old self).has_no_wait(command, now)) {
       result.verdict == :accepted and @air == :playing(command)
     }
@@ -132,6 +133,13 @@ pub fn Transmitter.step(edit self, input: Input, now: Duration) -> Response {
   Response {}
 }
 
+spec fn Transmitter.has_room_for(self, source: Id) -> Bool {
+  :playing(show) = @air else return true
+  show.source == source
+    or show.successor == source
+    or (show.source == @station.studios and source < @station.studios)
+}
+
 spec fn Transmitter.is_next_command(self, command: Command) -> Bool {
   @latest is some(latest)
     and (command.term, command.source) == (latest.term, latest.source)
@@ -163,11 +171,22 @@ fn Transmitter.answer(self, to: Id, asked_at: Duration, now: Duration) -> List<M
 fn Transmitter.judge(self, command: Command, now: Duration) -> Verdict {
   if @air is :off { return :unheard }
   latest = @latest else return :accepted
-  if command.term > latest.term { return :accepted }
+  if command.term > latest.term {
+    return if @would_cut_in(command) { :cuts_in } else { :accepted }
+  }
+
   if command.term < latest.term { return :older_term }
   if command.source != latest.source { return :rival_source }
   if command.sent_at <= latest.sent_at { return :out_of_date }
   if @holds_back(command, now) { :held_back } else { :accepted }
+}
+
+// The air was open when the winner stood, but a show may have resumed since, or a handover been
+// called off. Only the transmitter knows that in time.
+fn Transmitter.would_cut_in(self, command: Command) -> Bool {
+  @air is :playing(show)
+    and show.source != command.source
+    and not @air.is_open_to(command.source, @station)
 }
 
 // The fallback player needs no election to resume, so its roll call doesn't stop it. It waits here
@@ -187,9 +206,11 @@ fn Transmitter.may_have_ready_studio(self, now: Duration) -> Bool {
 }
 
 fn Transmitter.obey(edit self, command: Command, now: Duration) -> Verdict {
-  // An older term is always rejected, and a running transmitter always accepts a newer one.
+  // An older term is always rejected. A running transmitter accepts a newer one if there's room.
   claim if command.term < (old self).term() { result != :accepted }
-  claim if command.term > (old self).term() and old @air != :off { result == :accepted }
+  claim if command.term > (old self).term() and old @air != :off {
+    (result == :accepted) == (old self).has_room_for(command.source)
+  }
 
   // A command is only held back if it would put the fallback player back on air.
   claim if result == :held_back {

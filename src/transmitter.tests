@@ -8,7 +8,8 @@ fn carrying_show() -> Transmitter {
 
 test "only a newer term, or a later command from the same source, is accepted" {
   (command, verdict) = each(
-    (Command { term: 3, source: 0, sent_at: 1s }, Verdict.accepted),
+    (Command { term: 3, source: 1, sent_at: 1s }, Verdict.accepted),
+    (Command { term: 3, source: 0, sent_at: 1s }, Verdict.cuts_in),
     (Command { ..show, sent_at: 6s }, Verdict.accepted),
     (Command { term: 1, source: 0, sent_at: 6s }, Verdict.older_term),
     (Command { term: 1, source: 1, sent_at: 6s }, Verdict.older_term),
@@ -20,6 +21,18 @@ test "only a newer term, or a later command from the same source, is accepted" {
   var transmitter = carrying_show()
   expect transmitter.obey(command, 6s) == verdict
   expect transmitter.air == :playing(if verdict is :accepted { command } else { show })
+}
+
+test "another source's newer term is accepted once the show is handed over to it, or gone" {
+  var transmitter = carrying_show()
+  if each(true, false) {
+    _ = transmitter.obey(Command { ..show, sent_at: 6s, successor: 0 }, 6s)
+    expect transmitter.obey(Command { term: 3, source: fallback_id, sent_at: 6s }, 6s) == :cuts_in
+  } else {
+    transmitter.beat(6s)
+  }
+
+  expect transmitter.obey(Command { term: 3, source: 0, sent_at: 1s }, 6s) == :accepted
 }
 
 test "the air is dead after a timeout, which a repeated command doesn't put off" {
