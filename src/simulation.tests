@@ -191,6 +191,16 @@ test "a studio that comes back with a second short outage still goes first" {
   }
 }
 
+test "a handover that failed doesn't count as the fallback player's wait" {
+  // It calls the roll from 4s to 6s, and then can't win the handover before news crashes.
+  earlier = "0s ready news; 3s cut news transmitter; 6s heal; 7s ready sport"
+  handover = "8s cut music fallback; 8s cut sport fallback; 9s handover news fallback"
+  for heal_ms in 16_100..=16_300 by 50 {
+    scenario = station_with("{earlier}; {handover}; 15s crash news; {heal_ms}ms heal")
+    expect shows_in(scenario) == "news 1, news 1, sport 2"
+  }
+}
+
 test "a studio that stands but can't win doesn't keep the air dead for over six timeouts" {
   // news is endorsed by everyone as the majority comes back, and then hears only the transmitter.
   outage = "0s delay 50ms 50ms; 0s partition music sport; 0s ready news; 10s heal"
