@@ -92,3 +92,24 @@ test "on a network that loses messages, an outage of a timeout still starts the 
   expect not roll_call.has_held(3s, 9.1s)
   expect roll_call.has_held(3s, 9.2s)
 }
+
+test "loss in an earlier wait doesn't stand in for calls that were never made" {
+  var roll_call = RollCall(five_voters)
+  roll_call.call_with_loss(0, 50)
+  expect not roll_call.has_held(3s, each(5.1s, 1m))
+}
+
+test "a span has only held if the roll was called on each of its beats" (
+  was_called: List<Bool>,
+  span_beats: u8,
+) {
+  var roll_call = RollCall(five_voters)
+  for beat, is_called in was_called + [true] {
+    if is_called { roll_call.call_on(beat, beat, enough) }
+  }
+
+  span = Int(span_beats) % 8
+  last_beats = was_called.last_items(span)
+  expect roll_call.has_held(span * 100ms, was_called.size * 100ms)
+    == (last_beats.size == span and not last_beats.has(false))
+}
