@@ -38,12 +38,14 @@ pub fn RollCall.hear(edit self, from: Id, called_at: Duration) {
 }
 
 // Whether the transmitter and a majority were there for all of the `span` that ends with the call
-// at `until`.
+// at `until`. A beat on which the roll wasn't called counts as a missed call.
 pub fn RollCall.has_held(self, span: Duration, until: Duration) -> Bool {
-  for call in reverse @calls {
-    if call.at > until { continue }
-    if not @is_enough(call.answered) { break }
-    if until - call.at >= span { return true }
+  last = @calls.find_last_where(call => call.at == until) else return false
+  var since = until
+  for call in reverse @calls[..last + 1] {
+    if since - call.at >= @station.beat() * 2 or not @is_enough(call.answered) { break }
+    since = call.at
+    if until - since >= span { return true }
   }
 
   until - @in_touch_since >= span and @is_lossy
