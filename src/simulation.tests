@@ -119,6 +119,10 @@ test "a winner stays on air when a round trip takes nearly a timeout" {
   expect wins_in(station_with("{slow_network}; 0s ready news")) == [(0, 1)]
 }
 
+test "a ready studio is elected when a round trip is within a beat of the timeout" {
+  expect wins_in(station_with("0s delay 480ms 480ms; 0s ready news")) == [(0, 1)]
+}
+
 test "a split vote goes to the studio with precedence in the next term" {
   // Both stand before either hears from the other, and each needs all three of the votes left.
   scenario = station_with("{slow_network}; 0s crash fallback; 0s ready news; 0s ready music")
