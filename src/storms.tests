@@ -375,6 +375,21 @@ test "when a source crashes, a ready studio follows it, and the fallback player 
   expect changes[2].0 < crash_at + 10s
 }
 
+test "a ready studio gets the air to stay, if round trips take less than a timeout" (seed: u64) {
+  var rng = random.new(seed)
+  var scenario = any_station(edit rng, 30s)
+  longest = rng.between(if rng.chance(0.5) { 0 } else { 400 }, 499)
+  shortest = if rng.chance(0.5) { longest } else { rng.between(0, longest) }
+  studios = List.filled_by(scenario.station.studios, id => id)
+  ready = rng.sample(studios, rng.between(1, studios.size))
+
+  scenario.cue(0s, :network(:delay(Delay { shortest: shortest * 1ms, longest: longest * 1ms })))
+  for id in ready { scenario.cue(0s, :ready(id, true)) }
+
+  (since, source) = changes_in(simulation.run(scenario).entries).last() else (0s, none)
+  expect since < 20s and source is some(studio) and ready.has(studio)
+}
+
 // The rest of these tests play outages on a network that loses nothing.
 
 // What's broken for a while. A cut is one way.
