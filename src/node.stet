@@ -320,9 +320,10 @@ fn Node.count_backer(
 }
 
 // The fallback player only stands as its roll call is answered, since an endorsement doesn't show
-// whether there was an outage just before it.
+// whether there was an outage just before it. Any other node may have its backers already, and only
+// have been waiting for a fresh report.
 fn Node.count_present(edit self, from: Id, called_at: Duration, now: Duration) -> List<Message> {
-  if not @defers_to_studios() { return [] }
+  if not @defers_to_studios() { return @stand_if_backed(now) }
   @roll_call.hear(from, called_at)
 
   // If no ready studio has polled the transmitter, one that's just back only needs time to do so.
