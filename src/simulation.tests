@@ -261,6 +261,31 @@ test "the fallback player doesn't resume ahead of a studio that got ready during
   expect shows_in(station_with("12s ready music; {outage}")) == "fallback 1, music 2"
 }
 
+test "the fallback player isn't elected while a studio waits for a candidate that has failed" {
+  // Only talk hears sport's request for votes.
+  scenario = scenarios.parse("""
+    studios news music sport talk
+    length 30s
+    at 0s delay 75ms 75ms
+    at 0s ready news
+    at 5.5s unready news
+    at 6s ready sport
+    at 6s ready talk
+    at 7.25s cut sport news
+    at 7.25s cut sport music
+    at 7.25s cut sport fallback
+    """)
+  expect shows_in(scenario) == "news 1, talk 3"
+}
+
+test "the fallback player doesn't resume while a studio waits for a candidate that has failed" {
+  // music stands, and then hears no votes.
+  outage = "0s delay 10ms 10ms; 5s crash transmitter; 8s restart transmitter"
+  deaf = "9.65s cut news music; 9.65s cut sport music; 9.65s cut fallback music"
+  expect shows_in(station_with("{outage}; 6s ready music; 6s ready sport; {deaf}"))
+    == "fallback 1, sport 3"
+}
+
 test "with no studio that can take the air, the fallback player resumes in its old term" {
   (cues, deadline) = each(
     ("10s crash transmitter; 20s restart transmitter", 20.3s),
