@@ -541,6 +541,57 @@ test "if the majority never left, the fallback player only waits its turn" (seed
   expect next == station.fallback() and on_air_at <= dead_at + 3.2s + delay * 7
 }
 
+// Returns actions that keep a candidate off the air. Its requests may still reach the `ready`.
+fn any_mishap(edit rng: Rng, candidate: Id, ready: [Id], station: Station) -> List<Action> {
+  others = List.filled_by(station.voters(), id => id).filter(id => id != candidate)
+  match rng.below(6) {
+    0 => [:crash(candidate)]
+    1 => [:network(:partition([candidate]))]
+    2 => [:network(:cut(candidate, station.transmitter()))]
+    3 => [:ready(candidate, false)]
+    4 => others.map(id => Action.network(:cut(id, candidate)))
+    else => others.filter(id => not ready.has(id)).map(id => Action.network(:cut(candidate, id)))
+  }
+}
+
+test "the fallback player doesn't go ahead of a ready studio when other candidates fail" (
+  seed: u64,
+) {
+  var rng = random.new(seed)
+  var scenario = any_station(edit rng, 25s)
+  scenario.station.studios += 2
+  station = scenario.station
+  failures = if station.studios > 3 { rng.between(1, 2) } else { 1 }
+  studios: List<Id> = List.filled_by(station.studios, id => id)
+  ready = rng.sample(studios, failures + rng.between(1, 2))
+
+  // The fallback player has to be elected if a studio was on air, and otherwise only resumes.
+  scenario.cue(0s, any_delay(edit rng, quick_delay))
+  scenario.cue(0s, :ready(0, rng.chance(0.5)))
+  scenario.cue(5s, :ready(0, false))
+  scenario.cue(5s, :network(:partition([station.transmitter()])))
+  if rng.chance(0.5) { scenario.cue(5s, :crash(station.transmitter())) }
+  for id in ready { scenario.cue(6s, :ready(id, true)) }
+  var at = 8s + rng.below(100) * 1ms
+  scenario.impose(at, Faults {})
+
+  for _ in 0..failures {
+    stand = simulation.run(scenario).entries.first_where(
+      entry => entry.at > at
+        and entry.event is :voted(voter, ballot)
+        and voter == ballot.candidate
+        and ready.has(voter)
+    ) else break
+    :voted(candidate, _) = stand.event else panic("expected a vote")
+    at = stand.at + rng.below(20) * 1ms
+    for action in any_mishap(edit rng, candidate, ready, station) { scenario.cue(at, action) }
+  }
+
+  changes = changes_in(simulation.run(scenario).entries).filter(change => change.0 > 8s)
+  expect changes.all(change => change.1 != station.fallback())
+  expect changes.last() is some((_, some(_)))
+}
+
 // The last test adds light loss.
 
 // Cuts off all but a bare majority from the fallback player, so that any lost answer misses a call.
