@@ -64,6 +64,9 @@ The studios and the fallback player are the nodes, and each has a vote (src/node
    would cut into another studio's show (src/transmitter.stet). After a timeout without a command,
    the air is dead. The fallback player then has to wait before it resumes in its old term: a fifth
    of a timeout, or five timeouts if the transmitter hears from a ready studio.
+7. A ready studio that has waited a timeout calls the roll too, if the fallback player is waiting to
+   fill dead air. While the transmitter and a majority answer, it's *electable*, and the fallback
+   player waits up to twelve timeouts for it, to stand or to resume.
 
 Set the timeout well above a round trip. If every round trip takes longer, nobody is elected.
 
@@ -86,7 +89,8 @@ standing, with its roll call.
 
 - A running transmitter accepts any newer term that doesn't cut in, and each later command of its
   current source. The one exception is the fallback player's wait to resume. That's over in five
-  timeouts, if one of its polls arrives in each timeout and the transmitter stays up.
+  timeouts, if one of its polls arrives in each timeout and the transmitter stays up. It's twelve
+  while a studio has said within two timeouts that it's electable.
 - A running transmitter answers each poll and command with what's on air. A show stays on air until
   another is accepted, the transmitter crashes, or a beat finds no command for a timeout.
 - A running node endorses a candidate, and votes for it in a newer term, unless it voted for another
@@ -124,7 +128,7 @@ These depend on timing. They're tested on scripted scenarios, and on random ones
 These are tested on a network that loses nothing, with round trips of up to a fifth of a timeout.
 
 - After an outage, the fallback player doesn't go on air if a ready studio can reach the transmitter
-  and a majority no later than it can.
+  and a majority no later than it can, even if one or two other studios stand first and fail.
 - With no such studio, it's on air within six timeouts of the majority's return. If the majority
   never left, it only waits its turn, or to resume, the time in rule 6.
 

@@ -33,7 +33,7 @@ test "the log of an election in which the deciding voter crashes" with scenarios
       0.000s  to   2.900s  dead air
       2.900s  to  10.000s  news (term 1)
 
-      Messages: 905 sent, 39 lost, 0 repeated (seed 1)
+      Messages: 975 sent, 69 lost, 0 repeated (seed 1)
 
       """
 

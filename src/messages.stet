@@ -7,22 +7,29 @@ import ./station { Id, Station, Term }
 pub data Message { from: Id, to: Id, body: Body }
 
 pub type Body =
-  | poll(asked_at: Duration, is_ready: Bool)  // A node asks the transmitter what's on air.
+  | poll(asked_at: Duration, Readiness)  // A node asks the transmitter what's on air.
   | report(Report)  // The transmitter answers a poll or a command.
-  | roll_call(Duration)  // The fallback player asks who can hear it, and says when it asked.
-  | present(Duration)  // A studio answers that call.
+  | roll_call(Duration)  // A node asks who can hear it, and says when it asked.
+  | present(Duration)  // A voter answers that call.
   | canvass(Duration)  // A node asks if it would get a vote, and says when its canvass began.
   | endorse(began: Duration, last_voted: Term)  // A voter answers yes. A no is never sent.
   | ask_vote(Term)  // A candidate asks for a vote.
   | vote(Term)  // A voter has saved its vote for the recipient.
   | feed(Command)  // The winner of a term tells the transmitter to carry it.
 
+// A ready node is `electable` if the transmitter and a majority have just answered its roll call.
+pub type Readiness = unready | ready | electable
+
 // A source names a `successor` to invite it to take over.
 pub data Command { term: Term, source: Id, sent_at: Duration, successor: Id? = none }
 
-// `term` is the newest that the transmitter has accepted, and `has_ready_studio` says whether one
-// has polled it within a timeout.
-pub data Report { asked_at: Duration, term: Term, air: Air, has_ready_studio: Bool = false }
+pub data Report {
+  asked_at: Duration,
+  term: Term,  // The newest that the transmitter has accepted.
+  air: Air,
+  readiest_studio: Readiness = :unready,  // This goes by recent polls.
+  is_fallback_waiting: Bool = false,      // It's polling, and nothing is playing.
+}
 
 pub type Air =
   | off               // The transmitter is down.

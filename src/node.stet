@@ -9,7 +9,7 @@
 // The fallback player also needs its roll call to show that the studios have had their chance.
 part node_rules
 
-import ./messages { Body, Command, Message, Report }
+import ./messages { Body, Command, Message, Readiness, Report }
 import ./roll_call { RollCall }
 import ./station { Id, Station, Term, is_majority }
 
@@ -47,7 +47,7 @@ pub type Node {
   loyal_until: Duration = 0s,
   open_since: Duration? = none,  // When it began to want the air, if it does.
   yields_until: Duration = 0s,   // It has heard from a candidate that takes precedence.
-  roll_call: RollCall,           // Only the fallback player uses this.
+  roll_call: RollCall,
 }
   claim if @role is :standing(election) { election.votes.size == @station.studios + 1 }
 
@@ -76,7 +76,7 @@ pub fn Node.new(id: Id, station: Station) -> Node {
     station,
     ballot: Ballot { term: 0, candidate: id },
     is_ready: id == station.fallback(),
-    roll_call: RollCall(station),
+    roll_call: RollCall(id, station),
   }
 }
 
@@ -163,13 +163,26 @@ fn Node.beat(edit self, now: Duration) -> List<Message> {
     @role = :canvassing(Canvass { began: now, backers: @only_self(), newest_term: 0 })
   }
 
-  poll = Message { from: @id, to: @station.transmitter(), body: :poll(now, @is_ready) }
+  poll = Message { from: @id, to: @station.transmitter(), body: :poll(now, @readiness(now)) }
   @requests(now) + [poll] + @call_roll(now)
+}
+
+fn Node.readiness(self, now: Duration) -> Readiness {
+  if not @is_ready { return :unready }
+  if @roll_call.was_met_since(now - @station.timeout / 2) { :electable } else { :ready }
+}
+
+// Whether the fallback player might go ahead of this studio. Every studio's turn comes within a
+// timeout, so after that it lacks a majority, or is waiting for another candidate.
+fn Node.is_kept_waiting(self, now: Duration) -> Bool {
+  @station.is_studio(@id)
+    and (@open_since is some(since) and now - since >= @station.timeout)
+    and (@report is some(report) and report.is_fallback_waiting)
 }
 
 // The transmitter's part in the call is to answer the poll of the same beat.
 fn Node.call_roll(edit self, now: Duration) -> List<Message> {
-  if not (@defers_to_studios() and @wants_air(now)) { return [] }
+  if not (@wants_air(now) and (@defers_to_studios() or @is_kept_waiting(now))) { return [] }
   @roll_call.call(now)
   @ask_the_rest(@only_self(), :roll_call(now))
 }
@@ -323,12 +336,16 @@ fn Node.count_backer(
 // whether there was an outage just before it. Any other node may have its backers already, and only
 // have been waiting for a fresh report.
 fn Node.count_present(edit self, from: Id, called_at: Duration, now: Duration) -> List<Message> {
-  if not @defers_to_studios() { return @stand_if_backed(now) }
   @roll_call.hear(from, called_at)
+  if not @defers_to_studios() { return @stand_if_backed(now) }
 
-  // If no ready studio has polled the transmitter, one that's just back only needs time to do so.
-  has_ready_studio = @report is some(report) and report.has_ready_studio
-  span = if has_ready_studio { @station.head_start() } else { @station.timeout / 2 }
+  report = @report else return []
+  span = match report.readiest_studio {
+    :unready => @station.timeout / 2  // A studio that's just back only needs time to poll.
+    :ready => @station.head_start()
+    :electable => @station.patience()
+  }
+
   if @roll_call.has_held(span, called_at) { @stand_if_backed(now) } else { [] }
 }
 

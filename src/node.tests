@@ -102,7 +102,7 @@ fn winning_studio() -> Node {
 test "a node only stands if it's ready, and the transmitter says that the air is open" {
   var unready = Node(0, five_voters), studio = ready_node(0)
   expect unready.beat_during(:dead, 0s).is_empty()
-  expect studio.step(:beat, 0s).map(message => message.body) == [:poll(0s, true)]
+  expect studio.step(:beat, 0s).map(message => message.body) == [:poll(0s, :ready)]
   expect studio.beat_during(each(show_by(1, 1), Air.resuming), 1s).is_empty()
   expect studio.beat_during(show_by(fallback_id, 1), 2s) == [:canvass(2s)]
 }

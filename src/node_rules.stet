@@ -124,7 +124,12 @@ spec fn Step.stays_ready_until_it_is_told(self) -> Bool {
 }
 
 spec fn Step.polls_on_every_beat(self) -> Bool {
-  not @is_beat() or @sends(@before.station.studios + 1, :poll(@now, @before.is_ready))
+  not @is_beat() or any message in @sent {
+    message.to == @before.station.studios + 1
+      and message.body is :poll(asked_at, readiness)
+      and asked_at == @now
+      and (readiness != :unready) == @before.is_ready
+  }
 }
 
 spec fn Node.could_go_on(self, now: Duration) -> Bool {

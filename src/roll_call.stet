@@ -4,6 +4,8 @@
 //
 // One missed call may be a short outage, so it ends the run. On a network that loses messages, no
 // run might ever be long enough, so there it only takes being in touch.
+//
+// A studio that's kept waiting calls the roll too, to show that it's worth waiting for.
 import ./station { Id, Station }
 
 const remembered_timeouts = 20
@@ -11,6 +13,7 @@ const remembered_timeouts = 20
 data Call { at: Duration, answered: Set<Id> }
 
 pub type RollCall {
+  caller: Id,
   station: Station,
   calls: List<Call> = [],  // The oldest is first.
   // It's in touch if the last timeout's answers, taken together, would meet a call.
@@ -18,7 +21,7 @@ pub type RollCall {
   is_lossy: Bool = false,  // This is only looked for while it's in touch.
 }
 
-pub fn RollCall.new(station: Station) -> RollCall { RollCall { station } }
+pub fn RollCall.new(caller: Id, station: Station) -> RollCall { RollCall { caller, station } }
 
 pub fn RollCall.call(edit self, now: Duration) {
   @calls.retain(call => now - call.at <= @station.timeout * remembered_timeouts)
@@ -29,7 +32,7 @@ pub fn RollCall.call(edit self, now: Duration) {
   if not is_in_touch { @in_touch_since = now }
   @is_lossy = is_in_touch and @shows_loss(now)
 
-  @calls.push(Call { at: now, answered: Set.of([@station.fallback()]) })
+  @calls.push(Call { at: now, answered: Set.of([@caller]) })
 }
 
 pub fn RollCall.hear(edit self, from: Id, called_at: Duration) {
@@ -49,6 +52,10 @@ pub fn RollCall.has_held(self, span: Duration, until: Duration) -> Bool {
   }
 
   until - @in_touch_since >= span and @is_lossy
+}
+
+pub fn RollCall.was_met_since(self, time: Duration) -> Bool {
+  @calls.any(call => call.at >= time and @is_enough(call.answered))
 }
 
 // The transmitter has to answer, but has no vote.

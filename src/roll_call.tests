@@ -1,5 +1,6 @@
 // Four studios and the fallback player vote, so two studios complete its majority.
 const five_voters = Station { studios: 4 }
+const fallback_id = 4
 const enough: List<Id> = [0, 1, 5]
 
 // Calls the roll on each of these beats, with the same answers each time.
@@ -11,7 +12,7 @@ fn RollCall.call_on(edit self, first_beat: Int, last_beat: Int, answers: [Id]) {
 }
 
 test "a call is met by the transmitter and a majority, whichever voters are in it" {
-  var roll_call = RollCall(five_voters)
+  var roll_call = RollCall(fallback_id, five_voters)
   roll_call.call_on(0, 14, enough)
   roll_call.call_on(15, 30, [2, 3, 5])
   expect not roll_call.has_held(3s, 2.9s)
@@ -20,7 +21,7 @@ test "a call is met by the transmitter and a majority, whichever voters are in i
 
 test "one missed call starts the span again, unless its answers were only late" {
   too_few: List<Id> = if each(true, false) { [0, 0, 5] } else { [0, 1, 2, 3] }
-  var roll_call = RollCall(five_voters)
+  var roll_call = RollCall(fallback_id, five_voters)
   roll_call.call_on(0, 28, enough)
   roll_call.call_on(29, 29, too_few)
   roll_call.call_on(30, 59, enough)
@@ -38,7 +39,7 @@ test "missed calls are put down to loss once the transmitter's answers have flic
     ([2, 3, 5, 12], true),
   )
 
-  var roll_call = RollCall(five_voters)
+  var roll_call = RollCall(fallback_id, five_voters)
   for beat in 0..=30 {
     roll_call.call_on(beat, beat, if missed.has(beat) { [] } else { enough })
   }
@@ -55,7 +56,7 @@ test "a studio's lost answers show loss too, but one outage or two longer ones d
     ([3, 4], [9, 10], false),
   )
 
-  var roll_call = RollCall(five_voters)
+  var roll_call = RollCall(fallback_id, five_voters)
   for beat in 0..=30 {
     answers = enough.filter(
       id => not (id == 0 and missed_by_first.has(beat) or id == 1 and missed_by_second.has(beat))
@@ -67,7 +68,7 @@ test "a studio's lost answers show loss too, but one outage or two longer ones d
 }
 
 test "a call that's missed as one wait ends isn't a flicker in the next" {
-  var roll_call = RollCall(five_voters)
+  var roll_call = RollCall(fallback_id, five_voters)
   roll_call.call_on(0, 4, enough)
   roll_call.call_on(5, 5, [5])
   for beat in 100..=140 {
@@ -83,7 +84,7 @@ fn RollCall.call_with_loss(edit self, first_beat: Int, last_beat: Int) {
 }
 
 test "on a network that loses messages, an outage of a timeout still starts the span again" {
-  var roll_call = RollCall(five_voters)
+  var roll_call = RollCall(fallback_id, five_voters)
   roll_call.call_with_loss(0, 50)
   expect roll_call.has_held(3s, 5s)
 
@@ -94,7 +95,7 @@ test "on a network that loses messages, an outage of a timeout still starts the 
 }
 
 test "loss in an earlier wait doesn't stand in for calls that were never made" {
-  var roll_call = RollCall(five_voters)
+  var roll_call = RollCall(fallback_id, five_voters)
   roll_call.call_with_loss(0, 50)
   expect not roll_call.has_held(3s, each(5.1s, 1m))
 }
@@ -103,7 +104,7 @@ test "a span has only held if the roll was called on each of its beats" (
   was_called: List<Bool>,
   span_beats: u8,
 ) {
-  var roll_call = RollCall(five_voters)
+  var roll_call = RollCall(fallback_id, five_voters)
   for beat, is_called in was_called + [true] {
     if is_called { roll_call.call_on(beat, beat, enough) }
   }

@@ -296,3 +296,19 @@ test "with no studio that can take the air, the fallback player resumes in its o
   expect shows_in(scenario) == "fallback 1, fallback 1"
   expect shows_in(Scenario { ..scenario, length: deadline }) == "fallback 1, fallback 1"
 }
+
+test "a studio that keeps looking electable but never wins costs twelve timeouts" {
+  outage = each("0s heal", "0s ready news; 5s unready news")  // It resumes, or has to be elected.
+
+  // Every two seconds, music reaches the other studios for one beat.
+  cuts = ["cut music news", "cut music sport", "cut music fallback"]
+  var cues = "0s delay 50ms 50ms; {outage}; 5s partition transmitter; 6s ready music"
+  for second in 10..30 by 2 {
+    cues += "; {second}s heal; {second}s cut music fallback"
+    for cut in cuts { cues += "; {second}.1s {cut}" }
+  }
+
+  entries = run(station_with(cues)).entries
+  shows = entries.filter(entry => entry.at > 5s and entry.event is :on_air(_, _))
+  expect shows is [show] and show.event is :on_air(3, _) and 22s < show.at < 23s
+}

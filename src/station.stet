@@ -36,6 +36,10 @@ pub fn Station.wait_to_stand(self, id: Id) -> Duration {
 // transmitter's wait and then the last studio's turn, with a timeout to spare.
 pub fn Station.head_start(self) -> Duration { @timeout * 3 }
 
+// How long the fallback player waits for a studio that could be elected. It covers two other
+// studios that stand first and fail. It has to end, since the studio may still never win.
+pub fn Station.patience(self) -> Duration { @timeout * 12 }
+
 // How long a node puts off its turn after a request for votes from a candidate with precedence. The
 // fallback player's turn is long already, and the candidate may be one that can't win or can't
 // feed.

@@ -1,5 +1,5 @@
 // The transmitter's rules for accepting commands.
-import ./messages { Air, Command, Message, Report }
+import ./messages { Air, Command, Message, Readiness, Report }
 import ./node { Input }
 import ./station { Id, Station, Term }
 
@@ -25,6 +25,7 @@ pub type Transmitter {
   pub readonly air: Air = :dead,
   dead_at: Duration = 0s,
   ready_until: Duration = 0s,  // A ready studio polled it a timeout before this.
+  electable_until: Duration = 0s,
   restarted_at: Duration = 0s,
   comeback: Comeback? = none,  // This is only kept while nothing is playing.
 }
@@ -38,6 +39,7 @@ pub type Transmitter {
 
 pub fn Transmitter.new(station: Station) -> Transmitter {
   claim result.latest is none and result.comeback is none and result.restarted_at == 0s
+  claim result.electable_until == 0s
 
   Transmitter { station }
 }
@@ -75,6 +77,15 @@ pub fn Transmitter.step(edit self, input: Input, now: Duration) -> Response {
     @comeback is none
       and old @comeback is some(before)
       and (input is :crash or result.verdict == :accepted or now >= before.lapses_at)
+  }
+
+  // A studio only counts as electable for two timeouts after its poll says so.
+  claim if input is :receive(Message { from, body: :poll(_, :electable), .. })
+      and from < @station.studios
+      and @air != :off {
+    @electable_until == now + @station.timeout + @station.timeout
+  } else {
+    @electable_until == if input is :crash { 0s } else { old @electable_until }
   }
 
   // A restart waits a timeout for the last source. Nothing but a crash changes when it was.
@@ -118,8 +129,8 @@ pub fn Transmitter.step(edit self, input: Input, now: Duration) -> Response {
     :restart => @restart(now)
     :set_ready(_) | :hand_over(_) => panic("only a node can have a show")
     :receive(message) => match message.body {
-      :poll(asked_at, is_ready) => {
-        @hear_poll(message.from, asked_at, is_ready, now)
+      :poll(asked_at, readiness) => {
+        @hear_poll(message.from, asked_at, readiness, now)
         return Response { outbox: @answer(message.from, asked_at, now) }
       }
       :feed(command) => {
@@ -146,12 +157,14 @@ spec fn Transmitter.is_next_command(self, command: Command) -> Bool {
     and command.sent_at > latest.sent_at
 }
 
-// Only the fallback player waits, only to resume, and for five timeouts at most.
+// Only the fallback player waits, and only to resume. That's for five timeouts at most, or twelve
+// while a studio is electable.
 spec fn Transmitter.has_no_wait(self, command: Command, now: Duration) -> Bool {
   if command.source != @station.studios or @air is :playing(_) { return true }
+  longest = if now < @electable_until { @station.timeout * 12 } else { @station.timeout * 5 }
   @comeback is some(comeback)
-    and command.sent_at - comeback.began >= @station.timeout * 5
-    and now - @restarted_at >= @station.timeout * 5
+    and command.sent_at - comeback.began >= longest
+    and now - @restarted_at >= longest
 }
 
 // Returns when a poll or a command was sent, or none for any other message.
@@ -191,11 +204,13 @@ fn Transmitter.would_cut_in(self, command: Command) -> Bool {
 
 // The fallback player needs no election to resume, so its roll call doesn't stop it. It waits here
 // for long enough that any ready studio would have polled. If one has, it waits for long enough to
-// elect one, even after a split vote.
+// elect one, even after a split vote, and longer for one that shows that it could be elected.
 fn Transmitter.holds_back(self, command: Command, now: Duration) -> Bool {
   if @air is :playing(_) or command.source != @station.fallback() { return false }
   comeback = @comeback else return true
   waited = min(command.sent_at - comeback.began, now - @restarted_at)
+  if now < @electable_until { return waited < @station.patience() }
+
   time_to_poll = @station.beat() * 2
   time_to_elect = @station.loyalty() + @station.head_start()
   waited < if @may_have_ready_studio(now) { time_to_elect } else { time_to_poll }
@@ -240,11 +255,20 @@ fn Transmitter.obey(edit self, command: Command, now: Duration) -> Verdict {
   verdict
 }
 
-fn Transmitter.hear_poll(edit self, from: Id, asked_at: Duration, is_ready: Bool, now: Duration) {
+fn Transmitter.hear_poll(
+  edit self,
+  from: Id,
+  asked_at: Duration,
+  readiness: Readiness,
+  now: Duration,
+) {
   if @air is :off { return }
   lapses_at = now + @station.timeout
   if @station.is_studio(from) {
-    if is_ready { @ready_until = lapses_at }
+    if readiness is not :unready { @ready_until = lapses_at }
+
+    // If another studio stands, its voters miss this one's roll call for a timeout.
+    if readiness is :electable { @electable_until = lapses_at + @station.timeout }
   } else if @air is not :playing(_) {
     @comeback = Comeback {
       began: @comeback?.began else asked_at,
@@ -257,7 +281,17 @@ fn Transmitter.hear_poll(edit self, from: Id, asked_at: Duration, is_ready: Bool
 // Returns the answer to a poll or a command, or none if the transmitter is down.
 fn Transmitter.report(self, asked_at: Duration, now: Duration) -> Report? {
   if @air is :off { return none }
-  Report { asked_at, term: @term(), air: @air, has_ready_studio: now < @ready_until }
+  Report {
+    asked_at,
+    term: @term(),
+    air: @air,
+    readiest_studio: @readiest_studio(now),
+    is_fallback_waiting: @comeback is not none,
+  }
+}
+
+fn Transmitter.readiest_studio(self, now: Duration) -> Readiness {
+  if now < @electable_until { :electable } else if now < @ready_until { :ready } else { :unready }
 }
 
 fn Transmitter.beat(edit self, now: Duration) {

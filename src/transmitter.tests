@@ -71,39 +71,40 @@ fn after_fallback() -> Transmitter {
 }
 
 // From `back_at` on, a studio polls and the fallback player feeds. Returns when it's accepted.
-fn Transmitter.resume(edit self, back_at: Duration, is_studio_ready: Bool) -> Duration? {
-  for beat in 0..100 {
+fn Transmitter.resume(edit self, back_at: Duration, readiness: Readiness) -> Duration? {
+  for beat in 0..150 {
     now = back_at + beat * 100ms
     @beat(now)
     command = Command { term: 1, source: fallback_id, sent_at: now }
     if @obey(command, now) is :accepted { return now }
-    @hear_poll(fallback_id, now, true, now)
-    @hear_poll(0, now, is_studio_ready, now)
+    @hear_poll(fallback_id, now, :ready, now)
+    @hear_poll(0, now, readiness, now)
   }
 
   none
 }
 
-test "the fallback player resumes after two beats, or five timeouts if a studio is ready" {
-  (is_studio_ready, on_air_at) = each((false, 10.2s), (true, 15s))
+test "the fallback player resumes after two beats, or later the readier a studio is" {
+  (readiness, on_air_at) =
+    each((Readiness.unready, 10.2s), (Readiness.ready, 15s), (Readiness.electable, 22s))
   var transmitter = after_fallback()
 
   // An earlier comeback, which another outage cut short, doesn't count.
-  if each(true, false) { transmitter.hear_poll(fallback_id, 9s, true, 9s) }
-  expect transmitter.resume(10s, is_studio_ready) == on_air_at
+  if each(true, false) { transmitter.hear_poll(fallback_id, 9s, :ready, 9s) }
+  expect transmitter.resume(10s, readiness) == on_air_at
 }
 
 test "a poll that was sent before a restart doesn't shorten the fallback player's wait" {
   var transmitter = after_fallback()
   transmitter.crash()
   transmitter.restart(10s)
-  transmitter.hear_poll(fallback_id, 9.8s, true, 10s)
-  expect transmitter.resume(10s, false) == 10.2s
+  transmitter.hear_poll(fallback_id, 9.8s, :ready, 10s)
+  expect transmitter.resume(10s, :unready) == 10.2s
 }
 
 test "a second outage doesn't hide a ready studio that polled before it" {
   var transmitter = after_fallback()
-  transmitter.hear_poll(0, 9s, true, 9s)
-  transmitter.hear_poll(fallback_id, 9.1s, true, 9.1s)
-  expect transmitter.resume(10s, false) == 14.1s
+  transmitter.hear_poll(0, 9s, :ready, 9s)
+  transmitter.hear_poll(fallback_id, 9.1s, :ready, 9.1s)
+  expect transmitter.resume(10s, :unready) == 14.1s
 }
