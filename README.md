@@ -81,7 +81,8 @@ that no message is forged or altered, which is proved of the simulated network.
 - Once the transmitter has accepted a term, it rejects every command from an older one, even after
   its own restart.
 - While a studio is on air, no other source can take the air from it, except a successor that its
-  last accepted command names.
+  last accepted command names. A command names one only from a handover that the studio was given
+  while it fed in that term, and until that's called off or replaced.
 
 Each machine also does its part, one input at a time (src/transmitter.stet, src/node_rules.stet).
 That these steps add up to a takeover is only tested, and so is the fallback player's path to
@@ -119,8 +120,6 @@ These depend on timing. They're tested on scripted scenarios, and on random ones
 
 - When the source disappears and a majority can still talk, a replacement takes over.
 - A ready studio follows it, and not the fallback player.
-- A handover that was ignored lets nobody on air. Nor does one that was called off or replaced, once
-  the transmitter has heard so.
 - A handover leaves no dead air.
 - Dead air is noticed within 1.1 timeouts of the last command.
 - Every wait scales with the timeout.

@@ -25,6 +25,7 @@ spec fn Step.does_a_candidates_part(self) -> Bool {
     and @only_stands_for_open_air()
     and @wins_with_a_majority()
     and @feeds_until_it_has_cause_to_stop()
+    and @only_names_the_chosen_successor()
 }
 
 // Returns the message that the node was given, unless it was down.
@@ -248,4 +249,20 @@ spec fn Step.feeds_until_it_has_cause_to_stop(self) -> Bool {
     and kept.won.term == term
     and kept.give_up_at == (if news == term { none } else { tenure.give_up_at })
     and (@input is not :beat or @sends_command(term))
+}
+
+// The transmitter lets a successor into a show. So a command names one only from a handover in its
+// own term, and until that's called off or replaced.
+spec fn Step.only_names_the_chosen_successor(self) -> Bool {
+  chosen: Id? = match (@before.role, @input) {
+    (_, :set_ready(_)) => none
+    (:feeding(_), :hand_over(successor)) => successor
+    (:feeding(tenure), _) => tenure.successor
+    else => none
+  }
+
+  if @after.role is :feeding(kept) and kept.successor != chosen { return false }
+  every message in @sent {
+    if message.body is :feed(command) { command.successor == chosen }
+  }
 }
