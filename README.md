@@ -98,6 +98,8 @@ standing, with its roll call.
   or restarted within two timeouts, or has heard within one that the air isn't open to it.
 - A ready studio that still finds the air open after its turn canvasses, unless it's loyal to
   another. It stands when a majority endorses it, and any candidate wins when a majority votes for it.
+- A beat ends an election, or such a canvass, after a timeout, and no sooner while the node could
+  still go on air and hasn't had to give way.
 - No node stands unless it's ready, and has heard within a timeout that the air is open to it.
 - A winner sends a command on every beat until it crashes, is made unready, hears of a newer term, or
   goes its first timeout without hearing that it's on air.

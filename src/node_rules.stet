@@ -23,6 +23,7 @@ spec fn Step.does_a_candidates_part(self) -> Bool {
     and @canvasses_in_its_turn()
     and @stands_with_a_majority()
     and @only_stands_for_open_air()
+    and @tries_for_one_timeout()
     and @wins_with_a_majority()
     and @feeds_until_it_has_cause_to_stop()
     and @only_names_the_chosen_successor()
@@ -205,6 +206,26 @@ spec fn Step.only_stands_for_open_air(self) -> Bool {
   :standing(election) = @after.role else return true
   if @before.role is :standing(earlier) and earlier.term == election.term { return true }
   @after.could_go_on(@now)
+}
+
+// While the air is open to it, a beat doesn't end a candidate's election, or a studio's canvass,
+// until a timeout is up. Then it does, so that old answers don't count for ever.
+spec fn Step.tries_for_one_timeout(self) -> Bool {
+  if not @is_beat() { return true }
+  timeout = @before.station.timeout
+  match @before.role {
+    :canvassing(canvass) => if @now - canvass.began < timeout {
+      @after.role == @before.role or not @before.is_studio_past_its_turn(@now)
+    } else {
+      @after.role is :listening or (@after.role is :canvassing(next) and next.began == @now)
+    }
+    :standing(election) => if @now - election.began < timeout and @before.could_go_on(@now) {
+      @after.role == @before.role
+    } else {
+      @after.role is :listening | :canvassing(_)
+    }
+    else => true
+  }
 }
 
 // A candidate counts each vote for its term, and feeds as soon as it has over half of them.
