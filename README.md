@@ -92,6 +92,8 @@ standing, with its roll call.
   current source. The one exception is the fallback player's wait to resume. That's over in five
   timeouts, if one of its polls arrives in each timeout and the transmitter stays up. It's twelve
   while a studio has said within two timeouts that it's electable.
+- The fallback player doesn't resume before that wait is over if, since the transmitter started, a
+  studio has told it within a timeout that it's ready, or within two that it's electable.
 - A running transmitter answers each poll and command with what's on air. A show stays on air until
   another is accepted, the transmitter crashes, or a beat finds no command for a timeout.
 - A running node endorses a candidate, and votes for it in a newer term, unless it voted for another

@@ -67,8 +67,10 @@ pub spec fn Node.counts(self, voter: Int, term: Int) -> Bool {
 }
 
 pub fn Node.new(id: Id, station: Station) -> Node {
-  // It starts with nothing to stop it from voting or from standing in its turn.
+  // It starts with nothing to stop it from voting or from standing in its turn, and only the
+  // fallback player starts ready.
   claim result.role is :listening and result.ballot.term == 0 and result.report is none
+  claim result.is_ready == (id == station.studios)
   claim result.loyal_until == 0s and result.yields_until == 0s and result.open_since is none
 
   Node {

@@ -64,6 +64,15 @@ pub fn Transmitter.step(edit self, input: Input, now: Duration) -> Response {
     }
   }
 
+  // The fallback player doesn't resume ahead of a studio that's known to be ready or electable.
+  claim if result.verdict == :accepted
+      and @air is :playing(show)
+      and (show.source, show.term) == (@station.studios, (old self).term())
+      and old @latest is not none
+      and (old @air) is not :playing(_) {
+    (old self).has_no_wait(show, now) or now >= max(@ready_until, @electable_until)
+  }
+
   // The fallback player's wait begins with its first poll, and later ones keep it going. Only a
   // crash, a command that's accepted or a timeout with no poll makes it begin again.
   claim if input is :receive(message)
@@ -77,6 +86,15 @@ pub fn Transmitter.step(edit self, input: Input, now: Duration) -> Response {
     @comeback is none
       and old @comeback is some(before)
       and (input is :crash or result.verdict == :accepted or now >= before.lapses_at)
+  }
+
+  // A studio counts as ready for a timeout after its poll says so.
+  claim if input is :receive(Message { from, body: :poll(_, :ready | :electable), .. })
+      and from < @station.studios
+      and @air != :off {
+    @ready_until == now + @station.timeout
+  } else {
+    @ready_until == if input is :crash { 0s } else { old @ready_until }
   }
 
   // A studio only counts as electable for two timeouts after its poll says so.
