@@ -9,6 +9,21 @@
   told from an outage of one beat that a ready studio comes back with. So under light loss, a ready
   studio that can't win may cost about four more timeouts of dead air, and rarely more. Forgiving
   the first loss would save most of that, but break rule 6 after the shortest outages.
+- **Should the fallback player try harder under heavy loss?** With three studios and one of them
+  down, the median dead air at 60% loss is 26 timeouts, or 212 if a ready studio can't win. At 70%
+  it's over 990, where a studio takes 19. That strains rules 5 and 7. Its wait starts again whenever
+  it's out of touch for a timeout. Not doing so would break rule 6 after real outages.
+- **May the fallback player go first when it can't tell that a studio is about to be back?** Here it
+  may, in the cases that README.md lists, and the studio then replaces it. Closing them means more
+  dead air whenever a ready studio can't win.
+- **May the transmitter refuse a newer term?** The spec only says that it rejects older ones. Here it
+  also refuses a winner while another studio is on air, for rule 4. The cost is one more election if
+  that show goes again at once. Accepting every newer term would let a late winner end the show.
+- **How long may an electable studio keep the air dead?** Here it's twelve timeouts, which covers two
+  failed candidates. Less would play recordings sooner, but ahead of a studio that's about to win.
+- **Should studios back off at random after a split vote?** Here they go by precedence, which doesn't
+  part two that can't hear each other. With links cut at random, about one takeover in 100 took over
+  six timeouts, and the worst of 96,000 took about twenty.
 
 ## Rules that must always hold
 1. No term ever has two winners, even if a voter crashes and comes back midway through an election.
@@ -45,7 +60,8 @@
 - A studio that hears a request for votes from an earlier studio waits two timeouts, and then its
   turn again, before it stands. The fallback player does so for any studio, but waits one timeout.
 - Dead air is logged when the transmitter notices it, and counted from the last accepted command.
-  A gap that's shorter than a timeout isn't logged.
+  A gap that it doesn't notice, of up to 1.1 timeouts, counts as part of the show before it, even if
+  it ends with the transmitter's crash or the end of the run.
 - Only the first rejected command of each term is logged, and repeated commands aren't.
 - Actions at the same time happen in the order written. One at or after `length` is a mistake.
   Crashing a machine that's down, or restarting one that's running, does nothing.

@@ -85,8 +85,8 @@ that no message is forged or altered, which is proved of the simulated network.
   while it fed in that term, and until that's called off or replaced.
 
 Each machine also does its part, one input at a time (src/transmitter.stet, src/node_rules.stet).
-That these steps add up to a takeover is only tested, and so is the fallback player's path to
-standing, with its roll call.
+That these steps add up to a takeover is only tested, and so are the roll calls and the fallback
+player's path to standing.
 
 - A running transmitter accepts any newer term that doesn't cut in, and each later command of its
   current source. The one exception is the fallback player's wait to resume. That's over in five
@@ -98,10 +98,11 @@ standing, with its roll call.
   another is accepted, the transmitter crashes, or a beat finds no command for a timeout.
 - A running node endorses a candidate, and votes for it in a newer term, unless it voted for another
   or restarted within two timeouts, or has heard within one that the air isn't open to it.
-- A ready studio that still finds the air open after its turn canvasses, unless it's loyal to
-  another. It stands when a majority endorses it, and any candidate wins when a majority votes for it.
-- A beat ends an election, or such a canvass, after a timeout, and no sooner while the node could
-  still go on air and hasn't had to give way.
+- A ready studio that has found the air open for a whole timeout canvasses, unless it's loyal to
+  another or giving way to one. It stands when a majority endorses it, and any candidate wins when a
+  majority votes for it. The order of turns within that timeout is only tested.
+- A beat ends an election, or such a studio's canvass, after a timeout, and no sooner while the node
+  is ready and finds the air open.
 - No node stands unless it's ready, and has heard within a timeout that the air is open to it.
 - A winner sends a command on every beat until it crashes, is made unready, hears of a newer term, or
   goes its first timeout without hearing that it's on air.
@@ -124,6 +125,7 @@ These depend on timing. They're tested on scripted scenarios, and on random ones
 
 - When the source disappears and a majority can still talk, a replacement takes over.
 - A ready studio follows it, and not the fallback player.
+- A ready studio gets the air at any round trip under a timeout, if nothing is lost.
 - A handover leaves no dead air.
 - Dead air is noticed within 1.1 timeouts of the last command.
 - Every wait scales with the timeout.
@@ -141,15 +143,17 @@ The fallback player can still go first, and a ready studio then replaces it, in 
   at least three timeouts for an election, and five to resume.
 - Loss, or delays that vary by more than a tenth of a timeout, keep a ready studio's polls from the
   transmitter as an outage ends, so that it takes the shorter wait.
-- An outage can't be seen: it touches no message, it's one of several so close together that they
-  look like loss, or it lasts under a timeout and begins after the fallback player's last call.
+- Failed candidates or split votes keep every studio from being elected for twelve timeouts.
+- An outage can't be seen: it touches no message, or it lasts under a timeout and either begins after
+  the fallback player's last call or follows what looked like loss in the last twenty timeouts.
 - It was on air before the outage, and reaches the transmitter well before a majority is back.
 
 Under loss, the fallback player has no fixed time, since a lost answer to its roll call starts its
 wait again until a second one shows loss. From 1% to 10%, with a ready studio that can't win or can't
 feed, it's tested to be on air within eleven timeouts of dead air being noticed, where it takes just
 over three with no loss. At 1%, which is the slowest of those rates, 99 runs in 100 take under 7.6.
-At 50%, such a studio may put it off for tens of timeouts.
+At 50%, such a studio may put it off for tens of timeouts, and at 60%, for hundreds. At 70%, it's
+seldom elected at all, with such a studio or without.
 
 These are also only tested: reading scenarios, the network's rates, the printed text, the log's other
 entries, and that a seed repeats its log.
