@@ -1,29 +1,7 @@
 # Notes
 
 ## Open questions about the spec
-- **May a ready studio that can't win delay the fallback player's resuming?** Here it does, by up to
-  five timeouts after an outage between the fallback player and the transmitter, even if the majority
-  never left. The same goes for one that can't hear the transmitter. The transmitter can't tell
-  either from a studio that's about to win, so rule 6 was put ahead of resuming at once.
-- **May one lost message start the fallback player's wait again?** Here it does, since it can't be
-  told from an outage of one beat that a ready studio comes back with. So under light loss, a ready
-  studio that can't win may cost about four more timeouts of dead air, and rarely more. Forgiving
-  the first loss would save most of that, but break rule 6 after the shortest outages.
-- **Should the fallback player try harder under heavy loss?** With three studios and one of them
-  down, the median dead air at 60% loss is 26 timeouts, or 212 if a ready studio can't win. At 70%
-  it's over 990, where a studio takes 19. That strains rules 5 and 7. Its wait starts again whenever
-  it's out of touch for a timeout. Not doing so would break rule 6 after real outages.
-- **May the fallback player go first when it can't tell that a studio is about to be back?** Here it
-  may, in the cases that README.md lists, and the studio then replaces it. Closing them means more
-  dead air whenever a ready studio can't win.
-- **May the transmitter refuse a newer term?** The spec only says that it rejects older ones. Here it
-  also refuses a winner while another studio is on air, for rule 4. The cost is one more election if
-  that show goes again at once. Accepting every newer term would let a late winner end the show.
-- **How long may an electable studio keep the air dead?** Here it's twelve timeouts, which covers two
-  failed candidates. Less would play recordings sooner, but ahead of a studio that's about to win.
-- **Should studios back off at random after a split vote?** Here they go by precedence, which doesn't
-  part two that can't hear each other. With links cut at random, about one takeover in 100 took over
-  six timeouts, and the worst of 96,000 took about twenty.
+None.
 
 ## Rules that must always hold
 1. No term ever has two winners, even if a voter crashes and comes back midway through an election.
@@ -35,6 +13,10 @@
 6. A ready studio is preferred to the fallback player, also after an outage.
 7. A studio that can't win or can't feed never keeps the fallback player off the air.
 8. The same scenario and seed always give the same log.
+9. An expectation is reported as held exactly when "Who was on air" bears it out, in every run played.
+10. Each of many runs is the very run that `--seed` gives alone.
+11. Expectations never change a run, and writing the drawn times in place of their ranges gives the
+    same log. A scenario with neither prints only its log.
 
 ## Other rules that a user would notice
 - The fallback player votes, as every studio does, ready or not. The transmitter doesn't.
@@ -68,3 +50,8 @@
 - A change to the network doesn't affect messages that are already on their way.
 - The count of lost messages includes those that were cut off, but not those that reach a machine
   that's down.
+- A drawn time depends only on the seed, its range and how many `at` lines come before it. So fixing
+  one line's time leaves the others' alone, but adding an `at` line above them draws them afresh.
+- A row of dead air that has no length breaks an `on` expectation, but is no gap.
+- The TIME of a `gap` expectation needn't be whole milliseconds, and may be longer than its range.
+- A last seed past 64 bits is a wrong option even if the first seed came from the scenario.

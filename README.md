@@ -70,6 +70,12 @@ The studios and the fallback player are the nodes, and each has a vote (src/node
 
 Set the timeout well above a round trip. If every round trip takes longer, nobody is elected.
 
+These rules have their costs. A winner that's refused for cutting in needs another election if that
+show then goes. A ready studio that can't win, or can't hear the transmitter, still makes the fallback
+player wait five timeouts to resume. After a split vote, studios go by precedence, which doesn't part
+two that can't hear each other: with links cut at random, about one takeover in 100 took over six
+timeouts, and the worst of 96,000 took about twenty.
+
 ## What's proved
 
 These hold for any number of studios, any timing, any crashes and restarts, and any loss, delay or
@@ -153,7 +159,9 @@ wait again until a second one shows loss. From 1% to 10%, with a ready studio th
 feed, it's tested to be on air within eleven timeouts of dead air being noticed, where it takes just
 over three with no loss. At 1%, which is the slowest of those rates, 99 runs in 100 take under 7.6.
 At 50%, such a studio may put it off for tens of timeouts, and at 60%, for hundreds. At 70%, it's
-seldom elected at all, with such a studio or without.
+seldom elected at all, with such a studio or without. With three studios and one of them down, the
+median dead air at 60% is 26 timeouts, or 212 with such a studio. At 70% it's over 990, where a studio
+takes 19.
 
 These are also only tested: reading scenarios, the network's rates, the printed text, the log's other
 entries, and that a seed repeats its log.
