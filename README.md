@@ -45,6 +45,11 @@ no studio is ready, and each message takes 5ms to 20ms. scenarios/ has more exam
 | `cut FROM TO` | Messages are lost in that one direction. |
 | `heal` | All partitions and cuts end. |
 
+A range, such as `10s..12.5s`, includes its start and not its end. Both are whole milliseconds, the
+start comes first, and the end is at most `length`. With `at 10s..12.5s crash news`, the seed draws a
+whole millisecond evenly from the range, separately for each line, and the log shows the action at
+that time. Actions happen in order of time, with ties in the order written.
+
 ## The rules
 
 The studios and the fallback player are the nodes, and each has a vote (src/node.stet).

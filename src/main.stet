@@ -29,13 +29,13 @@ fn main() -> u8 {
   options = cli.read<Options>("onair") catch e { return cli.report(e) }
   input = read_input(options.file) catch e { return report_error(2, "{e}") }
   text = input.utf8() else return report_error(1, "the scenario isn't UTF-8")
-  var script = scenario.parse(text) catch mistake {
+  script = scenario.parse(text) catch mistake {
     place = if mistake.line_number is some(number) { "line {number}: " } else { "" }
     return report_error(1, place + mistake.message)
   }
 
-  if options.seed is some(seed) { script.seed = seed }
-  log = logbook.write(script, simulation.run(script))
+  drawn = script.with_seed(options.seed else script.seed)
+  log = logbook.write(drawn, simulation.run(drawn))
   io.write_stdout(log) catch e { return report_error(3, "output was lost: {e}") }
 
   0

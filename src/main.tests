@@ -177,6 +177,24 @@ test "a seed always gives the same log, and --seed replaces the scenario's" with
   })
 }
 
+test "writing the drawn times in place of their ranges gives the same log" with scenarios {
+  with_tool(() => {
+    settings = "studios news music\nlength 10s\n"
+    input =
+      settings + "at 0s loss 20%\nat 4s..7s crash news\nat 0s..1s ready news\nat 2s..6s ready music"
+    var crashes = Set<Text>()
+    for seed in 1..=5 {
+      log = run_command("--seed {seed}", input: input).stdout
+      cues = log.lines().filter(line => line.contains("> "))
+      fixed = settings + cues.map(cue => "at " + cue.replace(">", "")).join("\n")
+      expect run_command("--seed {seed}", input: fixed) == CommandResult { stdout: log }
+      for cue in cues.filter(line => line.contains("crash")) { _ = crashes.add(cue) }
+    }
+
+    expect crashes.size == 5
+  })
+}
+
 test "each kind of bad input has its message and exit code" with scenarios {
   with_tool(() => {
     expect run_command("", input: "studios news\nlength 1s\nat 0s crash jazz")

@@ -1,10 +1,25 @@
 // Reads a scenario, which says what the station has and what happens to it. README.md has the
 // format.
+import random
 import time
 import ./network { Change, Delay, Percent }
 import ./station { Id, Station, min_timeout }
+import ./time_range { TimeRange }
 
-// `names` is indexed by Id, and `cues` is in order of time.
+// A scenario as it was written, before a seed has drawn its times. `cues` is in the order written.
+pub data Script {
+  station: Station,
+  names: List<Text>,
+  seed: Int,
+  length: Duration,
+  cues: List<WrittenCue>,
+}
+
+pub data WrittenCue { timing: Timing, action: Action, text: Text }
+
+pub type Timing = fixed(Duration) | drawn(TimeRange)
+
+// What one run plays. `names` is indexed by Id, and `cues` is in order of time.
 pub data Scenario {
   station: Station,
   names: List<Text>,
@@ -36,7 +51,7 @@ type Draft {
   seed: Int? = none,
 }
 
-pub fn parse(text: Str) -> Scenario {
+pub fn parse(text: Str) -> Script {
   lines = text.lines().map(line => line.cut('#').0.words().list())
 
   // The settings are read first, so that they can be anywhere in the file.
@@ -48,18 +63,39 @@ pub fn parse(text: Str) -> Scenario {
     }
   }
 
-  var scenario = draft.finish()
+  var script = draft.finish()
   for index, words in lines {
     if words is not ["at", ..] { continue }
-    cue = scenario.read_cue(words) catch e {
+    cue = script.read_cue(words) catch e {
       fail Mistake { line_number: index + 1, message: e.message }
     }
 
-    scenario.cues.push(cue)
+    script.cues.push(cue)
   }
 
-  scenario.cues.sort_by(cue => cue.at)
-  scenario
+  script
+}
+
+pub fn Script.with_seed(self, seed: Int) -> Scenario {
+  var cues = List<Cue>()
+  for index, cue in @cues {
+    cues.push(Cue { at: cue.timing.time(seed, index), action: cue.action, text: cue.text })
+  }
+
+  cues.sort_by(cue => cue.at)
+  Scenario { station: @station, names: @names, seed, length: @length, cues }
+}
+
+// Each cue has a stream of its own, and the network has stream 0. So writing a drawn time in place
+// of its range changes nothing else.
+fn Timing.time(self, seed: Int, cue_index: Int) -> Duration {
+  match self {
+    :fixed(at) => at
+    :drawn(range) => {
+      var rng = random.stream(seed, cue_index + 1)
+      rng.between(range.from.ms(), range.to.ms() - 1) * 1ms
+    }
+  }
 }
 
 fn Draft.read_setting(edit self, words: [Str]) {
@@ -76,12 +112,12 @@ fn Draft.read_setting(edit self, words: [Str]) {
   if was_set { fail BadLine { message: "`{words[0]}` is set twice" } }
 }
 
-fn Draft.finish(self) -> Scenario {
+fn Draft.finish(self) -> Script {
   studios = @studios else fail Mistake { line_number: none, message: "there's no `studios` line" }
   length = @length else fail Mistake { line_number: none, message: "there's no `length` line" }
   var station = Station { studios: studios.size }
   if @timeout is some(timeout) { station.timeout = timeout }
-  Scenario { station, names: studios + fixed_names, seed: @seed else 1, length, cues: [] }
+  Script { station, names: studios + fixed_names, seed: @seed else 1, length, cues: [] }
 }
 
 // The machines that every station has, in the order of their ids.
@@ -101,14 +137,37 @@ fn read_studios(names: [Str]) -> List<Text> {
   studios
 }
 
-fn Scenario.read_cue(self, words: [Str]) -> Cue {
+fn Script.read_cue(self, words: [Str]) -> WrittenCue {
   ["at", when, _, ..] = words else fail BadLine { message: "expected `at TIME ACTION`" }
-  at = read_duration(when)
-  if at >= @length { fail BadLine { message: "the run is over by {when}" } }
-  Cue { at, action: @read_action(words[2..]), text: words[2..].join(" ") }
+  timing = @read_timing(when)
+  WrittenCue { timing, action: @read_action(words[2..]), text: words[2..].join(" ") }
 }
 
-fn Scenario.read_action(self, words: [Str]) -> Action {
+fn Script.read_timing(self, word: Str) -> Timing {
+  if word.contains("..") { return :drawn(@read_range(word)) }
+  at = read_duration(word)
+  if at >= @length { fail BadLine { message: "the run is over by {word}" } }
+  :fixed(at)
+}
+
+fn Script.read_range(self, word: Str) -> TimeRange {
+  (from_word, rest) = word.cut_text("..")
+  to_word = rest else ""
+  if from_word.is_empty() or to_word.is_empty() {
+    fail BadLine { message: "`{word}` isn't a range, such as 10s..12.5s" }
+  }
+
+  from = read_whole_ms(from_word)
+  to = read_whole_ms(to_word)
+  if from >= to {
+    fail BadLine { message: "`{word}` has to start before it ends" }
+  }
+
+  if to > @length { fail BadLine { message: "the run is over before {to_word}" } }
+  TimeRange { from, to }
+}
+
+fn Script.read_action(self, words: [Str]) -> Action {
   match words {
     ["ready", name] => :ready(@studio(name), true)
     ["unready", name] => :ready(@studio(name), false)
@@ -125,7 +184,7 @@ fn Scenario.read_action(self, words: [Str]) -> Action {
   }
 }
 
-fn Scenario.read_handover(self, from_name: Str, to_name: Str) -> Action {
+fn Script.read_handover(self, from_name: Str, to_name: Str) -> Action {
   from = @studio(from_name)
   to = @machine(to_name)
   if to == from or to == @station.transmitter() {
@@ -155,12 +214,12 @@ fn usage_of(word: Str) -> Text {
   "`{word}` isn't one of the actions: {choices}"
 }
 
-fn Scenario.machine(self, name: Str) -> Id {
+fn Script.machine(self, name: Str) -> Id {
   @names.find_where(known => known == name)
     else fail BadLine { message: "there's no machine named `{name}`" }
 }
 
-fn Scenario.studio(self, name: Str) -> Id {
+fn Script.studio(self, name: Str) -> Id {
   id = @machine(name)
   if not @station.is_studio(id) { fail BadLine { message: "`{name}` isn't a studio" } }
   id
@@ -169,6 +228,18 @@ fn Scenario.studio(self, name: Str) -> Id {
 fn read_duration(word: Str) -> Duration {
   if time.parse_duration(word) is some(duration) and duration >= 0s { return duration }
   fail BadLine { message: "`{word}` isn't a time, such as 250ms, 1.5s or 2m" }
+}
+
+fn read_whole_ms(word: Str) -> Duration {
+  duration = read_duration(word)
+
+  // Reading rounds down to a microsecond, so a finer fraction only shows in the negative.
+  negative = time.parse_duration("-" + word.trim_prefix("+").trim_prefix("-"))
+  if negative != -duration.round_down(1ms) {
+    fail BadLine { message: "`{word}` isn't a whole number of milliseconds" }
+  }
+
+  duration
 }
 
 fn read_timeout(word: Str) -> Duration {

@@ -1,7 +1,7 @@
 const header = "studios news music\nlength 1m\n"
 
 test "settings can be anywhere, and cues are sorted by time with ties left in order" {
-  scenario = parse("""
+  script = parse("""
     # A comment
     at 2s   restart   news  # and another
     at 1.5s crash news
@@ -13,6 +13,7 @@ test "settings can be anywhere, and cues are sorted by time with ties left in or
     seed -7
     """)
 
+  scenario = script.with_seed(script.seed)
   expect scenario.station == Station { studios: 2, timeout: 200ms }
   expect scenario.names == ["news", "music", "fallback", "transmitter"]
   expect scenario.seed == -7 and scenario.length == 90s
@@ -35,7 +36,47 @@ test "each action is read" {
     ("heal", Action.network(:heal)),
   )
 
-  expect parse("{header}at 0s {text}").cues == [Cue { at: 0s, action, text }]
+  expect parse("{header}at 0s {text}").with_seed(1).cues == [Cue { at: 0s, action, text }]
+}
+
+// Returns the times that the seed gives to these lines, in the order that they happen.
+fn times_of(lines: Str, seed: Int) -> List<Duration> {
+  parse(header + lines).with_seed(seed).cues.map(cue => cue.at)
+}
+
+test "a range gives each of its milliseconds equally often, separately for each line" {
+  script = parse("{header}at 1s..1.003s heal\nat 1s..1.003s crash news")
+  var counts = Map<(Duration, Duration), Int>()
+  for seed in 0..9000 {
+    cues = script.with_seed(seed).cues.sorted_by(cue => cue.text[..])
+    counts.increment((cues[0].at, cues[1].at))
+  }
+
+  times = [1s, 1.001s, 1.002s]
+  expect counts.size == 9
+  expect counts.all((pair, count) => times.has(pair.0) and times.has(pair.1) and 900 < count < 1100)
+}
+
+test "a range may begin and end with the run, in any way of writing a time" {
+  expect times_of("at 0..1000us heal\nat +59.999s..PT1M heal", 1) == [0s, 59.999s]
+}
+
+test "drawn cues happen in order of time, with ties in the order written" {
+  script = parse("{header}at 5s..5.002s crash news\nat 5s restart news\nat 5s..5.001s heal")
+  orders = List.filled_by(20, seed => {
+    script.with_seed(seed).cues.map(cue => "{cue.at} {cue.text}").join(", ")
+  })
+
+  expect Set.of(orders) == Set.of([
+    "5s crash news, 5s restart news, 5s heal",
+    "5s restart news, 5s heal, 5.001s crash news",
+  ])
+}
+
+test "writing one drawn time in place of its range leaves the others as they were" (seed: Int) {
+  later = "at 20s..40s crash news\nat 40s..1m restart news"
+  times = times_of("at 0s..20s ready news\n{later}", seed)
+  expect times_of("# A comment\nat {times[0]} ready news\n{later}", seed) == times
 }
 
 fn mistake_in(text: Str) -> Mistake? {
@@ -54,6 +95,16 @@ test "a mistake is explained, with its line" {
     ("at 1s", "expected `at TIME ACTION`"),
     ("at -1s heal", "`-1s` isn't a time, such as 250ms, 1.5s or 2m"),
     ("at 1m heal", "the run is over by 1m"),
+    ("at 1s.. heal", "`1s..` isn't a range, such as 10s..12.5s"),
+    ("at ..1s heal", "`..1s` isn't a range, such as 10s..12.5s"),
+    ("at 1s..2s..3s heal", "`2s..3s` isn't a time, such as 250ms, 1.5s or 2m"),
+    ("at -1s..1s heal", "`-1s` isn't a time, such as 250ms, 1.5s or 2m"),
+    ("at 1s..1s heal", "`1s..1s` has to start before it ends"),
+    ("at 2s..1s heal", "`2s..1s` has to start before it ends"),
+    ("at 1s..60.001s heal", "the run is over before 60.001s"),
+    ("at 0.5ms..1s heal", "`0.5ms` isn't a whole number of milliseconds"),
+    ("at 0s..1.0005s heal", "`1.0005s` isn't a whole number of milliseconds"),
+    ("at 0s..1.0000001s heal", "`1.0000001s` isn't a whole number of milliseconds"),
     ("at 1s crash", "expected `crash MACHINE`"),
     ("at 1s crash jazz", "there's no machine named `jazz`"),
     ("at 1s ready transmitter", "`transmitter` isn't a studio"),
@@ -73,7 +124,7 @@ expect mistake_in("studios")?.line_number == 1
 expect mistake_in("{header}at 1s explode")?.line_number == 3
 
 test "a damaged scenario is read or refused, without a panic" (position: u8, replacement: Text) {
-  text = "{header}timeout 1s\nseed 3\nat 1s delay 1ms 2s\nat 2s loss 5%\nat 3s cut news music"
+  text = "{header}timeout 1s\nseed 3\nat 1s delay 1ms 2s\nat 2s loss 5%\nat 3s..4s cut news music"
   at = Int(position) % text.size
   _ = mistake_in("{text[..at]}{replacement}{text[at + 1..]}")
 }

@@ -1,10 +1,15 @@
 import ./scenario as scenarios
 
+fn read_scenario(text: Str) -> Scenario {
+  script = scenarios.parse(text)
+  script.with_seed(script.seed)
+}
+
 // Three studios and the fallback player vote, so a majority is three. The cues are separated by
 // semicolons.
 fn station_with(cues: Str) -> Scenario {
   lines = cues.split(';').map(cue => "at {cue}\n").join("")
-  scenarios.parse("studios news music sport\nlength 1m\n{lines}")
+  read_scenario("studios news music sport\nlength 1m\n{lines}")
 }
 
 // Returns what listeners hear, as "news, dead, music".
@@ -216,7 +221,7 @@ test "a show that resumes after an outage isn't ended by the fallback player" {
   outage = "10s partition fallback transmitter; 20s heal"
   expect shows_in(station_with("0s ready music; {outage}")) == "music 1, music 1"
 
-  two_studios = scenarios.parse("""
+  two_studios = read_scenario("""
     studios news music
     length 30s
     seed 2
@@ -263,7 +268,7 @@ test "the fallback player doesn't resume ahead of a studio that got ready during
 
 test "the fallback player isn't elected while a studio waits for a candidate that has failed" {
   // Only talk hears sport's request for votes.
-  scenario = scenarios.parse("""
+  scenario = read_scenario("""
     studios news music sport talk
     length 30s
     at 0s delay 75ms 75ms
