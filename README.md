@@ -20,7 +20,7 @@ The log has each scripted action, vote and win, and ends with a summary. From th
     15.019s    transmitter rejects news: term 1 is older than 2
 
 With no file, it reads standard input. It exits with 1 for a mistake in the scenario, 2 for a wrong
-option or a file that can't be read, and 3 if output was lost.
+option or a file that can't be read, 3 if output was lost, and otherwise 4 if an expectation failed.
 
 ## Scenarios
 
@@ -49,6 +49,23 @@ A range, such as `10s..12.5s`, includes its start and not its end. Both are whol
 start comes first, and the end is at most `length`. With `at 10s..12.5s crash news`, the seed draws a
 whole millisecond evenly from the range, separately for each line, and the log shows the action at
 that time. Actions happen in order of time, with ties in the order written.
+
+## Expectations
+
+These lines say what should happen, and may go anywhere in a scenario. They never change a run.
+
+| After `expect FROM..TO` | It holds if |
+|-|-|
+| `on SOURCE` | Every row in the range is that source's, in any term. SOURCE is a studio or `fallback`. |
+| `off SOURCE` | No row in the range is. |
+
+They're judged on the rows of "Who was on air", with times as printed. A row is in a range if they
+share some time, or if it has no length and its time is in the range. Each gets a line after the log:
+
+    line 7: expect 1s..9s on news: held
+    line 8: expect 1s..20s on news: FAILED at 9.910s
+
+The time is the start of the first row that breaks it, or FROM if that's later.
 
 ## The rules
 

@@ -35,6 +35,12 @@ pub fn summary(recording: Recording) -> List<Span> {
   timeline(recording.entries, recording.length)
 }
 
+// Returns the same rows with their times as printed, which is cut to whole milliseconds.
+pub fn printed_summary(recording: Recording) -> List<Span> {
+  summary(recording)
+    .map(span => Span { ..span, from: span.from.round_down(1ms), to: span.to.round_down(1ms) })
+}
+
 spec fn is_laid_out(spans: [Span], changes: [Change], length: Duration) -> Bool {
   spans.size == changes.size and every at, span in spans {
     (span.from, span.show) == (changes[at].from, changes[at].show)
@@ -65,7 +71,7 @@ fn timeline(entries: [Entry], length: Duration) -> List<Span> {
 pub fn write(scenario: Scenario, recording: Recording) -> Text {
   names = scenario.names
   events = recording.entries.map(entry => entry_row(entry, names))
-  spans = summary(recording).map(span => span_row(span, names))
+  spans = printed_summary(recording).map(span => span_row(span, names))
   traffic = recording.traffic
 
   var text = unicode.format_table(events, [:right])
@@ -102,7 +108,7 @@ fn span_row(span: Span, names: [Text]) -> List<Text> {
   [clock(span.from), "to", clock(span.to), who]
 }
 
-fn clock(time: Duration) -> Text { "{time.seconds()}.{(time.ms() % 1000).zero_pad(3)}s" }
+pub fn clock(time: Duration) -> Text { "{time.seconds()}.{(time.ms() % 1000).zero_pad(3)}s" }
 
 expect clock(61.0059s) == "61.005s"
 

@@ -1,13 +1,12 @@
 // onair [SCENARIO] [--seed NUMBER]
 //
 // Exits with 1 for a mistake in the scenario, 2 for a wrong option or a file that can't be read,
-// and 3 if output was lost.
+// 3 if output was lost, and otherwise 4 if an expectation failed.
 import cli
 import io
 import system
-import ./logbook
+import ./report
 import ./scenario
-import ./simulation
 
 // Plays a scenario of studio elections on a simulated network, and prints who was on air.
 // Reads standard input if no file is named.
@@ -34,9 +33,8 @@ fn main() -> u8 {
     return report_error(1, place + mistake.message)
   }
 
-  drawn = script.with_seed(options.seed else script.seed)
-  log = logbook.write(drawn, simulation.run(drawn))
-  io.write_stdout(log) catch e { return report_error(3, "output was lost: {e}") }
+  outcome = report.of_one_run(script, options.seed else script.seed)
+  io.write_stdout(outcome.text) catch e { return report_error(3, "output was lost: {e}") }
 
-  0
+  if outcome.has_failure { 4 } else { 0 }
 }

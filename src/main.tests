@@ -195,10 +195,74 @@ test "writing the drawn times in place of their ranges gives the same log" with 
   })
 }
 
+test "a drawn time keeps its place in a tie, and an expectation follows the log" with scenarios {
+  with_tool(() => {
+    input = """
+      studios news music
+      length 10s
+      at 0s ready news
+      at 5s..5.001s crash news
+      at 5s restart news
+      expect 8s..10s on news
+      """
+
+    stdout = """
+      0.000s  > ready news
+      0.122s    news stands for term 1
+      0.128s    fallback votes for news in term 1
+      0.139s    music votes for news in term 1
+      0.141s    news wins term 1
+      0.149s  ON AIR: news (term 1)
+      5.000s  > crash news
+      5.000s    news stops feeding in term 1
+      5.000s  > restart news
+      5.975s  DEAD AIR since 4.917s
+      6.127s    news stands for term 2
+      6.135s    music votes for news in term 2
+      6.142s    fallback votes for news in term 2
+      6.144s    news wins term 2
+      6.151s  ON AIR: news (term 2)
+
+      Who was on air
+      0.000s  to   0.149s  dead air
+      0.149s  to   4.917s  news (term 1)
+      4.917s  to   6.151s  dead air
+      6.151s  to  10.000s  news (term 2)
+
+      Messages: 796 sent, 0 lost, 0 repeated (seed 1)
+
+      line 6: expect 8s..10s on news: held
+
+      """
+
+    expect run_command("", input: input) == CommandResult { stdout }
+  })
+}
+
+test "an expectation that fails gives its time and exit code 4, and leaves the log alone"
+    with scenarios {
+  with_tool(() => {
+    input = "studios news music\nlength 10s\nat 0s..1ms ready news\nat 5s..6s ready music\n"
+    log = run_command("", input: input).stdout
+
+    // The show's first command arrives a fraction of a millisecond after its printed time.
+    expect log.contains("0.149s  to  10.000s  news (term 1)")
+    verdicts = """
+      line 1: expect 149ms..10s on news: held
+      line 2: expect 0s..150ms off news: FAILED at 0.149s
+
+      """
+    expect run_command("", input: "expect 149ms..10s on news\nexpect 0s..150ms off news\n{input}")
+      == CommandResult { exit_code: 4, stdout: "{log}\n{verdicts}" }
+  })
+}
+
 test "each kind of bad input has its message and exit code" with scenarios {
   with_tool(() => {
     expect run_command("", input: "studios news\nlength 1s\nat 0s crash jazz")
       == CommandResult { exit_code: 1, stderr: "onair: line 3: there's no machine named `jazz`\n" }
+    expect run_command("", input: "studios news\nlength 10s\nexpect 0s..10.001s on news\n")
+      == CommandResult { exit_code: 1, stderr: "onair: line 3: the run is over before 10.001s\n" }
     expect run_command("", input: "")
       == CommandResult { exit_code: 1, stderr: "onair: there's no `studios` line\n" }
     expect run_command("binary")

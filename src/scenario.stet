@@ -6,18 +6,25 @@ import ./network { Change, Delay, Percent }
 import ./station { Id, Station, min_timeout }
 import ./time_range { TimeRange }
 
-// A scenario as it was written, before a seed has drawn its times. `cues` is in the order written.
+// A scenario as it was written, before a seed has drawn its times. Its lists are in the order
+// written.
 pub data Script {
   station: Station,
   names: List<Text>,
   seed: Int,
   length: Duration,
   cues: List<WrittenCue>,
+  expectations: List<Expectation> = [],
 }
 
 pub data WrittenCue { timing: Timing, action: Action, text: Text }
 
 pub type Timing = fixed(Duration) | drawn(TimeRange)
+
+// `text` is the whole line, singly spaced and without its comment.
+pub data Expectation { line_number: Int, range: TimeRange, rule: Rule, text: Text }
+
+pub type Rule = on(Id) | off(Id)
 
 // What one run plays. `names` is indexed by Id, and `cues` is in order of time.
 pub data Scenario {
@@ -57,7 +64,7 @@ pub fn parse(text: Str) -> Script {
   // The settings are read first, so that they can be anywhere in the file.
   var draft = Draft {}
   for index, words in lines {
-    if words is [] | ["at", ..] { continue }
+    if words is [] | ["at" | "expect", ..] { continue }
     draft.read_setting(words) catch e {
       fail Mistake { line_number: index + 1, message: e.message }
     }
@@ -65,12 +72,9 @@ pub fn parse(text: Str) -> Script {
 
   var script = draft.finish()
   for index, words in lines {
-    if words is not ["at", ..] { continue }
-    cue = script.read_cue(words) catch e {
+    script.read_line(words, index + 1) catch e {
       fail Mistake { line_number: index + 1, message: e.message }
     }
-
-    script.cues.push(cue)
   }
 
   script
@@ -105,7 +109,7 @@ fn Draft.read_setting(edit self, words: [Str]) {
     ["timeout", word] => replace(edit @timeout, read_timeout(word)) is not none
     ["seed", word] => replace(edit @seed, read_seed(word)) is not none
     else => fail BadLine {
-      message: "expected `studios NAME...`, `length TIME`, `timeout TIME`, `seed NUMBER` or `at TIME ACTION`",
+      message: "expected `studios NAME...`, `length TIME`, `timeout TIME`, `seed NUMBER`, `at TIME ACTION` or `expect FROM..TO ...`",
     }
   }
 
@@ -135,6 +139,25 @@ fn read_studios(names: [Str]) -> List<Text> {
   }
 
   studios
+}
+
+// Skips the settings, which have been read already.
+fn Script.read_line(edit self, words: [Str], line_number: Int) {
+  match words {
+    ["at", ..] => @cues.push(@read_cue(words))
+    ["expect", ..] => @expectations.push(@read_expectation(words, line_number))
+    else => {}
+  }
+}
+
+fn Script.read_expectation(self, words: [Str], line_number: Int) -> Expectation {
+  rule: Rule = match words {
+    [_, _, "on", name] => :on(@source(name))
+    [_, _, "off", name] => :off(@source(name))
+    else => fail BadLine { message: "expected `expect FROM..TO`, then `on SOURCE` or `off SOURCE`" }
+  }
+
+  Expectation { line_number, range: @read_range(words[1]), rule, text: words.join(" ") }
 }
 
 fn Script.read_cue(self, words: [Str]) -> WrittenCue {
@@ -222,6 +245,15 @@ fn Script.machine(self, name: Str) -> Id {
 fn Script.studio(self, name: Str) -> Id {
   id = @machine(name)
   if not @station.is_studio(id) { fail BadLine { message: "`{name}` isn't a studio" } }
+  id
+}
+
+fn Script.source(self, name: Str) -> Id {
+  id = @machine(name)
+  if id == @station.transmitter() {
+    fail BadLine { message: "a source has to be a studio or `fallback`" }
+  }
+
   id
 }
 

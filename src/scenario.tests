@@ -79,10 +79,30 @@ test "writing one drawn time in place of its range leaves the others as they wer
   expect times_of("# A comment\nat {times[0]} ready news\n{later}", seed) == times
 }
 
+test "expectations can be anywhere, and keep their lines and their words" {
+  script = parse("expect  0s..1m\toff fallback # Not once\n{header}\nexpect 1s..1500ms on music")
+  expect script.expectations == [
+    Expectation {
+      line_number: 1,
+      range: TimeRange { from: 0s, to: 1m },
+      rule: :off(2),
+      text: "expect 0s..1m off fallback",
+    },
+    Expectation {
+      line_number: 5,
+      range: TimeRange { from: 1s, to: 1.5s },
+      rule: :on(1),
+      text: "expect 1s..1500ms on music",
+    },
+  ]
+}
+
 fn mistake_in(text: Str) -> Mistake? {
   _ = parse(text) catch mistake { return mistake }
   none
 }
+
+const expectation_usage = "expected `expect FROM..TO`, then `on SOURCE` or `off SOURCE`"
 
 test "a mistake is explained, with its line" {
   (line, message) = each(
@@ -113,6 +133,14 @@ test "a mistake is explained, with its line" {
     ("at 1s loss 101%", "`101%` isn't a whole percentage from 0% to 100%"),
     ("at 1s loss 5", "`5` isn't a whole percentage from 0% to 100%"),
     ("at 1s delay 2s 1s", "the shortest delay has to come first"),
+    ("expect", expectation_usage),
+    ("expect 1s..2s on", expectation_usage),
+    ("expect 1s..2s on news music", expectation_usage),
+    ("expect 1s..2s near news", expectation_usage),
+    ("expect 1s on news", "`1s` isn't a range, such as 10s..12.5s"),
+    ("expect 0s..60.001s on news", "the run is over before 60.001s"),
+    ("expect 1s..2s on jazz", "there's no machine named `jazz`"),
+    ("expect 1s..2s off transmitter", "a source has to be a studio or `fallback`"),
   )
 
   expect mistake_in(header + line) == Mistake { line_number: 3, message }

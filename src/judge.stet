@@ -1,0 +1,26 @@
+// Judges a scenario's expectations on the rows of "Who was on air".
+import ./logbook { Span }
+import ./scenario { Expectation }
+import ./station { Id }
+import ./time_range { TimeRange }
+
+// Returns the time at which the expectation is first broken, or none if it held.
+pub fn failure_time(expectation: Expectation, rows: [Span]) -> Duration? {
+  range = expectation.range
+  match expectation.rule {
+    :on(source) => first_start(rows, range, row => not is_from(row, source))
+    :off(source) => first_start(rows, range, row => is_from(row, source))
+  }
+}
+
+// Returns the start, cut to the range, of the first row that's in it and is `wanted`.
+fn first_start(rows: [Span], range: TimeRange, wanted: fn(Span) -> Bool) -> Duration? {
+  first = try rows.first_where(row => is_in(row, range) and wanted(row))
+  max(first.from, range.from)
+}
+
+fn is_in(row: Span, range: TimeRange) -> Bool {
+  row.from < range.to and (row.to > range.from or row.from >= range.from)
+}
+
+fn is_from(row: Span, source: Id) -> Bool { row.show is some((id, _)) and id == source }
