@@ -58,14 +58,15 @@ These lines say what should happen, and may go anywhere in a scenario. They neve
 |-|-|
 | `on SOURCE` | Every row in the range is that source's, in any term. SOURCE is a studio or `fallback`. |
 | `off SOURCE` | No row in the range is. |
+| `gap TIME` | No gap is longer than TIME. A gap is a stretch of dead air, cut to the range. A show of no length doesn't end it. |
 
 They're judged on the rows of "Who was on air", with times as printed. A row is in a range if they
 share some time, or if it has no length and its time is in the range. Each gets a line after the log:
 
     line 7: expect 1s..9s on news: held
-    line 8: expect 1s..20s on news: FAILED at 9.910s
+    line 8: expect 1s..20s gap 1s: FAILED at 9.910s
 
-The time is the start of the first row that breaks it, or FROM if that's later.
+The time is the start of the first row or gap that breaks it, or FROM if that's later.
 
 ## The rules
 

@@ -10,6 +10,7 @@ pub fn failure_time(expectation: Expectation, rows: [Span]) -> Duration? {
   match expectation.rule {
     :on(source) => first_start(rows, range, row => not is_from(row, source))
     :off(source) => first_start(rows, range, row => is_from(row, source))
+    :gap(limit) => gaps_in(rows, range).first_where(gap => gap.length() > limit)?.from
   }
 }
 
@@ -24,3 +25,22 @@ fn is_in(row: Span, range: TimeRange) -> Bool {
 }
 
 fn is_from(row: Span, source: Id) -> Bool { row.show is some((id, _)) and id == source }
+
+// Returns the stretches of dead air, cut to the range. Two rows that only a show of no length comes
+// between make one gap.
+fn gaps_in(rows: [Span], range: TimeRange) -> List<TimeRange> {
+  var gaps = List<TimeRange>()
+  for row in rows {
+    from = max(row.from, range.from)
+    to = min(row.to, range.to)
+    if row.show is not none or from >= to { continue }
+
+    if gaps.last() is some(last) and last.to == from {
+      gaps[gaps.size - 1] = TimeRange { from: last.from, to }
+    } else {
+      gaps.push(TimeRange { from, to })
+    }
+  }
+
+  gaps
+}

@@ -38,3 +38,55 @@ test "a row of no length is in a range that has its time" {
   expect failure_in(rows, ms(11, 21), :on(news)) == 20ms
   expect failure_in(rows, ms(20, 30), :on(news)) == 20ms
 }
+
+test "a gap is cut to the range, and only a show that has a length ends it" {
+  rows = rows_until([(10, none), (11, (news, 1)), (20, none), (20, (music, 2)), (30, none)])
+  expect failure_in(rows, ms(0, 30), :gap(19ms)) is none
+  expect failure_in(rows, ms(0, 30), :gap(18.999ms)) == 11ms
+  expect failure_in(rows, ms(0, 30), :gap(9ms)) == 0ms
+  expect failure_in(rows, ms(15, 25), :gap(10ms)) is none
+  expect failure_in(rows, ms(15, 25), :gap(9ms)) == 15ms
+  expect failure_in(rows, ms(10, 11), :gap(0ms)) is none
+}
+
+// Goes through the range a millisecond at a time, and returns the one at which the rule is broken.
+fn model_failure(rows: [Span], range: TimeRange, rule: Rule) -> Duration? {
+  var dead_ms = 0
+  for now_ms in range.from.ms()..range.to.ms() {
+    now = now_ms * 1ms
+    here = rows.filter(row => row.from <= now < row.to or row.from == now == row.to)
+    sources = here.map(row => row.show?.0)
+    dead_ms = if here.any(row => row.show is none and row.from < row.to) { dead_ms + 1 } else { 0 }
+    match rule {
+      :on(source) => if sources.any(other => other != source) { return now }
+      :off(source) => if sources.has(source) { return now }
+      :gap(limit) => if dead_ms * 1ms > limit { return now - (dead_ms - 1) * 1ms }
+    }
+  }
+
+  none
+}
+
+test "every short summary is judged as a model judges it, in every range" {
+  kinds: List<(Id, Int)?> = [none, (news, 1), (music, 2)]
+  rules: List<Rule> = [:on(news), :off(news), :gap(0ms), :gap(1ms), :gap(2.5ms)]
+
+  // Each of four rows is one of those kinds, and lasts up to 2ms.
+  for choices in 0..9.pow(4) {
+    var ends = List<(Int, (Id, Int)?)>(), length = 0
+    for place in 0..4 {
+      choice = choices / 9.pow(place) % 9
+      length += choice / 3
+      ends.push((length, kinds[choice % 3]))
+    }
+
+    rows = rows_until(ends)
+    for to in 1..=length {
+      for from in 0..to {
+        for rule in rules {
+          expect failure_in(rows, ms(from, to), rule) == model_failure(rows, ms(from, to), rule)
+        }
+      }
+    }
+  }
+}

@@ -257,6 +257,161 @@ test "an expectation that fails gives its time and exit code 4, and leaves the l
   })
 }
 
+test "expectations hold up to the millisecond that's printed" with scenarios {
+  with_tool(() => {
+    input = """
+      studios news music
+      length 20s
+      at 0s delay 10ms 10ms
+      at 0s ready news
+      at 5s ready music
+      at 10s crash news
+      expect 1s..9.910s on news
+      expect 1s..9.911s on news
+      expect   0s..11.675s  off music   # up to its first command
+      expect 5s..20s off news
+      expect 1s..20s gap 1765ms
+      expect 1s..20s gap 1764ms
+      expect 11s..20s gap 1s
+      expect 11s..20s gap 0s
+      """
+
+    stdout = """
+       0.000s  > delay 10ms 10ms
+       0.000s  > ready news
+       0.120s    news stands for term 1
+       0.130s    music votes for news in term 1
+       0.130s    fallback votes for news in term 1
+       0.140s    news wins term 1
+       0.150s  ON AIR: news (term 1)
+       5.000s  > ready music
+      10.000s  > crash news
+      10.000s    news stops feeding in term 1
+      10.975s  DEAD AIR since 9.910s
+      11.645s    music stands for term 2
+      11.655s    fallback votes for music in term 2
+      11.665s    music wins term 2
+      11.675s  ON AIR: music (term 2)
+
+      Who was on air
+       0.000s  to   0.150s  dead air
+       0.150s  to   9.910s  news (term 1)
+       9.910s  to  11.675s  dead air
+      11.675s  to  20.000s  music (term 2)
+
+      Messages: 1401 sent, 0 lost, 0 repeated (seed 1)
+
+      line 7: expect 1s..9.910s on news: held
+      line 8: expect 1s..9.911s on news: FAILED at 9.910s
+      line 9: expect 0s..11.675s off music: held
+      line 10: expect 5s..20s off news: FAILED at 5.000s
+      line 11: expect 1s..20s gap 1765ms: held
+      line 12: expect 1s..20s gap 1764ms: FAILED at 9.910s
+      line 13: expect 11s..20s gap 1s: held
+      line 14: expect 11s..20s gap 0s: FAILED at 11.000s
+
+      """
+
+    expect run_command("", input: input) == CommandResult { exit_code: 4, stdout }
+  })
+}
+
+test "a handover leaves no gap" with scenarios {
+  with_tool(() => {
+    input = """
+      expect 1s..30s gap 0s
+      studios news music
+      length 30s
+      at 0s ready news
+      at 5s ready music
+      at 10s handover news music
+      expect 11s..30s on music
+      expect 0s..30s off fallback
+      """
+
+    stdout = """
+       0.000s  > ready news
+       0.122s    news stands for term 1
+       0.128s    fallback votes for news in term 1
+       0.139s    music votes for news in term 1
+       0.141s    news wins term 1
+       0.149s  ON AIR: news (term 1)
+       5.000s  > ready music
+      10.000s  > handover news music
+      10.148s    music stands for term 2
+      10.155s    news votes for music in term 2
+      10.159s    fallback votes for music in term 2
+      10.167s    music wins term 2
+      10.181s  ON AIR: music (term 2)
+      10.219s    transmitter rejects news: term 1 is older than 2
+      10.232s    news stops feeding in term 1
+
+      Who was on air
+       0.000s  to   0.149s  dead air
+       0.149s  to  10.181s  news (term 1)
+      10.181s  to  30.000s  music (term 2)
+
+      Messages: 2420 sent, 0 lost, 0 repeated (seed 1)
+
+      line 1: expect 1s..30s gap 0s: held
+      line 7: expect 11s..30s on music: held
+      line 8: expect 0s..30s off fallback: held
+
+      """
+
+    expect run_command("", input: input) == CommandResult { stdout }
+  })
+}
+
+test "a show of no length is in a range, and doesn't end a gap" with scenarios {
+  with_tool(() => {
+    input = """
+      studios news music
+      length 10s
+      at 0s delay 10ms 10ms
+      at 0s ready news
+      at 141ms crash news
+      expect 0s..150ms off news
+      expect 150ms..10s off news
+      expect 0s..10s gap 4399ms
+      expect 0s..10s gap 4400ms
+      """
+
+    stdout = """
+      0.000s  > delay 10ms 10ms
+      0.000s  > ready news
+      0.120s    news stands for term 1
+      0.130s    music votes for news in term 1
+      0.130s    fallback votes for news in term 1
+      0.140s    news wins term 1
+      0.141s  > crash news
+      0.141s    news stops feeding in term 1
+      0.150s  ON AIR: news (term 1)
+      1.175s  DEAD AIR since 0.150s
+      4.370s    fallback stands for term 2
+      4.380s    music votes for fallback in term 2
+      4.390s    fallback wins term 2
+      4.400s  ON AIR: fallback (term 2)
+
+      Who was on air
+      0.000s  to   0.150s  dead air
+      0.150s  to   0.150s  news (term 1)
+      0.150s  to   4.400s  dead air
+      4.400s  to  10.000s  fallback (term 2)
+
+      Messages: 629 sent, 0 lost, 0 repeated (seed 1)
+
+      line 6: expect 0s..150ms off news: held
+      line 7: expect 150ms..10s off news: FAILED at 0.150s
+      line 8: expect 0s..10s gap 4399ms: FAILED at 0.000s
+      line 9: expect 0s..10s gap 4400ms: held
+
+      """
+
+    expect run_command("", input: input) == CommandResult { exit_code: 4, stdout }
+  })
+}
+
 test "each kind of bad input has its message and exit code" with scenarios {
   with_tool(() => {
     expect run_command("", input: "studios news\nlength 1s\nat 0s crash jazz")

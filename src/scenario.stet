@@ -24,7 +24,7 @@ pub type Timing = fixed(Duration) | drawn(TimeRange)
 // `text` is the whole line, singly spaced and without its comment.
 pub data Expectation { line_number: Int, range: TimeRange, rule: Rule, text: Text }
 
-pub type Rule = on(Id) | off(Id)
+pub type Rule = on(Id) | off(Id) | gap(limit: Duration)
 
 // What one run plays. `names` is indexed by Id, and `cues` is in order of time.
 pub data Scenario {
@@ -154,7 +154,10 @@ fn Script.read_expectation(self, words: [Str], line_number: Int) -> Expectation 
   rule: Rule = match words {
     [_, _, "on", name] => :on(@source(name))
     [_, _, "off", name] => :off(@source(name))
-    else => fail BadLine { message: "expected `expect FROM..TO`, then `on SOURCE` or `off SOURCE`" }
+    [_, _, "gap", limit] => :gap(read_duration(limit))
+    else => fail BadLine {
+      message: "expected `expect FROM..TO`, then `on SOURCE`, `off SOURCE` or `gap TIME`",
+    }
   }
 
   Expectation { line_number, range: @read_range(words[1]), rule, text: words.join(" ") }

@@ -102,7 +102,7 @@ fn mistake_in(text: Str) -> Mistake? {
   none
 }
 
-const expectation_usage = "expected `expect FROM..TO`, then `on SOURCE` or `off SOURCE`"
+const expectation_usage = "expected `expect FROM..TO`, then `on SOURCE`, `off SOURCE` or `gap TIME`"
 
 test "a mistake is explained, with its line" {
   (line, message) = each(
@@ -137,6 +137,8 @@ test "a mistake is explained, with its line" {
     ("expect 1s..2s on", expectation_usage),
     ("expect 1s..2s on news music", expectation_usage),
     ("expect 1s..2s near news", expectation_usage),
+    ("expect 1s..2s gap", expectation_usage),
+    ("expect 1s..2s gap -1s", "`-1s` isn't a time, such as 250ms, 1.5s or 2m"),
     ("expect 1s on news", "`1s` isn't a range, such as 10s..12.5s"),
     ("expect 0s..60.001s on news", "the run is over before 60.001s"),
     ("expect 1s..2s on jazz", "there's no machine named `jazz`"),
