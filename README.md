@@ -68,6 +68,21 @@ share some time, or if it has no length and its time is in the range. Each gets 
 
 The time is the start of the first row or gap that breaks it, or FROM if that's later.
 
+## Many seeds
+
+`--runs COUNT`, from 1 to 1,000,000, plays that many consecutive seeds, starting at `--seed` or else
+the scenario's. It prints no log, only how each expectation fared:
+
+    Seeds 7 to 106
+    line 9: expect 0s..30s off fallback: held
+    line 10: expect 5s..30s gap 3s: FAILED in 11, first with seed 16
+      longest gap: median 2.328s, worst 4.417s (seed 16)
+    Dead air: median 2.507s, worst 4.580s (seed 16)
+
+"longest gap" takes each run's longest gap in that range, or 0.000s with none. "Dead air" takes the
+sum of each run's rows of dead air. The median of an even count is the lower middle value, and the
+worst names the lowest seed that has it.
+
 ## The rules
 
 The studios and the fallback player are the nodes, and each has a vote (src/node.stet).

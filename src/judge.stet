@@ -26,6 +26,19 @@ fn is_in(row: Span, range: TimeRange) -> Bool {
 
 fn is_from(row: Span, source: Id) -> Bool { row.show is some((id, _)) and id == source }
 
+pub fn dead_air(rows: [Span]) -> Duration {
+  var total = 0s
+  for row in rows {
+    if row.show is none { total += row.to - row.from }
+  }
+
+  total
+}
+
+pub fn longest_gap(rows: [Span], range: TimeRange) -> Duration {
+  gaps_in(rows, range).map(gap => gap.length()).max() else 0s
+}
+
 // Returns the stretches of dead air, cut to the range. Two rows that only a show of no length comes
 // between make one gap.
 fn gaps_in(rows: [Span], range: TimeRange) -> List<TimeRange> {

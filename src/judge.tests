@@ -47,6 +47,10 @@ test "a gap is cut to the range, and only a show that has a length ends it" {
   expect failure_in(rows, ms(15, 25), :gap(10ms)) is none
   expect failure_in(rows, ms(15, 25), :gap(9ms)) == 15ms
   expect failure_in(rows, ms(10, 11), :gap(0ms)) is none
+
+  expect longest_gap(rows, ms(0, 30)) == 19ms and longest_gap(rows, ms(0, 15)) == 10ms
+  expect longest_gap(rows, ms(10, 11)) == 0ms
+  expect dead_air(rows) == 29ms
 }
 
 // Goes through the range a millisecond at a time, and returns the one at which the rule is broken.

@@ -412,6 +412,78 @@ test "a show of no length is in a range, and doesn't end a gap" with scenarios {
   })
 }
 
+test "many runs say how often each expectation failed, and with which seed" with scenarios {
+  with_tool(() => {
+    input = """
+      studios news music sport
+      length 30s
+      seed 7
+      at 0s ready news
+      at 5s ready music
+      at 5s loss 40%
+      at 10s crash news
+      expect 20s..30s on music
+      expect 0s..30s off fallback
+      expect 5s..30s gap 3s
+      """
+
+    stdout = """
+      Seeds 7 to 106
+      line 8: expect 20s..30s on music: FAILED in 1, first with seed 63
+      line 9: expect 0s..30s off fallback: held
+      line 10: expect 5s..30s gap 3s: FAILED in 11, first with seed 16
+        longest gap: median 2.328s, worst 4.417s (seed 16)
+      Dead air: median 2.507s, worst 4.580s (seed 16)
+
+      """
+
+    expect run_command("--runs 100", input: input) == CommandResult { exit_code: 4, stdout }
+  })
+}
+
+test "many runs start at --seed, and the worst of a tie is the lowest seed" with scenarios {
+  with_tool(() => {
+    input = """
+      studios news
+      length 5s
+      at 0s crash transmitter
+      """
+
+    stdout = """
+      Seeds -1 to 2
+      Dead air: median 5.000s, worst 5.000s (seed -1)
+
+      """
+
+    expect run_command("--seed -1 --runs 4", input: input) == CommandResult { stdout }
+  })
+}
+
+test "the runs may end at the last seed of 64 bits, and no later" with scenarios {
+  with_tool(() => {
+    top = Int.max_value()
+    input = "studios news\nlength 1s\nseed {top}\nat 0s..1s heal"
+    for first in [top, top - 1] {
+      stdout = "Seeds {first} to {top}\nDead air: median 1.000s, worst 1.000s (seed {first})\n"
+      expect run_command("--seed {first} --runs {top - first + 1}", input: input)
+        == CommandResult { stdout }
+    }
+
+    for arguments in [
+      "--runs 2",
+      "--seed {top} --runs 2",
+      "--seed {top - 999_998} --runs 1000000",
+      "--seed 1 --runs 0",
+      "--seed 1 --runs -1",
+      "--seed 1 --runs 1000001",
+      "--seed 1 --runs many",
+    ] {
+      refused = run_command(arguments, input: input)
+      expect refused.exit_code == 2 and refused.stdout == "" and refused.stderr.contains("--runs")
+    }
+  })
+}
+
 test "each kind of bad input has its message and exit code" with scenarios {
   with_tool(() => {
     expect run_command("", input: "studios news\nlength 1s\nat 0s crash jazz")

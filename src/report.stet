@@ -3,6 +3,7 @@ import ./judge
 import ./logbook { clock }
 import ./scenario { Expectation, Script }
 import ./simulation
+import ./survey { Seeds }
 
 pub data Report { text: Text, has_failure: Bool }
 
@@ -23,6 +24,34 @@ pub fn of_one_run(script: Script, seed: Int) -> Report {
   Report { text, has_failure: failures.any(failure => failure is not none) }
 }
 
+// Writes how each expectation fared on all of the seeds, and how much dead air they had.
+pub fn of_many_runs(script: Script, seeds: Seeds) -> Report {
+  found = survey.run(script, seeds)
+
+  var text = "Seeds {seeds.first} to {seeds.last}\n"
+  for index, tally in found.tallies {
+    expectation = script.expectations[index]
+    verdict = if tally.first_failed_seed is some(seed) {
+      "FAILED in {tally.failures}, first with seed {seed}"
+    } else {
+      "held"
+    }
+
+    text += verdict_line(expectation, verdict)
+    if expectation.rule is :gap(_) {
+      text += spread_line("  longest gap", tally.longest_gaps, seeds)
+    }
+  }
+
+  text += spread_line("Dead air", found.dead_air, seeds)
+  Report { text, has_failure: found.tallies.any(tally => tally.first_failed_seed is not none) }
+}
+
 fn verdict_line(expectation: Expectation, verdict: Str) -> Text {
   "line {expectation.line_number}: {expectation.text}: {verdict}\n"
+}
+
+fn spread_line(label: Str, times: [Duration], seeds: Seeds) -> Text {
+  spread = survey.spread(times, seeds.first)
+  "{label}: median {clock(spread.median)}, worst {clock(spread.worst)} (seed {spread.worst_seed})\n"
 }
