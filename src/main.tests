@@ -484,6 +484,16 @@ test "the runs may end at the last seed of 64 bits, and no later" with scenarios
   })
 }
 
+test "lost output is exit code 3, even if an expectation failed" with scenarios {
+  with_tool(() => {
+    process = scenarios.start_command(each("", "--runs 2"), has_piped_output: true)
+    process.close_output()
+    process.type_text("studios news\nlength 1s\nexpect 0s..1s on news\n")
+    process.close_input()
+    expect process.wait_for_exit(1s) == 3
+  })
+}
+
 test "each kind of bad input has its message and exit code" with scenarios {
   with_tool(() => {
     expect run_command("", input: "studios news\nlength 1s\nat 0s crash jazz")
