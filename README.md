@@ -71,13 +71,28 @@ The time is the start of the first row or gap that breaks it, or FROM if that's 
 ## Many seeds
 
 `--runs COUNT`, from 1 to 1,000,000, plays that many consecutive seeds, starting at `--seed` or else
-the scenario's. It prints no log, only how each expectation fared:
+the scenario's. It prints no log, only how each expectation fared. Use it to find a failing seed:
 
-    Seeds 7 to 106
-    line 9: expect 0s..30s off fallback: held
-    line 10: expect 5s..30s gap 3s: FAILED in 11, first with seed 16
-      longest gap: median 2.328s, worst 4.417s (seed 16)
-    Dead air: median 2.507s, worst 4.580s (seed 16)
+    $ tmp/onair scenarios/takeover.txt --runs 100
+    Seeds 1 to 100
+    line 10: expect 0s..30s off fallback: held
+    line 11: expect 5s..30s gap 4s: FAILED in 3, first with seed 33
+      longest gap: median 2.519s, worst 4.241s (seed 67)
+    Dead air: median 2.692s, worst 4.399s (seed 67)
+
+Then read that seed's log, which is of the very same run. Its last line says where to look:
+
+    $ tmp/onair scenarios/takeover.txt --seed 33
+    ...
+    10.752s  > crash news
+    10.752s    news stops feeding in term 1
+    11.780s  DEAD AIR since 10.719s
+    ...
+    13.837s  ON AIR: music (term 2)
+    14.880s  DEAD AIR since 13.837s
+    14.933s  ON AIR: music (term 2)
+    ...
+    line 11: expect 5s..30s gap 4s: FAILED at 10.719s
 
 "longest gap" takes each run's longest gap in that range, or 0.000s with none. "Dead air" takes the
 sum of each run's rows of dead air. The median of an even count is the lower middle value, and the

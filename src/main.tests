@@ -3,6 +3,7 @@ import server/scenarios { CommandResult, run_command }
 
 const voter_crash: [u8] = embed "../scenarios/voter-crash.txt"
 const storm: [u8] = embed "../scenarios/storm.txt"
+const takeover: [u8] = embed "../scenarios/takeover.txt"
 
 fn with_tool(scene: fn()) {
   scenarios.run(main, autostart: false, () => {
@@ -481,6 +482,16 @@ test "the runs may end at the last seed of 64 bits, and no later" with scenarios
       refused = run_command(arguments, input: input)
       expect refused.exit_code == 2 and refused.stdout == "" and refused.stderr.contains("--runs")
     }
+  })
+}
+
+// This also notices if a seed comes to draw other times, which would spoil a seed that was kept.
+test "README.md's example finds a failing seed, whose log shows the failure" with scenarios {
+  with_tool(() => {
+    expect run_command("--runs 100", input: takeover).stdout
+      .contains("gap 4s: FAILED in 3, first with seed 33\n")
+    log = run_command("--seed 33", input: takeover).stdout
+    expect log.contains("10.752s  > crash news\n") and log.ends_with("gap 4s: FAILED at 10.719s\n")
   })
 }
 
