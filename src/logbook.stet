@@ -37,8 +37,16 @@ pub fn summary(recording: Recording) -> List<Span> {
 
 // Returns the same rows with their times as printed, which is cut to whole milliseconds.
 pub fn printed_summary(recording: Recording) -> List<Span> {
+  claim is_in_order(result)
+
   summary(recording)
     .map(span => Span { ..span, from: span.from.round_down(1ms), to: span.to.round_down(1ms) })
+}
+
+// Each row begins where the one before it ends.
+pub spec fn is_in_order(rows: [Span]) -> Bool {
+  (every row in rows { row.from <= row.to })
+    and every next in 1..rows.size { rows[next - 1].to == rows[next].from }
 }
 
 spec fn is_laid_out(spans: [Span], changes: [Change], length: Duration) -> Bool {

@@ -1,6 +1,6 @@
 // Plays a script on many seeds, and keeps only a few numbers from each run.
 import ./judge
-import ./logbook { Span }
+import ./logbook { Span, is_in_order }
 import ./scenario { Expectation, Script }
 import ./simulation
 
@@ -36,6 +36,8 @@ pub fn run(script: Script, seeds: Seeds) -> Survey {
 }
 
 fn Tally.add(edit self, expectation: Expectation, rows: [Span], seed: Int) {
+  proved require is_in_order(rows)
+
   if judge.failure_time(expectation, rows) is not none {
     @failures += 1
     @first_failed_seed = @first_failed_seed else seed
