@@ -178,6 +178,15 @@ transmitter carried (src/recording.stet, src/logbook.stet).
 That proof stops before the entries and rows are turned into text. It relies on simulated time never
 running backwards, which is checked at run time. No proof says that the program can't panic.
 
+Expectations are judged on those rows, with their times cut to milliseconds (src/judge.stet,
+src/survey.stet, src/report.stet). These proofs stop before the text too.
+
+- An expectation is found to hold exactly when the rows bear it out, and never changes what's played.
+- With `--runs`, it's found to hold exactly when it does in every run, and otherwise the seed that's
+  named is the first that fails. The failure behind exit code 4 is flagged exactly when there is one.
+- Given each run's figure, the median, the worst and the worst's seed are as described above.
+- A drawn time is a whole millisecond of its range, and actions are played in order of time.
+
 ## What's only tested
 
 These depend on timing. They're tested on scripted scenarios, and on random ones of up to nine studios.
@@ -217,4 +226,7 @@ median dead air at 60% is 26 timeouts, or 212 with such a studio. At 70% it's ov
 takes 19.
 
 These are also only tested: reading scenarios, the network's rates, the printed text, the log's other
-entries, and that a seed repeats its log.
+entries, and that a seed repeats its log. So are the evenness of drawn times, the order of ties, and
+that writing a drawn time in place of its range gives the same log. For expectations, the time of a
+failure, the count of failed runs, each run's longest gap and dead air, and the printed lines are
+tested against a model that reads only the printed logs.

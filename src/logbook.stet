@@ -38,6 +38,11 @@ pub fn summary(recording: Recording) -> List<Span> {
 // Returns the same rows with their times as printed, which is cut to whole milliseconds.
 pub fn printed_summary(recording: Recording) -> List<Span> {
   claim is_in_order(result)
+  claim result.size == summary(recording).size
+  claim every at, exact in summary(recording) {
+    row = result[at]
+    (row.show, row.from, row.to) == (exact.show, exact.from.ms() * 1ms, exact.to.ms() * 1ms)
+  }
 
   summary(recording)
     .map(span => Span { ..span, from: span.from.round_down(1ms), to: span.to.round_down(1ms) })

@@ -9,6 +9,10 @@ pub data Report { text: Text, has_failure: Bool }
 
 // Writes the log, and then how each expectation fared.
 pub fn of_one_run(script: Script, seed: Int) -> Report {
+  claim result.has_failure == any expectation in script.expectations {
+    not judge.is_borne_out(expectation, survey.rows_of(script, seed))
+  }
+
   drawn = script.with_seed(seed)
   recording = simulation.run(drawn)
   rows = logbook.printed_summary(recording)
@@ -26,6 +30,12 @@ pub fn of_one_run(script: Script, seed: Int) -> Report {
 
 // Writes how each expectation fared on all of the seeds, and how much dead air they had.
 pub fn of_many_runs(script: Script, seeds: Seeds) -> Report {
+  claim result.has_failure == any expectation in script.expectations {
+    any seed in seeds.first..=seeds.last {
+      not judge.is_borne_out(expectation, survey.rows_of(script, seed))
+    }
+  }
+
   found = survey.run(script, seeds)
 
   var text = "Seeds {seeds.first} to {seeds.last}\n"

@@ -19,6 +19,7 @@ pub data Script {
 
 pub data WrittenCue { timing: Timing, action: Action, text: Text }
 
+// `read_range` only gives ranges of whole milliseconds, so there's always one to draw.
 pub type Timing = fixed(Duration) | drawn(TimeRange)
 
 // `text` is the whole line, singly spaced and without its comment.
@@ -81,6 +82,14 @@ pub fn parse(text: Str) -> Script {
 }
 
 pub fn Script.with_seed(self, seed: Int) -> Scenario {
+  claim result.cues.size == @cues.size
+  claim every next in 1..result.cues.size { result.cues[next - 1].at <= result.cues[next].at }
+  claim every written in @cues {
+    any cue in result.cues {
+      cue.action == written.action and written.timing.allows(cue.at)
+    }
+  }
+
   var cues = List<Cue>()
   for index, cue in @cues {
     cues.push(Cue { at: cue.timing.time(seed, index), action: cue.action, text: cue.text })
@@ -90,9 +99,22 @@ pub fn Script.with_seed(self, seed: Int) -> Scenario {
   Scenario { station: @station, names: @names, seed, length: @length, cues }
 }
 
+spec fn Timing.allows(self, time: Duration) -> Bool {
+  match self {
+    :fixed(at) => time == at
+    :drawn(range) => time == time.round_down(1ms) and range.from.ms() <= time.ms() < range.to.ms()
+  }
+}
+
+pub proof fn expectations_never_change_a_run(script: Script, others: List<Expectation>, seed: Int) {
+  claim Script { ..script, expectations: others }.with_seed(seed) == script.with_seed(seed)
+}
+
 // Each cue has a stream of its own, and the network has stream 0. So writing a drawn time in place
 // of its range changes nothing else.
 fn Timing.time(self, seed: Int, cue_index: Int) -> Duration {
+  claim @allows(result)
+
   match self {
     :fixed(at) => at
     :drawn(range) => {

@@ -1,5 +1,5 @@
 // Plays a script on many seeds, and keeps only a few numbers from each run.
-import ./judge
+import ./judge { is_borne_out }
 import ./logbook { Span, is_in_order }
 import ./scenario { Expectation, Script }
 import ./simulation
@@ -25,26 +25,58 @@ pub data Tally {
 }
 
 pub fn run(script: Script, seeds: Seeds) -> Survey {
-  var tallies = List.filled(script.expectations.size, Tally {}), dead_air = List<Duration>()
-  for seed in seeds.first..=seeds.last {
-    rows = logbook.printed_summary(simulation.run(script.with_seed(seed)))
-    dead_air.push(judge.dead_air(rows))
-    for index, expectation in script.expectations { tallies[index].add(expectation, rows, seed) }
+  claim result.tallies.size == script.expectations.size
+
+  // A tally names no seed if its expectation held in every run, and otherwise the first that
+  // failed.
+  claim every index, expectation in script.expectations {
+    every seed in seeds.first..=seeds.last {
+      if not is_borne_out(expectation, rows_of(script, seed)) {
+        result.tallies[index].first_failed_seed is some(first) and first <= seed
+      }
+    }
   }
 
-  Survey { tallies, dead_air }
+  claim every index, expectation in script.expectations {
+    if result.tallies[index].first_failed_seed is some(seed) {
+      seeds.first <= seed <= seeds.last and not is_borne_out(expectation, rows_of(script, seed))
+    }
+  }
+
+  var survey = Survey { tallies: List.filled(script.expectations.size, Tally {}), dead_air: [] }
+  for seed in seeds.first..=seeds.last {
+    survey.add(script.expectations, rows_of(script, seed), seed)
+  }
+
+  survey
 }
 
-fn Tally.add(edit self, expectation: Expectation, rows: [Span], seed: Int) {
-  proved require is_in_order(rows)
+// Plays one seed, and returns its rows of "Who was on air".
+pub fn rows_of(script: Script, seed: Int) -> List<Span> {
+  claim is_in_order(result)
 
-  if judge.failure_time(expectation, rows) is not none {
-    @failures += 1
-    @first_failed_seed = @first_failed_seed else seed
+  logbook.printed_summary(simulation.run(script.with_seed(seed)))
+}
+
+fn Survey.add(edit self, expectations: [Expectation], rows: [Span], seed: Int) {
+  proved require is_in_order(rows), @tallies.size == expectations.size
+  claim @tallies.size == expectations.size
+  claim every index, expectation in expectations {
+    failed_seed = if is_borne_out(expectation, rows) { none } else { some(seed) }
+    @tallies[index].first_failed_seed == ((old @tallies)[index].first_failed_seed else failed_seed)
   }
 
-  if expectation.rule is :gap(_) {
-    @longest_gaps.push(judge.longest_gap(rows, expectation.range))
+  @dead_air.push(judge.dead_air(rows))
+  for index, expectation in expectations {
+    edit tally = @tallies[index]
+    if judge.failure_time(expectation, rows) is not none {
+      tally.failures += 1
+      tally.first_failed_seed = tally.first_failed_seed else seed
+    }
+
+    if expectation.rule is :gap(_) {
+      tally.longest_gaps.push(judge.longest_gap(rows, expectation.range))
+    }
   }
 }
 
@@ -54,6 +86,13 @@ pub data Spread { median: Duration, worst: Duration, worst_seed: Int }
 // middle value, and the worst names the lowest seed that has it.
 pub fn spread(times: [Duration], first_seed: Int) -> Spread {
   require times.size >= 1
+  claim times.has(result.median)
+  claim times.count(time => time < result.median) * 2 < times.size
+  claim times.count(time => time <= result.median) * 2 >= times.size
+  claim times.get(result.worst_seed - first_seed) == result.worst
+  claim every at, time in times {
+    time < result.worst or (time == result.worst and result.worst_seed <= first_seed + at)
+  }
 
   var worst_at = 0
   for at, time in times {
