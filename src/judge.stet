@@ -96,6 +96,7 @@ fn gaps_in(rows: [Span], range: TimeRange) -> List<TimeRange> {
 
   var gaps = List<TimeRange>()
   for done, row in rows {
+    // These are the gaps of the rows so far, so the next row can only extend the last or follow it.
     invariant are_the_gaps(gaps, rows[..done], range)
     invariant every gap in gaps { done > 0 and gap.to <= rows[done - 1].to }
 
