@@ -1,7 +1,9 @@
 # Notes
 
 ## Open questions about the spec
-None.
+- The ticket has the fallback player on air within a timeout of `unready`, and makes no exception
+  for another studio that's ready. SPEC.md prefers a ready studio (rule 6), so that studio goes first,
+  in its usual turn, and the fallback player takes its usual wait. Should it play in between instead?
 
 ## Rules that must always hold
 1. No term ever has two winners, even if a voter crashes and comes back midway through an election.
@@ -17,6 +19,12 @@ None.
 10. Each of many runs is the very run that `--seed` gives alone.
 11. Expectations never change a run, and writing the drawn times in place of their ranges gives the
     same log. A scenario with neither prints only its log.
+12. On a sound network, as README.md defines it, a show that ends with `unready` is followed by the
+    fallback player within one timeout, unless rule 6 gives the air to a studio.
+13. "Who was on air" never counts the silence after such an ending as part of the show, once the
+    transmitter has heard of it.
+14. Only a studio that goes `unready` while it's feeding signs off. A run with none has no trace of
+    rules 12 and 13, even in its count of messages.
 
 ## Other rules that a user would notice
 - The fallback player votes, as every studio does, ready or not. The transmitter doesn't.
@@ -30,6 +38,11 @@ None.
   off, if the transmitter hears of that before the successor is on air.
   A studio that isn't feeding ignores it.
 - After a handover to the fallback player, any other ready studio takes the air from it.
+- If a studio goes `unready` during a handover, its successor still needn't wait its turn, until a
+  timeout after the last command. The air is open to the others meanwhile.
+- A command that arrives after its studio's sign-off is rejected and isn't logged, even after the
+  transmitter's restart. A sign-off that arrives after the show has left the air changes no row.
+- As a show ends, a ready studio that's cut off looks like one that's down, so it may not go first.
 - A source that's cut off or whose transmitter restarts resumes in its old term, if nobody replaced
   it. A restarted transmitter waits a timeout for it before it reports dead air.
 - The fallback player's wait to resume starts as it reaches the transmitter, since it needs no
@@ -41,9 +54,9 @@ None.
 - A voter misses the roll call for a timeout after it votes or restarts.
 - A studio that hears a request for votes from an earlier studio waits two timeouts, and then its
   turn again, before it stands. The fallback player does so for any studio, but waits one timeout.
-- Dead air is logged when the transmitter notices it, and counted from the last accepted command.
-  A gap that it doesn't notice, of up to 1.1 timeouts, counts as part of the show before it, even if
-  it ends with the transmitter's crash or the end of the run.
+- Dead air is logged when the transmitter notices it or hears a sign-off, and counted from the last
+  accepted command. A gap that it doesn't learn of, of up to 1.1 timeouts, counts as part of the show
+  before it, even if it ends with the transmitter's crash or the end of the run.
 - Only the first rejected command of each term is logged, and repeated commands aren't.
 - Actions at the same time happen in the order written. One at or after `length` is a mistake.
   Crashing a machine that's down, or restarting one that's running, does nothing.
