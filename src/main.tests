@@ -142,7 +142,7 @@ test "the log of a rejected studio and of the transmitter's own outage" with sce
       6.000s  to   7.035s  dead air
       7.035s  to  10.000s  music (term 2)
 
-      Messages: 811 sent, 129 lost, 0 repeated (seed 1)
+      Messages: 812 sent, 129 lost, 0 repeated (seed 1)
 
       """
 

@@ -16,6 +16,7 @@ pub type Body =
   | ask_vote(Term)  // A candidate asks for a vote.
   | vote(Term)  // A voter has saved its vote for the recipient.
   | feed(Command)  // The winner of a term tells the transmitter to carry it.
+  | sign_off(Term)  // That winner tells the transmitter that its show is over.
 
 // A ready node is `electable` if the transmitter and a majority have just answered its roll call.
 pub type Readiness = unready | ready | electable
@@ -35,7 +36,10 @@ pub type Air =
   | off               // The transmitter is down.
   | resuming          // It has just restarted, and is waiting for its last source.
   | playing(Command)  // This is the last command that it accepted.
-  | dead              // It has had no command for a timeout.
+  // The show has signed off, and this was its last command. The air is silent, and becomes `dead`
+  // when it would have anyway.
+  | ended(Command)
+  | dead  // It has had no command for a timeout.
 
 // Whether `candidate` may be elected to take the air. A studio's show is only open to its
 // successor.
@@ -44,12 +48,13 @@ pub fn Air.is_open_to(self, candidate: Id, station: Station) -> Bool {
     :off | :resuming => false
     :playing(show) =>
       @invites(candidate) or (show.source == station.fallback() and station.is_studio(candidate))
-    :dead => true
+    :ended(_) | :dead => true
   }
 }
 
+// An invitation outlasts a sign-off, which may come while the successor is being elected.
 pub fn Air.invites(self, candidate: Id) -> Bool {
-  self is :playing(show) and show.successor == candidate
+  self is :playing(show) | :ended(show) and show.successor == candidate
 }
 
 // The source and term that are on air, if any.

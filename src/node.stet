@@ -4,7 +4,8 @@
 //
 // Every node polls the transmitter. One that finds the air open first canvasses the voters, and
 // only stands for a new term if a majority endorses it. So a node that can't win doesn't use up
-// anyone's vote. The winner feeds the transmitter until it hears that a newer term has replaced it.
+// anyone's vote. The winner feeds the transmitter until it hears that a newer term has replaced it,
+// or until its show ends and it signs off.
 //
 // The fallback player also needs its roll call to show that the studios have had their chance.
 part node_rules
@@ -122,7 +123,7 @@ pub fn Node.step(edit self, input: Input, now: Duration) -> List<Message> {
   match input {
     :beat => if @role is not :down { return @beat(now) }
     :receive(message) => if @role is not :down { return @receive(message, now) }
-    :set_ready(is_ready) => @set_ready(is_ready)
+    :set_ready(is_ready) => return @set_ready(is_ready)
     :hand_over(successor) => @hand_over(successor)
     :crash => @crash()
     :restart => @restart(now)
@@ -132,10 +133,15 @@ pub fn Node.step(edit self, input: Input, now: Duration) -> List<Message> {
 }
 
 // Getting ready again calls off a handover.
-fn Node.set_ready(edit self, is_ready: Bool) {
+fn Node.set_ready(edit self, is_ready: Bool) -> List<Message> {
   @is_ready = is_ready
-  if not is_ready and @role is not :down { @role = :listening }
   if edit @role is :feeding(tenure) { tenure.successor = none }
+  if is_ready or @role is :down { return [] }
+
+  ended_term = @winning_term()
+  @role = :listening
+  term = ended_term else return []
+  [Message { from: @id, to: @station.transmitter(), body: :sign_off(term) }]
 }
 
 // The studio feeds until its successor has won a term and replaced it, so there's no dead air. It's
@@ -250,7 +256,7 @@ fn Node.receive(edit self, message: Message, now: Duration) -> List<Message> {
     :endorse(began, last_voted) => return @count_backer(sender, began, last_voted, now)
     :ask_vote(term) => return @consider_vote(Ballot { term, candidate: sender }, now)
     :vote(term) => return @count_vote(sender, term, now)
-    :poll(_, _) | :feed(_) => {}
+    :poll(_, _) | :feed(_) | :sign_off(_) => {}
   }
 
   []

@@ -183,3 +183,16 @@ test "a source that's no longer ready stops feeding" {
   _ = studio.step(:set_ready(false), 100ms)
   expect studio.beat_during(:dead, 100ms, to: transmitter_id).is_empty()
 }
+
+// Makes the node unready, and returns what it sends.
+fn Node.go_unready(edit self, now: Duration) -> List<Body> {
+  @step(:set_ready(false), now).map(message => message.body)
+}
+
+test "a studio signs off as it goes unready, if it's feeding, even during a handover" {
+  var studio = winning_studio(), candidate = standing_studio()
+  if each(true, false) { _ = studio.step(:hand_over(1), 0s) }
+  expect studio.go_unready(100ms) == [:sign_off(8)]
+  expect studio.go_unready(100ms).is_empty()
+  expect candidate.go_unready(100ms).is_empty()
+}

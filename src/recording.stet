@@ -12,7 +12,7 @@ pub type Event =
   | stopped_feeding(Id, Term)
   | nothing_to_hand_over(Id)
   | on_air(Id, Term)
-  | dead_air(since: Duration)  // The transmitter takes a timeout to notice that its source is gone.
+  | dead_air(since: Duration)  // Without a sign-off, the transmitter takes a timeout to notice.
   // These two are only recorded for the first command that's turned away in a term.
   | rejected(Command, newer_term: Term)
   | kept_from_cutting_in(Command)

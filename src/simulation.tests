@@ -148,6 +148,14 @@ test "a show goes on until its successor can take over" {
   expect_heard("0s ready news; 10s handover news sport; 30s ready sport", "news, sport")
 }
 
+test "a successor still goes first if the show ends while it's being elected" {
+  show = "0s ready music; 5s ready news; 5s ready sport; 10s handover music sport"
+  for end_ms in 10_050..10_300 by 10 {
+    scenario = station_with("{show}; {end_ms}ms unready music")
+    expect shows_in(Scenario { ..scenario, length: 12s }) == "music 1, sport 2"
+  }
+}
+
 test "getting ready again calls off a handover" {
   expect_heard("0s ready news; 10s handover news sport; 20s ready news; 30s ready sport", "news")
 }
@@ -178,7 +186,7 @@ test "a ready studio goes ahead of the fallback player when a majority comes bac
 }
 
 test "an outage of one beat gives a studio that comes back with it the whole head start" {
-  show = "0s ready music; 5s ready sport; 9s cut sport transmitter; 10s unready music"
+  show = "0s ready music; 5s ready sport; 9s cut sport transmitter; 10.98s unready music"
   outage = each("partition fallback", "partition transmitter", "partition news music")
   for heal_ms in 13_000..=14_200 by 50 {
     expect shows_in(station_with("{show}; {heal_ms - 100}ms {outage}; {heal_ms}ms heal"))
@@ -187,7 +195,7 @@ test "an outage of one beat gives a studio that comes back with it the whole hea
 }
 
 test "a studio that comes back with a second short outage still goes first" {
-  show = "0s ready music; 5s ready sport; 9s cut transmitter sport; 10s unready music"
+  show = "0s ready music; 5s ready sport; 9s cut transmitter sport; 10.98s unready music"
   length_ms = each(100, 200, 500)
   for first_ms in [11_500, 13_500] {
     first = "{first_ms}ms partition news music; {first_ms + length_ms}ms heal"
@@ -273,9 +281,9 @@ test "the fallback player isn't elected while a studio waits for a candidate tha
     length 30s
     at 0s delay 75ms 75ms
     at 0s ready news
-    at 5.5s unready news
     at 6s ready sport
     at 6s ready talk
+    at 6.4s unready news
     at 7.25s cut sport news
     at 7.25s cut sport music
     at 7.25s cut sport fallback
@@ -316,4 +324,21 @@ test "a studio that keeps looking electable but never wins costs twelve timeouts
   entries = run(station_with(cues)).entries
   shows = entries.filter(entry => entry.at > 5s and entry.event is :on_air(_, _))
   expect shows is [show] and show.event is :on_air(3, _) and 22s < show.at < 23s
+}
+
+test "the silence after a show is dead air from its last command, even if the run ends first" {
+  scenario = station_with("0s delay 10ms 10ms; 0s ready news; 10s unready news")
+  expect run(Scenario { ..scenario, length: 10.011s }).entries.last()
+    == Entry { at: 10.01s, event: :dead_air(9.91s) }
+}
+
+test "a command that arrives after its show has ended doesn't put it back on air" {
+  late_command = "9.85s delay 500ms 500ms; 9.95s delay 10ms 10ms"
+  expect heard_in(station_with("0s ready news; {late_command}; 10s unready news"))
+    == "news, dead, fallback"
+}
+
+test "a studio that was replaced without knowing it doesn't end the current show" {
+  replaced = "0s ready news; 5s ready sport; 10s partition news"
+  expect_heard("{replaced}; 20s heal; 20s unready news", "news, dead, sport")
 }

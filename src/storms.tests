@@ -136,18 +136,43 @@ test "in any storm, the printed log and summary read back as what was recorded" 
 }
 
 // The proofs don't say that the transmitter gets its beats, so one that slept could hide dead air.
-test "in any storm, dead air is logged at a crash, or within a beat of a timeout" (seed: u64) {
+test "in any storm, dead air is logged at a crash or a sign-off, or within a beat of a timeout" (
+  seed: u64,
+) {
   var rng = random.new(seed)
   scenario = any_storm(edit rng, storm_length)
   crashes = scenario.cues.filter(cue => cue.action == :crash(scenario.station.transmitter()))
-  expect simulation.run(scenario).entries.all(entry => {
-    :dead_air(since) = entry.event else return true
-    if since == entry.at {
-      crashes.any(cue => cue.at == since)
-    } else {
-      1s <= entry.at - since <= 1.1s
+  entries = simulation.run(scenario).entries
+  endings = endings_in(scenario, entries)
+  var term_on_air = 0
+  for entry in entries {
+    if entry.event is :on_air(_, term) { term_on_air = term }
+    :dead_air(since) = entry.event else continue
+    if since == entry.at and crashes.any(cue => cue.at == since) { continue }
+
+    may_have_signed_off =
+      endings.get(term_on_air) is some(ended) and ended <= entry.at <= scenario.last_arrival(ended)
+    expect entry.at - since <= 1.1s
+    expect entry.at - since >= 1s or may_have_signed_off
+  }
+}
+
+// Returns the terms in which a studio went unready while it was feeding, and when it did.
+fn endings_in(scenario: Scenario, entries: [Entry]) -> Map<Term, Duration> {
+  var endings = Map<Term, Duration>(), cues_done = 0
+  for index, entry in entries {
+    if entry.event is not :cue(_) { continue }
+    if scenario.cues[cues_done].action is :ready(studio, false)
+        and entries.get(index + 1) is some(next)
+        and next.event is :stopped_feeding(id, term)
+        and (id, next.at) == (studio, entry.at) {
+      endings[term] = entry.at
     }
-  })
+
+    cues_done += 1
+  }
+
+  endings
 }
 
 // Returns the latest that a message can arrive, if it's sent by `time`.

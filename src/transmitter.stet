@@ -6,6 +6,7 @@ import ./station { Id, Station, Term }
 pub type Verdict =
   | accepted
   | older_term  // A newer term has been accepted.
+  | signed_off  // The term's show is over, and its sign-off overtook this command.
   | cuts_in     // The term is newer, but another studio is on air and isn't handing over to it.
   // The term belongs to another source. Nodes that follow the rules never cause this.
   | rival_source
@@ -19,9 +20,10 @@ data Comeback { began: Duration, lapses_at: Duration, had_ready_studio: Bool }
 
 pub type Transmitter {
   station: Station,
-  // The last command that was accepted. It's saved before it takes effect, and is all that survives
-  // a crash.
+  // The last command that was accepted. It's saved before it takes effect.
   pub readonly latest: Command? = none,
+  // The terms whose shows have signed off. Only these and `latest` survive a crash.
+  pub readonly ended_terms: Set<Term> = Set(),
   pub readonly air: Air = :dead,
   dead_at: Duration = 0s,
   ready_until: Duration = 0s,  // A ready studio polled it a timeout before this.
@@ -155,6 +157,7 @@ pub fn Transmitter.step(edit self, input: Input, now: Duration) -> Response {
         verdict = @obey(command, now)
         return Response { outbox: @answer(message.from, command.sent_at, now), verdict }
       }
+      :sign_off(term) => @hear_sign_off(term)
       else => {}
     }
   }
@@ -201,12 +204,13 @@ fn Transmitter.answer(self, to: Id, asked_at: Duration, now: Duration) -> List<M
 
 fn Transmitter.judge(self, command: Command, now: Duration) -> Verdict {
   if @air is :off { return :unheard }
+  if command.term < @term() { return :older_term }
+  if @ended_terms.has(command.term) { return :signed_off }
   latest = @latest else return :accepted
   if command.term > latest.term {
     return if @would_cut_in(command) { :cuts_in } else { :accepted }
   }
 
-  if command.term < latest.term { return :older_term }
   if command.source != latest.source { return :rival_source }
   if command.sent_at <= latest.sent_at { return :out_of_date }
   if @holds_back(command, now) { :held_back } else { :accepted }
@@ -273,6 +277,13 @@ fn Transmitter.obey(edit self, command: Command, now: Duration) -> Verdict {
   verdict
 }
 
+// The term is kept even if it isn't on air, since its first command may still be on its way.
+fn Transmitter.hear_sign_off(edit self, term: Term) {
+  if @air is :off { return }
+  _ = @ended_terms.add(term)
+  if @air is :playing(show) and show.term == term { @air = :ended(show) }
+}
+
 fn Transmitter.hear_poll(
   edit self,
   from: Id,
@@ -318,7 +329,7 @@ fn Transmitter.beat(edit self, now: Duration) {
 }
 
 fn Transmitter.crash(edit self) {
-  self = Transmitter { station: @station, latest: @latest, air: :off }
+  self = Transmitter { station: @station, latest: @latest, ended_terms: @ended_terms, air: :off }
 }
 
 // The last source gets a timeout to resume, so that the transmitter's own outage doesn't end a

@@ -108,3 +108,28 @@ test "a second outage doesn't hide a ready studio that polled before it" {
   transmitter.hear_poll(fallback_id, 9.1s, :ready, 9.1s)
   expect transmitter.resume(10s, :unready) == 14.1s
 }
+
+test "a sign-off silences its own show at once, and no other" {
+  var transmitter = carrying_show()
+  transmitter.hear_sign_off(each(1, 3))
+  expect transmitter.obey(Command { ..show, sent_at: 5.1s }, 5.1s) == :accepted
+
+  transmitter.hear_sign_off(2)
+  transmitter.beat(6s)
+  expect transmitter.air == :ended(Command { ..show, sent_at: 5.1s })
+  transmitter.beat(6.1s)
+  expect transmitter.air == :dead
+}
+
+test "a command that its sign-off overtook is rejected, even after a restart" {
+  var transmitter = carrying_show()
+  for term in [2, 3] { transmitter.hear_sign_off(term) }
+  if each(true, false) {
+    transmitter.crash()
+    transmitter.restart(5.1s)
+  }
+
+  // Term 3 never got on air.
+  expect transmitter.obey(Command { ..show, term: each(2, 3), sent_at: 5.1s }, 5.2s) == :signed_off
+  expect transmitter.obey(Command { term: 4, source: 0, sent_at: 5.2s }, 5.2s) == :accepted
+}
