@@ -48,6 +48,7 @@ pub type Node {
   loyal_until: Duration = 0s,
   open_since: Duration? = none,  // When it began to want the air, if it does.
   yields_until: Duration = 0s,   // It has heard from a candidate that takes precedence.
+  signed_off: Term? = none,      // The term of the last show that it ended.
   roll_call: RollCall,
 }
   claim if @role is :standing(election) { election.votes.size == @station.studios + 1 }
@@ -141,7 +142,22 @@ fn Node.set_ready(edit self, is_ready: Bool) -> List<Message> {
   ended_term = @winning_term()
   @role = :listening
   term = ended_term else return []
-  [Message { from: @id, to: @station.transmitter(), body: :sign_off(term) }]
+  @signed_off = term
+  [@sign_off(term)]
+}
+
+fn Node.sign_off(self, term: Term) -> Message {
+  Message { from: @id, to: @station.transmitter(), body: :sign_off(term) }
+}
+
+// The sign-off may have been lost, so it's repeated while the show is reported to be on air.
+fn Node.repeat_sign_off(self, now: Duration) -> List<Message> {
+  report = @fresh_report(now) else return []
+  if report.air is :playing(show) and @signed_off == show.term {
+    [@sign_off(show.term)]
+  } else {
+    []
+  }
 }
 
 // The studio feeds until its successor has won a term and replaced it, so there's no dead air. It's
@@ -172,7 +188,7 @@ fn Node.beat(edit self, now: Duration) -> List<Message> {
   }
 
   poll = Message { from: @id, to: @station.transmitter(), body: :poll(now, @readiness(now)) }
-  @requests(now) + [poll] + @call_roll(now)
+  @requests(now) + @repeat_sign_off(now) + [poll] + @call_roll(now)
 }
 
 fn Node.readiness(self, now: Duration) -> Readiness {

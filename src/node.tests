@@ -196,3 +196,15 @@ test "a studio signs off as it goes unready, if it's feeding, even during a hand
   expect studio.go_unready(100ms).is_empty()
   expect candidate.go_unready(100ms).is_empty()
 }
+
+test "a sign-off is repeated while its show is reported on air, but not after a crash" {
+  var studio = winning_studio()
+  _ = studio.go_unready(100ms)
+  expect studio.beat_during(show_by(0, 8), 200ms, to: transmitter_id) == [:sign_off(8)]
+
+  other_air = each(Air.ended(Command { term: 8, source: 0, sent_at: 0s }), show_by(1, 9))
+  expect studio.beat_during(other_air, 300ms, to: transmitter_id).is_empty()
+
+  for input in [Input.crash, :restart] { _ = studio.step(input, 300ms) }
+  expect studio.beat_during(show_by(0, 8), 400ms, to: transmitter_id).is_empty()
+}

@@ -342,3 +342,9 @@ test "a studio that was replaced without knowing it doesn't end the current show
   replaced = "0s ready news; 5s ready sport; 10s partition news"
   expect_heard("{replaced}; 20s heal; 20s unready news", "news, dead, sport")
 }
+
+test "a sign-off that's lost gets through on a later beat" {
+  outage = "10s cut news transmitter; 10s unready news; 10.15s heal"
+  scenario = station_with("0s delay 10ms 10ms; 0s ready news; {outage}")
+  expect run(scenario).entries.has(Entry { at: 10.21s, event: :dead_air(9.91s) })
+}

@@ -150,8 +150,7 @@ test "in any storm, dead air is logged at a crash or a sign-off, or within a bea
     :dead_air(since) = entry.event else continue
     if since == entry.at and crashes.any(cue => cue.at == since) { continue }
 
-    may_have_signed_off =
-      endings.get(term_on_air) is some(ended) and ended <= entry.at <= scenario.last_arrival(ended)
+    may_have_signed_off = endings.get(term_on_air) is some(ended) and ended <= entry.at
     expect entry.at - since <= 1.1s
     expect entry.at - since >= 1s or may_have_signed_off
   }
