@@ -10,7 +10,7 @@ pub type Body =
   | poll(asked_at: Duration, Readiness)  // A node asks the transmitter what's on air.
   | report(Report)  // The transmitter answers a poll or a command.
   | roll_call(Duration)  // A node asks who can hear it, and says when it asked.
-  | present(Duration)  // A voter answers that call.
+  | present(called_at: Duration, is_ready: Bool)  // A voter answers that call.
   | canvass(Duration)  // A node asks if it would get a vote, and says when its canvass began.
   | endorse(began: Duration, last_voted: Term)  // A voter answers yes. A no is never sent.
   | ask_vote(Term)  // A candidate asks for a vote.

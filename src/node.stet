@@ -8,6 +8,7 @@
 // or until its show ends and it signs off.
 //
 // The fallback player also needs its roll call to show that the studios have had their chance.
+// After a sign-off, it only has to show that none of them is ready.
 part node_rules
 
 import ./messages { Body, Command, Message, Readiness, Report }
@@ -260,12 +261,16 @@ fn Node.receive(edit self, message: Message, now: Duration) -> List<Message> {
   match message.body {
     :report(report) => {
       @hear_report(report)
-      return @count_present(sender, report.asked_at, now)
+      @roll_call.hear(sender, report.asked_at)
+      return @stand_if_due(report.asked_at, now)
     }
     :roll_call(called_at) => if @is_settled(now) {
-      return [Message { from: @id, to: sender, body: :present(called_at) }]
+      return [Message { from: @id, to: sender, body: :present(called_at, @is_ready) }]
     }
-    :present(called_at) => return @count_present(sender, called_at, now)
+    :present(called_at, is_ready) => {
+      @roll_call.hear(sender, called_at, is_ready)
+      return @stand_if_due(called_at, now)
+    }
     :canvass(began) => if @would_back(sender, now) {
       return [Message { from: @id, to: sender, body: :endorse(began, @ballot.term) }]
     }
@@ -308,9 +313,14 @@ fn Node.defers_to_studios(self) -> Bool { @id == @station.fallback() and not @is
 // restarts, most of the studios' head start is still to come when its loyalty ends.
 fn Node.is_settled(self, now: Duration) -> Bool { @loyal_until - now <= @station.timeout }
 
+// Just after a sign-off, the fallback player goes by its roll call alone, and not by its turn.
+fn Node.follows_sign_off(self) -> Bool {
+  @id == @station.fallback() and @report is some(report) and report.air is :ended(_)
+}
+
 fn Node.may_stand(self, now: Duration) -> Bool {
   open_since = @open_since else return false
-  wait = if @is_invited() { 0s } else { @station.wait_to_stand(@id) }
+  wait = if @is_invited() or @follows_sign_off() { 0s } else { @station.wait_to_stand(@id) }
   turn = max(open_since, @yields_until) + wait
   now >= turn and @wants_air(now) and @would_back(@id, now)
 }
@@ -359,18 +369,27 @@ fn Node.count_backer(
 // The fallback player only stands as its roll call is answered, since an endorsement doesn't show
 // whether there was an outage just before it. Any other node may have its backers already, and only
 // have been waiting for a fresh report.
-fn Node.count_present(edit self, from: Id, called_at: Duration, now: Duration) -> List<Message> {
-  @roll_call.hear(from, called_at)
-  if not @defers_to_studios() { return @stand_if_backed(now) }
+fn Node.stand_if_due(edit self, called_at: Duration, now: Duration) -> List<Message> {
+  if @defers_to_studios() and not @studios_had_their_chance(called_at) { return [] }
+  @stand_if_backed(now)
+}
 
-  report = @report else return []
+fn Node.studios_had_their_chance(self, called_at: Duration) -> Bool {
+  report = @report else return false
+
+  // A ready studio may be heard by only one of the transmitter and the fallback player.
+  if @follows_sign_off() {
+    return report.readiest_studio is :unready
+      and @roll_call.found_nobody_ready(@station.time_to_speak_up(), called_at)
+  }
+
   span = match report.readiest_studio {
-    :unready => @station.timeout / 2  // A studio that's just back only needs time to poll.
+    :unready => @station.time_to_speak_up()  // A studio that's just back only needs time to poll.
     :ready => @station.head_start()
     :electable => @station.patience()
   }
 
-  if @roll_call.has_held(span, called_at) { @stand_if_backed(now) } else { [] }
+  @roll_call.has_held(span, called_at)
 }
 
 fn Node.stand_if_backed(edit self, now: Duration) -> List<Message> {

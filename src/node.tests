@@ -126,14 +126,14 @@ test "a node waits for its turn again after it hears from a candidate with prece
 
 test "a voter misses the roll call for a timeout after it votes or restarts" {
   var voter = Node(2, five_voters)
-  expect voter.hear(fallback_id, :roll_call(0s), 0s) == [:present(0s)]
+  expect voter.hear(fallback_id, :roll_call(0s), 0s) == [:present(0s, false)]
   _ = voter.hear(fallback_id, :ask_vote(1), 0s)
   expect voter.hear(fallback_id, :roll_call(0.9s), 0.9s).is_empty()
-  expect voter.hear(fallback_id, :roll_call(1s), 1s) == [:present(1s)]
+  expect voter.hear(fallback_id, :roll_call(1s), 1s) == [:present(1s, false)]
 
   for input in [Input.crash, :restart] { _ = voter.step(input, 5s) }
   expect voter.hear(fallback_id, :roll_call(5.9s), 5.9s).is_empty()
-  expect voter.hear(fallback_id, :roll_call(6s), 6s) == [:present(6s)]
+  expect voter.hear(fallback_id, :roll_call(6s), 6s) == [:present(6s, false)]
 }
 
 test "repeated and old endorsements don't start an election" {

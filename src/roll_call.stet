@@ -10,7 +10,7 @@ import ./station { Id, Station }
 
 const remembered_timeouts = 20
 
-data Call { at: Duration, answered: Set<Id> }
+data Call { at: Duration, answered: Set<Id>, found_ready: Bool = false }
 
 pub type RollCall {
   caller: Id,
@@ -35,14 +35,28 @@ pub fn RollCall.call(edit self, now: Duration) {
   @calls.push(Call { at: now, answered: Set.of([@caller]) })
 }
 
-pub fn RollCall.hear(edit self, from: Id, called_at: Duration) {
+pub fn RollCall.hear(edit self, from: Id, called_at: Duration, is_ready: Bool = false) {
   edit call = @calls.last_where(each_call => each_call.at == called_at) else return
   _ = call.answered.add(from)
+  if is_ready { call.found_ready = true }
 }
 
 // Whether the transmitter and a majority were there for all of the `span` that ends with the call
-// at `until`. A beat on which the roll wasn't called counts as a missed call.
+// at `until`.
 pub fn RollCall.has_held(self, span: Duration, until: Duration) -> Bool {
+  @was_always_met(span, until)
+    or (@is_lossy and until - @in_touch_since >= span and @calls.any(call => call.at == until))
+}
+
+// Whether every call of that span was met, and nobody that answered was ready. Loss could hide a
+// ready studio from a short span, so there's no allowance for it.
+pub fn RollCall.found_nobody_ready(self, span: Duration, until: Duration) -> Bool {
+  @was_always_met(span, until)
+    and not @calls.any(call => call.found_ready and until - call.at < span)
+}
+
+// A beat on which the roll wasn't called counts as a missed call.
+fn RollCall.was_always_met(self, span: Duration, until: Duration) -> Bool {
   last = @calls.find_last_where(call => call.at == until) else return false
   var since = until
   for call in reverse @calls[..last + 1] {
@@ -51,7 +65,7 @@ pub fn RollCall.has_held(self, span: Duration, until: Duration) -> Bool {
     if until - since >= span { return true }
   }
 
-  until - @in_touch_since >= span and @is_lossy
+  false
 }
 
 pub fn RollCall.was_met_since(self, time: Duration) -> Bool {

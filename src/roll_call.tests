@@ -114,3 +114,14 @@ test "a span has only held if the roll was called on each of its beats" (
   expect roll_call.has_held(span * 100ms, was_called.size * 100ms)
     == (last_beats.size == span and not last_beats.has(false))
 }
+
+test "nobody is found ready only if no ready answer came in the span, and no call was missed" {
+  var roll_call = RollCall(fallback_id, five_voters)
+  roll_call.call_on(0, 7, enough)
+  roll_call.hear(2, 200ms, is_ready: true)
+  expect not roll_call.found_nobody_ready(500ms, 600ms)
+  expect roll_call.found_nobody_ready(500ms, 700ms)
+
+  roll_call.call_with_loss(8, 50)
+  expect roll_call.has_held(500ms, 5s) and not roll_call.found_nobody_ready(500ms, 5s)
+}

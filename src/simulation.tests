@@ -348,3 +348,35 @@ test "a sign-off that's lost gets through on a later beat" {
   scenario = station_with("0s delay 10ms 10ms; 0s ready news; {outage}")
   expect run(scenario).entries.has(Entry { at: 10.21s, event: :dead_air(9.91s) })
 }
+
+test "a studio that's no longer ready or running doesn't hold up the fallback player" {
+  gone = each("crash talk", "unready talk")
+  for gone_ms in 9_000..=10_200 by 100 {
+    scenario = read_scenario("""
+      studios news music sport talk
+      length 11s
+      at 0s ready news
+      at 5s ready talk
+      at {gone_ms}ms {gone}
+      at 10s unready news
+      """)
+    expect shows_in(scenario) == "news 1, fallback 2"
+  }
+}
+
+test "a ready studio follows a show's end, if the transmitter or the fallback player hears it" {
+  cues = each(
+    "5s ready sport",
+    "10.4s ready sport",
+    "5s ready sport; 9s crash sport; 9.9s restart sport",
+    "5s ready sport; 9s cut sport transmitter; 12s heal",
+    "5s ready sport; 9s cut sport fallback",
+  )
+  expect_heard("0s ready news; 10s unready news; {cues}", "news, dead, sport")
+}
+
+test "a studio that gets ready again after its show takes the air as usual" {
+  show = "0s ready news; 10s unready news"
+  expect shows_in(station_with("{show}; 10.2s ready news")) == "news 1, news 2"
+  expect shows_in(station_with("{show}; 11s ready news")) == "news 1, fallback 2, news 3"
+}

@@ -36,6 +36,10 @@ pub fn Station.wait_to_stand(self, id: Id) -> Duration {
 // transmitter's wait and then the last studio's turn, with a timeout to spare.
 pub fn Station.head_start(self) -> Duration { @timeout * 3 }
 
+// How long the fallback player listens for a ready studio, which would poll five times in it. After
+// a sign-off, that leaves time to hear of it and be elected, all within a timeout.
+pub fn Station.time_to_speak_up(self) -> Duration { @timeout / 2 }
+
 // How long the fallback player waits for a studio that could be elected. It covers two other
 // studios that stand first and fail. It has to end, since the studio may still never win.
 pub fn Station.patience(self) -> Duration { @timeout * 12 }

@@ -319,7 +319,14 @@ fn Transmitter.report(self, asked_at: Duration, now: Duration) -> Report? {
   }
 }
 
+// After a sign-off, only the latest polls count, since the studio that ended its show was ready a
+// moment ago, and another may have just crashed.
 fn Transmitter.readiest_studio(self, now: Duration) -> Readiness {
+  if @air is :ended(_) {
+    last_ready_poll = @ready_until - @station.timeout
+    return if now - last_ready_poll < @station.time_to_speak_up() { :ready } else { :unready }
+  }
+
   if now < @electable_until { :electable } else if now < @ready_until { :ready } else { :unready }
 }
 
