@@ -374,7 +374,7 @@ test "after any storm, a majority that can talk puts its best source on air to s
   }
 }
 
-test "when a source crashes, a ready studio follows it, and the fallback player doesn't" (
+test "when a source crashes or ends, a ready studio follows it, and the fallback player doesn't" (
   seed: u64,
 ) {
   var rng = random.new(seed)
@@ -383,20 +383,20 @@ test "when a source crashes, a ready studio follows it, and the fallback player 
   source = rng.below(scenario.station.studios)
   others = List.filled_by(scenario.station.studios, id => id).filter(id => id != source)
   ready = rng.sample(others, rng.between(1, others.size))
-  crash_at = 10s + rng.below(1000) * 1ms
+  gone_at = 10s + rng.below(1000) * 1ms
 
   scenario.cue(0s, :ready(source, true))
   scenario.cue(5s, :network(:loss(rng.below(11))))
   scenario.cue(5s, :network(:repeat(rng.below(101))))
   scenario.cue(5s, any_delay(edit rng, 300ms))
   for id in ready { scenario.cue(5s, :ready(id, true)) }
-  scenario.cue(crash_at, :crash(source))
+  scenario.cue(gone_at, each(Action.crash(source), Action.ready(source, false)))
 
   changes = changes_in(simulation.run(scenario).entries)
   expect changes.size == 3
   expect changes[0].1 == source and changes[1].1 is none
   expect changes[2].1 is some(next) and ready.has(next)
-  expect changes[2].0 < crash_at + 10s
+  expect changes[2].0 < gone_at + 10s
 }
 
 test "a ready studio gets the air to stay, if round trips take less than a timeout" (seed: u64) {
@@ -412,6 +412,76 @@ test "a ready studio gets the air to stay, if round trips take less than a timeo
 
   (since, source) = changes_in(simulation.run(scenario).entries).last() else (0s, none)
   expect since < 20s and source is some(studio) and ready.has(studio)
+}
+
+// Makes the network sound at `at`, with a majority running and only `source` ready. Returns the
+// studios that are left out of that majority, which are running too.
+fn Scenario.calm(edit self, edit rng: Rng, at: Duration, source: Id) -> List<Id> {
+  longest = @station.timeout / 50
+  shortest = if rng.chance(0.5) { longest } else { 0s }
+  @cue(at, :network(:loss(0)))
+  @cue(at, :network(:delay(Delay { shortest, longest })))
+  @impose(at, Faults {})
+  for studio in 0..@station.studios { @cue(at, :ready(studio, studio == source)) }
+
+  studios: List<Id> = List.filled_by(@station.studios, id => id)
+  rng.sample(studios.filter(id => id != source), rng.between(0, @station.studios / 2))
+}
+
+// Ends the show at `at`, after a handover that nobody takes up, or as others that were ready leave.
+// Then checks that there's dead air from its last command, and the fallback player in a timeout.
+fn Scenario.expect_prompt_fill(edit self, edit rng: Rng, at: Duration, source: Id, spare: [Id]) {
+  timeout = @station.timeout
+  is_handover = rng.chance(0.3)
+  if is_handover and spare.first() is some(successor) {
+    @cue(at - timeout * rng.below(100) / 100, :handover(source, successor))
+  }
+
+  for id in spare {
+    if not is_handover { @cue(at - timeout, :ready(id, true)) }
+    leaves_at = if rng.chance(0.5) { at } else { at - timeout * rng.below(100) / 100 }
+    @cue(leaves_at, if rng.chance(0.7) { :crash(id) } else { :ready(id, false) })
+  }
+
+  @cue(at, :ready(source, false))
+  @cues.sort_by(cue => cue.at)
+  @length = at + timeout * 3
+
+  [.., show, silence, next] = logbook.summary(simulation.run(self))
+    else panic("expected a show, dead air and the fallback player")
+  (some((ended, old_term)), none, some((follower, new_term))) =
+    (show.show, silence.show, next.show) else panic("expected dead air between two shows")
+  expect ended == source and follower == @station.fallback() and new_term > old_term
+  expect at - timeout / 8 <= silence.from <= at + timeout / 50
+  expect silence.from < next.from <= at + timeout
+}
+
+test "at any timeout and size, the fallback player follows a show's end within a timeout" (
+  seed: u64,
+) {
+  var rng = random.new(seed)
+  var scenario = any_station(edit rng, 0s)
+  timeout = rng.between(10_000, if rng.chance(0.5) { 11_000 } else { 60_000_000 }) * 1us
+  scenario.station = Station { studios: rng.between(1, 20), timeout }
+  source = rng.below(scenario.station.studios)
+  spare = scenario.calm(edit rng, 0s, source)
+  ends = timeout * rng.between(4000, 5000) / 1000
+  scenario.expect_prompt_fill(edit rng, ends, source, spare)
+}
+
+test "after any storm, two calm timeouts are enough for it to follow within a timeout" (seed: u64) {
+  var rng = random.new(seed)
+  var scenario = any_storm(edit rng, storm_length + 20s)
+  source = rng.below(scenario.station.studios)
+  spare = scenario.calm(edit rng, storm_length, source)
+
+  // The storm's slowest messages have to arrive, too.
+  last_stir = simulation.run(scenario).entries
+      .last_where(entry => entry.event is :cue(_) | :voted(_, _))?.at
+    else panic("expected a cue")
+  calm_at = max(last_stir + 2s, scenario.last_arrival(storm_length) + 1s)
+  ends = calm_at + rng.below(100) * 1ms
+  scenario.expect_prompt_fill(edit rng, ends, source, spare)
 }
 
 // The rest of these tests play outages on a network that loses nothing.
@@ -462,6 +532,12 @@ fn Scenario.impose(edit self, at: Duration, faults: Faults) {
   }
 }
 
+// Half of the time the sign-off is cut off, so that the fallback player has its usual wait.
+fn Scenario.end_show(edit self, edit rng: Rng, at: Duration, source: Id) {
+  if rng.chance(0.5) { @cue(at, :network(:cut(source, @station.transmitter()))) }
+  @cue(at, :ready(source, false))
+}
+
 // The outage keeps the fallback player from the transmitter or a majority, from `begins` until
 // `ends`. `has_studio` says whether a ready studio can reach both from then on, as it can.
 data Outage { scenario: Scenario, begins: Duration, ends: Duration, has_studio: Bool }
@@ -477,7 +553,7 @@ fn any_outage(edit rng: Rng) -> Outage {
   source = rng.below(station.studios)
   scenario.cue(0s, :ready(source, true))
   scenario.impose(5s, any_faults(edit rng, station))
-  if rng.chance(0.8) { scenario.cue(6s, :ready(source, false)) }
+  if rng.chance(0.8) { scenario.end_show(edit rng, 6s, source) }
 
   // A shorter outage might not touch any message.
   shortest_outage = station.beat() + delay.longest
@@ -556,7 +632,7 @@ test "if the majority never left, the fallback player only waits its turn" (seed
     }
   }
 
-  scenario.cue(ends, :ready(source, false))
+  scenario.end_show(edit rng, ends, source)
 
   // It takes up to two beats and a round trip to hear of the dead air, three timeouts to wait, and
   // five messages in a row to get on air.
@@ -654,7 +730,8 @@ test "under light loss, a studio that can't win or feed doesn't keep the air dea
   scenario.cue(5s, :network(:loss(if rng.chance(0.6) { 1 } else { rng.between(2, 10) })))
   scenario.cue(5s, any_delay(edit rng, quick_delay))
   scenario.cue(5s, :ready(hobbled, true))
-  scenario.cue(6s + rng.below(1000) * 1ms, :ready(source, false))
+  ends = 6s + rng.below(1000) * 1ms
+  scenario.end_show(edit rng, ends, source)
 
   // Two lost answers show loss, so it waits at most twice, and a timeout to be sure of the second.
   // It waits a third time if one machine's answers are lost twice in a row, as in an outage.
