@@ -38,8 +38,9 @@
   off, if the transmitter hears of that before the successor is on air.
   A studio that isn't feeding ignores it.
 - After a handover to the fallback player, any other ready studio takes the air from it.
-- If a studio goes `unready` during a handover, its successor still needn't wait its turn, until a
-  timeout after the last command. The air is open to the others meanwhile.
+- If a studio goes `unready` during a handover that the transmitter has heard of, its successor still
+  needn't wait its turn, until a timeout after the last command. Other studios wait at least half a
+  timeout for it.
 - A command that arrives after its studio's sign-off is rejected and isn't logged, even after the
   transmitter's restart. A sign-off that arrives after the show has left the air changes no row.
 - As a show ends, a ready studio that's cut off looks like one that's down, so it may not go first.

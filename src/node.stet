@@ -320,9 +320,18 @@ fn Node.follows_sign_off(self) -> Bool {
 
 fn Node.may_stand(self, now: Duration) -> Bool {
   open_since = @open_since else return false
-  wait = if @is_invited() or @follows_sign_off() { 0s } else { @station.wait_to_stand(@id) }
-  turn = max(open_since, @yields_until) + wait
+  turn = max(open_since, @yields_until) + @wait_for_turn()
   now >= turn and @wants_air(now) and @would_back(@id, now)
+}
+
+fn Node.wait_for_turn(self) -> Duration {
+  if @is_invited() or @follows_sign_off() { return 0s }
+  usual = @station.wait_to_stand(@id)
+
+  // If the show ended during a handover, its successor has the first half of the studios' turns.
+  has_successor =
+    @report is some(report) and report.air is :ended(show) and show.successor is not none
+  if has_successor { (@station.timeout + usual) / 2 } else { usual }
 }
 
 // A voter that can't hear the transmitter takes the candidate's word that the air is open.

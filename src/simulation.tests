@@ -149,11 +149,17 @@ test "a show goes on until its successor can take over" {
 }
 
 test "a successor still goes first if the show ends while it's being elected" {
-  show = "0s ready music; 5s ready news; 5s ready sport; 10s handover music sport"
-  for end_ms in 10_050..10_300 by 10 {
-    scenario = station_with("{show}; {end_ms}ms unready music")
-    expect shows_in(Scenario { ..scenario, length: 12s }) == "music 1, sport 2"
+  (source, successor) = each(("music", "sport"), ("sport", "music"))
+  show = "0s ready {source}; 5s ready news; 5s ready {successor}; 10s handover {source} {successor}"
+  for end_ms in 10_070..10_300 by 10 {
+    scenario = station_with("{show}; {end_ms}ms unready {source}")
+    expect shows_in(Scenario { ..scenario, length: 12s }) == "{source} 1, {successor} 2"
   }
+}
+
+test "another ready studio follows a show whose successor never came" {
+  show = "0s ready news; 5s ready sport; 8s handover news music"
+  expect_heard("{show}; 10s unready news", "news, dead, sport")
 }
 
 test "getting ready again calls off a handover" {
