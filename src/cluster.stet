@@ -31,9 +31,14 @@ pub type Cluster {
     }
   }
 
-  // Every node that feeds is a winner, and so is whatever the transmitter carries.
+  // Every node that feeds or has signed off is a winner, and so is whatever the transmitter
+  // carries.
   claim every id, node in @nodes {
     if node.winning_term() is some(term) { @wins.has(Ballot { term, candidate: id }) }
+  }
+
+  claim every id, node in @nodes {
+    if node.signed_off is some(term) { @wins.has(Ballot { term, candidate: id }) }
   }
 
   claim if @transmitter.latest is some(command) {
@@ -51,7 +56,8 @@ pub type Cluster {
         or vote.ballot.term < @nodes[vote.voter].ballot.term)
   }
 
-  // No vote is counted or sent unless it was cast, and no command is sent unless its term was won.
+  // No vote is counted or sent unless it was cast, and no command or sign-off is sent unless its
+  // term was won.
   claim every id in 0..@nodes.size { counts_only_cast_votes(@nodes[id], @votes) }
   claim every message in @sent { is_backed(message, @votes, @wins) }
 
@@ -81,6 +87,7 @@ spec fn is_backed(message: Message, votes: [Vote], wins: [Ballot]) -> Bool {
   match message.body {
     :vote(term) => has_voted(votes, message.from, Ballot { term, candidate: message.to })
     :feed(command) => wins.has(Ballot { term: command.term, candidate: command.source })
+    :sign_off(term) => wins.has(Ballot { term, candidate: message.from })
     else => true
   }
 }
@@ -161,6 +168,11 @@ pub fn Cluster.step_transmitter(edit self, input: Input, now: Duration) -> Respo
   // No input, not even a crash, lets an older term back on air.
   claim @transmitter.term() >= (old @transmitter).term()
   claim if @transmitter.air is :playing(show) { show.term == @transmitter.term() }
+
+  // Only the source on air can sign its show off.
+  claim if (old @transmitter).air is :playing(show) and @transmitter.air is :ended(_) {
+    input is :receive(message) and message.from == show.source
+  }
 
   // The samples miss nothing, since a step that isn't sampled leaves the air as it was.
   claim if result.verdict == :accepted or @transmitter.air is not :playing(_) {

@@ -45,11 +45,11 @@ pub type Node {
   // Whether it has something to play. This is a switch on the desk, which a crash doesn't move.
   pub readonly is_ready: Bool,
   pub readonly role: Role = :listening,
+  pub readonly signed_off: Term? = none,  // The term of the last show that it ended.
   report: Report? = none,  // The transmitter's answer to the latest request that got one.
   loyal_until: Duration = 0s,
   open_since: Duration? = none,  // When it began to want the air, if it does.
   yields_until: Duration = 0s,   // It has heard from a candidate that takes precedence.
-  signed_off: Term? = none,      // The term of the last show that it ended.
   roll_call: RollCall,
 }
   claim if @role is :standing(election) { election.votes.size == @station.studios + 1 }
@@ -105,6 +105,14 @@ pub fn Node.step(edit self, input: Input, now: Duration) -> List<Message> {
   // A command is only sent in a term that the node has won.
   claim every message in result {
     if message.body is :feed(command) { command.source == @id and @winning_term() == command.term }
+  }
+
+  // It only signs off a term that it has fed in.
+  claim @signed_off is none
+    or @signed_off == old @signed_off
+    or @signed_off == (old self).winning_term()
+  claim every message in result {
+    if message.body is :sign_off(term) { @signed_off == term }
   }
 
   // A vote is only counted if it's the node's own, or has been received.

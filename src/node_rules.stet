@@ -27,6 +27,8 @@ spec fn Step.does_a_candidates_part(self) -> Bool {
     and @wins_with_a_majority()
     and @feeds_until_it_has_cause_to_stop()
     and @only_names_the_chosen_successor()
+    and @signs_off_just_when_its_show_ends()
+    and @leaves_a_show_to_a_ready_studio()
 }
 
 // Returns the message that the node was given, unless it was down.
@@ -45,7 +47,7 @@ spec fn Node.is_in_touch(self, now: Duration) -> Bool {
 // Whether its last report has dead air, a handover to the candidate, or for a studio, recordings.
 spec fn Node.saw_room_for(self, candidate: Id) -> Bool {
   report = @report else return false
-  :playing(show) = report.air else return report.air is :dead
+  :playing(show) = report.air else return report.air is :ended(_) | :dead
   show.successor == candidate or (show.source == @station.studios and candidate < @station.studios)
 }
 
@@ -286,4 +288,34 @@ spec fn Step.only_names_the_chosen_successor(self) -> Bool {
   every message in @sent {
     if message.body is :feed(command) { command.successor == chosen }
   }
+}
+
+// A studio signs off at once if it goes unready while it feeds. Until it crashes, it repeats that
+// on each beat on which it sees the show on air. It sends no other sign-off.
+spec fn Step.signs_off_just_when_its_show_ends(self) -> Bool {
+  ended: Term? = if @input is :set_ready(false) { @before.winning_term() } else { none }
+  remembered: Term? = if @input is :crash { none } else { ended else @before.signed_off }
+  is_repeated = @is_beat()
+    and @before.is_in_touch(@now)
+    and (@before.report is some(report)
+      and report.air is :playing(show)
+      and remembered == show.term)
+  due: Term? = if is_repeated { remembered } else { ended }
+
+  @after.signed_off == remembered
+    and (due is none
+      or (due is some(term) and @sends(@before.station.studios + 1, :sign_off(term))))
+    and every message in @sent {
+      if message.body is :sign_off(term) { due == term }
+    }
+}
+
+// Unless it's the successor, the fallback player doesn't stand on a report of a sign-off that also
+// tells of a ready studio.
+spec fn Step.leaves_a_show_to_a_ready_studio(self) -> Bool {
+  if @before.id != @before.station.studios { return true }
+  if @before.role is :standing(_) or @after.role is not :standing(_) { return true }
+  report = @after.report else return true
+  :ended(show) = report.air else return true
+  show.successor == @before.id or report.readiest_studio is :unready
 }

@@ -37,11 +37,14 @@ pub type Transmitter {
   claim every method { @station == old @station }
 
   // What's on air is the last command that was accepted.
-  claim if @air is :playing(show) { @latest == show }
+  claim if @air is :playing(show) | :ended(show) { @latest == show }
+
+  // A show that has signed off is never on air.
+  claim if @air is :playing(show) { not @ended_terms.has(show.term) }
 
 pub fn Transmitter.new(station: Station) -> Transmitter {
   claim result.latest is none and result.comeback is none and result.restarted_at == 0s
-  claim result.electable_until == 0s
+  claim result.electable_until == 0s and result.ended_terms.is_empty()
 
   Transmitter { station }
 }
@@ -57,9 +60,19 @@ pub fn Transmitter.step(edit self, input: Input, now: Duration) -> Response {
     show.source == @station.studios or next.source == show.source or show.successor == next.source
   }
 
+  // A running transmitter remembers each sign-off, and not even a crash makes it forget one.
+  claim every term: Term {
+    @ended_terms.has(term)
+      == ((old @ended_terms).has(term) or (old @air != :off and is_sign_off(input, term)))
+  }
+
   // A running transmitter accepts any newer term that doesn't cut in, and each later command of its
-  // current source, unless that's the fallback player and its wait isn't over.
-  claim if input is :receive(message) and message.body is :feed(command) and old @air != :off {
+  // current source, unless that's the fallback player and its wait isn't over, or it has signed
+  // off.
+  claim if input is :receive(message)
+      and message.body is :feed(command)
+      and old @air != :off
+      and not (old @ended_terms).has(command.term) {
     if (command.term > (old self).term() and (old self).has_room_for(command.source))
         or ((old self).is_next_command(command) and (old self).has_no_wait(command, now)) {
       result.verdict == :accepted and @air == :playing(command)
@@ -80,7 +93,7 @@ pub fn Transmitter.step(edit self, input: Input, now: Duration) -> Response {
   claim if input is :receive(message)
       and message.body is :poll(asked_at, _)
       and message.from >= @station.studios
-      and (old @air) is :resuming | :dead {
+      and (old @air) is :resuming | :ended(_) | :dead {
     @comeback is some(comeback)
       and comeback.began == ((old @comeback)?.began else asked_at)
       and comeback.lapses_at == now + @station.timeout
@@ -125,11 +138,14 @@ pub fn Transmitter.step(edit self, input: Input, now: Duration) -> Response {
     @latest == old @latest
   }
 
-  // Otherwise the air only changes with a crash, a restart, or the first beat that finds it dead.
+  // Otherwise the air only changes with a crash, a restart, its show's sign-off, or the first beat
+  // that finds it dead.
   claim match input {
     :crash => @air == :off
     :restart if old @air == :off => true
     :beat if old @air != :off and now >= old @dead_at => @air == :dead
+    :receive(_) if old @air is :playing(show) and is_sign_off(input, show.term) =>
+      @air == :ended(show) and @dead_at == old @dead_at
     else => result.verdict == :accepted or (@air == old @air and @dead_at == old @dead_at)
   }
 
@@ -141,6 +157,12 @@ pub fn Transmitter.step(edit self, input: Input, now: Duration) -> Response {
       and (report.asked_at, report.term, report.air) == (time, @term(), @air)
   } else {
     result.outbox.is_empty()
+  }
+
+  // After a sign-off, it reports a ready studio just if one has polled within half a timeout.
+  claim if @air is :ended(_) and result.outbox is [answer] and answer.body is :report(report) {
+    (report.readiest_studio != :unready)
+      == (@ready_until - now > @station.timeout - @station.timeout / 2)
   }
 
   match input {
@@ -163,6 +185,10 @@ pub fn Transmitter.step(edit self, input: Input, now: Duration) -> Response {
   }
 
   Response {}
+}
+
+spec fn is_sign_off(input: Input, term: Term) -> Bool {
+  input is :receive(message) and message.body == :sign_off(term)
 }
 
 spec fn Transmitter.has_room_for(self, source: Id) -> Bool {
@@ -243,10 +269,12 @@ fn Transmitter.may_have_ready_studio(self, now: Duration) -> Bool {
 }
 
 fn Transmitter.obey(edit self, command: Command, now: Duration) -> Verdict {
-  // An older term is always rejected. A running transmitter accepts a newer one if there's room.
+  // An older term is always rejected. A running transmitter accepts a newer one if there's room,
+  // unless it has signed off.
   claim if command.term < (old self).term() { result != :accepted }
   claim if command.term > (old self).term() and old @air != :off {
-    (result == :accepted) == (old self).has_room_for(command.source)
+    (result == :accepted)
+      == ((old self).has_room_for(command.source) and not (old @ended_terms).has(command.term))
   }
 
   // A command is only held back if it would put the fallback player back on air.
@@ -323,8 +351,8 @@ fn Transmitter.report(self, asked_at: Duration, now: Duration) -> Report? {
 // moment ago, and another may have just crashed.
 fn Transmitter.readiest_studio(self, now: Duration) -> Readiness {
   if @air is :ended(_) {
-    last_ready_poll = @ready_until - @station.timeout
-    return if now - last_ready_poll < @station.time_to_speak_up() { :ready } else { :unready }
+    since_ready_poll = @station.timeout - (@ready_until - now)
+    return if since_ready_poll < @station.time_to_speak_up() { :ready } else { :unready }
   }
 
   if now < @electable_until { :electable } else if now < @ready_until { :ready } else { :unready }
