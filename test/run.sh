@@ -28,3 +28,14 @@ expect_line 'to  21600.000s  music \(term 1\)$'
 } | "$PROGRAM" > log
 expect_line 'to  30.000s  s[0-9]+ \(term [0-9]+\)$'
 test "$(grep -c 'ON AIR' log)" = 2
+
+# With 500 studios, the fallback player still follows a show's end within a timeout.
+"$PROGRAM" > log <<END
+studios $(seq -s ' ' -f 's%g' 500)
+length 12s
+at 0s ready s500
+at 10s unready s500
+expect 2s..9.9s on s500
+expect 11s..12s on fallback
+END
+expect_line 'ON AIR: fallback \(term 2\)$'
