@@ -36,9 +36,9 @@ no studio is ready, and each message takes 5ms to 20ms. scenarios/ has more exam
 
 | After `at TIME` | What happens |
 |-|-|
-| `ready STUDIO`, `unready STUDIO` | It has a show to play, or it hasn't and stops feeding at once. |
+| `ready STUDIO`, `unready STUDIO` | It has a show to play, or it hasn't and stops feeding at once. See "When a show ends". |
 | `handover STUDIO SUCCESSOR` | It ends its show, but feeds until that studio or `fallback` is elected. |
-| `crash MACHINE`, `restart MACHINE` | A node keeps only its last vote, and the transmitter its last command. |
+| `crash MACHINE`, `restart MACHINE` | A node keeps only its last vote, and the transmitter its last command and the sign-offs. |
 | `loss 10%`, `repeat 5%` | That share of messages is lost, or arrives twice. |
 | `delay 5ms 200ms` | Each message takes a random time in that range, so they overtake each other. |
 | `partition MACHINE...` | These machines are cut off from the rest. |
@@ -49,6 +49,29 @@ A range, such as `10s..12.5s`, includes its start and not its end. Both are whol
 start comes first, and the end is at most `length`. With `at 10s..12.5s crash news`, the seed draws a
 whole millisecond evenly from the range, separately for each line, and the log shows the action at
 that time. Actions happen in order of time, with ties in the order written.
+
+## When a show ends
+
+When the studio on air goes `unready`, the fallback player is on air within one timeout, where after a
+crash it takes over four. That goes too for a studio that's still feeding after a handover that nobody
+took up. The silence in between is dead air, counted from the last accepted command:
+
+    10.000s  > unready news
+    10.000s    news stops feeding in term 1
+    10.014s  DEAD AIR since 9.906s
+    ...
+    10.703s  ON AIR: fallback (term 2)
+
+That time applies on a *sound network*, which means that:
+
+- the fallback player, the transmitter and a majority are running, and none of them has voted or
+  restarted in the last two timeouts;
+- nothing is being lost or cut off, or was in the last two timeouts;
+- each message takes at most a fiftieth of a timeout, as it does by default.
+
+A ready studio is still preferred. If one is running as the show ends, or just after, it takes the air
+in its turn instead. If it then fails, or the network isn't sound, the fallback player may need its
+usual wait of three timeouts or more. A studio that gets ready later takes the air from it as usual.
 
 ## Expectations
 
@@ -120,6 +143,10 @@ The studios and the fallback player are the nodes, and each has a vote (src/node
 7. A ready studio that has waited a timeout calls the roll too, if the fallback player is waiting to
    fill dead air. While the transmitter and a majority answer, it's *electable*, and the fallback
    player waits up to twelve timeouts for it, to stand or to resume.
+8. A studio that goes `unready` while it feeds *signs off*, and repeats that while it sees its show on
+   air. The air is then dead at once, and the transmitter rejects that term for good. Until a timeout
+   after the last command, the fallback player needn't wait its turn. It stands once half a timeout of
+   calls have all been met, if neither it nor the transmitter has heard from a ready studio in as long.
 
 Set the timeout well above a round trip. If every round trip takes longer, nobody is elected.
 
@@ -142,19 +169,21 @@ that no message is forged or altered, which is proved of the simulated network.
 - While a studio is on air, no other source can take the air from it, except a successor that its
   last accepted command names. A command names one only from a handover that the studio was given
   while it fed in that term, and until that's called off or replaced.
+- Only a show's own studio can sign it off. Once the transmitter has heard a term's sign-off, that term
+  isn't on air then or later, even after the transmitter's restart.
 
 Each machine also does its part, one input at a time (src/transmitter.stet, src/node_rules.stet).
-That these steps add up to a takeover is only tested, and so are the roll calls and the fallback
-player's path to standing.
+That these steps add up to a takeover is only tested, and so are the roll calls and the rest of the
+fallback player's path to standing.
 
 - A running transmitter accepts any newer term that doesn't cut in, and each later command of its
-  current source. The one exception is the fallback player's wait to resume. That's over in five
-  timeouts, if one of its polls arrives in each timeout and the transmitter stays up. It's twelve
-  while a studio has said within two timeouts that it's electable.
+  current source, unless that term has signed off. The one other exception is the fallback player's
+  wait to resume. That's over in five timeouts, if one of its polls arrives in each timeout and the
+  transmitter stays up. It's twelve while a studio has said within two timeouts that it's electable.
 - The fallback player doesn't resume before that wait is over if, since the transmitter started, a
   studio has told it within a timeout that it's ready, or within two that it's electable.
 - A running transmitter answers each poll and command with what's on air. A show stays on air until
-  another is accepted, the transmitter crashes, or a beat finds no command for a timeout.
+  another is accepted, it signs off, the transmitter crashes, or a beat finds no command for a timeout.
 - A running node endorses a candidate, and votes for it in a newer term, unless it voted for another
   or restarted within two timeouts, or has heard within one that the air isn't open to it.
 - A ready studio that has found the air open for a whole timeout canvasses, unless it's loyal to
@@ -165,13 +194,18 @@ player's path to standing.
 - No node stands unless it's ready, and has heard within a timeout that the air is open to it.
 - A winner sends a command on every beat until it crashes, is made unready, hears of a newer term, or
   goes its first timeout without hearing that it's on air.
+- A studio signs off at once if it goes unready while it feeds. Until it crashes or ends another show,
+  it does so again on each beat on which it sees that show on air. It sends no other sign-off.
+- From a show's sign-off until it would have timed out, the transmitter's reports tell of any studio
+  that has told it within half a timeout that it's ready. The fallback player doesn't stand on such a
+  report, unless it's the successor.
 
 The log's ON AIR and DEAD AIR entries, and the rows of "Who was on air", are true to what the
 transmitter carried (src/recording.stet, src/logbook.stet).
 
 - The rows cover the run in order, with no gap or overlap. Each after the first has its entry.
 - Every accepted command is in a row of its source and term, and every time that the transmitter
-  found nothing playing is in a row of dead air.
+  found nothing playing is in a row of dead air. That includes the moment that a show signs off.
 - A show's row begins with a command of its own that was accepted. It ends with the next show's
   first command, its own last, the transmitter's crash or the end of the run.
 
@@ -189,10 +223,12 @@ src/survey.stet, src/report.stet). These proofs stop before the text too.
 
 ## What's only tested
 
-These depend on timing. They're tested on scripted scenarios, and on random ones of up to nine studios.
+These depend on timing. They're tested on scripted scenarios, and on random ones of up to nine studios,
+or twenty for a show's end.
 
 - When the source disappears and a majority can still talk, a replacement takes over.
-- A ready studio follows it, and not the fallback player.
+- A ready studio follows it, and not the fallback player, also when a show ends with `unready`.
+- With no ready studio, the fallback player follows such a show within a timeout on a sound network.
 - A ready studio gets the air at any round trip under a timeout, if nothing is lost.
 - A handover leaves no dead air.
 - Dead air is noticed within 1.1 timeouts of the last command.
@@ -214,6 +250,7 @@ The fallback player can still go first, and a ready studio then replaces it, in 
 - Failed candidates or split votes keep every studio from being elected for twelve timeouts.
 - An outage can't be seen: it touches no message, or it lasts under a timeout and either begins after
   the fallback player's last call or follows what looked like loss in the last twenty timeouts.
+- A show signs off, and for half a timeout neither it nor the transmitter hears from a ready studio.
 - It was on air before the outage, and reaches the transmitter well before a majority is back.
 
 Under loss, the fallback player has no fixed time, since a lost answer to its roll call starts its
