@@ -197,8 +197,8 @@ fallback player's path to standing.
 - A studio signs off at once if it goes unready while it feeds. Until it crashes or ends another show,
   it does so again on each beat on which it sees that show on air. It sends no other sign-off.
 - From a show's sign-off until it would have timed out, the transmitter's reports tell of any studio
-  that has told it within half a timeout that it's ready. The fallback player doesn't stand on such a
-  report, unless it's the successor.
+  that has told it that it's ready within half a timeout, and since it started. The fallback player
+  doesn't stand on such a report, unless it's the successor.
 
 The log's ON AIR and DEAD AIR entries, and the rows of "Who was on air", are true to what the
 transmitter carried (src/recording.stet, src/logbook.stet).
