@@ -180,8 +180,8 @@ fallback player's path to standing.
   current source, unless that term has signed off. The one other exception is the fallback player's
   wait to resume. That's over in five timeouts, if one of its polls arrives in each timeout and the
   transmitter stays up. It's twelve while a studio has said within two timeouts that it's electable.
-- The fallback player doesn't resume before that wait is over if, since the transmitter started, a
-  studio has told it within a timeout that it's ready, or within two that it's electable.
+- The fallback player doesn't resume before that wait is over if the transmitter has heard from a
+  ready studio in the last timeout, or an electable one in the last two. A crash makes it forget both.
 - A running transmitter answers each poll and command with what's on air. A show stays on air until
   another is accepted, it signs off, the transmitter crashes, or a beat finds no command for a timeout.
 - A running node endorses a candidate, and votes for it in a newer term, unless it voted for another
@@ -196,20 +196,25 @@ fallback player's path to standing.
   goes its first timeout without hearing that it's on air.
 - A studio signs off at once if it goes unready while it feeds. Until it crashes or ends another show,
   it does so again on each beat on which it sees that show on air. It sends no other sign-off.
-- From a show's sign-off until it would have timed out, the transmitter's reports tell of any studio
-  that has told it that it's ready within half a timeout, and since it started. The fallback player
-  doesn't stand on such a report, unless it's the successor.
+- When a sign-off takes a show off the air, the transmitter's answers say whether it has heard from a
+  ready studio in the last half timeout, and since it restarted. They do so until the show would have
+  timed out. While its latest answer says yes, the fallback player only stands if it's the successor.
 
 The log's ON AIR and DEAD AIR entries, and the rows of "Who was on air", are true to what the
 transmitter carried (src/recording.stet, src/logbook.stet).
 
 - The rows cover the run in order, with no gap or overlap. Each after the first has its entry.
 - Every accepted command is in a row of its source and term, and every time that the transmitter
-  found nothing playing is in a row of dead air. That includes the moment that a show signs off.
+  found nothing playing is in a row of dead air. That includes the moment that a sign-off reaches the
+  transmitter, if its show is still on air.
 - A show's row begins with a command of its own that was accepted. It ends with the next show's
   first command, its own last, the transmitter's crash or the end of the run.
 
-That proof stops before the entries and rows are turned into text. It relies on simulated time never
+So a show's row can hide up to 1.1 timeouts of silence, which no `gap` expectation sees. That happens
+if a command is accepted, the transmitter crashes or the run ends before the silence is noticed. A
+sign-off that arrives after that doesn't correct the row.
+
+The proof stops before the entries and rows are turned into text. It relies on simulated time never
 running backwards, which is checked at run time. No proof says that the program can't panic.
 
 Expectations are judged on those rows, with their times cut to milliseconds (src/judge.stet,
@@ -217,9 +222,12 @@ src/survey.stet, src/report.stet). These proofs stop before the text too.
 
 - An expectation is found to hold exactly when the rows bear it out, and never changes what's played.
 - With `--runs`, it's found to hold exactly when it does in every run, and otherwise the seed that's
-  named is the first that fails. The failure behind exit code 4 is flagged exactly when there is one.
+  named is the first that fails.
+- A failure is flagged exactly when an expectation fails. Turning that into exit code 4 is only tested.
 - Given each run's figure, the median, the worst and the worst's seed are as described above.
-- A drawn time is a whole millisecond of its range, and actions are played in order of time.
+- A drawn time is a whole millisecond of its range, and actions are sorted by time.
+
+It's only tested that a run then carries out each action at its time, and uses the seed asked for.
 
 ## What's only tested
 
