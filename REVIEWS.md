@@ -92,3 +92,85 @@ All but the last are gaps that README.md or NOTES.md names. Times are at the def
 
 One thing is slow, but only far beyond a real station's size. With 2,000 ready studios, of which 100
 crash, a run of 20s was stopped after 100s and 870 MB. With 800 it took 18s.
+
+## 2027-01-06, of c2bbd2b (a second review of the same code)
+
+Three more bugs. In each, a fault that keeps coming back lets a studio that can't feed keep the air
+dead for as long as the fault lasts. The two bugs above are still open, and weren't tried again.
+
+### What was tried
+- Faults that recur: flapping links, bursts of loss, and a studio or the transmitter in a crash loop.
+- 6,868 random storms with no sign-off, against the build before the ticket. All printed the same.
+- 10,000 endings with links cut, against that build. Only two stayed dead where it filled the air, and
+  in both a cut took away the majority within a second of the ending.
+- 10,000 runs of several outages in a row, in none of which the fallback player went ahead of a studio.
+- 10,000 chains of handovers, some called off or replaced. None had dead air.
+- 3,000 elections of up to 30 studios, at round trips of 0 to 998ms. All ended with a rightful source.
+- A log as input, a scenario twice over, keywords as names, and a length of 0s.
+
+The inputs below are shell commands. Each failed on all of seeds 1 to 100. The right answers come from
+rule 7 of NOTES.md: "A studio that can't win or can't feed never keeps the fallback player off the air."
+
+### Bug 3: a studio with a flapping link wins every term, and nobody gets on air
+
+`music` reaches the transmitter for 0.1s in every 2s. Every other link is perfect.
+
+    { printf '%s\n' 'studios news music sport' 'length 10m' 'at 0s ready news' 'at 5s ready music' \
+        'at 5s cut music transmitter' 'at 10s crash news' 'expect 10s..10m gap 1m'
+      seq -f 'at %gs heal' 11 2 599
+      seq -f 'at %g.1s cut music transmitter' 11 2 599
+    } | tmp/onair
+
+**Right answer:** the fallback player takes over. It, the transmitter and a majority can talk all the
+time, so SPEC.md promises a replacement too. README.md has it go first once failed candidates have
+kept every studio from being elected for twelve timeouts.
+
+**What it did:** dead air from 9.908s to the end at 600s. `music` won 295 terms and was never on air.
+The air also stays dead with a flap every 3s or 4s, or at random 2s to 4s apart, though not every 5s.
+
+With `at 5s ready sport` added, a healthy, ready studio is kept off the air as well, for all 590s. If
+`music` isn't ready, `sport` is on air at 11.909s.
+
+### Bug 4: loss in short bursts keeps the fallback player from ever standing
+
+`music` is ready but can't hear the transmitter. The network drops out for 0.2s in every 3s.
+
+    { printf '%s\n' 'studios news music sport' 'length 10m' 'at 0s ready news' 'at 5s ready music' \
+        'at 5s cut transmitter music' 'at 10s crash news' 'expect 10s..10m gap 1m'
+      seq -f 'at %gs loss 100%%' 12 3 599
+      seq -f 'at %g.2s loss 0%%' 12 3 599
+    } | tmp/onair
+
+**Right answer:** the fallback player takes over. The bursts lose under 7% of messages, and README.md
+gives eleven timeouts for 1% to 10% with such a studio. At an even `loss 8%`, the worst gap of 100
+seeds is 5.3s. With the same bursts and `music` not ready, it's on air in under 5s, and stays on.
+
+**What it did:** dead air from 9.905s to the end at 600s, and nobody stood.
+
+### Bug 5: a transmitter that keeps restarting never lets the fallback player resume
+
+`music` is again ready but can't hear the transmitter, which is down for 50ms in every 5s.
+
+    { printf '%s\n' 'studios news music sport' 'length 10m' 'at 4s cut transmitter music' \
+        'at 5s ready music' 'expect 10s..10m gap 1m'
+      seq -f 'at %gs crash transmitter' 10 5 599
+      seq -f 'at %g.05s restart transmitter' 10 5 599
+    } | tmp/onair
+
+**Right answer:** the fallback player gets back on air, since the transmitter is up 99% of the time.
+README.md does say that such a studio costs five timeouts, and proves that only if the transmitter
+stays up, but rule 7 has no such exception. With `music` not ready, each gap is under 0.3s.
+
+**What it did:** dead air from 10.000s to the end at 600s. The log has only the scripted actions in
+that time, so nothing tells the engineer that the fallback player's commands are being refused.
+
+### For the owner to decide
+- **A flapping studio that's already on air keeps it, while sending next to nothing.** With
+  `at 10s partition news`, healed for 0.1s in every 4s from 12s on, `news` resumes for one command each
+  time. The rows show dead air for all of the next 590s, and the fallback player never plays. NOTES.md
+  lets a source resume if nobody replaced it, but to a listener this is bug 3.
+- **A 5ms restart of the transmitter can undo the calling off of a handover.** With `news` on air and
+  `music` ready: `at 10s handover news music`, `at 10.1s cut music transmitter`, `at 10.3s ready news`,
+  `at 10.6s heal`, `at 10.82s crash transmitter` and `at 10.825s restart transmitter`. `music` is refused
+  for cutting in at 10.630s, but takes the air for good at 10.830s, while `news` is still feeding.
+  README.md has a crash take a show off the air, so it's allowed. Rule 4 of NOTES.md suggests otherwise.
