@@ -689,3 +689,62 @@ test "a crash isn't a sign-off, and nor is unready in a studio that isn't feedin
     expect run_command("", input: input) == CommandResult { stdout }
   })
 }
+
+// Returns lines that do `first` at each of these seconds, and `then` that many milliseconds later.
+fn recurring(from: Int, to: Int, period: Int, first: Str, later_ms: Int, then: Str) -> Text {
+  var lines = ""
+  for second in from..to by period {
+    lines += "at {second}s {first}\nat {second * 1000 + later_ms}ms {then}\n"
+  }
+
+  lines
+}
+
+const three_studios = "studios news music sport\n"
+
+// news crashes, and music, which is ready, can't reach the transmitter.
+const music_cut_off = """
+  at 0s ready news
+  at 5s ready music
+  at 5s cut music transmitter
+  at 10s crash news
+
+  """
+
+test "the fallback player fills in for a studio with a flapping link, until that ends"
+    with scenarios {
+  flaps = recurring(11, 59, 2, "heal", 100, "cut music transmitter") + "at 59s heal\n"
+  expectations = """
+    length 90s
+    expect 10s..90s gap 20s
+    expect 31s..59s on fallback
+    expect 80s..90s on music
+    """
+
+  expect_held(20, three_studios + music_cut_off + flaps + expectations)
+}
+
+test "a studio with a flapping link doesn't keep a healthy one off the air" with scenarios {
+  flaps = recurring(11, 60, 2, "heal", 100, "cut music transmitter")
+  expectations = """
+    length 60s
+    at 5s ready sport
+    expect 10s..60s gap 20s
+    expect 31s..60s on sport
+    """
+
+  expect_held(20, three_studios + music_cut_off + flaps + expectations)
+}
+
+test "a studio that's on air doesn't keep it with one command now and then" with scenarios {
+  flaps = recurring(12, 60, 4, "heal", 100, "partition news")
+  input = """
+    length 60s
+    at 0s ready news
+    at 10s partition news
+    expect 10s..60s gap 20s
+    expect 31s..60s on fallback
+    """
+
+  expect_held(20, three_studios + flaps + input)
+}
