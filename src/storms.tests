@@ -484,7 +484,7 @@ test "after any storm, two calm timeouts are enough for it to follow within a ti
   scenario.expect_prompt_fill(edit rng, ends, source, spare)
 }
 
-// The rest of these tests play outages on a network that loses nothing.
+// The next tests play outages on a network that loses nothing.
 
 // What's broken for a while. A cut is one way.
 data Faults { down: List<Id> = [], cuts: List<(Id, Id)> = [] }
@@ -692,7 +692,7 @@ test "the fallback player doesn't go ahead of a ready studio when other candidat
   expect changes.last() is some((_, some(_)))
 }
 
-// The last test adds light loss.
+// The next test adds light loss.
 
 // Cuts off all but a bare majority from the fallback player, so that any lost answer misses a call.
 fn Faults.leave_bare_majority(edit self, station: Station) {
@@ -738,4 +738,74 @@ test "under light loss, a studio that can't win or feed doesn't keep the air dea
   changes = changes_in(simulation.run(scenario).entries)
   expect changes.map(change => change.1) == [source, none, station.fallback()]
   expect changes[2].0 <= changes[1].0 + 11s
+}
+
+// The rest of these tests play faults that recur, on a network that otherwise loses nothing.
+
+// The faults are there for `down` of each `period`, from `begins` until `ends`.
+data Cycle { begins: Duration, ends: Duration, period: Duration, down: Duration }
+
+fn Scenario.repeat_faults(edit self, cycle: Cycle, faults: Faults, lasting: Faults) {
+  both = Faults { down: faults.down + lasting.down, cuts: faults.cuts + lasting.cuts }
+  var at = cycle.begins
+  while at < cycle.ends {
+    @impose(at, both)
+    @impose(min(at + cycle.down, cycle.ends), lasting)
+    at += cycle.period
+  }
+}
+
+// Adds a fault that keeps the studio from feeding, from hearing the transmitter, or from winning.
+fn Faults.break_studio(edit self, edit rng: Rng, studio: Id, station: Station) {
+  others = List.filled_by(station.machines(), id => id).filter(id => id != studio)
+  match rng.below(5) {
+    0 => @down.push(studio)
+    1 => for other in others { @cuts += [(studio, other), (other, studio)] }
+    2 => @cuts.push((studio, station.transmitter()))
+    3 => @cuts.push((station.transmitter(), studio))
+    else => for voter in 0..station.voters() { @cuts.push((voter, studio)) }
+  }
+}
+
+fn has_dead_air(rows: [Span], from: Duration, to: Duration) -> Bool {
+  rows.any(row => row.show is none and max(row.from, from) < min(row.to, to))
+}
+
+fn source_at(rows: [Span], time: Duration) -> Id? {
+  rows.last_where(row => row.from <= time)?.show?.0
+}
+
+test "studios that keep failing leave the air to the best other source, until they recover" (
+  seed: u64,
+) {
+  var rng = random.new(seed)
+  var scenario = any_station(edit rng, 85s)
+  scenario.station.studios = rng.between(7, 9)
+  station = scenario.station
+  studios: List<Id> = List.filled_by(station.studios, id => id)
+  [gone, healthy, ..] = rng.sample(studios, 2) else panic("expected two studios")
+  failing = rng.sample(studios.filter(id => id != gone and id != healthy), rng.between(1, 2))
+
+  var faults = Faults {}
+  for studio in failing { faults.break_studio(edit rng, studio, station) }
+  has_healthy = rng.chance(0.5)
+  var lasting = Faults { down: [gone] }
+  if has_healthy and rng.chance(0.3) { lasting.down.push(station.fallback()) }
+
+  // At first the air has the fallback player, a studio that's about to crash, or a failing one.
+  scenario.cue(0s, any_delay(edit rng, quick_delay))
+  scenario.cue(0s, :ready(if rng.chance(0.5) { gone } else { failing[0] }, rng.chance(0.7)))
+  begins = 10s + rng.below(1000) * 1ms
+  for studio in failing { scenario.cue(begins, :ready(studio, true)) }
+  scenario.cue(begins, :ready(healthy, has_healthy))
+
+  // A link that's down for less than a timeout does no harm.
+  down = rng.between(if faults.cuts.is_empty() { 0 } else { 1300 }, 4000) * 1ms
+  up = rng.between(100, if rng.chance(0.5) { 500 } else { 4000 }) * 1ms
+  scenario.repeat_faults(Cycle { begins, ends: 60s, period: down + up, down }, faults, lasting)
+
+  rows = logbook.summary(simulation.run(scenario))
+  expect not has_dead_air(rows, begins + 20s, scenario.length)
+  expect source_at(rows, 80s) != station.fallback()
+  if has_healthy { expect source_at(rows, begins + 20s) != station.fallback() }
 }
