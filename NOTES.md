@@ -12,8 +12,11 @@
    after its own restart.
 4. A studio that returns from an outage doesn't cut into the current show.
 5. When the source on air disappears and a majority can still talk, a replacement takes over.
-6. A ready studio is preferred to the fallback player, also after an outage.
-7. A studio that can't win or can't feed never keeps the fallback player off the air.
+6. A healthy, ready studio is preferred to the fallback player, also after a single outage. When a
+   fault recurs, filling the air comes first, but such a studio still takes it from the fallback
+   player. So does a faulty one, within twenty timeouts of its fault ending.
+7. A studio that can't win or can't keep feeding never keeps another source off the air for over
+   twenty timeouts, even if its fault recurs.
 8. The same scenario and seed always give the same log.
 9. An expectation is reported as held exactly when "Who was on air" bears it out, in every run played.
 10. Each of many runs is the very run that `--seed` gives alone.
@@ -45,7 +48,14 @@
   transmitter's restart. A sign-off that arrives after the show has left the air changes no row.
 - As a show ends, a ready studio that's cut off looks like one that's down, so it may not go first.
 - A source that's cut off or whose transmitter restarts resumes in its old term, if nobody replaced
-  it. A restarted transmitter waits a timeout for it before it reports dead air.
+  it and it isn't passed over. A restarted transmitter waits a timeout for it before it reports dead
+  air.
+- A studio gets strikes whether or not it's ready. A bad link is one strike however long it lasts, and
+  another if a studio that couldn't hear the transmitter then isn't heard either.
+- The transmitter hears a source clearly if seven of a timeout's ten polls arrive, and say that it's
+  ready and can hear the transmitter.
+- The log says that a studio is passed over as it learns so, if it's ready and the air is otherwise
+  open to it. Its rejected commands aren't logged.
 - The fallback player's wait to resume starts as it reaches the transmitter, since it needs no
   majority.
 - A winner that doesn't hear within a timeout that it's on air gives up its term.

@@ -38,7 +38,7 @@ no studio is ready, and each message takes 5ms to 20ms. scenarios/ has more exam
 |-|-|
 | `ready STUDIO`, `unready STUDIO` | It has a show to play, or it hasn't and stops feeding at once. See "When a show ends". |
 | `handover STUDIO SUCCESSOR` | It ends its show, but feeds until that studio or `fallback` is elected. |
-| `crash MACHINE`, `restart MACHINE` | A node keeps only its last vote, and the transmitter its last command and the sign-offs. |
+| `crash MACHINE`, `restart MACHINE` | A node keeps only its last vote, and the transmitter its last command, the sign-offs and the strikes. |
 | `loss 10%`, `repeat 5%` | That share of messages is lost, or arrives twice. |
 | `delay 5ms 200ms` | Each message takes a random time in that range, so they overtake each other. |
 | `partition MACHINE...` | These machines are cut off from the rest. |
@@ -72,6 +72,27 @@ That time applies on a *sound network*, which means that:
 A ready studio is still preferred. If one is running as the show ends, or just after, it takes the air
 in its turn instead. If it then fails, or the network isn't sound, the fallback player may need its
 usual wait of three timeouts or more. A studio that gets ready later takes the air from it as usual.
+
+## When a fault keeps coming back
+
+A studio that keeps failing is *passed over*, so that the fallback player or a healthy studio has the
+air within twenty timeouts, and keeps it. The transmitter gives a studio a strike when:
+
+- it isn't heard for a timeout, or doesn't hear the transmitter for one, or restarts;
+- its show goes dead with no sign-off;
+- it stands for a term and gives up, and nobody gets on air instead.
+
+**With four strikes a studio is *unsteady*, until it has gone sixteen timeouts without a fault.** An
+outage on air is two strikes, so that usually takes two outages. A strike only counts if the
+transmitter was hearing another ready source clearly, so an outage of the whole network is nobody's
+fault. An unsteady studio that's on air stays on. Otherwise it can't stand, resume or take up a
+handover while a steady source is feeding or could be elected. If none can, it's still better than
+dead air, and only waits two timeouts in every twelve, to see if one comes forward.
+
+A failing studio can't be told from a recovering one, so this rule has its limits. A studio that has
+recovered stays off for those sixteen timeouts. One that fails less often than that is trusted each
+time, and each failure costs a gap. Until the fourth strike, a slow fault costs a gap each time too,
+which can be three times in all, and several failing studios may take their turns one after another.
 
 ## Expectations
 
@@ -147,6 +168,8 @@ The studios and the fallback player are the nodes, and each has a vote (src/node
    air. The air is then dead at once, and the transmitter rejects that term for good. Until a timeout
    after the last command, the fallback player needn't wait its turn. It stands once half a timeout of
    calls have all been met, if neither it nor the transmitter has heard from a ready studio in as long.
+9. An unsteady studio doesn't count as ready. While it's passed over, the air isn't open to it and its
+   commands are rejected (src/probation.stet). Other ready studios then call the roll as in rule 7.
 
 Set the timeout well above a round trip. If every round trip takes longer, nobody is elected.
 
@@ -177,17 +200,20 @@ That these steps add up to a takeover is only tested, and so are the roll calls 
 fallback player's path to standing.
 
 - A running transmitter accepts any newer term that doesn't cut in, and each later command of its
-  current source, unless that term has signed off. The one other exception is the fallback player's
+  current source, unless that term has signed off, or it's an unsteady studio that's off the air.
+  The one other exception is the fallback player's
   wait to resume. That's over in five timeouts, if one of its polls arrives in each timeout and the
   transmitter stays up. It's twelve while a studio has said within two timeouts that it's electable.
 - The fallback player doesn't resume before that wait is over if the transmitter has heard from a
-  ready studio in the last timeout, or an electable one in the last two. A crash makes it forget both.
+  steady studio that's ready in the last timeout, or electable in the last two. A crash makes it forget both.
+- An unsteady studio doesn't get on air while the transmitter counts on a steady source, and no other
+  node is told that it's passed over. Counting the strikes, and finding that source, are only tested.
 - A running transmitter answers each poll and command with what's on air. A show stays on air until
   another is accepted, it signs off, the transmitter crashes, or a beat finds no command for a timeout.
 - A running node endorses a candidate, and votes for it in a newer term, unless it voted for another
   or restarted within two timeouts, or has heard within one that the air isn't open to it.
-- A ready studio that has found the air open for a whole timeout canvasses, unless it's loyal to
-  another or giving way to one. It stands when a majority endorses it, and any candidate wins when a
+- A ready studio that has found the air open for a whole timeout canvasses, unless it's passed over,
+  loyal to another or giving way to one. It stands when a majority endorses it, and any candidate wins when a
   majority votes for it. The order of turns within that timeout is only tested.
 - A beat ends an election, or such a studio's canvass, after a timeout, and no sooner while the node
   is ready and finds the air open.
@@ -238,6 +264,8 @@ or twenty for a show's end.
 - A ready studio follows it, and not the fallback player, also when a show ends with `unready`.
 - With no ready studio, the fallback player follows such a show within a timeout on a sound network.
 - A ready studio gets the air at any round trip under a timeout, if nothing is lost.
+- A studio that keeps crashing or losing a link leaves the air to the best other source within twenty
+  timeouts, and can have it again within twenty of its last fault.
 - A handover leaves no dead air.
 - Dead air is noticed within 1.1 timeouts of the last command.
 - Every wait scales with the timeout.
@@ -259,6 +287,7 @@ The fallback player can still go first, and a ready studio then replaces it, in 
 - An outage can't be seen: it touches no message, or it lasts under a timeout and either begins after
   the fallback player's last call or follows what looked like loss in the last twenty timeouts.
 - A show signs off, and for half a timeout neither it nor the transmitter hears from a ready studio.
+- The studio is unsteady, after more than one outage of its own.
 - It was on air before the outage, and reaches the transmitter well before a majority is back.
 
 Under loss, the fallback player has no fixed time, since a lost answer to its roll call starts its

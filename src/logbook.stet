@@ -108,6 +108,7 @@ fn describe(event: Event, names: [Text]) -> Text {
     :won(id, term) => "  {names[id]} wins term {term}"
     :stopped_feeding(id, term) => "  {names[id]} stops feeding in term {term}"
     :nothing_to_hand_over(id) => "  {names[id]} isn't feeding, so it has nothing to hand over"
+    :passed_over(id) => "  {names[id]} is passed over, since it keeps failing"
     :on_air(source, term) => "ON AIR: {names[source]} (term {term})"
     :dead_air(since) => "DEAD AIR since {clock(since)}"
     :rejected(command, newer_term) => "  transmitter rejects {names[command.source]}: term {command.term} is older than {newer_term}"

@@ -748,3 +748,70 @@ test "a studio that's on air doesn't keep it with one command now and then" with
 
   expect_held(20, three_studios + flaps + input)
 }
+
+test "a studio whose link flaps quickly doesn't keep taking the air from the fallback player"
+    with scenarios {
+  var flaps = ""
+  for ms in 11_000..59_000 by 1500 {
+    flaps += "at {ms}ms heal\nat {ms + 100}ms cut music transmitter\n"
+  }
+
+  input = """
+    length 60s
+    at 5s ready music
+    at 5s cut music transmitter
+    expect 31s..60s on fallback
+    """
+
+  expect_held(20, three_studios + flaps + input)
+}
+
+test "the log says that a studio is passed over" with scenarios {
+  with_tool(() => {
+    flaps = recurring(10, 30, 4, "partition news", 2000, "heal")
+    log = run_command("", input: "{three_studios}length 30s\nat 0s ready news\n{flaps}").stdout
+    expect log.lines().filter(line => line.contains("passed"))
+      == ["16.016s    news is passed over, since it keeps failing"]
+  })
+}
+
+// The longest gap is an outage, a trial of two timeouts, and a beat or two on each side.
+test "a studio that keeps failing still has the air if nobody else could take it" with scenarios {
+  others = each("at 5s crash fallback\n", "at 5s crash music\nat 5s crash sport\n")
+  input = """
+    length 60s
+    at 0s ready news
+    expect 10s..60s gap 4.4s
+    expect 56.4s..60s on news
+    """
+
+  expect_held(
+    20,
+    three_studios + others + recurring(10, 55, 6, "partition news", 2000, "heal") + input,
+  )
+}
+
+test "a studio that keeps failing gives way even if the fallback player needs its vote"
+    with scenarios {
+  input = """
+    length 60s
+    at 0s ready news
+    at 5s crash music
+    expect 31s..60s on fallback
+    """
+
+  expect_held(20, three_studios + recurring(10, 55, 6, "partition news", 4000, "heal") + input)
+}
+
+test "a studio isn't blamed for outages that the other sources have too" with scenarios {
+  (outage, end) = each(("loss 100%", "loss 0%"), ("crash transmitter", "restart transmitter"))
+  input = """
+    length 60s
+    at 0s ready news
+    at 5s ready music
+    expect 1s..60s gap 1.7s
+    expect 56.7s..60s on news
+    """
+
+  expect_held(20, three_studios + recurring(10, 60, 5, outage, 1500, end) + input)
+}

@@ -7,7 +7,7 @@ import ./station { Id, Station, Term }
 pub data Message { from: Id, to: Id, body: Body }
 
 pub type Body =
-  | poll(asked_at: Duration, Readiness)  // A node asks the transmitter what's on air.
+  | poll(Poll)  // A node asks the transmitter what's on air.
   | report(Report)  // The transmitter answers a poll or a command.
   | roll_call(Duration)  // A node asks who can hear it, and says when it asked.
   | present(called_at: Duration, is_ready: Bool)  // A voter answers that call.
@@ -21,6 +21,13 @@ pub type Body =
 // A ready node is `electable` if the transmitter and a majority have just answered its roll call.
 pub type Readiness = unready | ready | electable
 
+pub data Poll {
+  asked_at: Duration,
+  readiness: Readiness,
+  is_in_touch: Bool = true,  // It has had an answer in the last timeout, and since it restarted.
+  lost_term: Term? = none,   // Its last vote was for itself, and it has given up that term.
+}
+
 // A source names a `successor` to invite it to take over.
 pub data Command { term: Term, source: Id, sent_at: Duration, successor: Id? = none }
 
@@ -29,7 +36,9 @@ pub data Report {
   term: Term,  // The newest that the transmitter has accepted.
   air: Air,
   readiest_studio: Readiness = :unready,  // This goes by recent polls.
-  is_fallback_waiting: Bool = false,      // It's polling, and nothing is playing.
+  // Nothing is playing, and the fallback player or an unsteady studio is waiting to fill the air.
+  is_anyone_waiting: Bool = false,
+  is_passed_over: Bool = false,  // The recipient keeps failing, so the air isn't open to it.
 }
 
 pub type Air =

@@ -11,7 +11,7 @@
 // After a sign-off, it only has to show that none of them is ready.
 part node_rules
 
-import ./messages { Body, Command, Message, Readiness, Report }
+import ./messages { Body, Command, Message, Poll, Readiness, Report }
 import ./roll_call { RollCall }
 import ./station { Id, Station, Term, is_majority }
 
@@ -47,6 +47,8 @@ pub type Node {
   pub readonly role: Role = :listening,
   pub readonly signed_off: Term? = none,  // The term of the last show that it ended.
   report: Report? = none,  // The transmitter's answer to the latest request that got one.
+  restarted_at: Duration = 0s,
+  answered_at: Duration? = none,  // When the transmitter last answered a request made since then.
   loyal_until: Duration = 0s,
   open_since: Duration? = none,  // When it began to want the air, if it does.
   yields_until: Duration = 0s,   // It has heard from a candidate that takes precedence.
@@ -184,6 +186,7 @@ fn Node.crash(edit self) {
 fn Node.restart(edit self, now: Duration) {
   if @role is not :down { return }
   @role = :listening
+  @restarted_at = now
 
   // It has forgotten when it voted, so it assumes that it just did.
   if @ballot.term > 0 { @loyal_until = now + @station.loyalty() }
@@ -196,8 +199,19 @@ fn Node.beat(edit self, now: Duration) -> List<Message> {
     @role = :canvassing(Canvass { began: now, backers: @only_self(), newest_term: 0 })
   }
 
-  poll = Message { from: @id, to: @station.transmitter(), body: :poll(now, @readiness(now)) }
+  poll = Message { from: @id, to: @station.transmitter(), body: :poll(@poll(now)) }
   @requests(now) + @repeat_sign_off(now) + [poll] + @call_roll(now)
+}
+
+fn Node.poll(self, now: Duration) -> Poll {
+  has_given_up =
+    @ballot.term > 0 and @ballot.candidate == @id and @role is :listening | :canvassing(_)
+  Poll {
+    asked_at: now,
+    readiness: @readiness(now),
+    is_in_touch: @answered_at is some(at) and now - at <= @station.timeout,
+    lost_term: if has_given_up { @ballot.term } else { none },
+  }
 }
 
 fn Node.readiness(self, now: Duration) -> Readiness {
@@ -205,12 +219,12 @@ fn Node.readiness(self, now: Duration) -> Readiness {
   if @roll_call.was_met_since(now - @station.timeout / 2) { :electable } else { :ready }
 }
 
-// Whether the fallback player might go ahead of this studio. Every studio's turn comes within a
+// Whether a lesser source might go ahead of this studio. Every studio's turn comes within a
 // timeout, so after that it lacks a majority, or is waiting for another candidate.
 fn Node.is_kept_waiting(self, now: Duration) -> Bool {
   @station.is_studio(@id)
     and (@open_since is some(since) and now - since >= @station.timeout)
-    and (@report is some(report) and report.is_fallback_waiting)
+    and (@report is some(report) and report.is_anyone_waiting)
 }
 
 // The transmitter's part in the call is to answer the poll of the same beat.
@@ -268,12 +282,13 @@ fn Node.receive(edit self, message: Message, now: Duration) -> List<Message> {
   sender = message.from
   match message.body {
     :report(report) => {
+      if report.asked_at >= @restarted_at { @answered_at = now }
       @hear_report(report)
       @roll_call.hear(sender, report.asked_at)
       return @stand_if_due(report.asked_at, now)
     }
     :roll_call(called_at) => if @is_settled(now) {
-      return [Message { from: @id, to: sender, body: :present(called_at, @is_ready) }]
+      return [Message { from: @id, to: sender, body: :present(called_at, @is_in_the_running()) }]
     }
     :present(called_at, is_ready) => {
       @roll_call.hear(sender, called_at, is_ready)
@@ -285,7 +300,7 @@ fn Node.receive(edit self, message: Message, now: Duration) -> List<Message> {
     :endorse(began, last_voted) => return @count_backer(sender, began, last_voted, now)
     :ask_vote(term) => return @consider_vote(Ballot { term, candidate: sender }, now)
     :vote(term) => return @count_vote(sender, term, now)
-    :poll(_, _) | :feed(_) | :sign_off(_) => {}
+    :poll(_) | :feed(_) | :sign_off(_) => {}
   }
 
   []
@@ -310,7 +325,19 @@ fn Node.fresh_report(self, now: Duration) -> Report? {
 
 // A node that's out of touch with the transmitter couldn't feed it, so it doesn't try.
 fn Node.wants_air(self, now: Duration) -> Bool {
-  @is_ready and @fresh_report(now) is some(report) and report.air.is_open_to(@id, @station)
+  @is_in_the_running()
+    and @fresh_report(now) is some(report)
+    and report.air.is_open_to(@id, @station)
+}
+
+fn Node.is_in_the_running(self) -> Bool { @is_ready and @report?.is_passed_over != true }
+
+// Whether it would want the air, if it weren't passed over.
+pub fn Node.is_sitting_out(self) -> Bool {
+  @is_ready
+    and @report is some(report)
+    and report.is_passed_over
+    and report.air.is_open_to(@id, @station)
 }
 
 fn Node.is_invited(self) -> Bool { @report is some(report) and report.air.invites(@id) }

@@ -73,7 +73,7 @@ fn Node.beat_during(edit self, air: Air, now: Duration, to: Id = 3) -> List<Body
   @hear_air(air, 0, now)
   sent = @step(:beat, now)
   sent
-    .filter(message => message.to == to and message.body is not :poll(_, _) | :roll_call(_))
+    .filter(message => message.to == to and message.body is not :poll(_) | :roll_call(_))
     .map(message => message.body)
 }
 
@@ -102,7 +102,8 @@ fn winning_studio() -> Node {
 test "a node only stands if it's ready, and the transmitter says that the air is open" {
   var unready = Node(0, five_voters), studio = ready_node(0)
   expect unready.beat_during(:dead, 0s).is_empty()
-  expect studio.step(:beat, 0s).map(message => message.body) == [:poll(0s, :ready)]
+  expect studio.step(:beat, 0s).map(message => message.body)
+    == [:poll(Poll { asked_at: 0s, readiness: :ready, is_in_touch: false })]
   expect studio.beat_during(each(show_by(1, 1), Air.resuming), 1s).is_empty()
   expect studio.beat_during(show_by(fallback_id, 1), 2s) == [:canvass(2s)]
 }

@@ -130,14 +130,14 @@ spec fn Step.stays_ready_until_it_is_told(self) -> Bool {
 spec fn Step.polls_on_every_beat(self) -> Bool {
   not @is_beat() or any message in @sent {
     message.to == @before.station.studios + 1
-      and message.body is :poll(asked_at, readiness)
-      and asked_at == @now
-      and (readiness != :unready) == @before.is_ready
+      and message.body is :poll(poll)
+      and poll.asked_at == @now
+      and (poll.readiness != :unready) == @before.is_ready
   }
 }
 
 spec fn Node.could_go_on(self, now: Duration) -> Bool {
-  @is_ready and @is_in_touch(now) and @saw_room_for(@id)
+  @is_ready and @is_in_touch(now) and @saw_room_for(@id) and @report?.is_passed_over == false
 }
 
 // Its wait runs from the first beat on which it could go on. Only an earlier candidate's request

@@ -11,6 +11,7 @@ pub type Event =
   | won(Id, Term)
   | stopped_feeding(Id, Term)
   | nothing_to_hand_over(Id)
+  | passed_over(Id)
   | on_air(Id, Term)
   | dead_air(since: Duration)  // Without a sign-off, the transmitter takes a timeout to notice.
   // These two are only recorded for the first command that's turned away in a term.

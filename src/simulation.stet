@@ -96,8 +96,12 @@ fn Simulation.act(edit self, machine: Id, input: Input) {
   } else {
     ballot = @cluster.nodes[machine].ballot
     term = @cluster.nodes[machine].winning_term()
+    was_sitting_out = @cluster.nodes[machine].is_sitting_out()
     @send(@cluster.step_node(machine, input, @now))
     @record_node(machine, ballot, term)
+    if @cluster.nodes[machine].is_sitting_out() and not was_sitting_out {
+      @record(:passed_over(machine))
+    }
   }
 }
 

@@ -44,6 +44,10 @@ pub fn Station.time_to_speak_up(self) -> Duration { @timeout / 2 }
 // studios that stand first and fail. It has to end, since the studio may still never win.
 pub fn Station.patience(self) -> Duration { @timeout * 12 }
 
+// How long a studio that keeps failing has to go without a fault. That leaves time for its turn and
+// an election within twenty timeouts.
+pub fn Station.time_to_recover(self) -> Duration { @timeout * 16 }
+
 // How long a node puts off its turn after a request for votes from a candidate with precedence. The
 // fallback player's turn is long already, and the candidate may be one that can't win or can't
 // feed.

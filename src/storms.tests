@@ -365,8 +365,11 @@ test "after any storm, a majority that can talk puts its best source on air to s
     if station.is_studio(id) { scenario.cue(storm_length, :ready(id, ready.has(id))) }
   }
 
-  (since, source) = changes_in(simulation.run(scenario).entries).last() else (0s, none)
-  expect since < storm_length + 15s
+  // A studio that kept failing in the storm has to recover first.
+  entries = simulation.run(scenario).entries
+  was_passed_over = entries.any(entry => entry.event is :passed_over(id) and ready.has(id))
+  (since, source) = changes_in(entries).last() else (0s, none)
+  expect since < storm_length + if was_passed_over { 20s } else { 15s }
   if ready.is_empty() {
     expect source == if majority.has(station.fallback()) { station.fallback() } else { none }
   } else {
@@ -780,7 +783,7 @@ test "studios that keep failing leave the air to the best other source, until th
 ) {
   var rng = random.new(seed)
   var scenario = any_station(edit rng, 85s)
-  scenario.station.studios = rng.between(7, 9)
+  scenario.station.studios = rng.between(8, 9)  // A majority is left whatever fails.
   station = scenario.station
   studios: List<Id> = List.filled_by(station.studios, id => id)
   [gone, healthy, ..] = rng.sample(studios, 2) else panic("expected two studios")
@@ -805,7 +808,11 @@ test "studios that keep failing leave the air to the best other source, until th
   scenario.repeat_faults(Cycle { begins, ends: 60s, period: down + up, down }, faults, lasting)
 
   rows = logbook.summary(simulation.run(scenario))
-  expect not has_dead_air(rows, begins + 20s, scenario.length)
+  expect rows.all(row => row.show is not none or row.to - row.from <= 20s)
+
+  // One failing studio may only show what it's like once the other is passed over.
+  settled = begins + 20s * failing.size
+  expect not has_dead_air(rows, settled, scenario.length)
   expect source_at(rows, 80s) != station.fallback()
-  if has_healthy { expect source_at(rows, begins + 20s) != station.fallback() }
+  if has_healthy { expect source_at(rows, settled) != station.fallback() }
 }

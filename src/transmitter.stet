@@ -1,6 +1,7 @@
 // The transmitter's rules for accepting commands.
-import ./messages { Air, Command, Message, Readiness, Report }
+import ./messages { Air, Command, Message, Poll, Readiness, Report }
 import ./node { Input }
+import ./probation { Probation }
 import ./station { Id, Station, Term }
 
 pub type Verdict =
@@ -12,6 +13,7 @@ pub type Verdict =
   | rival_source
   | out_of_date  // It repeats the last command, or was overtaken by it.
   | held_back    // The fallback player is back from an outage, and a ready studio may be too.
+  | passed_over  // The studio keeps failing, and another source may take its place.
   | unheard      // The transmitter is down.
 
 // The fallback player has polled at least once a timeout since `began`, which is by its own clock.
@@ -22,7 +24,7 @@ pub type Transmitter {
   station: Station,
   // The last command that was accepted. It's saved before it takes effect.
   pub readonly latest: Command? = none,
-  // The terms whose shows have signed off. Only these and `latest` survive a crash.
+  // The terms whose shows have signed off. Only these, `latest` and the strikes survive a crash.
   pub readonly ended_terms: Set<Term> = Set(),
   pub readonly air: Air = :dead,
   dead_at: Duration = 0s,
@@ -30,6 +32,7 @@ pub type Transmitter {
   electable_until: Duration = 0s,
   restarted_at: Duration = 0s,
   comeback: Comeback? = none,  // This is only kept while nothing is playing.
+  probation: Probation,
 }
   // The term never goes back, even in a crash.
   claim every method { @term() >= (old self).term() }
@@ -46,7 +49,7 @@ pub fn Transmitter.new(station: Station) -> Transmitter {
   claim result.latest is none and result.comeback is none and result.restarted_at == 0s
   claim result.electable_until == 0s and result.ended_terms.is_empty()
 
-  Transmitter { station }
+  Transmitter { station, probation: Probation(station, 0s) }
 }
 
 pub fn Transmitter.term(self) -> Term { @latest?.term else 0 }
@@ -68,15 +71,21 @@ pub fn Transmitter.step(edit self, input: Input, now: Duration) -> Response {
 
   // A running transmitter accepts any newer term that doesn't cut in, and each later command of its
   // current source, unless that's the fallback player and its wait isn't over, or it has signed
-  // off.
+  // off, or it's an unsteady studio that isn't on air.
   claim if input is :receive(message)
       and message.body is :feed(command)
       and old @air != :off
-      and not (old @ended_terms).has(command.term) {
+      and not (old @ended_terms).has(command.term)
+      and not (old self).may_pass_over(command.source, now) {
     if (command.term > (old self).term() and (old self).has_room_for(command.source))
         or ((old self).is_next_command(command) and (old self).has_no_wait(command, now)) {
       result.verdict == :accepted and @air == :playing(command)
     }
+  }
+
+  // An unsteady studio doesn't get on air while a steady source can take its place.
+  claim if result.verdict == :accepted and @air is :playing(show) {
+    not ((old self).may_pass_over(show.source, now) and (old @probation).is_covered(now))
   }
 
   // The fallback player doesn't resume ahead of a studio that's known to be ready or electable.
@@ -91,11 +100,11 @@ pub fn Transmitter.step(edit self, input: Input, now: Duration) -> Response {
   // The fallback player's wait begins with its first poll, and later ones keep it going. Only a
   // crash, a command that's accepted or a timeout with no poll makes it begin again.
   claim if input is :receive(message)
-      and message.body is :poll(asked_at, _)
+      and message.body is :poll(poll)
       and message.from >= @station.studios
       and (old @air) is :resuming | :ended(_) | :dead {
     @comeback is some(comeback)
-      and comeback.began == ((old @comeback)?.began else asked_at)
+      and comeback.began == ((old @comeback)?.began else poll.asked_at)
       and comeback.lapses_at == now + @station.timeout
   } else if @comeback != old @comeback {
     @comeback is none
@@ -103,8 +112,10 @@ pub fn Transmitter.step(edit self, input: Input, now: Duration) -> Response {
       and (input is :crash or result.verdict == :accepted or now >= before.lapses_at)
   }
 
-  // A studio counts as ready for a timeout after its poll says so.
-  claim if input is :receive(Message { from, body: :poll(_, :ready | :electable), .. })
+  // A steady studio counts as ready for a timeout after its poll says so.
+  claim if input is :receive(Message { from, body: :poll(poll), .. })
+      and poll.readiness != :unready
+      and not @probation.is_unsteady(from, now)
       and from < @station.studios
       and @air != :off {
     @ready_until == now + @station.timeout
@@ -112,8 +123,10 @@ pub fn Transmitter.step(edit self, input: Input, now: Duration) -> Response {
     @ready_until == if input is :crash { 0s } else { old @ready_until }
   }
 
-  // A studio only counts as electable for two timeouts after its poll says so.
-  claim if input is :receive(Message { from, body: :poll(_, :electable), .. })
+  // A studio only counts as electable for two timeouts after its poll says so, while it's steady.
+  claim if input is :receive(Message { from, body: :poll(poll), .. })
+      and poll.readiness == :electable
+      and not @probation.is_unsteady(from, now)
       and from < @station.studios
       and @air != :off {
     @electable_until == now + @station.timeout + @station.timeout
@@ -155,6 +168,7 @@ pub fn Transmitter.step(edit self, input: Input, now: Duration) -> Response {
       and answer.to == message.from
       and answer.body is :report(report)
       and (report.asked_at, report.term, report.air) == (time, @term(), @air)
+      and (not report.is_passed_over or @probation.is_unsteady(message.from, now))
   } else {
     result.outbox.is_empty()
   }
@@ -171,12 +185,13 @@ pub fn Transmitter.step(edit self, input: Input, now: Duration) -> Response {
     :restart => @restart(now)
     :set_ready(_) | :hand_over(_) => panic("only a node can have a show")
     :receive(message) => match message.body {
-      :poll(asked_at, readiness) => {
-        @hear_poll(message.from, asked_at, readiness, now)
-        return Response { outbox: @answer(message.from, asked_at, now) }
+      :poll(poll) => {
+        @hear_poll(message.from, poll, now)
+        return Response { outbox: @answer(message.from, poll.asked_at, now) }
       }
       :feed(command) => {
         verdict = @obey(command, now)
+        if verdict is :accepted | :held_back { @probation.hear_stand_in(command.source, now) }
         return Response { outbox: @answer(message.from, command.sent_at, now), verdict }
       }
       :sign_off(term) => @hear_sign_off(term)
@@ -198,6 +213,10 @@ spec fn Transmitter.has_room_for(self, source: Id) -> Bool {
     or (show.source == @station.studios and source < @station.studios)
 }
 
+spec fn Transmitter.may_pass_over(self, source: Id, now: Duration) -> Bool {
+  @probation.is_unsteady(source, now) and @air.show()?.0 != source
+}
+
 spec fn Transmitter.is_next_command(self, command: Command) -> Bool {
   @latest is some(latest)
     and (command.term, command.source) == (latest.term, latest.source)
@@ -217,14 +236,14 @@ spec fn Transmitter.has_no_wait(self, command: Command, now: Duration) -> Bool {
 // Returns when a poll or a command was sent, or none for any other message.
 spec fn time_asked(message: Message) -> Duration? {
   match message.body {
-    :poll(asked_at, _) => asked_at
+    :poll(poll) => poll.asked_at
     :feed(command) => command.sent_at
     else => none
   }
 }
 
 fn Transmitter.answer(self, to: Id, asked_at: Duration, now: Duration) -> List<Message> {
-  report = @report(asked_at, now) else return []
+  report = @report(to, asked_at, now) else return []
   [Message { from: @station.transmitter(), to, body: :report(report) }]
 }
 
@@ -232,6 +251,7 @@ fn Transmitter.judge(self, command: Command, now: Duration) -> Verdict {
   if @air is :off { return :unheard }
   if command.term < @term() { return :older_term }
   if @ended_terms.has(command.term) { return :signed_off }
+  if @passes_over(command.source, now) { return :passed_over }
   latest = @latest else return :accepted
   if command.term > latest.term {
     return if @would_cut_in(command) { :cuts_in } else { :accepted }
@@ -240,6 +260,11 @@ fn Transmitter.judge(self, command: Command, now: Duration) -> Verdict {
   if command.source != latest.source { return :rival_source }
   if command.sent_at <= latest.sent_at { return :out_of_date }
   if @holds_back(command, now) { :held_back } else { :accepted }
+}
+
+// A studio that's on air stays on, however unsteady it is.
+fn Transmitter.passes_over(self, id: Id, now: Duration) -> Bool {
+  @probation.passes_over(id, now) and not (@air is :playing(show) and show.source == id)
 }
 
 // The air was open when the winner stood, but a show may have resumed since, or a handover been
@@ -270,11 +295,13 @@ fn Transmitter.may_have_ready_studio(self, now: Duration) -> Bool {
 
 fn Transmitter.obey(edit self, command: Command, now: Duration) -> Verdict {
   // An older term is always rejected. A running transmitter accepts a newer one if there's room,
-  // unless it has signed off.
+  // unless it has signed off or is passed over.
   claim if command.term < (old self).term() { result != :accepted }
   claim if command.term > (old self).term() and old @air != :off {
     (result == :accepted)
-      == ((old self).has_room_for(command.source) and not (old @ended_terms).has(command.term))
+      == ((old self).has_room_for(command.source)
+        and not (old @ended_terms).has(command.term)
+        and not (old self).passes_over(command.source, now))
   }
 
   // A command is only held back if it would put the fallback player back on air.
@@ -312,23 +339,20 @@ fn Transmitter.hear_sign_off(edit self, term: Term) {
   if @air is :playing(show) and show.term == term { @air = :ended(show) }
 }
 
-fn Transmitter.hear_poll(
-  edit self,
-  from: Id,
-  asked_at: Duration,
-  readiness: Readiness,
-  now: Duration,
-) {
+fn Transmitter.hear_poll(edit self, from: Id, poll: Poll, now: Duration) {
   if @air is :off { return }
+  @probation.hear_poll(from, poll, @term(), now)
   lapses_at = now + @station.timeout
-  if @station.is_studio(from) {
-    if readiness is not :unready { @ready_until = lapses_at }
+  if @probation.is_unsteady(from, now) {
+    if @air is not :playing(_) { @probation.begin_trial_if_due(from, now) }
+  } else if @station.is_studio(from) {
+    if poll.readiness is not :unready { @ready_until = lapses_at }
 
     // If another studio stands, its voters miss this one's roll call for a timeout.
-    if readiness is :electable { @electable_until = lapses_at + @station.timeout }
+    if poll.readiness is :electable { @electable_until = lapses_at + @station.timeout }
   } else if @air is not :playing(_) {
     @comeback = Comeback {
-      began: @comeback?.began else asked_at,
+      began: @comeback?.began else poll.asked_at,
       lapses_at,
       had_ready_studio: @may_have_ready_studio(now),
     }
@@ -336,15 +360,20 @@ fn Transmitter.hear_poll(
 }
 
 // Returns the answer to a poll or a command, or none if the transmitter is down.
-fn Transmitter.report(self, asked_at: Duration, now: Duration) -> Report? {
+fn Transmitter.report(self, to: Id, asked_at: Duration, now: Duration) -> Report? {
   if @air is :off { return none }
   Report {
     asked_at,
     term: @term(),
     air: @air,
     readiest_studio: @readiest_studio(now),
-    is_fallback_waiting: @comeback is not none,
+    is_anyone_waiting: @comeback is not none or @is_keeping_a_studio_waiting(now),
+    is_passed_over: @passes_over(to, now),
   }
+}
+
+fn Transmitter.is_keeping_a_studio_waiting(self, now: Duration) -> Bool {
+  @air is not :playing(_) and @probation.is_passing_anyone_over(now)
 }
 
 // After a sign-off, only the latest polls count, since the studio that ended its show was ready a
@@ -359,12 +388,25 @@ fn Transmitter.readiest_studio(self, now: Duration) -> Readiness {
 }
 
 fn Transmitter.beat(edit self, now: Duration) {
-  if @air is not :off and now >= @dead_at { @air = :dead }
+  if @air is not :off {
+    @probation.beat(now)
+    if now >= @dead_at {
+      if @air is :playing(show) { @probation.note_dead_show(show.source, now) }
+      @air = :dead
+    }
+  }
+
   if @comeback is some(comeback) and now >= comeback.lapses_at { @comeback = none }
 }
 
 fn Transmitter.crash(edit self) {
-  self = Transmitter { station: @station, latest: @latest, ended_terms: @ended_terms, air: :off }
+  self = Transmitter {
+    station: @station,
+    latest: @latest,
+    ended_terms: @ended_terms,
+    air: :off,
+    probation: @probation,
+  }
 }
 
 // The last source gets a timeout to resume, so that the transmitter's own outage doesn't end a
@@ -373,5 +415,6 @@ fn Transmitter.restart(edit self, now: Duration) {
   if @air is not :off { return }
   @air = :resuming
   @restarted_at = now
+  @probation.restart(now)
   @dead_at = now + @station.timeout
 }

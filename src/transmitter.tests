@@ -41,7 +41,7 @@ test "the air is dead after a timeout, which a repeated command doesn't put off"
   transmitter.beat(5.999s)
   expect transmitter.air == :playing(show)
   transmitter.beat(6s)
-  expect transmitter.report(5.5s, 6s) == Report { asked_at: 5.5s, term: 2, air: :dead }
+  expect transmitter.report(0, 5.5s, 6s) == Report { asked_at: 5.5s, term: 2, air: :dead }
   expect transmitter.obey(Command { term: 1, source: 0, sent_at: 7s }, 7s) == :older_term
 }
 
@@ -49,7 +49,7 @@ test "a restarted transmitter still rejects older terms, and waits for its last 
   var transmitter = carrying_show()
   transmitter.crash()
   transmitter.beat(7s)
-  expect transmitter.report(7s, 7s) is none
+  expect transmitter.report(0, 7s, 7s) is none
   expect transmitter.obey(Command { ..show, term: 3 }, 7s) == :unheard
 
   transmitter.restart(8s)
@@ -77,8 +77,8 @@ fn Transmitter.resume(edit self, back_at: Duration, readiness: Readiness) -> Dur
     @beat(now)
     command = Command { term: 1, source: fallback_id, sent_at: now }
     if @obey(command, now) is :accepted { return now }
-    @hear_poll(fallback_id, now, :ready, now)
-    @hear_poll(0, now, readiness, now)
+    @hear_poll(fallback_id, Poll { asked_at: now, readiness: :ready }, now)
+    @hear_poll(0, Poll { asked_at: now, readiness }, now)
   }
 
   none
@@ -90,7 +90,10 @@ test "the fallback player resumes after two beats, or later the readier a studio
   var transmitter = after_fallback()
 
   // An earlier comeback, which another outage cut short, doesn't count.
-  if each(true, false) { transmitter.hear_poll(fallback_id, 9s, :ready, 9s) }
+  if each(true, false) {
+    transmitter.hear_poll(fallback_id, Poll { asked_at: 9s, readiness: :ready }, 9s)
+  }
+
   expect transmitter.resume(10s, readiness) == on_air_at
 }
 
@@ -98,14 +101,14 @@ test "a poll that was sent before a restart doesn't shorten the fallback player'
   var transmitter = after_fallback()
   transmitter.crash()
   transmitter.restart(10s)
-  transmitter.hear_poll(fallback_id, 9.8s, :ready, 10s)
+  transmitter.hear_poll(fallback_id, Poll { asked_at: 9.8s, readiness: :ready }, 10s)
   expect transmitter.resume(10s, :unready) == 10.2s
 }
 
 test "a second outage doesn't hide a ready studio that polled before it" {
   var transmitter = after_fallback()
-  transmitter.hear_poll(0, 9s, :ready, 9s)
-  transmitter.hear_poll(fallback_id, 9.1s, :ready, 9.1s)
+  transmitter.hear_poll(0, Poll { asked_at: 9s, readiness: :ready }, 9s)
+  transmitter.hear_poll(fallback_id, Poll { asked_at: 9.1s, readiness: :ready }, 9.1s)
   expect transmitter.resume(10s, :unready) == 14.1s
 }
 

@@ -1,0 +1,137 @@
+// How the transmitter keeps a studio that fails again and again from blocking the other sources.
+//
+// A studio gets a strike when it loses touch with the transmitter, when its show goes dead, and
+// when it stands for a term and gives up. With enough strikes it's unsteady, until it has gone a
+// long time without a fault. An unsteady studio is passed over while a steady source can take its
+// place.
+import ./messages { Poll }
+import ./station { Id, Station, Term }
+
+// One outage can cost a studio its touch, its show and an election, so it takes one more than that.
+const strike_limit = 4
+
+// A node polls ten times in a timeout, and is heard clearly if this many arrive.
+const clear_polls = 7
+
+// A studio that's `deaf` is heard, but doesn't hear the answers.
+type Link = sound | deaf | silent
+
+// A link is one strike as it gets worse, however long it stays so, and a lost term is one too.
+data Record {
+  strikes: Size = 0,
+  last_fault: Duration = 0s,
+  link: Link = :sound,
+  lost_term: Term = 0,
+}
+
+// A node's latest poll was sent at `asked_at` by its own clock. `recent` has the arrival times of
+// its last few that said that it's ready and in touch.
+data Contact { heard_at: Duration, asked_at: Duration? = none, recent: List<Duration> = [] }
+
+pub type Probation {
+  station: Station,
+  records: Map<Id, Record> = Map(),  // Only these survive a crash.
+  contacts: List<Contact>,           // There's one for each node.
+  covered_until: Duration = 0s,      // A steady source is feeding, or could be elected.
+  next_trial: Duration = 0s,
+}
+
+pub fn Probation.new(station: Station, now: Duration) -> Probation {
+  Probation { station, contacts: List.filled(station.voters(), Contact { heard_at: now }) }
+}
+
+pub fn Probation.restart(edit self, now: Duration) {
+  self = Probation { ..Probation(@station, now), records: @records }
+}
+
+pub fn Probation.is_unsteady(self, id: Id, now: Duration) -> Bool {
+  @records.get(id) is some(record)
+    and record.strikes >= strike_limit
+    and now - record.last_fault < @station.time_to_recover()
+}
+
+// A studio that keeps failing is still better than dead air. So with no steady source in sight,
+// it's only passed over now and then, as a trial of whether one comes forward.
+pub fn Probation.passes_over(self, id: Id, now: Duration) -> Bool {
+  @is_unsteady(id, now) and (@is_covered(now) or now >= @next_trial)
+}
+
+pub fn Probation.is_passing_anyone_over(self, now: Duration) -> Bool {
+  @is_covered(now) and @records.any((id, _) => @is_unsteady(id, now))
+}
+
+pub fn Probation.is_covered(self, now: Duration) -> Bool { now < @covered_until }
+
+// A trial lasts until the studio's voters are free, and begins as it's back, since a stand-in may
+// need its vote.
+pub fn Probation.begin_trial_if_due(edit self, id: Id, now: Duration) {
+  if not @is_unsteady(id, now) or now < @next_trial { return }
+  @covered_until = now + @station.loyalty()
+  @next_trial = now + @station.patience()
+}
+
+// Notes that the node is feeding, or could be elected.
+pub fn Probation.hear_stand_in(edit self, id: Id, now: Duration) {
+  if not @is_unsteady(id, now) { @covered_until = now + @station.loyalty() }
+}
+
+// `newest_term` is the newest that has been on air.
+pub fn Probation.hear_poll(edit self, from: Id, poll: Poll, newest_term: Term, now: Duration) {
+  edit contact = @contacts[from]
+  contact.heard_at = now
+  if contact.asked_at is some(latest) and poll.asked_at <= latest { return }
+  contact.asked_at = poll.asked_at
+  if poll.is_in_touch and poll.readiness is not :unready {
+    if contact.recent.size == clear_polls { _ = contact.recent.remove(0) }
+    contact.recent.push(now)
+  }
+
+  if poll.readiness is :electable { @hear_stand_in(from, now) }
+  if not @station.is_studio(from) { return }
+  if poll.lost_term is some(term) and term > newest_term { @note_lost_term(from, term, now) }
+  if not poll.is_in_touch {
+    @note_bad_link(from, :deaf, now)
+  } else if edit @records.get(from) is some(record) {
+    record.link = :sound
+  }
+}
+
+pub fn Probation.beat(edit self, now: Duration) {
+  for studio in 0..@station.studios {
+    if now - @contacts[studio].heard_at >= @station.timeout { @note_bad_link(studio, :silent, now) }
+  }
+}
+
+pub fn Probation.note_dead_show(edit self, source: Id, now: Duration) {
+  if @is_to_blame(source, now) { @note_fault(source, 1, now) }
+}
+
+fn Probation.note_lost_term(edit self, studio: Id, term: Term, now: Duration) {
+  before = replace(edit @records.get_or_insert(studio, Record {}).lost_term, term)
+  if term != before and @is_to_blame(studio, now) { @note_fault(studio, 1, now) }
+}
+
+fn Probation.note_bad_link(edit self, studio: Id, link: Link, now: Duration) {
+  if not @is_to_blame(studio, now) { return }
+  before = replace(edit @records.get_or_insert(studio, Record {}).link, link)
+  @note_fault(studio, if Int(link) > Int(before) { 1 } else { 0 }, now)
+}
+
+fn Probation.note_fault(edit self, studio: Id, strikes: Size, now: Duration) {
+  edit record = @records.get_or_insert(studio, Record {})
+  if now - record.last_fault >= @station.time_to_recover() { record.strikes = 0 }
+  record.strikes = min(record.strikes + strikes, strike_limit)
+  record.last_fault = now
+}
+
+// A fault is only the studio's own if another source was heard clearly in the last timeout. That
+// leaves out heavy loss, and an outage of the transmitter or of the whole network.
+fn Probation.is_to_blame(self, id: Id, now: Duration) -> Bool {
+  if not @station.is_studio(id) { return false }
+  for other, contact in reverse @contacts {
+    is_clear = contact.recent.size == clear_polls and now - contact.recent[0] <= @station.timeout
+    if is_clear and other != id { return true }
+  }
+
+  false
+}
