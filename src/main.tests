@@ -815,3 +815,32 @@ test "a studio isn't blamed for outages that the other sources have too" with sc
 
   expect_held(20, three_studios + recurring(10, 60, 5, outage, 1500, end) + input)
 }
+
+test "short dropouts don't stop the fallback player from standing" with scenarios {
+  input = """
+    length 60s
+    at 0s ready news
+    at 5s ready music
+    at 5s cut transmitter music
+    at 10s crash news
+    expect 10s..60s gap 20s
+    expect 31s..60s on fallback
+    """
+
+  expect_held(20, three_studios + recurring(12, 60, 3, "loss 100%", 200, "loss 0%") + input)
+}
+
+test "a transmitter that keeps restarting doesn't stop the fallback player from resuming"
+    with scenarios {
+  restarts = recurring(10, 90, 5, "crash transmitter", 50, "restart transmitter")
+  input = """
+    length 90s
+    at 4s cut transmitter music
+    at 5s ready music
+    expect 10s..90s gap 20s
+    expect 31s..90s gap 1s
+    expect 0s..90s off music
+    """
+
+  expect_held(20, three_studios + restarts + input)
+}
