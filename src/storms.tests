@@ -816,3 +816,48 @@ test "studios that keep failing leave the air to the best other source, until th
   expect source_at(rows, 80s) != station.fallback()
   if has_healthy { expect source_at(rows, settled) != station.fallback() }
 }
+
+// Returns faults that keep the fallback player from the transmitter, or from a majority.
+fn any_dropout(edit rng: Rng, station: Station) -> Faults {
+  machines: List<Id> = List.filled_by(station.machines(), id => id)
+  links = machines.flat_map(from => machines.map(to => (from, to)))
+  (fallback, transmitter) = (station.fallback(), station.transmitter())
+  match rng.below(5) {
+    0 => Faults { cuts: links }
+    1 => Faults { cuts: [(fallback, transmitter)] }
+    2 => Faults { cuts: [(transmitter, fallback)] }
+    3 => Faults { cuts: links.filter(link => link.0 != transmitter and link.1 == fallback) }
+    else => Faults { down: [transmitter] }
+  }
+}
+
+test "recurring outages don't bring back the wait for a studio that can't take the air" (
+  seed: u64,
+) {
+  var rng = random.new(seed)
+  var scenario = any_station(edit rng, 70s)
+  scenario.station.studios += 3
+  station = scenario.station
+  [gone, hobbled, healthy] =
+    rng.sample(List.filled_by(station.studios, id => id), 3) else panic("expected three studios")
+
+  // The fallback player has to be elected if a studio was on air, and otherwise only resumes.
+  var lasting = Faults { down: [gone] }
+  lasting.hobble(edit rng, hobbled, station)
+  scenario.cue(0s, any_delay(edit rng, 50ms))
+  scenario.cue(0s, :ready(gone, rng.chance(0.5)))
+  scenario.impose(10s, lasting)
+  scenario.cue(10s, :ready(hobbled, true))
+
+  down = rng.between(50, if rng.chance(0.5) { 300 } else { 2500 }) * 1ms
+  period = down + rng.between(1700, if rng.chance(0.7) { 5000 } else { 10_000 }) * 1ms
+  cycle = Cycle { begins: 10s + rng.below(2000) * 1ms, ends: 70s, period, down }
+  scenario.repeat_faults(cycle, any_dropout(edit rng, station), lasting)
+  scenario.cue(55s, :ready(healthy, true))
+  scenario.cues = scenario.cues.filter(cue => cue.at < scenario.length).sorted_by(cue => cue.at)
+
+  // Once it's filled, the air is only dead for an outage, and a few beats to resume.
+  rows = logbook.summary(simulation.run(scenario))
+  expect rows.all(row => row.show is not none or row.to <= 30s or row.to - row.from <= down + 0.5s)
+  expect rows.any(row => row.show?.0 == healthy)
+}
