@@ -16,7 +16,8 @@
    fault recurs, filling the air comes first, but such a studio still takes it from the fallback
    player. So does a faulty one, within twenty timeouts of its fault ending.
 7. A studio that can't win or can't keep feeding never keeps another source off the air for over
-   twenty timeouts, even if its fault recurs.
+   twenty timeouts, even if its fault recurs. Once the air is filled, the same recurring fault doesn't
+   bring the wait back.
 8. The same scenario and seed always give the same log.
 9. An expectation is reported as held exactly when "Who was on air" bears it out, in every run played.
 10. Each of many runs is the very run that `--seed` gives alone.
@@ -62,6 +63,9 @@
 - A restarted voter refuses all but its last candidate for two timeouts.
 - The roll call takes it as loss when a single answer, from any machine, goes missing twice in twenty
   timeouts, at least two calls apart. So outages of one beat each can look like loss too.
+- A missed roll call counts as an outage towards being overdue, whatever caused it, but not once the
+  fallback player is first on air. An outage of its own show only counts if a studio is ready.
+- A fallback player that crashes forgets that it was overdue.
 - A voter misses the roll call for a timeout after it votes or restarts.
 - A studio that hears a request for votes from an earlier studio waits two timeouts, and then its
   turn again, before it stands. The fallback player does so for any studio, but waits one timeout.

@@ -93,6 +93,18 @@ A failing studio can't be told from a recovering one, so this rule has its limit
 recovered stays off for those sixteen timeouts. One that fails less often than that is trusted each
 time, and each failure costs a gap. Until the fourth strike, a slow fault costs a gap each time too,
 which can be three times in all, and several failing studios may take their turns one after another.
+A lost term is forgotten sooner, after twelve timeouts, since it may be only a split vote.
+
+Outages that aren't a studio's own can't keep the fallback player waiting for ever either. Each one
+starts its wait for the studios again, but **after two it's *overdue* once it has waited twelve timeouts
+in all**, or has already sat out a wait to resume. It then stands as soon as it can, and resumes in a fifth of a
+timeout. So the air is filled within twenty timeouts, not counting the first outage, or more than four
+timeouts of a later one. It stays overdue until a studio is on air, or it has been on air itself for
+twenty timeouts without a break. Outages further apart than that each bring the wait back, and a
+healthy studio that gets ready among closer ones may have to take the air from the fallback player.
+
+An election still needs its moment. Nobody stands in the timeout after the transmitter restarts, and a
+restarted voter backs nobody new for two, so crashes closer together than that can keep the air dead.
 
 ## Expectations
 
@@ -170,6 +182,8 @@ The studios and the fallback player are the nodes, and each has a vote (src/node
    calls have all been met, if neither it nor the transmitter has heard from a ready studio in as long.
 9. An unsteady studio doesn't count as ready. While it's passed over, the air isn't open to it and its
    commands are rejected (src/probation.stet). Other ready studios then call the roll as in rule 7.
+10. An overdue fallback player skips the waits in rules 2, 3 and 7, and the longer one in rule 6
+    (src/vigil.stet). It leaves the studios three timeouts after a vote, or after two tries of its own.
 
 Set the timeout well above a round trip. If every round trip takes longer, nobody is elected.
 
@@ -203,8 +217,9 @@ fallback player's path to standing.
   current source, unless that term has signed off, or it's an unsteady studio that's off the air.
   The one other exception is the fallback player's
   wait to resume. That's over in five timeouts, if one of its polls arrives in each timeout and the
-  transmitter stays up. It's twelve while a studio has said within two timeouts that it's electable.
-- The fallback player doesn't resume before that wait is over if the transmitter has heard from a
+  transmitter stays up. It's twelve while a studio has said within two timeouts that it's electable,
+  and a fifth of a timeout if its command says that it's overdue. When it says so is only tested.
+- Unless it's overdue, it doesn't resume before that wait is over if the transmitter has heard from a
   steady studio that's ready in the last timeout, or electable in the last two. A crash makes it forget both.
 - An unsteady studio doesn't get on air while the transmitter counts on a steady source, and no other
   node is told that it's passed over. Counting the strikes, and finding that source, are only tested.
@@ -266,13 +281,14 @@ or twenty for a show's end.
 - A ready studio gets the air at any round trip under a timeout, if nothing is lost.
 - A studio that keeps crashing or losing a link leaves the air to the best other source within twenty
   timeouts, and can have it again within twenty of its last fault.
+- Recurring outages don't keep the fallback player waiting for a studio that can't take the air.
 - A handover leaves no dead air.
 - Dead air is noticed within 1.1 timeouts of the last command.
 - Every wait scales with the timeout.
 
 These are tested on a network that loses nothing, with round trips of up to a fifth of a timeout.
 
-- After an outage, the fallback player doesn't go on air if a ready studio can reach the transmitter
+- After a single outage, the fallback player doesn't go on air if a ready studio can reach the transmitter
   and a majority no later than it can, even if one or two other studios stand first and fail.
 - With no such studio, it's on air within six timeouts of the majority's return. If the majority
   never left, it only waits its turn, or to resume, the time in rule 6.
@@ -287,17 +303,17 @@ The fallback player can still go first, and a ready studio then replaces it, in 
 - An outage can't be seen: it touches no message, or it lasts under a timeout and either begins after
   the fallback player's last call or follows what looked like loss in the last twenty timeouts.
 - A show signs off, and for half a timeout neither it nor the transmitter hears from a ready studio.
-- The studio is unsteady, after more than one outage of its own.
+- The studio is unsteady, or the fallback player is overdue, after more than one outage.
 - It was on air before the outage, and reaches the transmitter well before a majority is back.
 
 Under loss, the fallback player has no fixed time, since a lost answer to its roll call starts its
 wait again until a second one shows loss. From 1% to 10%, with a ready studio that can't win or can't
 feed, it's tested to be on air within eleven timeouts of dead air being noticed, where it takes just
 over three with no loss. At 1%, which is the slowest of those rates, 99 runs in 100 take under 7.6.
-At 50%, such a studio may put it off for tens of timeouts, and at 60%, for hundreds. At 70%, it's
+At 50%, such a studio may put it off for tens of timeouts, and at 60%, for a hundred or more. At 70%, it's
 seldom elected at all, with such a studio or without. With three studios and one of them down, the
-median dead air at 60% is 26 timeouts, or 212 with such a studio. At 70% it's over 990, where a studio
-takes 19.
+median dead air at 60% is about 25 timeouts, or 100 with such a studio. At 70% it's over 500, where a
+studio takes about 20.
 
 These are also only tested: reading scenarios, the network's rates, the printed text, the log's other
 entries, and that a seed repeats its log. So are the evenness of drawn times, the order of ties, and

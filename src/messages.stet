@@ -28,8 +28,13 @@ pub data Poll {
   lost_term: Term? = none,   // Its last vote was for itself, and it has given up that term.
 }
 
-// A source names a `successor` to invite it to take over.
-pub data Command { term: Term, source: Id, sent_at: Duration, successor: Id? = none }
+pub data Command {
+  term: Term,
+  source: Id,
+  sent_at: Duration,
+  successor: Id? = none,     // A source names one to invite it to take over.
+  is_overdue: Bool = false,  // The fallback player has waited for the studios long enough.
+}
 
 pub data Report {
   asked_at: Duration,
@@ -38,6 +43,8 @@ pub data Report {
   readiest_studio: Readiness = :unready,  // This goes by recent polls.
   // Nothing is playing, and the fallback player or an unsteady studio is waiting to fill the air.
   is_anyone_waiting: Bool = false,
+  // The fallback player has been waiting since its poll of that time.
+  wait_began: Duration? = none,
   is_passed_over: Bool = false,  // The recipient keeps failing, so the air isn't open to it.
 }
 

@@ -8,12 +8,14 @@
 // or until its show ends and it signs off.
 //
 // The fallback player also needs its roll call to show that the studios have had their chance.
-// After a sign-off, it only has to show that none of them is ready.
+// After a sign-off, it only has to show that none of them is ready. If outages keep it waiting for
+// too long, it's overdue, and has to show neither.
 part node_rules
 
 import ./messages { Body, Command, Message, Poll, Readiness, Report }
 import ./roll_call { RollCall }
 import ./station { Id, Station, Term, is_majority }
+import ./vigil { Situation, Vigil }
 
 // A node's vote in a term.
 pub data Ballot { term: Term, candidate: Id }
@@ -53,6 +55,7 @@ pub type Node {
   open_since: Duration? = none,  // When it began to want the air, if it does.
   yields_until: Duration = 0s,   // It has heard from a candidate that takes precedence.
   roll_call: RollCall,
+  vigil: Vigil,  // Only the fallback player keeps one.
 }
   claim if @role is :standing(election) { election.votes.size == @station.studios + 1 }
 
@@ -84,6 +87,7 @@ pub fn Node.new(id: Id, station: Station) -> Node {
     ballot: Ballot { term: 0, candidate: id },
     is_ready: id == station.fallback(),
     roll_call: RollCall(id, station),
+    vigil: Vigil(station),
   }
 }
 
@@ -193,6 +197,7 @@ fn Node.restart(edit self, now: Duration) {
 }
 
 fn Node.beat(edit self, now: Duration) -> List<Message> {
+  if @id == @station.fallback() { @vigil.beat(@situation(now), now) }
   @open_since = if @wants_air(now) { @open_since else now } else { none }
   if @is_role_over(now) { @role = :listening }
   if @role is :listening and @may_stand(now) {
@@ -203,16 +208,37 @@ fn Node.beat(edit self, now: Duration) -> List<Message> {
   @requests(now) + @repeat_sign_off(now) + [poll] + @call_roll(now)
 }
 
+// The transmitter times the fallback player's wait to resume, and the roll call its wait to stand.
+fn Node.situation(self, now: Duration) -> Situation {
+  report = @fresh_report(now) else return :cut_off
+  if report.air is :playing(show) {
+    if show.source != @id { return :studio_on_air }
+    return if @was_answered_since(now - @station.timeout / 2) { :on_air } else { :cut_off }
+  }
+
+  since: Duration? = if @role is not :feeding(_) {
+    @roll_call.latest_run_began(now)
+  } else if report.readiest_studio is not :unready {
+    report.wait_began
+  } else {
+    none
+  }
+
+  if since is some(time) { :waiting(time) } else { :cut_off }
+}
+
 fn Node.poll(self, now: Duration) -> Poll {
   has_given_up =
     @ballot.term > 0 and @ballot.candidate == @id and @role is :listening | :canvassing(_)
   Poll {
     asked_at: now,
     readiness: @readiness(now),
-    is_in_touch: @answered_at is some(at) and now - at <= @station.timeout,
+    is_in_touch: @was_answered_since(now - @station.timeout),
     lost_term: if has_given_up { @ballot.term } else { none },
   }
 }
+
+fn Node.was_answered_since(self, time: Duration) -> Bool { @answered_at is some(at) and at >= time }
 
 fn Node.readiness(self, now: Duration) -> Readiness {
   if not @is_ready { return :unready }
@@ -255,6 +281,7 @@ fn Node.requests(self, now: Duration) -> List<Message> {
         source: @id,
         sent_at: now,
         successor: tenure.successor,
+        is_overdue: @vigil.is_overdue(),
       }
 
       [Message { from: @id, to: @station.transmitter(), body: :feed(command) }]
@@ -356,7 +383,15 @@ fn Node.follows_sign_off(self) -> Bool {
 fn Node.may_stand(self, now: Duration) -> Bool {
   open_since = @open_since else return false
   turn = max(open_since, @yields_until) + @wait_for_turn()
-  now >= turn and @wants_air(now) and @would_back(@id, now)
+  (now >= turn or @jumps_its_turn(now)) and @wants_air(now) and @would_back(@id, now)
+}
+
+// An overdue fallback player still leaves the studios a timeout after a vote's loyalty. Otherwise
+// it could keep the voters to itself, if the fault is its own and it never gets on air. But it
+// follows every other try of its own at once, so that its tries can't keep time with the outages.
+fn Node.jumps_its_turn(self, now: Duration) -> Bool {
+  may_retry = @ballot.candidate == @id and @ballot.term % 2 == 0
+  @vigil.is_overdue() and (may_retry or now >= @loyal_until + @station.timeout)
 }
 
 fn Node.wait_for_turn(self) -> Duration {
@@ -414,11 +449,11 @@ fn Node.count_backer(
 // whether there was an outage just before it. Any other node may have its backers already, and only
 // have been waiting for a fresh report.
 fn Node.stand_if_due(edit self, called_at: Duration, now: Duration) -> List<Message> {
-  if @defers_to_studios() and not @studios_had_their_chance(called_at) { return [] }
+  if @defers_to_studios() and not @studios_had_their_chance(called_at, now) { return [] }
   @stand_if_backed(now)
 }
 
-fn Node.studios_had_their_chance(self, called_at: Duration) -> Bool {
+fn Node.studios_had_their_chance(self, called_at: Duration, now: Duration) -> Bool {
   report = @report else return false
 
   // A ready studio may be heard by only one of the transmitter and the fallback player.
@@ -426,6 +461,9 @@ fn Node.studios_had_their_chance(self, called_at: Duration) -> Bool {
     return report.readiest_studio is :unready
       and @roll_call.found_nobody_ready(@station.time_to_speak_up(), called_at)
   }
+
+  // It still needs one met call, or it might be elected time after time as the transmitter is down.
+  if @jumps_its_turn(now) { return @roll_call.has_held(0s, called_at) }
 
   span = match report.readiest_studio {
     :unready => @station.time_to_speak_up()  // A studio that's just back only needs time to poll.

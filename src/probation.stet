@@ -19,7 +19,7 @@ type Link = sound | deaf | silent
 // A link is one strike as it gets worse, however long it stays so, and a lost term is one too.
 data Record {
   strikes: Size = 0,
-  last_fault: Duration = 0s,
+  cleared_at: Duration = 0s,
   link: Link = :sound,
   lost_term: Term = 0,
 }
@@ -45,9 +45,7 @@ pub fn Probation.restart(edit self, now: Duration) {
 }
 
 pub fn Probation.is_unsteady(self, id: Id, now: Duration) -> Bool {
-  @records.get(id) is some(record)
-    and record.strikes >= strike_limit
-    and now - record.last_fault < @station.time_to_recover()
+  @records.get(id) is some(record) and record.strikes >= strike_limit and now < record.cleared_at
 }
 
 // A studio that keeps failing is still better than dead air. So with no steady source in sight,
@@ -103,25 +101,29 @@ pub fn Probation.beat(edit self, now: Duration) {
 }
 
 pub fn Probation.note_dead_show(edit self, source: Id, now: Duration) {
-  if @is_to_blame(source, now) { @note_fault(source, 1, now) }
+  if @is_to_blame(source, now) { @note_fault(source, 1, @station.time_to_recover(), now) }
 }
 
+// An unsteady studio may have given up only because it was passed over, so that's no new fault. A
+// lost term is held against it for less time than other faults, since it may be a split vote just
+// after it has recovered.
 fn Probation.note_lost_term(edit self, studio: Id, term: Term, now: Duration) {
   before = replace(edit @records.get_or_insert(studio, Record {}).lost_term, term)
-  if term != before and @is_to_blame(studio, now) { @note_fault(studio, 1, now) }
+  if term == before or @is_unsteady(studio, now) { return }
+  if @is_to_blame(studio, now) { @note_fault(studio, 1, @station.patience(), now) }
 }
 
 fn Probation.note_bad_link(edit self, studio: Id, link: Link, now: Duration) {
   if not @is_to_blame(studio, now) { return }
   before = replace(edit @records.get_or_insert(studio, Record {}).link, link)
-  @note_fault(studio, if Int(link) > Int(before) { 1 } else { 0 }, now)
+  @note_fault(studio, if Int(link) > Int(before) { 1 } else { 0 }, @station.time_to_recover(), now)
 }
 
-fn Probation.note_fault(edit self, studio: Id, strikes: Size, now: Duration) {
+fn Probation.note_fault(edit self, studio: Id, strikes: Size, lasts: Duration, now: Duration) {
   edit record = @records.get_or_insert(studio, Record {})
-  if now - record.last_fault >= @station.time_to_recover() { record.strikes = 0 }
+  if now >= record.cleared_at { record.strikes = 0 }
   record.strikes = min(record.strikes + strikes, strike_limit)
-  record.last_fault = now
+  record.cleared_at = max(record.cleared_at, now + lasts)
 }
 
 // A fault is only the studio's own if another source was heard clearly in the last timeout. That

@@ -57,15 +57,28 @@ pub fn RollCall.found_nobody_ready(self, span: Duration, until: Duration) -> Boo
 
 // A beat on which the roll wasn't called counts as a missed call.
 fn RollCall.was_always_met(self, span: Duration, until: Duration) -> Bool {
-  last = @calls.find_last_where(call => call.at == until) else return false
-  var since = until
+  @run_began(until) is some(since) and until - since >= span
+}
+
+// Returns when the run of met calls began that ends with the call at `until`, if that was met.
+fn RollCall.run_began(self, until: Duration) -> Duration? {
+  last = try @calls.find_last_where(call => call.at == until)
+  var since: Duration? = none
   for call in reverse @calls[..last + 1] {
-    if since - call.at >= @station.beat() * 2 or not @is_enough(call.answered) { break }
+    if (since else until) - call.at >= @station.beat() * 2 or not @is_enough(call.answered) {
+      break
+    }
+
     since = call.at
-    if until - since >= span { return true }
   }
 
-  false
+  since
+}
+
+// Returns when the latest run of met calls began, unless it ended over a timeout ago.
+pub fn RollCall.latest_run_began(self, now: Duration) -> Duration? {
+  latest = try @calls[@first_open(now)..].last_where(call => @is_enough(call.answered))
+  @run_began(latest.at)
 }
 
 pub fn RollCall.was_met_since(self, time: Duration) -> Bool {

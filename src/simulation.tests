@@ -386,3 +386,42 @@ test "a studio that gets ready again after its show takes the air as usual" {
   expect shows_in(station_with("{show}; 10.2s ready news")) == "news 1, news 2"
   expect shows_in(station_with("{show}; 11s ready news")) == "news 1, fallback 2, news 3"
 }
+
+test "answers that were lost in an earlier wait don't make a single outage look like many" {
+  expect_heard("10s partition transmitter; 12s ready music; 20s heal", "fallback, dead, music")
+}
+
+test "long after outages have stopped recurring, a studio goes first after another" {
+  var cues = "4s cut transmitter music; 5s ready music"
+  for second in 10..=25 by 5 {
+    cues += "; {second}s crash transmitter; {second}.05s restart transmitter"
+  }
+
+  heard = heard_in(station_with("{cues}; 46s partition transmitter; 50s heal"))
+  expect heard.ends_with("fallback, dead, music")
+}
+
+test "an overdue fallback player with a flapping link doesn't keep a studio from being elected" {
+  var cues = "0s delay 10ms 10ms; 0s cut fallback transmitter; 40s ready news"
+  for second in 1..59 {
+    cues += "; {second}s heal; {second}.1s cut fallback transmitter"
+  }
+
+  scenario = station_with(cues)
+  expect heard_in(Scenario {
+    ..scenario,
+    cues: scenario.cues.filter(cue => cue.at < 44s),
+    length: 44s,
+  }).ends_with("news")
+}
+
+test "an overdue fallback player doesn't keep standing while the transmitter is down" {
+  for period_ms in 3000..3400 by 5 {
+    var cues = "0s delay 0ms 1ms; 0s ready news; 10s crash news"
+    for ms in 10_689..35_000 by period_ms {
+      cues += "; {ms}ms crash transmitter; {ms + 1545}ms restart transmitter"
+    }
+
+    expect wins_in(Scenario { ..station_with(cues), length: 40s }) == [(0, 1), (3, 2)]
+  }
+}

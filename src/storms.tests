@@ -831,11 +831,9 @@ fn any_dropout(edit rng: Rng, station: Station) -> Faults {
   }
 }
 
-test "recurring outages don't bring back the wait for a studio that can't take the air" (
-  seed: u64,
-) {
+fn expect_no_lasting_wait(seed: u64) {
   var rng = random.new(seed)
-  var scenario = any_station(edit rng, 70s)
+  var scenario = any_station(edit rng, 80s)
   scenario.station.studios += 3
   station = scenario.station
   [gone, hobbled, healthy] =
@@ -851,13 +849,32 @@ test "recurring outages don't bring back the wait for a studio that can't take t
 
   down = rng.between(50, if rng.chance(0.5) { 300 } else { 2500 }) * 1ms
   period = down + rng.between(1700, if rng.chance(0.7) { 5000 } else { 10_000 }) * 1ms
-  cycle = Cycle { begins: 10s + rng.below(2000) * 1ms, ends: 70s, period, down }
+  cycle = Cycle { begins: 10s + rng.below(2000) * 1ms, ends: 80s, period, down }
   scenario.repeat_faults(cycle, any_dropout(edit rng, station), lasting)
   scenario.cue(55s, :ready(healthy, true))
   scenario.cues = scenario.cues.filter(cue => cue.at < scenario.length).sorted_by(cue => cue.at)
 
-  // Once it's filled, the air is only dead for an outage, and a few beats to resume.
+  // It has twenty timeouts, apart from the first outage.
   rows = logbook.summary(simulation.run(scenario))
-  expect rows.all(row => row.show is not none or row.to <= 30s or row.to - row.from <= down + 0.5s)
+  gaps = rows.filter(row => row.show is none and row.from < 50s)
+  expect gaps.all(gap => gap.to - gap.from <= 20s + down)
   expect rows.any(row => row.show?.0 == healthy)
+
+  // The air is then only dead for an outage and a few beats. An outage of about a timeout only
+  // sometimes takes it off the air, and the first that does is a single outage, however late.
+  settled = rows.last_where(row => row.show?.0 == hobbled)?.to else 10s
+  first_show = rows.first_where(row => row.show?.0 == station.fallback() and row.to > settled)
+  later = gaps.filter(gap => gap.to > cycle.begins + 20s + down and gap.from != first_show?.to)
+  expect later.all(gap => gap.to - gap.from <= down + 0.5s)
+}
+
+test "recurring outages don't bring back the wait for a studio that can't take the air" (
+  seed: u64,
+) {
+  expect_no_lasting_wait(seed)
+}
+
+// With these seeds, outages take up half of the time, or keep cutting its elections short.
+test "the fallback player gets on air when the outages are badly timed" {
+  expect_no_lasting_wait(each(7812, 8002, 20676, 20932))
 }

@@ -88,13 +88,16 @@ pub fn Transmitter.step(edit self, input: Input, now: Duration) -> Response {
     not ((old self).may_pass_over(show.source, now) and (old @probation).is_covered(now))
   }
 
-  // The fallback player doesn't resume ahead of a studio that's known to be ready or electable.
+  // The fallback player doesn't resume ahead of a studio that's known to be ready or electable,
+  // unless it's overdue.
   claim if result.verdict == :accepted
       and @air is :playing(show)
       and (show.source, show.term) == (@station.studios, (old self).term())
       and old @latest is not none
       and (old @air) is not :playing(_) {
-    (old self).has_no_wait(show, now) or now >= max(@ready_until, @electable_until)
+    show.is_overdue
+      or (old self).has_no_wait(show, now)
+      or now >= max(@ready_until, @electable_until)
   }
 
   // The fallback player's wait begins with its first poll, and later ones keep it going. Only a
@@ -224,10 +227,17 @@ spec fn Transmitter.is_next_command(self, command: Command) -> Bool {
 }
 
 // Only the fallback player waits, and only to resume. That's for five timeouts at most, or twelve
-// while a studio is electable.
+// while a studio is electable, but only a fifth of one if it's overdue.
 spec fn Transmitter.has_no_wait(self, command: Command, now: Duration) -> Bool {
   if command.source != @station.studios or @air is :playing(_) { return true }
-  longest = if now < @electable_until { @station.timeout * 12 } else { @station.timeout * 5 }
+  longest = if command.is_overdue {
+    @station.timeout / 5
+  } else if now < @electable_until {
+    @station.timeout * 12
+  } else {
+    @station.timeout * 5
+  }
+
   @comeback is some(comeback)
     and command.sent_at - comeback.began >= longest
     and now - @restarted_at >= longest
@@ -282,9 +292,13 @@ fn Transmitter.holds_back(self, command: Command, now: Duration) -> Bool {
   if @air is :playing(_) or command.source != @station.fallback() { return false }
   comeback = @comeback else return true
   waited = min(command.sent_at - comeback.began, now - @restarted_at)
+  time_to_poll = @station.beat() * 2
+
+  // It waits that long even if it's overdue, since it couldn't otherwise tell that there was an
+  // outage.
+  if command.is_overdue { return waited < time_to_poll }
   if now < @electable_until { return waited < @station.patience() }
 
-  time_to_poll = @station.beat() * 2
   time_to_elect = @station.loyalty() + @station.head_start()
   waited < if @may_have_ready_studio(now) { time_to_elect } else { time_to_poll }
 }
@@ -368,6 +382,7 @@ fn Transmitter.report(self, to: Id, asked_at: Duration, now: Duration) -> Report
     air: @air,
     readiest_studio: @readiest_studio(now),
     is_anyone_waiting: @comeback is not none or @is_keeping_a_studio_waiting(now),
+    wait_began: @comeback?.began,
     is_passed_over: @passes_over(to, now),
   }
 }
