@@ -26,7 +26,7 @@
 12. On a sound network, as README.md defines it, a show that ends with `unready` is followed by the
     fallback player within one timeout, unless rule 6 gives the air to a studio.
 13. "Who was on air" never counts the silence after such an ending as part of the show, once the
-    transmitter has heard of it.
+    transmitter has heard its sign-off, however late.
 14. Only a studio that goes `unready` while it's feeding signs off. A run with none has no trace of
     rules 12 and 13, even in its count of messages.
 
@@ -46,7 +46,11 @@
   needn't wait its turn, until a timeout after the last command. Other studios wait at least half a
   timeout for it.
 - A command that arrives after its studio's sign-off is rejected and isn't logged, even after the
-  transmitter's restart. A sign-off that arrives after the show has left the air changes no row.
+  transmitter's restart.
+- A sign-off is only repeated while its show is reported on air. If none arrives, no row is corrected,
+  even if the studio later polls as unready.
+- A studio that goes `unready` at the very time of the transmitter's crash ended before it if that
+  line is written first.
 - As a show ends, a ready studio that's cut off looks like one that's down, so it may not go first.
 - A source that's cut off or whose transmitter restarts resumes in its old term, if nobody replaced
   it and it isn't passed over. A restarted transmitter waits a timeout for it before it reports dead

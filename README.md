@@ -62,7 +62,11 @@ took up. The silence in between is dead air, counted from the last accepted comm
     ...
     10.703s  ON AIR: fallback (term 2)
 
-That time applies on a *sound network*, which means that:
+If the sign-off is late, the next show may begin or the transmitter crash before it arrives. So long as
+it does arrive during the run, the row still ends at the last accepted command, and the log has that
+DEAD AIR where the show left the air. Going `unready` after a row's end changes no row.
+
+That one timeout applies on a *sound network*, which means that:
 
 - the fallback player, the transmitter and a majority are running, and none of them has voted or
   restarted in the last two timeouts;
@@ -252,8 +256,8 @@ transmitter carried (src/recording.stet, src/logbook.stet).
   first command, its own last, the transmitter's crash or the end of the run.
 
 So a show's row can hide up to 1.1 timeouts of silence, which no `gap` expectation sees. That happens
-if a command is accepted, the transmitter crashes or the run ends before the silence is noticed. A
-sign-off that arrives after that doesn't correct the row.
+if a command is accepted, the transmitter crashes or the run ends before the silence is noticed. That a
+late sign-off corrects the row of a show that had ended, and no other, is only tested.
 
 The proof stops before the entries and rows are turned into text. It relies on simulated time never
 running backwards, which is checked at run time. No proof says that the program can't panic.

@@ -3,7 +3,9 @@ import ./cluster { Cluster, Sample }
 import ./messages { Air, Command, Message }
 import ./network { Network }
 import ./node { Ballot, Input }
-import ./recording { Entry, Event, Recording, changes_in, is_true_to, last_show, last_time }
+import ./recording {
+  Condition, Draft, Entry, Event, Recording, changes_given, is_true_to, last_show, last_time,
+}
 import ./scenario { Cue, Scenario }
 import ./station { Id, Term }
 import ./transmitter { Verdict }
@@ -12,15 +14,17 @@ type Simulation {
   cluster: Cluster,
   network: Network,
   now: Duration = 0s,
-  entries: List<Entry> = [],
+  drafts: List<Draft> = [],
   last_fed: Duration = 0s,
   rejected_terms: Set<Term> = Set(),
+  ended_terms: Set<Term> = Set(),  // Their studios have signed off, whether or not it was heard.
 }
   // This is all that the cluster's proof asks of a network.
   claim @network.only_carries(@cluster.sent)
 
-  // After every step, the log is true to all that the transmitter has carried.
-  claim is_true_to(changes_in(@entries), @cluster.carried)
+  // After every step, the log is true to all that the transmitter has carried, whichever sign-offs
+  // it goes on to hear.
+  claim every heard: Set<Term> { is_true_to(changes_given(@drafts, heard), @cluster.carried) }
   claim last_show(@cluster.carried) == @cluster.transmitter.air.show()
   claim last_time(@cluster.carried) <= @now
   claim if @cluster.transmitter.air is :playing(_) { @last_fed == last_time(@cluster.carried) }
@@ -48,7 +52,8 @@ pub fn run(scenario: Scenario) -> Recording {
     } else {
       simulation.advance_to(scenario.length)
       traffic = simulation.network.traffic
-      return Recording(simulation.entries, scenario.length, traffic, simulation.cluster.carried)
+      entries = recording.settle(simulation.drafts, simulation.cluster.transmitter.ended_terms)
+      return Recording(entries, scenario.length, traffic, simulation.cluster.carried)
     }
   }
 }
@@ -117,6 +122,7 @@ fn Simulation.record_node(edit self, id: Id, ballot_before: Ballot, term_before:
 
   term = @cluster.nodes[id].winning_term()
   if term == term_before { return }
+  if @cluster.nodes[id].signed_off is some(ended) { _ = @ended_terms.add(ended) }
   if term_before is some(ended) { @record(:stopped_feeding(id, ended)) }
   if term is some(begun) { @record(:won(id, begun)) }
 }
@@ -124,21 +130,37 @@ fn Simulation.record_node(edit self, id: Id, ballot_before: Ballot, term_before:
 fn Simulation.step_transmitter(edit self, input: Input) {
   proved require if input is :receive(message) { @cluster.sent.has(message) }
 
-  spec changes = changes_in(@entries)
+  spec drafts = @drafts
   spec carried = @cluster.carried
   air_before = @cluster.transmitter.air
   response = @cluster.step_transmitter(input, @now)
-  if response.verdict is some(:accepted) { @last_fed = @now }
-  if air_event(air_before, @cluster.transmitter.air, @last_fed, @now) is some(event) {
-    @entries.push(Entry { at: @now, event })
+  ended: Term? = if air_before is :playing(show) and @ended_terms.has(show.term) {
+    show.term
+  } else {
+    none
   }
+
+  if air_event(air_before, @cluster.transmitter.air, @last_fed, @now) is some(event) {
+    draft_change(edit @drafts, Entry { at: @now, event }, ended, @last_fed)
+  }
+
+  if response.verdict is some(:accepted) { @last_fed = @now }
 
   // The log has gained just what this step calls for. Without this fact, the proof is slow.
   spec sample = Sample { at: @now, air: @cluster.transmitter.air }
-  prove changes_in(@entries)
-    == changes
-      + if @cluster.carried == carried { [] } else { recording.changes_for(sample, carried) }
-  proof recording.stays_true(changes, carried, sample)
+  prove every heard: Set<Term> { is_true_to(changes_given(@drafts, heard), @cluster.carried) } by {
+    spec changes = changes_given(drafts, heard)
+    spec has_ended = ended is some(term) and heard.has(term)
+    prove changes_given(@drafts, heard)
+      == changes
+        + if @cluster.carried == carried {
+          []
+        } else {
+          recording.changes_for(sample, carried, has_ended)
+        }
+
+    recording.stays_true(changes, carried, sample, has_ended)
+  }
 
   @send(response.outbox)
   if response.verdict is some(verdict) and input is :receive(Message { body: :feed(command), .. }) {
@@ -166,8 +188,21 @@ fn air_event(before: Air, after: Air, last_fed: Duration, now: Duration) -> Even
   }
 }
 
+// If the show that's leaving the air had `ended`, and the transmitter ever hears so, its row ends
+// with its last command.
+fn draft_change(edit drafts: List<Draft>, entry: Entry, ended: Term?, last_fed: Duration) {
+  var condition = Condition.always
+  if ended is some(term) {
+    silence = Entry { at: entry.at, event: :dead_air(last_fed) }
+    drafts.push(Draft { entry: silence, condition: :heard(term) })
+    if entry.event is :dead_air(_) { condition = :unheard(term) }
+  }
+
+  drafts.push(Draft { entry, condition })
+}
+
 fn Simulation.record(edit self, event: Event) {
   proved require event is not :on_air(_, _) | :dead_air(_)
 
-  @entries.push(Entry { at: @now, event })
+  @drafts.push(Draft { entry: Entry { at: @now, event } })
 }

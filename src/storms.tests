@@ -928,7 +928,8 @@ test "a row ends at its last command just if its studio had ended, and that's ev
   last_command = ends.round_down(100ms) + 10ms
   expected = logbook.summary(simulation.run(lost)).filter(row => row.show?.0 == 0).map(row => {
     if not is_heard or row.to < ends { return row }
-    Span { ..row, to: if last_command <= row.to { last_command } else { last_command - 100ms } }
+    was_accepted = last_command <= min(row.to, ends + delay)
+    Span { ..row, to: if was_accepted { last_command } else { last_command - 100ms } }
   })
 
   expect logbook.summary(played).filter(row => row.show?.0 == 0) == expected
