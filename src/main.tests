@@ -513,6 +513,15 @@ test "each kind of bad input has its message and exit code" with scenarios {
       == CommandResult { exit_code: 1, stderr: "onair: line 3: the run is over before 10.001s\n" }
     expect run_command("", input: "")
       == CommandResult { exit_code: 1, stderr: "onair: there's no `studios` line\n" }
+    expect run_command(
+      "",
+      input: "length 10s #A comment may mention studio#1.\nstudios studio#1 studio#2\nat 0s ready studio#1\nexpect 1s..10s on studio#2\n",
+    )
+      == CommandResult {
+        exit_code: 1,
+        stderr: "onair: line 2: a `#` can't be joined to `studio`, since a comment begins after white space\n",
+      }
+
     expect run_command("binary")
       == CommandResult { exit_code: 1, stderr: "onair: the scenario isn't UTF-8\n" }
     expect run_command("x")
