@@ -158,3 +158,32 @@ test "a damaged scenario is read or refused, without a panic" (position: u8, rep
   at = Int(position) % text.size
   _ = mistake_in("{text[..at]}{replacement}{text[at + 1..]}")
 }
+
+test "wherever a # is put, it's a mistake, or it only hides whole words from there on" {
+  lines: List<Text> = [
+    "studios news music",
+    "length\t1m # A comment",
+    "seed 31",
+    "at 1s partition news music ",
+    "expect 1s..2s on news",
+  ]
+
+  index = each(0..lines.size)
+  line = lines[index]
+  for at in 0..=line.size {
+    var marked = copy lines, cut = copy lines
+    marked[index] = "{line[..at]}#{line[at..]}"
+    cut[index] = line[..at]
+    if at == 0 or line.bytes[at - 1].is_space() or line[..at].contains("#") {
+      expect reading_of(marked) == reading_of(cut)
+    } else {
+      expect mistake_in(marked.join("\n")) is some(mistake)
+        and mistake.line_number == index + 1
+        and mistake.message.contains("`#`")
+    }
+  }
+}
+
+fn reading_of(lines: [Text]) -> Script? {
+  parse(lines.join("\n")) catch _ { return none }
+}
