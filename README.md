@@ -31,6 +31,9 @@ option or a file that can't be read, 3 if output was lost, and otherwise 4 if an
     at 0s ready news
     at 10s crash news
 
+A comment begins with a `#` at the start of a line or after white space. Any other `#` before that is a
+mistake, so a name can't have one.
+
 Every station also has the machines `fallback` and `transmitter`. At first all of them are running,
 no studio is ready, and each message takes 5ms to 20ms. scenarios/ has more examples.
 

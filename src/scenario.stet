@@ -60,11 +60,17 @@ type Draft {
 }
 
 pub fn parse(text: Str) -> Script {
-  lines = text.lines().map(line => line.cut('#').0.words().list())
+  lines = text.lines().map(line => words_before_comment(line))
 
   // The settings are read first, so that they can be anywhere in the file.
   var draft = Draft {}
   for index, words in lines {
+    if words.first_where(word => word.contains("#")) is some(word) {
+      message =
+        "a `#` can't be joined to `{word.cut('#').0}`, since a comment begins after white space"
+      fail Mistake { line_number: index + 1, message }
+    }
+
     if words is [] | ["at" | "expect", ..] { continue }
     draft.read_setting(words) catch e {
       fail Mistake { line_number: index + 1, message: e.message }
@@ -79,6 +85,12 @@ pub fn parse(text: Str) -> Script {
   }
 
   script
+}
+
+fn words_before_comment(line: Str) -> List<Str> {
+  var words = line.words().list()
+  if words.find_where(word => word.starts_with("#")) is some(comment) { words.truncate(comment) }
+  words
 }
 
 pub fn Script.with_seed(self, seed: Int) -> Scenario {
