@@ -171,7 +171,7 @@ pub fn Transmitter.step(edit self, input: Input, now: Duration) -> Response {
       and answer.to == message.from
       and answer.body is :report(report)
       and (report.asked_at, report.term, report.air) == (time, @term(), @air)
-      and (not report.is_passed_over or @probation.is_unsteady(message.from, now))
+      and (not report.is_passed_over or @may_pass_over(message.from, now))
   } else {
     result.outbox.is_empty()
   }
@@ -217,7 +217,7 @@ spec fn Transmitter.has_room_for(self, source: Id) -> Bool {
 }
 
 spec fn Transmitter.may_pass_over(self, source: Id, now: Duration) -> Bool {
-  @probation.is_unsteady(source, now) and @air.show()?.0 != source
+  source < @station.studios and @probation.is_unsteady(source, now) and @air.show()?.0 != source
 }
 
 spec fn Transmitter.is_next_command(self, command: Command) -> Bool {
@@ -274,7 +274,9 @@ fn Transmitter.judge(self, command: Command, now: Duration) -> Verdict {
 
 // A studio that's on air stays on, however unsteady it is.
 fn Transmitter.passes_over(self, id: Id, now: Duration) -> Bool {
-  @probation.passes_over(id, now) and not (@air is :playing(show) and show.source == id)
+  @station.is_studio(id)
+    and @probation.passes_over(id, now)
+    and not (@air is :playing(show) and show.source == id)
 }
 
 // The air was open when the winner stood, but a show may have resumed since, or a handover been
@@ -357,9 +359,12 @@ fn Transmitter.hear_poll(edit self, from: Id, poll: Poll, now: Duration) {
   if @air is :off { return }
   @probation.hear_poll(from, poll, @term(), now)
   lapses_at = now + @station.timeout
-  if @probation.is_unsteady(from, now) {
-    if @air is not :playing(_) { @probation.begin_trial_if_due(from, now) }
-  } else if @station.is_studio(from) {
+  if @station.is_studio(from) {
+    if @probation.is_unsteady(from, now) {
+      if @air is not :playing(_) { @probation.begin_trial_if_due(from, now) }
+      return
+    }
+
     if poll.readiness is not :unready { @ready_until = lapses_at }
 
     // If another studio stands, its voters miss this one's roll call for a timeout.
