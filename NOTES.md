@@ -1,9 +1,8 @@
 # Notes
 
 ## Open questions about the spec
-- The ticket has the fallback player on air within a timeout of `unready`, and makes no exception
-  for another studio that's ready. SPEC.md prefers a ready studio (rule 6), so that studio goes first,
-  in its usual turn, and the fallback player takes its usual wait. Should it play in between instead?
+- A show that signs off isn't a fault, however short it is. So a studio whose `ready` switch keeps
+  bouncing can keep taking the air and leaving it dead. Should very short shows count as strikes?
 
 ## Rules that must always hold
 1. No term ever has two winners, even if a voter crashes and comes back midway through an election.
@@ -24,7 +23,8 @@
 11. Expectations never change a run, and writing the drawn times in place of their ranges gives the
     same log. A scenario with neither prints only its log.
 12. On a sound network, as README.md defines it, a show that ends with `unready` is followed by the
-    fallback player within one timeout, unless rule 6 gives the air to a studio.
+    fallback player within one timeout, unless a ready studio goes first, or stood in the last two
+    timeouts. The fallback player doesn't play in between.
 13. "Who was on air" never counts the silence after such an ending as part of the show, once the
     transmitter has heard its sign-off, however late.
 14. Only a studio that goes `unready` while it's feeding signs off. A run with none has no trace of

@@ -77,8 +77,11 @@ That one timeout applies on a *sound network*, which means that:
 - each message takes at most a fiftieth of a timeout, as it does by default.
 
 A ready studio is still preferred. If one is running as the show ends, or just after, it takes the air
-in its turn instead. If it then fails, or the network isn't sound, the fallback player may need its
-usual wait of three timeouts or more. A studio that gets ready later takes the air from it as usual.
+in its turn instead, and the fallback player doesn't play in between. The one timeout doesn't cover
+that, nor a studio that stood in the last two timeouts and has since failed, such as a successor that
+crashed just before the show ended. If the studio fails, or the network isn't sound, the fallback player
+may need its usual wait of three timeouts or more. A studio that gets ready later takes the air from it
+as usual.
 
 ## When a fault keeps coming back
 
