@@ -39,3 +39,12 @@ expect 2s..9.9s on s500
 expect 11s..12s on fallback
 END
 expect_line 'ON AIR: fallback \(term 2\)$'
+
+# A studio's link flaps for six hours, and the fallback player has the air all that time.
+{
+  printf '%s\n' 'studios news music sport' 'length 6h' 'at 0s ready news' 'at 5s ready music' \
+    'at 5s cut music transmitter' 'at 10s crash news' 'expect 30s..6h on fallback'
+  seq -f 'at %gs heal' 11 2 21599
+  seq -f 'at %g.1s cut music transmitter' 11 2 21599
+} | "$PROGRAM" > log
+expect_line 'on fallback: held$'
