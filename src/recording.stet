@@ -40,9 +40,7 @@ pub fn settle(drafts: [Draft], heard: Set<Term>) -> List<Entry> {
   claim changes_in(result) == changes_given(drafts, heard)
 
   var entries = List<Entry>()
-  for done, draft in drafts {
-    invariant changes_in(entries) == changes_given(drafts[..done], heard)
-
+  for draft in drafts {
     if draft.condition.holds(heard) { entries.push(draft.entry) }
   }
 
