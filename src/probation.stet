@@ -26,7 +26,15 @@ data Record {
 
 // A node's latest poll was sent at `asked_at` by its own clock. `recent` has the arrival times of
 // its last few that said that it's ready and in touch.
-data Contact { heard_at: Duration, asked_at: Duration? = none, recent: List<Duration> = [] }
+data Contact { heard_at: Duration, asked_at: Duration? = none, recent: Deque<Duration> = Deque() }
+
+// The node that counts as heard clearly for the longest, and for how long any other does.
+data Clearest { id: Id = 0, until: Duration = 0s, others_until: Duration = 0s }
+
+fn Clearest.note(edit self, id: Id, until: Duration) {
+  if id != @id { @others_until = max(@others_until, min(until, @until)) }
+  if until >= @until { self = Clearest { id, until, others_until: @others_until } }
+}
 
 pub type Probation {
   station: Station,
@@ -34,6 +42,7 @@ pub type Probation {
   contacts: List<Contact>,           // There's one for each node.
   covered_until: Duration = 0s,      // A steady source is feeding, or could be elected.
   next_trial: Duration = 0s,
+  clearest: Clearest = Clearest {},
 }
 
 pub fn Probation.new(station: Station, now: Duration) -> Probation {
@@ -80,8 +89,10 @@ pub fn Probation.hear_poll(edit self, from: Id, poll: Poll, newest_term: Term, n
   if contact.asked_at is some(latest) and poll.asked_at <= latest { return }
   contact.asked_at = poll.asked_at
   if poll.is_in_touch and poll.readiness is not :unready {
-    if contact.recent.size == clear_polls { _ = contact.recent.remove(0) }
-    contact.recent.push(now)
+    contact.recent.push_back(now)
+    if contact.recent.size == clear_polls and contact.recent.pop_front() is some(earliest) {
+      @clearest.note(from, earliest + @station.timeout)
+    }
   }
 
   if poll.readiness is :electable { @hear_stand_in(from, now) }
@@ -129,11 +140,6 @@ fn Probation.note_fault(edit self, studio: Id, strikes: Size, lasts: Duration, n
 // A fault is only the studio's own if another source was heard clearly in the last timeout. That
 // leaves out heavy loss, and an outage of the transmitter or of the whole network.
 fn Probation.is_to_blame(self, id: Id, now: Duration) -> Bool {
-  if not @station.is_studio(id) { return false }
-  for other, contact in reverse @contacts {
-    is_clear = contact.recent.size == clear_polls and now - contact.recent[0] <= @station.timeout
-    if is_clear and other != id { return true }
-  }
-
-  false
+  clear_until = if id == @clearest.id { @clearest.others_until } else { @clearest.until }
+  @station.is_studio(id) and now < clear_until
 }

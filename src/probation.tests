@@ -75,3 +75,11 @@ test "with no stand-in, an unsteady studio is passed over for two timeouts in tw
   probation.hear_stand_in(fallback_id, 15s)
   expect probation.passes_over(0, 16.9s) and not probation.passes_over(1, 16.9s)
 }
+
+test "a studio's own clear polls don't make it to blame" {
+  var probation = Probation(two_studios, 0s)
+  probation.play(0, 10, if each(true, false) { [0, fallback_id] } else { [fallback_id, 0] })
+  expect probation.is_to_blame(0, 1s)
+  probation.play(10, 20, [0])
+  expect not probation.is_to_blame(0, 2s) and probation.is_to_blame(1, 2s)
+}
