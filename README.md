@@ -90,7 +90,8 @@ air within twenty timeouts, and keeps it. The transmitter gives a studio a strik
 
 - it isn't heard for a timeout, or doesn't hear the transmitter for one, or restarts;
 - its show goes dead with no sign-off;
-- it stands for a term and gives up, and nobody gets on air instead.
+- it stands for a term and gives up, and nobody gets on air instead. That's two strikes while
+  another studio is unsteady.
 
 **With four strikes a studio is *unsteady*, until it has gone sixteen timeouts without a fault.** An
 outage on air is two strikes, so that usually takes two outages. A strike only counts if the

@@ -64,7 +64,11 @@ pub fn Probation.passes_over(self, id: Id, now: Duration) -> Bool {
 }
 
 pub fn Probation.is_passing_anyone_over(self, now: Duration) -> Bool {
-  @is_covered(now) and @records.any((id, _) => @is_unsteady(id, now))
+  @is_covered(now) and @has_unsteady_studio(now)
+}
+
+fn Probation.has_unsteady_studio(self, now: Duration) -> Bool {
+  @records.any((id, _) => @is_unsteady(id, now))
 }
 
 pub fn Probation.is_covered(self, now: Duration) -> Bool { now < @covered_until }
@@ -121,7 +125,10 @@ pub fn Probation.note_dead_show(edit self, source: Id, now: Duration) {
 fn Probation.note_lost_term(edit self, studio: Id, term: Term, now: Duration) {
   before = replace(edit @records.get_or_insert(studio, Record {}).lost_term, term)
   if term == before or @is_unsteady(studio, now) { return }
-  if @is_to_blame(studio, now) { @note_fault(studio, 1, @station.patience(), now) }
+
+  // Studios that can't win only fail one at a time, so each after the first gets fewer tries.
+  strikes = if @has_unsteady_studio(now) { 2 } else { 1 }
+  if @is_to_blame(studio, now) { @note_fault(studio, strikes, @station.patience(), now) }
 }
 
 fn Probation.note_bad_link(edit self, studio: Id, link: Link, now: Duration) {

@@ -425,3 +425,18 @@ test "an overdue fallback player doesn't keep standing while the transmitter is 
     expect wins_in(Scenario { ..station_with(cues), length: 40s }) == [(0, 1), (3, 2)]
   }
 }
+
+test "two studios that can't win don't take turns to keep the air dead" {
+  var cues = "0s delay 95ms 95ms; 0s ready m3; 11s crash m3; 11s ready m0; 11s ready m7"
+  for ms in 10_980..40_000 by 1952 {
+    for voter in List.filled_by(8, id => "m{id}") + ["fallback"] {
+      cues += "; {ms}ms cut {voter} m0; {ms}ms cut {voter} m7"
+    }
+
+    cues += "; {ms + 1797}ms heal"
+  }
+
+  lines = cues.split(';').map(cue => "at {cue}\n").join("")
+  scenario = read_scenario("studios m0 m1 m2 m3 m4 m5 m6 m7\nlength 1m\n{lines}")
+  expect run(scenario).entries.any(entry => entry.event is :on_air(8, _) and entry.at < 31s)
+}
