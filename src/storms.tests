@@ -810,8 +810,11 @@ test "studios that keep failing leave the air to the best other source, until th
   rows = logbook.summary(simulation.run(scenario))
   expect rows.all(row => row.show is not none or row.to - row.from <= 20s)
 
-  // One failing studio may only show what it's like once the other is passed over.
-  settled = begins + 20s * failing.size
+  // The time runs from the second outage if the first finds the studio off the air. One failing
+  // studio may only show what it's like once the other is passed over.
+  was_on_air = source_at(rows, begins - 1s) is some(source) and failing.has(source)
+  harm_began = if was_on_air { begins } else { begins + down + up }
+  settled = harm_began + 20s * failing.size
   expect not has_dead_air(rows, settled, scenario.length)
   expect source_at(rows, 80s) != station.fallback()
   if has_healthy { expect source_at(rows, settled) != station.fallback() }
