@@ -86,7 +86,8 @@ as usual.
 ## When a fault keeps coming back
 
 A studio that keeps failing is *passed over*, so that the fallback player or a healthy studio has the
-air within twenty timeouts, and keeps it. The transmitter gives a studio a strike when:
+air within twenty timeouts of the first dead air that it causes, and keeps it. The transmitter gives a
+studio a strike when:
 
 - it isn't heard for a timeout, or doesn't hear the transmitter for one, or restarts;
 - its show goes dead with no sign-off;
@@ -107,12 +108,13 @@ which can be three times in all, and several failing studios may take their turn
 A lost term is forgotten sooner, after twelve timeouts, since it may be only a split vote.
 
 Outages that aren't a studio's own can't keep the fallback player waiting for ever either. Each one
-starts its wait for the studios again, but **after two it's *overdue* once it has waited twelve timeouts
-in all**, or has already sat out a wait to resume. It then stands as soon as it can, and resumes in a fifth of a
-timeout. So the air is filled within twenty timeouts, not counting the first outage, or more than four
-timeouts of a later one. It stays overdue until a studio is on air, or it has been on air itself for
-twenty timeouts without a break. Outages further apart than that each bring the wait back, and a
-healthy studio that gets ready among closer ones may have to take the air from the fallback player.
+starts its wait for the studios again, but **after two it's *overdue* once it has waited twelve
+timeouts in all**, or has already sat out a wait to resume. It then stands as soon as it can, and
+resumes in a fifth of a timeout. So the air is filled within twenty timeouts, not counting the first
+outage, or more than four timeouts of a later one. It stays overdue until a studio is on air, or it
+has been on air itself for twenty timeouts without a break. Outages further apart than that each bring
+the wait back, and a healthy studio that gets ready among closer ones may have to take the air from
+the fallback player.
 
 An election still needs its moment. Nobody stands in the timeout after the transmitter restarts, and a
 restarted voter backs nobody new for two, so crashes closer together than that can keep the air dead.
@@ -225,13 +227,14 @@ That these steps add up to a takeover is only tested, and so are the roll calls 
 fallback player's path to standing.
 
 - A running transmitter accepts any newer term that doesn't cut in, and each later command of its
-  current source, unless that term has signed off, or it's an unsteady studio that's off the air.
-  The one other exception is the fallback player's
-  wait to resume. That's over in five timeouts, if one of its polls arrives in each timeout and the
-  transmitter stays up. It's twelve while a studio has said within two timeouts that it's electable,
-  and a fifth of a timeout if its command says that it's overdue. When it says so is only tested.
-- Unless it's overdue, it doesn't resume before that wait is over if the transmitter has heard from a
-  steady studio that's ready in the last timeout, or electable in the last two. A crash makes it forget both.
+  current source, unless that term has signed off, or it's an unsteady studio that's off the air. The
+  one other exception is the fallback player's wait to resume. That's over in five timeouts, if one of
+  its polls arrives in each timeout and the transmitter stays up. It's twelve while a steady studio
+  has said within two timeouts that it's electable, and a fifth of a timeout if its command says that
+  it's overdue. When it says so is only tested.
+- Unless it says so, it doesn't resume before that wait is over if the transmitter has heard from a
+  steady studio that's ready in the last timeout, or electable in the last two. A crash makes it
+  forget both.
 - An unsteady studio doesn't get on air while the transmitter counts on a steady source, and no other
   node is told that it's passed over. Counting the strikes, and finding that source, are only tested.
 - A running transmitter answers each poll and command with what's on air. A show stays on air until
@@ -239,8 +242,8 @@ fallback player's path to standing.
 - A running node endorses a candidate, and votes for it in a newer term, unless it voted for another
   or restarted within two timeouts, or has heard within one that the air isn't open to it.
 - A ready studio that has found the air open for a whole timeout canvasses, unless it's passed over,
-  loyal to another or giving way to one. It stands when a majority endorses it, and any candidate wins when a
-  majority votes for it. The order of turns within that timeout is only tested.
+  loyal to another or giving way to one. It stands when a majority endorses it, and any candidate wins
+  when a majority votes for it. The order of turns within that timeout is only tested.
 - A beat ends an election, or such a studio's canvass, after a timeout, and no sooner while the node
   is ready and finds the air open.
 - No node stands unless it's ready, and has heard within a timeout that the air is open to it.
@@ -299,8 +302,9 @@ or twenty for a show's end.
 
 These are tested on a network that loses nothing, with round trips of up to a fifth of a timeout.
 
-- After a single outage, the fallback player doesn't go on air if a ready studio can reach the transmitter
-  and a majority no later than it can, even if one or two other studios stand first and fail.
+- After a single outage, the fallback player doesn't go on air if a ready studio can reach the
+  transmitter and a majority no later than it can, even if one or two other studios stand first and
+  fail.
 - With no such studio, it's on air within six timeouts of the majority's return. If the majority
   never left, it only waits its turn, or to resume, the time in rule 6.
 
@@ -320,11 +324,11 @@ The fallback player can still go first, and a ready studio then replaces it, in 
 Under loss, the fallback player has no fixed time, since a lost answer to its roll call starts its
 wait again until a second one shows loss. From 1% to 10%, with a ready studio that can't win or can't
 feed, it's tested to be on air within eleven timeouts of dead air being noticed, where it takes just
-over three with no loss. At 1%, which is the slowest of those rates, 99 runs in 100 take under 7.6.
-At 50%, such a studio may put it off for tens of timeouts, and at 60%, for a hundred or more. At 70%, it's
-seldom elected at all, with such a studio or without. With three studios and one of them down, the
-median dead air at 60% is about 25 timeouts, or 100 with such a studio. At 70% it's over 500, where a
-studio takes about 20.
+over three with no loss. At 1%, which is the slowest of those rates, 99 runs in 100 take under 7.6. At
+50%, such a studio may put it off for tens of timeouts, and at 60%, for a hundred or more. At 70%,
+it's seldom elected at all, with such a studio or without. With three studios and one of them down,
+the median dead air at 60% is about 25 timeouts, or 100 with such a studio. At 70% it's over 500,
+where a studio takes about 20.
 
 These are also only tested: reading scenarios, the network's rates, the printed text, the log's other
 entries, and that a seed repeats its log. So are the evenness of drawn times, the order of ties, and
