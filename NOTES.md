@@ -1,8 +1,7 @@
 # Notes
 
 ## Open questions about the spec
-- A show that signs off isn't a fault, however short it is. So a studio whose `ready` switch keeps
-  bouncing can keep taking the air and leaving it dead. Should very short shows count as strikes?
+None.
 
 ## Rules that must always hold
 1. No term ever has two winners, even if a voter crashes and comes back midway through an election.
@@ -16,7 +15,8 @@
    player. So does a faulty one, within twenty timeouts of its fault ending.
 7. A studio that can't win or can't keep feeding never keeps another source off the air for over
    twenty timeouts, even if its fault recurs. Once the air is filled, the same recurring fault doesn't
-   bring the wait back.
+   bring the wait back. This doesn't cover a bouncing `ready` switch, which can keep the air dead for
+   as long as it bounces, since a show that signs off is no fault, however short.
 8. The same scenario and seed always give the same log.
 9. An expectation is reported as held exactly when "Who was on air" bears it out, in every run played.
 10. Each of many runs is the very run that `--seed` gives alone.
