@@ -14,6 +14,13 @@ fn with_tool(scene: fn()) {
   })
 }
 
+// Plays the scenario, and checks all that the command prints.
+pub fn expect_output(input: Str, stdout: Str, exit_code: u8 = 0) {
+  with_tool(() => {
+    expect run_command("", input: input) == CommandResult { exit_code, stdout }
+  })
+}
+
 test "the log of an election in which the deciding voter crashes" with scenarios {
   with_tool(() => {
     stdout = """
