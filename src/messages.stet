@@ -24,8 +24,8 @@ pub type Readiness = unready | ready | electable
 pub data Poll {
   asked_at: Duration,
   readiness: Readiness,
-  is_in_touch: Bool = true,  // It has had an answer in the last timeout, and since it restarted.
-  lost_term: Term? = none,   // Its last vote was for itself, and it has given up that term.
+  hears_transmitter: Bool = true,  // It was answered in the last timeout, and since it restarted.
+  lost_term: Term? = none,         // Its last vote was for itself, and it has given up that term.
 }
 
 pub data Command {

@@ -233,7 +233,7 @@ fn Node.poll(self, now: Duration) -> Poll {
   Poll {
     asked_at: now,
     readiness: @readiness(now),
-    is_in_touch: @was_answered_since(now - @station.timeout),
+    hears_transmitter: @was_answered_since(now - @station.timeout),
     lost_term: if has_given_up { @ballot.term } else { none },
   }
 }
@@ -344,13 +344,13 @@ fn Node.hear_report(edit self, report: Report) {
   if report.term > tenure.won.term { @role = :listening }
 }
 
-// Returns none if the node is out of touch with the transmitter.
+// A report is fresh for a timeout after the request that it answers.
 fn Node.fresh_report(self, now: Duration) -> Report? {
   report = try @report
   if now - report.asked_at <= @station.timeout { report } else { none }
 }
 
-// A node that's out of touch with the transmitter couldn't feed it, so it doesn't try.
+// A node with no fresh report may be unable to feed the transmitter, so it doesn't try.
 fn Node.wants_air(self, now: Duration) -> Bool {
   @is_in_the_running()
     and @fresh_report(now) is some(report)

@@ -46,7 +46,7 @@ test "a voter gives its candidate two timeouts to get on air" {
   expect voter.ballot == Ballot { term: 1, candidate: 0 }
 }
 
-test "a voter backs nobody against a studio's show, until it loses touch with the transmitter" {
+test "a voter backs nobody against a studio's show, while its report of that is fresh" {
   var voter = Node(2, five_voters)
   voter.hear_air(show_by(0, 1), 1, 5s)
   rival = each(1, fallback_id)
@@ -103,7 +103,7 @@ test "a node only stands if it's ready, and the transmitter says that the air is
   var unready = Node(0, five_voters), studio = ready_node(0)
   expect unready.beat_during(:dead, 0s).is_empty()
   expect studio.step(:beat, 0s).map(message => message.body)
-    == [:poll(Poll { asked_at: 0s, readiness: :ready, is_in_touch: false })]
+    == [:poll(Poll { asked_at: 0s, readiness: :ready, hears_transmitter: false })]
   expect studio.beat_during(each(show_by(1, 1), Air.resuming), 1s).is_empty()
   expect studio.beat_during(show_by(fallback_id, 1), 2s) == [:canvass(2s)]
 }

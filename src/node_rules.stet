@@ -40,7 +40,7 @@ spec fn Step.only_answers(self, request: Message, body: Body) -> Bool {
   @sent == [Message { from: @before.id, to: request.from, body }]
 }
 
-spec fn Node.is_in_touch(self, now: Duration) -> Bool {
+spec fn Node.has_fresh_report(self, now: Duration) -> Bool {
   @report is some(report) and now - report.asked_at <= @station.timeout
 }
 
@@ -54,7 +54,7 @@ spec fn Node.saw_room_for(self, candidate: Id) -> Bool {
 // There are two reasons to refuse: loyalty to another candidate, and seeing that the air is taken.
 spec fn Node.objects_to(self, candidate: Id, now: Duration) -> Bool {
   (now < @loyal_until and candidate != @ballot.candidate)
-    or (@is_in_touch(now) and not @saw_room_for(candidate))
+    or (@has_fresh_report(now) and not @saw_room_for(candidate))
 }
 
 // A voter grants a newer term unless it objects, and repeats the vote that it last cast.
@@ -137,7 +137,7 @@ spec fn Step.polls_on_every_beat(self) -> Bool {
 }
 
 spec fn Node.could_go_on(self, now: Duration) -> Bool {
-  @is_ready and @is_in_touch(now) and @saw_room_for(@id) and @report?.is_passed_over == false
+  @is_ready and @has_fresh_report(now) and @saw_room_for(@id) and @report?.is_passed_over == false
 }
 
 // Its wait runs from the first beat on which it could go on. Only an earlier candidate's request
@@ -296,7 +296,7 @@ spec fn Step.signs_off_just_when_its_show_ends(self) -> Bool {
   ended: Term? = if @input is :set_ready(false) { @before.winning_term() } else { none }
   remembered: Term? = if @input is :crash { none } else { ended else @before.signed_off }
   is_repeated = @is_beat()
-    and @before.is_in_touch(@now)
+    and @before.has_fresh_report(@now)
     and (@before.report is some(report)
       and report.air is :playing(show)
       and remembered == show.term)

@@ -1,6 +1,6 @@
 // How the transmitter keeps a studio that fails again and again from blocking the other sources.
 //
-// A studio gets a strike when it loses touch with the transmitter, when its show goes dead, and
+// A studio gets a strike when its link to the transmitter fails, when its show goes dead, and
 // when it stands for a term and gives up. With enough strikes it's unsteady, until it has gone a
 // long time without a fault. An unsteady studio is passed over while a steady source can take its
 // place.
@@ -25,7 +25,7 @@ data Record {
 }
 
 // A node's latest poll was sent at `asked_at` by its own clock. `recent` has the arrival times of
-// its last few that said that it's ready and in touch.
+// its last few that said that it's ready and hears the transmitter.
 data Contact { heard_at: Duration, asked_at: Duration? = none, recent: Deque<Duration> = Deque() }
 
 // The node that counts as heard clearly for the longest, and for how long any other does.
@@ -92,7 +92,7 @@ pub fn Probation.hear_poll(edit self, from: Id, poll: Poll, newest_term: Term, n
   contact.heard_at = now
   if contact.asked_at is some(latest) and poll.asked_at <= latest { return }
   contact.asked_at = poll.asked_at
-  if poll.is_in_touch and poll.readiness is not :unready {
+  if poll.hears_transmitter and poll.readiness is not :unready {
     contact.recent.push_back(now)
     if contact.recent.size == clear_polls and contact.recent.pop_front() is some(earliest) {
       @clearest.note(from, earliest + @station.timeout)
@@ -102,7 +102,7 @@ pub fn Probation.hear_poll(edit self, from: Id, poll: Poll, newest_term: Term, n
   if poll.readiness is :electable { @hear_stand_in(from, now) }
   if not @station.is_studio(from) { return }
   if poll.lost_term is some(term) and term > newest_term { @note_lost_term(from, term, now) }
-  if not poll.is_in_touch {
+  if not poll.hears_transmitter {
     @note_bad_link(from, :deaf, now)
   } else if edit @records.get(from) is some(record) {
     record.link = :sound

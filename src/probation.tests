@@ -3,7 +3,7 @@ const fallback_id = 2
 
 fn ready_poll(now: Duration) -> Poll { Poll { asked_at: now, readiness: :ready } }
 
-// Plays the beats from `first` up to `end`. On each, these nodes poll, and are ready and in touch.
+// Plays the beats from `first` up to `end`. On each, these ready nodes poll over a sound link.
 fn Probation.play(edit self, first: Int, end: Int, heard: [Id]) {
   for beat in first..end {
     now = beat * 100ms

@@ -3,7 +3,8 @@
 // run of met calls is a time in which a studio that's as well connected could have been elected.
 //
 // One missed call may be a short outage, so it ends the run. On a network that loses messages, no
-// run might ever be long enough, so there it only takes being in touch.
+// run might ever be long enough, so there the roll only has to be loosely met. That means that the
+// last timeout's answers, taken together, would meet a call.
 //
 // A studio that's kept waiting calls the roll too, to show that it's worth waiting for.
 import ./station { Id, Station }
@@ -16,9 +17,8 @@ pub type RollCall {
   caller: Id,
   station: Station,
   calls: List<Call> = [],  // The oldest is first.
-  // It's in touch if the last timeout's answers, taken together, would meet a call.
-  in_touch_since: Duration = 0s,
-  is_lossy: Bool = false,  // This is only looked for while it's in touch.
+  loosely_met_since: Duration = 0s,
+  is_lossy: Bool = false,  // This is only looked for while the roll is loosely met.
 }
 
 pub fn RollCall.new(caller: Id, station: Station) -> RollCall { RollCall { caller, station } }
@@ -28,9 +28,9 @@ pub fn RollCall.call(edit self, now: Duration) {
 
   var answered = Set<Id>()
   for call in @calls[@first_open(now)..] { answered.add_all(call.answered) }
-  is_in_touch = @is_enough(answered)
-  if not is_in_touch { @in_touch_since = now }
-  @is_lossy = is_in_touch and @shows_loss(now)
+  is_loosely_met = @is_enough(answered)
+  if not is_loosely_met { @loosely_met_since = now }
+  @is_lossy = is_loosely_met and @shows_loss(now)
 
   @calls.push(Call { at: now, answered: Set.of([@caller]) })
 }
@@ -45,7 +45,7 @@ pub fn RollCall.hear(edit self, from: Id, called_at: Duration, is_ready: Bool = 
 // at `until`.
 pub fn RollCall.has_held(self, span: Duration, until: Duration) -> Bool {
   @was_always_met(span, until)
-    or (@is_lossy and until - @in_touch_since >= span and @calls.any(call => call.at == until))
+    or (@is_lossy and until - @loosely_met_since >= span and @calls.any(call => call.at == until))
 }
 
 // Whether every call of that span was met, and nobody that answered was ready. Loss could hide a
