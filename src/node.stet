@@ -7,10 +7,9 @@
 // anyone's vote. The winner feeds the transmitter until it hears that a newer term has replaced it,
 // or until its show ends and it signs off.
 //
-// The fallback player also needs its roll call to show that the studios have had their chance.
-// After a sign-off, it only has to show that none of them is ready. If outages keep it waiting for
-// too long, it's overdue, and has to show neither.
-part node_rules
+// node_wait.stet says how long a node waits before it stands, and node_rules.stet has what's
+// claimed of each step.
+part node_rules, node_wait
 
 import ./messages { Body, Command, Message, Poll, Readiness, Report }
 import ./roll_call { RollCall }
@@ -200,7 +199,7 @@ fn Node.beat(edit self, now: Duration) -> List<Message> {
   if @id == @station.fallback() { @vigil.beat(@situation(now), now) }
   @open_since = if @wants_air(now) { @open_since else now } else { none }
   if @is_role_over(now) { @role = :listening }
-  if @role is :listening and @may_stand(now) {
+  if @role is :listening and @may_canvass(now) {
     @role = :canvassing(Canvass { began: now, backers: @only_self(), newest_term: 0 })
   }
 
@@ -255,7 +254,7 @@ fn Node.is_kept_waiting(self, now: Duration) -> Bool {
 
 // The transmitter's part in the call is to answer the poll of the same beat.
 fn Node.call_roll(edit self, now: Duration) -> List<Message> {
-  if not (@wants_air(now) and (@defers_to_studios() or @is_kept_waiting(now))) { return [] }
+  if not (@wants_air(now) and (@needs_roll_call(now) or @is_kept_waiting(now))) { return [] }
   @roll_call.call(now)
   @ask_the_rest(@only_self(), :roll_call(now))
 }
@@ -263,7 +262,7 @@ fn Node.call_roll(edit self, now: Duration) -> List<Message> {
 fn Node.is_role_over(self, now: Duration) -> Bool {
   match @role {
     :down | :listening => false
-    :canvassing(canvass) => now - canvass.began >= @station.timeout or not @may_stand(now)
+    :canvassing(canvass) => now - canvass.began >= @station.timeout or not @may_canvass(now)
     :standing(election) => now - election.began >= @station.timeout or not @wants_air(now)
     :feeding(tenure) => tenure.give_up_at is some(deadline) and now >= deadline
   }
@@ -367,42 +366,9 @@ pub fn Node.is_sitting_out(self) -> Bool {
     and report.air.is_open_to(@id, @station)
 }
 
-fn Node.is_invited(self) -> Bool { @report is some(report) and report.air.invites(@id) }
-
-fn Node.defers_to_studios(self) -> Bool { @id == @station.fallback() and not @is_invited() }
-
 // A voter misses the roll call for a timeout after it votes or restarts. So however quickly it
 // restarts, most of the studios' head start is still to come when its loyalty ends.
 fn Node.is_settled(self, now: Duration) -> Bool { @loyal_until - now <= @station.timeout }
-
-// Just after a sign-off, the fallback player goes by its roll call alone, and not by its turn.
-fn Node.follows_sign_off(self) -> Bool {
-  @id == @station.fallback() and @report is some(report) and report.air is :ended(_)
-}
-
-fn Node.may_stand(self, now: Duration) -> Bool {
-  open_since = @open_since else return false
-  turn = max(open_since, @yields_until) + @wait_for_turn()
-  (now >= turn or @jumps_its_turn(now)) and @wants_air(now) and @would_back(@id, now)
-}
-
-// An overdue fallback player still leaves the studios a timeout after a vote's loyalty. Otherwise
-// it could keep the voters to itself, if the fault is its own and it never gets on air. But it
-// follows every other try of its own at once, so that its tries can't keep time with the outages.
-fn Node.jumps_its_turn(self, now: Duration) -> Bool {
-  may_retry = @ballot.candidate == @id and @ballot.term % 2 == 0
-  @vigil.is_overdue() and (may_retry or now >= @loyal_until + @station.timeout)
-}
-
-fn Node.wait_for_turn(self) -> Duration {
-  if @is_invited() or @follows_sign_off() { return 0s }
-  usual = @station.wait_to_stand(@id)
-
-  // If the show ended during a handover, its successor has the first half of the studios' turns.
-  has_successor =
-    @report is some(report) and report.air is :ended(show) and show.successor is not none
-  if has_successor { (@station.timeout + usual) / 2 } else { usual }
-}
 
 // A voter that can't hear the transmitter takes the candidate's word that the air is open.
 fn Node.would_back(self, candidate: Id, now: Duration) -> Bool {
@@ -442,45 +408,17 @@ fn Node.count_backer(
   if began != canvass.began { return [] }
   canvass.backers[voter] = true
   canvass.newest_term = max(canvass.newest_term, last_voted)
-  if @defers_to_studios() { [] } else { @stand_if_backed(now) }
+  @stand_if_due(none, now)
 }
 
-// The fallback player only stands as its roll call is answered, since an endorsement doesn't show
-// whether there was an outage just before it. Any other node may have its backers already, and only
-// have been waiting for a fresh report.
-fn Node.stand_if_due(edit self, called_at: Duration, now: Duration) -> List<Message> {
-  if @defers_to_studios() and not @studios_had_their_chance(called_at, now) { return [] }
-  @stand_if_backed(now)
-}
-
-fn Node.studios_had_their_chance(self, called_at: Duration, now: Duration) -> Bool {
-  report = @report else return false
-
-  // A ready studio may be heard by only one of the transmitter and the fallback player.
-  if @follows_sign_off() {
-    return report.readiest_studio is :unready
-      and @roll_call.found_nobody_ready(@station.time_to_speak_up(), called_at)
-  }
-
-  // It still needs one met call, or it might be elected time after time as the transmitter is down.
-  if @jumps_its_turn(now) { return @roll_call.has_held(0s, called_at) }
-
-  span = match report.readiest_studio {
-    :unready => @station.time_to_speak_up()  // A studio that's just back only needs time to poll.
-    :ready => @station.head_start()
-    :electable => @station.patience()
-  }
-
-  @roll_call.has_held(span, called_at)
-}
-
-fn Node.stand_if_backed(edit self, now: Duration) -> List<Message> {
+// This is tried on each endorsement, and on each answer to the poll or roll call of `called_at`,
+// since a node may have its backers already and only be waiting for that.
+fn Node.stand_if_due(edit self, called_at: Duration?, now: Duration) -> List<Message> {
   :canvassing(canvass) = @role else return []
-  if not is_majority(canvass.backers) { return [] }
+  if not (is_majority(canvass.backers) and @may_stand(called_at, now)) { return [] }
 
   // Any majority has a voter from each term that was won, so this is newer than the transmitter's.
   term = max(canvass.newest_term, @ballot.term) + 1
-  if not @may_stand(now) { return [] }
   @cast(Ballot { term, candidate: @id }, now)
   @role = :standing(Election { term, began: now, votes: @only_self() })
   @requests(now)

@@ -26,11 +26,9 @@ pub fn Station.beat(self) -> Duration { @timeout / 10 }
 // another to get on air, and a rival that won the next term meanwhile would cut into the new show.
 pub fn Station.loyalty(self) -> Duration { @timeout * 2 }
 
-// How long a node sees the air open before it stands. The studios take turns within one timeout, so
-// that they seldom split the vote, and the fallback player gives them all time to go first.
-pub fn Station.wait_to_stand(self, id: Id) -> Duration {
-  if @is_studio(id) { @timeout / @studios * id } else { @head_start() }
-}
+// How long a studio sees the air open before it stands. The studios take turns within one timeout,
+// so that they seldom split the vote.
+pub fn Station.turn_of(self, studio: Id) -> Duration { @timeout / @studios * studio }
 
 // How long the studios have before the fallback player. It covers a voter's loyalty, or a restarted
 // transmitter's wait and then the last studio's turn, with a timeout to spare.
