@@ -1,4 +1,7 @@
-// The transmitter's rules for accepting commands.
+// The transmitter's rules for accepting commands. transmitter_rules.stet has what's claimed of each
+// step.
+part transmitter_rules
+
 import ./messages { Air, Command, Message, Poll, Readiness, Report }
 import ./node { Input }
 import ./probation { Probation }
@@ -58,129 +61,32 @@ pub fn Transmitter.term(self) -> Term { @latest?.term else 0 }
 pub data Response { outbox: List<Message> = [], verdict: Verdict? = none }
 
 pub fn Transmitter.step(edit self, input: Input, now: Duration) -> Response {
-  // Nobody cuts into a studio's show. Only the successor that it names can take the air from it.
-  claim if old @air is :playing(show) and @air is :playing(next) {
-    show.source == @station.studios or next.source == show.source or show.successor == next.source
-  }
+  // It accepts the commands that it should, and nothing changes the air without cause.
+  claim TransmitterStep {
+    before: old self,
+    input,
+    now,
+    after: self,
+    response: result,
+  }.guards_the_air()
 
-  // A running transmitter remembers each sign-off, and not even a crash makes it forget one.
-  claim every term: Term {
-    @ended_terms.has(term)
-      == ((old @ended_terms).has(term) or (old @air != :off and is_sign_off(input, term)))
-  }
+  // The fallback player doesn't resume ahead of a ready studio, but its wait does run out.
+  claim TransmitterStep {
+    before: old self,
+    input,
+    now,
+    after: self,
+    response: result,
+  }.times_the_wait_to_resume()
 
-  // A running transmitter accepts any newer term that doesn't cut in, and each later command of its
-  // current source, unless that's the fallback player and its wait isn't over, or it has signed
-  // off, or it's an unsteady studio that isn't on air.
-  claim if input is :receive(message)
-      and message.body is :feed(command)
-      and old @air != :off
-      and not (old @ended_terms).has(command.term)
-      and not (old self).may_pass_over(command.source, now) {
-    if (command.term > (old self).term() and (old self).has_room_for(command.source))
-        or ((old self).is_next_command(command) and (old self).has_no_wait(command, now)) {
-      result.verdict == :accepted and @air == :playing(command)
-    }
-  }
-
-  // An unsteady studio doesn't get on air while a steady source can take its place.
-  claim if result.verdict == :accepted and @air is :playing(show) {
-    not ((old self).may_pass_over(show.source, now) and (old @probation).is_covered(now))
-  }
-
-  // The fallback player doesn't resume ahead of a studio that's known to be ready or electable,
-  // unless it's overdue.
-  claim if result.verdict == :accepted
-      and @air is :playing(show)
-      and (show.source, show.term) == (@station.studios, (old self).term())
-      and old @latest is not none
-      and (old @air) is not :playing(_) {
-    show.is_overdue
-      or (old self).has_no_wait(show, now)
-      or now >= max(@ready_until, @electable_until)
-  }
-
-  // The fallback player's wait begins with its first poll, and later ones keep it going. Only a
-  // crash, a command that's accepted or a timeout with no poll makes it begin again.
-  claim if input is :receive(message)
-      and message.body is :poll(poll)
-      and message.from >= @station.studios
-      and (old @air) is :resuming | :ended(_) | :dead {
-    @comeback is some(comeback)
-      and comeback.began == ((old @comeback)?.began else poll.asked_at)
-      and comeback.lapses_at == now + @station.timeout
-  } else if @comeback != old @comeback {
-    @comeback is none
-      and old @comeback is some(before)
-      and (input is :crash or result.verdict == :accepted or now >= before.lapses_at)
-  }
-
-  // A steady studio counts as ready for a timeout after its poll says so.
-  claim if input is :receive(Message { from, body: :poll(poll), .. })
-      and poll.readiness != :unready
-      and not @probation.is_unsteady(from, now)
-      and from < @station.studios
-      and @air != :off {
-    @ready_until == now + @station.timeout
-  } else {
-    @ready_until == if input is :crash { 0s } else { old @ready_until }
-  }
-
-  // A studio only counts as electable for two timeouts after its poll says so, while it's steady.
-  claim if input is :receive(Message { from, body: :poll(poll), .. })
-      and poll.readiness == :electable
-      and not @probation.is_unsteady(from, now)
-      and from < @station.studios
-      and @air != :off {
-    @electable_until == now + @station.timeout + @station.timeout
-  } else {
-    @electable_until == if input is :crash { 0s } else { old @electable_until }
-  }
-
-  // A restart waits a timeout for the last source. Nothing but a crash changes when it was.
-  claim if input is :restart and old @air == :off {
-    @air == :resuming and @restarted_at == now and @dead_at == now + @station.timeout
-  } else {
-    input is :crash or @restarted_at == old @restarted_at
-  }
-
-  // Only a command that's accepted is saved or put on air.
-  claim if result.verdict == :accepted {
-    input is :receive(message)
-      and message.body is :feed(command)
-      and (@latest == command and @air == :playing(command))
-      and @dead_at == now + @station.timeout
-  } else {
-    @latest == old @latest
-  }
-
-  // Otherwise the air only changes with a crash, a restart, its show's sign-off, or the first beat
-  // that finds it dead.
-  claim match input {
-    :crash => @air == :off
-    :restart if old @air == :off => true
-    :beat if old @air != :off and now >= old @dead_at => @air == :dead
-    :receive(_) if old @air is :playing(show) and is_sign_off(input, show.term) =>
-      @air == :ended(show) and @dead_at == old @dead_at
-    else => result.verdict == :accepted or (@air == old @air and @dead_at == old @dead_at)
-  }
-
-  // A running transmitter answers each poll and command with what's on air, and sends nothing else.
-  claim if @air != :off and input is :receive(message) and time_asked(message) is some(time) {
-    result.outbox is [answer]
-      and answer.to == message.from
-      and answer.body is :report(report)
-      and (report.asked_at, report.term, report.air) == (time, @term(), @air)
-      and (not report.is_passed_over or @may_pass_over(message.from, now))
-  } else {
-    result.outbox.is_empty()
-  }
-
-  // After a sign-off, it reports a ready studio just if one has polled within half a timeout.
-  claim if @air is :ended(_) and result.outbox is [answer] and answer.body is :report(report) {
-    (report.readiest_studio != :unready)
-      == (@ready_until - now > @station.timeout - @station.timeout / 2)
-  }
+  // It tells each node that asks what's on air.
+  claim TransmitterStep {
+    before: old self,
+    input,
+    now,
+    after: self,
+    response: result,
+  }.reports_truly()
 
   match input {
     :beat => @beat(now)
@@ -203,53 +109,6 @@ pub fn Transmitter.step(edit self, input: Input, now: Duration) -> Response {
   }
 
   Response {}
-}
-
-spec fn is_sign_off(input: Input, term: Term) -> Bool {
-  input is :receive(message) and message.body == :sign_off(term)
-}
-
-spec fn Transmitter.has_room_for(self, source: Id) -> Bool {
-  :playing(show) = @air else return true
-  show.source == source
-    or show.successor == source
-    or (show.source == @station.studios and source < @station.studios)
-}
-
-spec fn Transmitter.may_pass_over(self, source: Id, now: Duration) -> Bool {
-  source < @station.studios and @probation.is_unsteady(source, now) and @air.show()?.0 != source
-}
-
-spec fn Transmitter.is_next_command(self, command: Command) -> Bool {
-  @latest is some(latest)
-    and (command.term, command.source) == (latest.term, latest.source)
-    and command.sent_at > latest.sent_at
-}
-
-// Only the fallback player waits, and only to resume. That's for five timeouts at most, or twelve
-// while a studio is electable, but only a fifth of one if it's overdue.
-spec fn Transmitter.has_no_wait(self, command: Command, now: Duration) -> Bool {
-  if command.source != @station.studios or @air is :playing(_) { return true }
-  longest = if command.is_overdue {
-    @station.timeout / 5
-  } else if now < @electable_until {
-    @station.timeout * 12
-  } else {
-    @station.timeout * 5
-  }
-
-  @comeback is some(comeback)
-    and command.sent_at - comeback.began >= longest
-    and now - @restarted_at >= longest
-}
-
-// Returns when a poll or a command was sent, or none for any other message.
-spec fn time_asked(message: Message) -> Duration? {
-  match message.body {
-    :poll(poll) => poll.asked_at
-    :feed(command) => command.sent_at
-    else => none
-  }
 }
 
 fn Transmitter.answer(self, to: Id, asked_at: Duration, now: Duration) -> List<Message> {
