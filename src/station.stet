@@ -42,6 +42,10 @@ pub fn Station.time_to_speak_up(self) -> Duration { @timeout / 2 }
 // studios that stand first and fail. It has to end, since the studio may still never win.
 pub fn Station.patience(self) -> Duration { @timeout * 12 }
 
+// How long a studio counts as electable after its poll says so. If another studio stands, its
+// voters miss this one's roll call for a timeout.
+pub fn Station.electable_lasts(self) -> Duration { @timeout * 2 }
+
 // How long a studio that keeps failing has to go without a fault. That leaves time for its turn and
 // an election within twenty timeouts.
 pub fn Station.time_to_recover(self) -> Duration { @timeout * 16 }

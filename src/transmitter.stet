@@ -5,6 +5,7 @@ part transmitter_rules
 import ./messages { Air, Command, Message, Poll, Readiness, Report }
 import ./node { Input }
 import ./probation { Probation }
+import ./ready_studios { ReadyStudios }
 import ./station { Id, Station, Term }
 
 pub type Verdict =
@@ -31,8 +32,7 @@ pub type Transmitter {
   pub readonly ended_terms: Set<Term> = Set(),
   pub readonly air: Air = :dead,
   dead_at: Duration = 0s,
-  ready_until: Duration = 0s,  // A ready studio polled it a timeout before this.
-  electable_until: Duration = 0s,
+  ready_studios: ReadyStudios = ReadyStudios(),
   restarted_at: Duration = 0s,
   comeback: Comeback? = none,  // This is only kept while nothing is playing.
   probation: Probation,
@@ -50,7 +50,7 @@ pub type Transmitter {
 
 pub fn Transmitter.new(station: Station) -> Transmitter {
   claim result.latest is none and result.comeback is none and result.restarted_at == 0s
-  claim result.electable_until == 0s and result.ended_terms.is_empty()
+  claim result.ready_studios.electable_at is none and result.ended_terms.is_empty()
 
   Transmitter { station, probation: Probation(station, 0s) }
 }
@@ -158,14 +158,15 @@ fn Transmitter.holds_back(self, command: Command, now: Duration) -> Bool {
   // It waits that long even if it's overdue, since it couldn't otherwise tell that there was an
   // outage.
   if command.is_overdue { return waited < time_to_poll }
-  if now < @electable_until { return waited < @station.patience() }
+  if @ready_studios.has_electable(@station, now) { return waited < @station.patience() }
 
   time_to_elect = @station.loyalty() + @station.head_start()
   waited < if @may_have_ready_studio(now) { time_to_elect } else { time_to_poll }
 }
 
 fn Transmitter.may_have_ready_studio(self, now: Duration) -> Bool {
-  now < @ready_until or (@comeback is some(comeback) and comeback.had_ready_studio)
+  @ready_studios.has_ready(@station, now)
+    or (@comeback is some(comeback) and comeback.had_ready_studio)
 }
 
 fn Transmitter.obey(edit self, command: Command, now: Duration) -> Verdict {
@@ -217,21 +218,17 @@ fn Transmitter.hear_sign_off(edit self, term: Term) {
 fn Transmitter.hear_poll(edit self, from: Id, poll: Poll, now: Duration) {
   if @air is :off { return }
   @probation.hear_poll(from, poll, @term(), now)
-  lapses_at = now + @station.timeout
   if @station.is_studio(from) {
     if @probation.is_unsteady(from, now) {
       if @air is not :playing(_) { @probation.begin_trial_if_due(from, now) }
       return
     }
 
-    if poll.readiness is not :unready { @ready_until = lapses_at }
-
-    // If another studio stands, its voters miss this one's roll call for a timeout.
-    if poll.readiness is :electable { @electable_until = lapses_at + @station.timeout }
+    @ready_studios.hear(poll.readiness, now)
   } else if @air is not :playing(_) {
     @comeback = Comeback {
       began: @comeback?.began else poll.asked_at,
-      lapses_at,
+      lapses_at: now + @station.timeout,
       had_ready_studio: @may_have_ready_studio(now),
     }
   }
@@ -259,11 +256,11 @@ fn Transmitter.is_keeping_a_studio_waiting(self, now: Duration) -> Bool {
 // moment ago, and another may have just crashed.
 fn Transmitter.readiest_studio(self, now: Duration) -> Readiness {
   if @air is :ended(_) {
-    since_ready_poll = @station.timeout - (@ready_until - now)
-    return if since_ready_poll < @station.time_to_speak_up() { :ready } else { :unready }
+    return if @ready_studios.has_just_spoken_up(@station, now) { :ready } else { :unready }
   }
 
-  if now < @electable_until { :electable } else if now < @ready_until { :ready } else { :unready }
+  if @ready_studios.has_electable(@station, now) { return :electable }
+  if @ready_studios.has_ready(@station, now) { :ready } else { :unready }
 }
 
 fn Transmitter.beat(edit self, now: Duration) {

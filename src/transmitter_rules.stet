@@ -90,7 +90,7 @@ spec fn Transmitter.has_no_wait(self, command: Command, now: Duration) -> Bool {
   if command.source != @station.studios or @air is :playing(_) { return true }
   longest = if command.is_overdue {
     @station.timeout / 5
-  } else if now < @electable_until {
+  } else if @knows_of_electable_studio(now) {
     @station.timeout * 12
   } else {
     @station.timeout * 5
@@ -158,7 +158,21 @@ spec fn TransmitterStep.lets_a_studio_go_first(self) -> Bool {
   not has_resumed
     or show.is_overdue
     or @before.has_no_wait(show, @now)
-    or @now >= max(@after.ready_until, @after.electable_until)
+    or not (@after.knows_of_ready_studio(@now) or @after.knows_of_electable_studio(@now))
+}
+
+// A steady studio counts as ready for a timeout after its poll says so.
+spec fn Transmitter.ready_until(self) -> Duration? {
+  (try @ready_studios.ready_at) + @station.timeout
+}
+
+spec fn Transmitter.knows_of_ready_studio(self, now: Duration) -> Bool {
+  @ready_until() is some(until) and now < until
+}
+
+// It only counts as electable for two timeouts after its poll says so.
+spec fn Transmitter.knows_of_electable_studio(self, now: Duration) -> Bool {
+  @ready_studios.electable_at is some(at) and now < at + @station.timeout * 2
 }
 
 // The fallback player's wait begins with its first poll, and later ones keep it going. Only a
@@ -180,22 +194,17 @@ spec fn TransmitterStep.keeps_the_fallback_players_wait(self) -> Bool {
       and (@input is :crash or @accepts() or @now >= dropped.lapses_at))
 }
 
-// A steady studio counts as ready for a timeout after its poll says so.
+// It notes when a steady studio last said that it's ready, and only forgets that in a crash.
 spec fn TransmitterStep.notes_a_ready_studio(self) -> Bool {
-  if @readiness_heard() is some(:ready | :electable) {
-    return @after.ready_until == @now + @before.station.timeout
-  }
-
-  @after.ready_until == if @input is :crash { 0s } else { @before.ready_until }
+  noted = @after.ready_studios.ready_at
+  if @readiness_heard() is some(:ready | :electable) { return noted == @now }
+  if @input is :crash { noted is none } else { noted == @before.ready_studios.ready_at }
 }
 
-// A studio only counts as electable for two timeouts after its poll says so, while it's steady.
 spec fn TransmitterStep.notes_an_electable_studio(self) -> Bool {
-  if @readiness_heard() is some(:electable) {
-    return @after.electable_until == @now + @before.station.timeout + @before.station.timeout
-  }
-
-  @after.electable_until == if @input is :crash { 0s } else { @before.electable_until }
+  noted = @after.ready_studios.electable_at
+  if @readiness_heard() is some(:electable) { return noted == @now }
+  if @input is :crash { noted is none } else { noted == @before.ready_studios.electable_at }
 }
 
 // A running transmitter answers each poll and command with what's on air, and sends nothing else.
@@ -225,5 +234,6 @@ spec fn TransmitterStep.reports_who_spoke_up(self) -> Bool {
   if @after.air is not :ended(_) { return true }
   [Message { body: :report(report), .. }] = @response.outbox else return true
   timeout = @before.station.timeout
-  (report.readiest_studio != :unready) == (@after.ready_until - @now > timeout - timeout / 2)
+  (report.readiest_studio != :unready)
+    == (@after.ready_until() is some(until) and until - @now > timeout - timeout / 2)
 }
