@@ -38,6 +38,12 @@ pub fn Station.head_start(self) -> Duration { @timeout * 3 }
 // a sign-off, that leaves time to hear of it and be elected, all within a timeout.
 pub fn Station.time_to_speak_up(self) -> Duration { @timeout / 2 }
 
+// How long the fallback player waits to resume, so that any ready studio would have polled.
+pub fn Station.time_to_poll(self) -> Duration { @beat() * 2 }
+
+// How long it waits to resume if one has. That's enough to elect it, even after a split vote.
+pub fn Station.time_to_elect(self) -> Duration { @loyalty() + @head_start() }
+
 // How long the fallback player waits for a studio that could be elected. It covers two other
 // studios that stand first and fail. It has to end, since the studio may still never win.
 pub fn Station.patience(self) -> Duration { @timeout * 12 }

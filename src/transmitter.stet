@@ -6,6 +6,7 @@ import ./messages { Air, Command, Message, Poll, Readiness, Report }
 import ./node { Input }
 import ./probation { Probation }
 import ./ready_studios { ReadyStudios }
+import ./resume_wait { ResumeWait }
 import ./station { Id, Station, Term }
 
 pub type Verdict =
@@ -20,10 +21,6 @@ pub type Verdict =
   | passed_over  // The studio keeps failing, and another source may take its place.
   | unheard      // The transmitter is down.
 
-// The fallback player has polled at least once a timeout since `began`, which is by its own clock.
-// A ready studio is remembered for all of that time, so that a second outage doesn't hide it.
-data Comeback { began: Duration, lapses_at: Duration, had_ready_studio: Bool }
-
 pub type Transmitter {
   station: Station,
   // The last command that was accepted. It's saved before it takes effect.
@@ -33,8 +30,7 @@ pub type Transmitter {
   pub readonly air: Air = :dead,
   dead_at: Duration = 0s,
   ready_studios: ReadyStudios = ReadyStudios(),
-  restarted_at: Duration = 0s,
-  comeback: Comeback? = none,  // This is only kept while nothing is playing.
+  resume_wait: ResumeWait = ResumeWait(),
   probation: Probation,
 }
   // The term never goes back, even in a crash.
@@ -49,8 +45,9 @@ pub type Transmitter {
   claim if @air is :playing(show) { not @ended_terms.has(show.term) }
 
 pub fn Transmitter.new(station: Station) -> Transmitter {
-  claim result.latest is none and result.comeback is none and result.restarted_at == 0s
-  claim result.ready_studios.electable_at is none and result.ended_terms.is_empty()
+  claim result.latest is none and result.ended_terms.is_empty()
+  claim result.resume_wait.comeback is none and result.resume_wait.restarted_at == 0s
+  claim result.ready_studios.electable_at is none
 
   Transmitter { station, probation: Probation(station, 0s) }
 }
@@ -146,27 +143,11 @@ fn Transmitter.would_cut_in(self, command: Command) -> Bool {
     and not @air.is_open_to(command.source, @station)
 }
 
-// The fallback player needs no election to resume, so its roll call doesn't stop it. It waits here
-// for long enough that any ready studio would have polled. If one has, it waits for long enough to
-// elect one, even after a split vote, and longer for one that shows that it could be elected.
+// Only the fallback player waits, and only to resume.
 fn Transmitter.holds_back(self, command: Command, now: Duration) -> Bool {
-  if @air is :playing(_) or command.source != @station.fallback() { return false }
-  comeback = @comeback else return true
-  waited = min(command.sent_at - comeback.began, now - @restarted_at)
-  time_to_poll = @station.beat() * 2
-
-  // It waits that long even if it's overdue, since it couldn't otherwise tell that there was an
-  // outage.
-  if command.is_overdue { return waited < time_to_poll }
-  if @ready_studios.has_electable(@station, now) { return waited < @station.patience() }
-
-  time_to_elect = @station.loyalty() + @station.head_start()
-  waited < if @may_have_ready_studio(now) { time_to_elect } else { time_to_poll }
-}
-
-fn Transmitter.may_have_ready_studio(self, now: Duration) -> Bool {
-  @ready_studios.has_ready(@station, now)
-    or (@comeback is some(comeback) and comeback.had_ready_studio)
+  command.source == @station.fallback()
+    and @air is not :playing(_)
+    and @resume_wait.holds_back(command, @ready_studios, @station, now)
 }
 
 fn Transmitter.obey(edit self, command: Command, now: Duration) -> Verdict {
@@ -202,7 +183,7 @@ fn Transmitter.obey(edit self, command: Command, now: Duration) -> Verdict {
     @latest = command
     @air = :playing(command)
     @dead_at = now + @station.timeout
-    @comeback = none
+    @resume_wait.end()
   }
 
   verdict
@@ -226,11 +207,7 @@ fn Transmitter.hear_poll(edit self, from: Id, poll: Poll, now: Duration) {
 
     @ready_studios.hear(poll.readiness, now)
   } else if @air is not :playing(_) {
-    @comeback = Comeback {
-      began: @comeback?.began else poll.asked_at,
-      lapses_at: now + @station.timeout,
-      had_ready_studio: @may_have_ready_studio(now),
-    }
+    @resume_wait.hear_poll(poll, @ready_studios, @station, now)
   }
 }
 
@@ -242,8 +219,8 @@ fn Transmitter.report(self, to: Id, asked_at: Duration, now: Duration) -> Report
     term: @term(),
     air: @air,
     readiest_studio: @readiest_studio(now),
-    is_anyone_waiting: @comeback is not none or @is_keeping_a_studio_waiting(now),
-    wait_began: @comeback?.began,
+    is_anyone_waiting: @resume_wait.comeback is not none or @is_keeping_a_studio_waiting(now),
+    wait_began: @resume_wait.comeback?.began,
     is_passed_over: @passes_over(to, now),
   }
 }
@@ -272,7 +249,7 @@ fn Transmitter.beat(edit self, now: Duration) {
     }
   }
 
-  if @comeback is some(comeback) and now >= comeback.lapses_at { @comeback = none }
+  @resume_wait.beat(now)
 }
 
 fn Transmitter.crash(edit self) {
@@ -290,7 +267,7 @@ fn Transmitter.crash(edit self) {
 fn Transmitter.restart(edit self, now: Duration) {
   if @air is not :off { return }
   @air = :resuming
-  @restarted_at = now
+  @resume_wait.restart(now)
   @probation.restart(now)
   @dead_at = now + @station.timeout
 }

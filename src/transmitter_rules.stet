@@ -96,9 +96,9 @@ spec fn Transmitter.has_no_wait(self, command: Command, now: Duration) -> Bool {
     @station.timeout * 5
   }
 
-  @comeback is some(comeback)
+  @resume_wait.comeback is some(comeback)
     and command.sent_at - comeback.began >= longest
-    and now - @restarted_at >= longest
+    and now - @resume_wait.restarted_at >= longest
 }
 
 // An unsteady studio doesn't get on air while a steady source can take its place.
@@ -119,11 +119,11 @@ spec fn TransmitterStep.readiness_heard(self) -> Readiness? {
 spec fn TransmitterStep.waits_for_its_last_source(self) -> Bool {
   if @input is :restart and @before.air == :off {
     return @after.air == :resuming
-      and @after.restarted_at == @now
+      and @after.resume_wait.restarted_at == @now
       and @after.dead_at == @now + @before.station.timeout
   }
 
-  @input is :crash or @after.restarted_at == @before.restarted_at
+  @input is :crash or @after.resume_wait.restarted_at == @before.resume_wait.restarted_at
 }
 
 // Only a command that's accepted is saved or put on air.
@@ -178,8 +178,8 @@ spec fn Transmitter.knows_of_electable_studio(self, now: Duration) -> Bool {
 // The fallback player's wait begins with its first poll, and later ones keep it going. Only a
 // crash, a command that's accepted or a timeout with no poll makes it begin again.
 spec fn TransmitterStep.keeps_the_fallback_players_wait(self) -> Bool {
-  earlier = @before.comeback
-  kept = @after.comeback
+  earlier = @before.resume_wait.comeback
+  kept = @after.resume_wait.comeback
   if @input is :receive(Message { from, body: :poll(poll), .. })
       and from >= @before.station.studios
       and @before.air is :resuming | :ended(_) | :dead {
