@@ -1,6 +1,6 @@
-// The transmitter's rules for accepting commands. transmitter_rules.stet has what's claimed of each
-// step.
-part transmitter_rules
+// The transmitter's rules for accepting commands. transmitter_polls.stet hears and answers the
+// nodes' polls, and transmitter_rules.stet has what's claimed of each step.
+part transmitter_polls, transmitter_rules
 
 import ./messages { Air, Command, Message, Poll, Readiness, Report }
 import ./node { Input }
@@ -59,31 +59,13 @@ pub data Response { outbox: List<Message> = [], verdict: Verdict? = none }
 
 pub fn Transmitter.step(edit self, input: Input, now: Duration) -> Response {
   // It accepts the commands that it should, and nothing changes the air without cause.
-  claim TransmitterStep {
-    before: old self,
-    input,
-    now,
-    after: self,
-    response: result,
-  }.guards_the_air()
+  claim step_of(old self, input, now, self, result).guards_the_air()
 
   // The fallback player doesn't resume ahead of a ready studio, but its wait does run out.
-  claim TransmitterStep {
-    before: old self,
-    input,
-    now,
-    after: self,
-    response: result,
-  }.times_the_wait_to_resume()
+  claim step_of(old self, input, now, self, result).times_the_wait_to_resume()
 
   // It tells each node that asks what's on air.
-  claim TransmitterStep {
-    before: old self,
-    input,
-    now,
-    after: self,
-    response: result,
-  }.reports_truly()
+  claim step_of(old self, input, now, self, result).reports_truly()
 
   match input {
     :beat => @beat(now)
@@ -106,11 +88,6 @@ pub fn Transmitter.step(edit self, input: Input, now: Duration) -> Response {
   }
 
   Response {}
-}
-
-fn Transmitter.answer(self, to: Id, asked_at: Duration, now: Duration) -> List<Message> {
-  report = @report(to, asked_at, now) else return []
-  [Message { from: @station.transmitter(), to, body: :report(report) }]
 }
 
 fn Transmitter.judge(self, command: Command, now: Duration) -> Verdict {
@@ -194,50 +171,6 @@ fn Transmitter.hear_sign_off(edit self, term: Term) {
   if @air is :off { return }
   _ = @ended_terms.add(term)
   if @air is :playing(show) and show.term == term { @air = :ended(show) }
-}
-
-fn Transmitter.hear_poll(edit self, from: Id, poll: Poll, now: Duration) {
-  if @air is :off { return }
-  @probation.hear_poll(from, poll, @term(), now)
-  if @station.is_studio(from) {
-    if @probation.is_unsteady(from, now) {
-      if @air is not :playing(_) { @probation.begin_trial_if_due(from, now) }
-      return
-    }
-
-    @ready_studios.hear(poll.readiness, now)
-  } else if @air is not :playing(_) {
-    @resume_wait.hear_poll(poll, @ready_studios, @station, now)
-  }
-}
-
-// Returns the answer to a poll or a command, or none if the transmitter is down.
-fn Transmitter.report(self, to: Id, asked_at: Duration, now: Duration) -> Report? {
-  if @air is :off { return none }
-  Report {
-    asked_at,
-    term: @term(),
-    air: @air,
-    readiest_studio: @readiest_studio(now),
-    is_anyone_waiting: @resume_wait.comeback is not none or @is_keeping_a_studio_waiting(now),
-    wait_began: @resume_wait.comeback?.began,
-    is_passed_over: @passes_over(to, now),
-  }
-}
-
-fn Transmitter.is_keeping_a_studio_waiting(self, now: Duration) -> Bool {
-  @air is not :playing(_) and @probation.is_passing_anyone_over(now)
-}
-
-// After a sign-off, only the latest polls count, since the studio that ended its show was ready a
-// moment ago, and another may have just crashed.
-fn Transmitter.readiest_studio(self, now: Duration) -> Readiness {
-  if @air is :ended(_) {
-    return if @ready_studios.has_just_spoken_up(@station, now) { :ready } else { :unready }
-  }
-
-  if @ready_studios.has_electable(@station, now) { return :electable }
-  if @ready_studios.has_ready(@station, now) { :ready } else { :unready }
 }
 
 fn Transmitter.beat(edit self, now: Duration) {

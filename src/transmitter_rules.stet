@@ -11,6 +11,16 @@ spec data TransmitterStep {
   response: Response,
 }
 
+spec fn step_of(
+  before: Transmitter,
+  input: Input,
+  now: Duration,
+  after: Transmitter,
+  response: Response,
+) -> TransmitterStep {
+  TransmitterStep { before, input, now, after, response }
+}
+
 spec fn TransmitterStep.guards_the_air(self) -> Bool {
   @protects_a_studios_show()
     and @remembers_each_sign_off()
