@@ -29,14 +29,15 @@ pub type Transmitter {
   pub readonly ended_terms: Set<Term> = Set(),
   pub readonly air: Air = :dead,
   dead_at: Duration = 0s,
-  ready_studios: ReadyStudios = ReadyStudios(),
-  resume_wait: ResumeWait = ResumeWait(),
+  ready_studios: ReadyStudios,
+  resume_wait: ResumeWait,
   probation: Probation,
 }
   // The term never goes back, even in a crash.
   claim every method { @term() >= (old self).term() }
 
   claim every method { @station == old @station }
+  claim @ready_studios.station == @station and @resume_wait.station == @station
 
   // What's on air is the last command that was accepted.
   claim if @air is :playing(show) | :ended(show) { @latest == show }
@@ -49,7 +50,12 @@ pub fn Transmitter.new(station: Station) -> Transmitter {
   claim result.resume_wait.comeback is none and result.resume_wait.restarted_at == 0s
   claim result.ready_studios.electable_at is none
 
-  Transmitter { station, probation: Probation(station, 0s) }
+  Transmitter {
+    station,
+    ready_studios: ReadyStudios(station),
+    resume_wait: ResumeWait(station),
+    probation: Probation(station, 0s),
+  }
 }
 
 pub fn Transmitter.term(self) -> Term { @latest?.term else 0 }
@@ -124,7 +130,7 @@ fn Transmitter.would_cut_in(self, command: Command) -> Bool {
 fn Transmitter.holds_back(self, command: Command, now: Duration) -> Bool {
   command.source == @station.fallback()
     and @air is not :playing(_)
-    and @resume_wait.holds_back(command, @ready_studios, @station, now)
+    and @resume_wait.holds_back(command, @ready_studios, now)
 }
 
 fn Transmitter.obey(edit self, command: Command, now: Duration) -> Verdict {
@@ -191,6 +197,8 @@ fn Transmitter.crash(edit self) {
     latest: @latest,
     ended_terms: @ended_terms,
     air: :off,
+    ready_studios: ReadyStudios(@station),
+    resume_wait: ResumeWait(@station),
     probation: @probation,
   }
 }

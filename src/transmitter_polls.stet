@@ -19,7 +19,7 @@ fn Transmitter.time_wait_for_air(edit self, from: Id, poll: Poll, now: Duration)
   if @station.is_studio(from) {
     @probation.begin_trial_if_due(from, now)
   } else {
-    @resume_wait.hear_poll(poll, @ready_studios, @station, now)
+    @resume_wait.hear_poll(poll, @ready_studios, now)
   }
 }
 
@@ -50,9 +50,9 @@ fn Transmitter.is_keeping_a_studio_waiting(self, now: Duration) -> Bool {
 // moment ago, and another may have just crashed.
 fn Transmitter.readiest_studio(self, now: Duration) -> Readiness {
   if @air is :ended(_) {
-    return if @ready_studios.has_just_spoken_up(@station, now) { :ready } else { :unready }
+    return if @ready_studios.has_just_spoken_up(now) { :ready } else { :unready }
   }
 
-  if @ready_studios.has_electable(@station, now) { return :electable }
-  if @ready_studios.has_ready(@station, now) { :ready } else { :unready }
+  if @ready_studios.has_electable(now) { return :electable }
+  if @ready_studios.has_ready(now) { :ready } else { :unready }
 }
