@@ -3,18 +3,23 @@
 // A studio gets a strike when its link to the transmitter fails, when its show goes dead, and
 // when it stands for a term and gives up. With enough strikes it's unsteady, until it has gone a
 // long time without a fault. An unsteady studio is passed over while a steady source can take its
-// place.
+// place. It's still better than dead air, so with no such stand-in it's only passed over now and
+// then, as a trial of whether one comes forward.
 import ./messages { Poll }
 import ./station { Id, Station, Term }
 
-// One outage can cost a studio its touch, its show and an election, so it takes one more than that.
+// One outage can cost a studio its link, its show and an election, so it takes one more than that.
 const strike_limit = 4
 
 // A node polls ten times in a timeout, and is heard clearly if this many arrive.
 const clear_polls = 7
 
-// A studio that's `deaf` is heard, but doesn't hear the answers.
-type Link = sound | deaf | silent
+// A studio that's `deaf` is heard, but doesn't hear the answers. One that's `silent` isn't heard.
+table Link | severity: Int {
+  sound    | 0
+  deaf     | 1
+  silent   | 2
+}
 
 // A link is one strike as it gets worse, however long it stays so, and a lost term is one too.
 data Record {
@@ -28,7 +33,9 @@ data Record {
 // its last few that said that it's ready and hears the transmitter.
 data Contact { heard_at: Duration, asked_at: Duration? = none, recent: Deque<Duration> = Deque() }
 
-// The node that counts as heard clearly for the longest, and for how long any other does.
+// The node that counts as heard clearly for the longest, and for how long any other does. Each beat
+// asks, for every silent studio, whether some other node is heard clearly. These two times answer
+// that at once, where a search of the contacts would take quadratic time in a large station.
 data Clearest { id: Id = 0, until: Duration = 0s, others_until: Duration = 0s }
 
 fn Clearest.note(edit self, id: Id, until: Duration) {
@@ -36,11 +43,16 @@ fn Clearest.note(edit self, id: Id, until: Duration) {
   if until >= @until { self = Clearest { id, until, others_until: @others_until } }
 }
 
+fn Clearest.has_other_than(self, id: Id, now: Duration) -> Bool {
+  now < if id == @id { @others_until } else { @until }
+}
+
 pub type Probation {
   station: Station,
   records: Map<Id, Record> = Map(),  // Only these survive a crash.
   contacts: List<Contact>,           // There's one for each node.
-  covered_until: Duration = 0s,      // A steady source is feeding, or could be elected.
+  stand_in_until: Duration = 0s,     // A steady source is feeding, or could be elected.
+  trial_until: Duration = 0s,
   next_trial: Duration = 0s,
   clearest: Clearest = Clearest {},
 }
@@ -57,33 +69,34 @@ pub fn Probation.is_unsteady(self, id: Id, now: Duration) -> Bool {
   @records.get(id) is some(record) and record.strikes >= strike_limit and now < record.cleared_at
 }
 
-// A studio that keeps failing is still better than dead air. So with no steady source in sight,
-// it's only passed over now and then, as a trial of whether one comes forward.
+// A trial only begins with the studio's poll, so one that's due keeps it off the air too.
 pub fn Probation.passes_over(self, id: Id, now: Duration) -> Bool {
-  @is_unsteady(id, now) and (@is_covered(now) or now >= @next_trial)
+  @is_unsteady(id, now) and (@reserves_the_air(now) or now >= @next_trial)
 }
 
 pub fn Probation.is_passing_anyone_over(self, now: Duration) -> Bool {
-  @is_covered(now) and @has_unsteady_studio(now)
+  @reserves_the_air(now) and @has_unsteady_studio(now)
 }
 
 fn Probation.has_unsteady_studio(self, now: Duration) -> Bool {
   @records.any((id, _) => @is_unsteady(id, now))
 }
 
-pub fn Probation.is_covered(self, now: Duration) -> Bool { now < @covered_until }
+// Whether the air is kept for a stand-in, or for one that a trial may bring forward.
+pub fn Probation.reserves_the_air(self, now: Duration) -> Bool {
+  now < @stand_in_until or now < @trial_until
+}
 
-// A trial lasts until the studio's voters are free, and begins as it's back, since a stand-in may
-// need its vote.
+// A trial begins as the studio is back, since a stand-in may need its vote.
 pub fn Probation.begin_trial_if_due(edit self, id: Id, now: Duration) {
   if not @is_unsteady(id, now) or now < @next_trial { return }
-  @covered_until = now + @station.loyalty()
-  @next_trial = now + @station.patience()
+  @trial_until = now + @station.trial_length()
+  @next_trial = now + @station.trial_interval()
 }
 
 // Notes that the node is feeding, or could be elected.
 pub fn Probation.hear_stand_in(edit self, id: Id, now: Duration) {
-  if not @is_unsteady(id, now) { @covered_until = now + @station.loyalty() }
+  if not @is_unsteady(id, now) { @stand_in_until = now + @station.stand_in_lasts() }
 }
 
 // `newest_term` is the newest that has been on air.
@@ -119,22 +132,23 @@ pub fn Probation.note_dead_show(edit self, source: Id, now: Duration) {
   if @is_to_blame(source, now) { @note_fault(source, 1, @station.time_to_recover(), now) }
 }
 
-// An unsteady studio may have given up only because it was passed over, so that's no new fault. A
-// lost term is held against it for less time than other faults, since it may be a split vote just
-// after it has recovered.
+// An unsteady studio may have given up only because it was passed over, so that's no new fault.
 fn Probation.note_lost_term(edit self, studio: Id, term: Term, now: Duration) {
   before = replace(edit @records.get_or_insert(studio, Record {}).lost_term, term)
   if term == before or @is_unsteady(studio, now) { return }
 
   // Studios that can't win only fail one at a time, so each after the first gets fewer tries.
   strikes = if @has_unsteady_studio(now) { 2 } else { 1 }
-  if @is_to_blame(studio, now) { @note_fault(studio, strikes, @station.patience(), now) }
+  if @is_to_blame(studio, now) {
+    @note_fault(studio, strikes, @station.lost_term_lasts(), now)
+  }
 }
 
 fn Probation.note_bad_link(edit self, studio: Id, link: Link, now: Duration) {
   if not @is_to_blame(studio, now) { return }
   before = replace(edit @records.get_or_insert(studio, Record {}).link, link)
-  @note_fault(studio, if Int(link) > Int(before) { 1 } else { 0 }, @station.time_to_recover(), now)
+  strikes = if link.severity > before.severity { 1 } else { 0 }
+  @note_fault(studio, strikes, @station.time_to_recover(), now)
 }
 
 fn Probation.note_fault(edit self, studio: Id, strikes: Size, lasts: Duration, now: Duration) {
@@ -147,6 +161,5 @@ fn Probation.note_fault(edit self, studio: Id, strikes: Size, lasts: Duration, n
 // A fault is only the studio's own if another source was heard clearly in the last timeout. That
 // leaves out heavy loss, and an outage of the transmitter or of the whole network.
 fn Probation.is_to_blame(self, id: Id, now: Duration) -> Bool {
-  clear_until = if id == @clearest.id { @clearest.others_until } else { @clearest.until }
-  @station.is_studio(id) and now < clear_until
+  @station.is_studio(id) and @clearest.has_other_than(id, now)
 }

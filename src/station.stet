@@ -56,6 +56,21 @@ pub fn Station.electable_lasts(self) -> Duration { @timeout * 2 }
 // an election within twenty timeouts.
 pub fn Station.time_to_recover(self) -> Duration { @timeout * 16 }
 
+// How long a lost term is held against a studio. That's less than for its other faults, since it
+// may be only a split vote just after the studio has recovered.
+pub fn Station.lost_term_lasts(self) -> Duration { @timeout * 12 }
+
+// How long the transmitter counts on a steady source to stand in for an unsteady studio, after it
+// last fed or said that it's electable.
+pub fn Station.stand_in_lasts(self) -> Duration { @timeout * 2 }
+
+// How long an unsteady studio is passed over as a trial. A stand-in may need the votes that it had,
+// so this has to be at least their loyalty.
+pub fn Station.trial_length(self) -> Duration { @timeout * 2 }
+
+// How long after one trial began the next is due.
+pub fn Station.trial_interval(self) -> Duration { @timeout * 12 }
+
 // How long a node puts off its turn after a request for votes from a candidate with precedence. The
 // fallback player's turn is long already, and the candidate may be one that can't win or can't
 // feed.

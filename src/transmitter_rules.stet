@@ -111,11 +111,11 @@ spec fn Transmitter.has_no_wait(self, command: Command, now: Duration) -> Bool {
     and now - @resume_wait.restarted_at >= longest
 }
 
-// An unsteady studio doesn't get on air while a steady source can take its place.
+// An unsteady studio doesn't get on air while a steady source can take its place, or in a trial.
 spec fn TransmitterStep.keeps_an_unsteady_studio_off(self) -> Bool {
   :playing(show) = @after.air else return true
   if not @accepts() { return true }
-  not (@before.may_pass_over(show.source, @now) and @before.probation.is_covered(@now))
+  not (@before.may_pass_over(show.source, @now) and @before.probation.reserves_the_air(@now))
 }
 
 // Returns what a running transmitter was told, if the input was a steady studio's poll.
