@@ -48,6 +48,16 @@ pub fn Station.time_to_elect(self) -> Duration { @loyalty() + @head_start() }
 // studios that stand first and fail. It has to end, since the studio may still never win.
 pub fn Station.patience(self) -> Duration { @timeout * 12 }
 
+// How long the fallback player waits in all, through outages that recur, before it's overdue.
+pub fn Station.longest_vigil(self) -> Duration { @timeout * 12 }
+
+// How much of an outage counts towards that, so that a studio that's back from a long one still has
+// time.
+pub fn Station.counted_outage(self) -> Duration { @timeout * 3 }
+
+// How long the fallback player has to be on air without a break, for the outages to be over.
+pub fn Station.calm_spell(self) -> Duration { @timeout * 20 }
+
 // How long a studio counts as electable after its poll says so. If another studio stands, its
 // voters miss this one's roll call for a timeout.
 pub fn Station.electable_lasts(self) -> Duration { @timeout * 2 }

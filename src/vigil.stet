@@ -3,9 +3,6 @@
 // wait might ever end, so they're all taken together as one vigil, which has a limit.
 import ./station { Station }
 
-// The outages are over once it has been on air for this many timeouts without a break.
-const calm_timeouts = 20
-
 // What the fallback player finds on a beat.
 pub type Situation =
   | studio_on_air
@@ -18,8 +15,8 @@ pub type Vigil {
   waited: Duration = 0s,
   outages: Size = 0,
   has_been_on_air: Bool = false,
-  // This is of its latest wait, if it's had one since a studio's show.
-  wait_began: Duration? = none,
+  has_waited_out: Bool = false,  // It got on air after an outage, so it needn't wait after another.
+  wait_began: Duration? = none,  // This is of its latest wait, if it's had one in this vigil.
   let_through_at: Duration = 0s,  // This is the last beat on which it wasn't cut off.
   off_air_at: Duration = 0s,
 }
@@ -27,7 +24,9 @@ pub type Vigil {
 pub fn Vigil.new(station: Station) -> Vigil { Vigil { station } }
 
 // An overdue fallback player no longer waits for the studios. One outage never makes it so.
-pub fn Vigil.is_overdue(self) -> Bool { @outages >= 2 and @waited >= @station.patience() }
+pub fn Vigil.is_overdue(self) -> Bool {
+  @outages >= 2 and (@has_waited_out or @waited >= @station.longest_vigil())
+}
 
 pub fn Vigil.beat(edit self, situation: Situation, now: Duration) {
   match situation {
@@ -38,9 +37,8 @@ pub fn Vigil.beat(edit self, situation: Situation, now: Duration) {
       @wait_began = max(since, @wait_began else since)
       @waited += @station.beat()
     }
-    // The first outage doesn't count as waiting, and nor does much of a long one, so that a studio
-    // that's back from it still has time.
-    :cut_off => if @outages > 0 and now - @let_through_at <= @station.head_start() {
+    // The first outage doesn't count as waiting, and nor does much of a long one.
+    :cut_off => if @outages > 0 and now - @let_through_at <= @station.counted_outage() {
       @waited += @station.beat()
     }
   }
@@ -50,20 +48,22 @@ pub fn Vigil.beat(edit self, situation: Situation, now: Duration) {
 }
 
 fn Vigil.stay_on_air(edit self, now: Duration) {
-  if now - @off_air_at >= @station.timeout * calm_timeouts { self = Vigil(@station) }
+  if now - @off_air_at >= @station.calm_spell() { self = Vigil(@station) }
 
   // A lost answer to the roll call looks like an outage, so those of a first wait that ran its
   // course aren't held against the next.
   if not (@has_been_on_air or @is_overdue()) { @outages = 0 }
   @has_been_on_air = true
-  @wait_began = @wait_began else 0s
-
-  // If it has waited the studios out after one outage, it needn't after another.
-  if @outages > 0 { @waited = @station.patience() }
+  if @outages > 0 { @has_waited_out = true }
 }
 
-// The first wait after a studio's show only does if it was slow to begin.
 fn Vigil.follows_an_outage(self, wait_began: Duration) -> Bool {
-  before = @wait_began else return wait_began - @let_through_at > @station.timeout
-  wait_began > before
+  if @wait_began is some(before) { return wait_began > before }
+
+  // Only an outage takes it off the air to wait. But a very late poll can date that wait from the
+  // start of the run, and no outage came before that.
+  if @has_been_on_air { return wait_began > 0s }
+
+  // The first wait after a studio's show only follows one if it was slow to begin.
+  wait_began - @let_through_at > @station.timeout
 }
