@@ -273,7 +273,7 @@ The proof stops before the entries and rows are turned into text. It relies on s
 running backwards, which is checked at run time. No proof says that the program can't panic.
 
 Expectations are judged on those rows, with their times cut to milliseconds (src/judge.stet,
-src/survey.stet, src/report.stet). These proofs stop before the text too.
+src/survey.stet, src/printout.stet). These proofs stop before the text too.
 
 - An expectation is found to hold exactly when the rows bear it out, and never changes what's played.
 - With `--runs`, it's found to hold exactly when it does in every run, and otherwise the seed that's

@@ -1,11 +1,11 @@
 // Judges a scenario's expectations on the rows of "Who was on air".
-import ./logbook { Span, is_in_order }
+import ./logbook { Row, is_in_order }
 import ./scenario { Expectation }
 import ./station { Id }
 import ./time_range { TimeRange }
 
 // What it means for an expectation to hold, in README.md's terms.
-pub spec fn is_borne_out(expectation: Expectation, rows: [Span]) -> Bool {
+pub spec fn is_borne_out(expectation: Expectation, rows: [Row]) -> Bool {
   range = expectation.range
   match expectation.rule {
     :on(source) => every row in rows {
@@ -20,25 +20,25 @@ pub spec fn is_borne_out(expectation: Expectation, rows: [Span]) -> Bool {
   }
 }
 
-spec fn lies_in(row: Span, range: TimeRange) -> Bool {
+spec fn lies_in(row: Row, range: TimeRange) -> Bool {
   max(row.from, range.from) < min(row.to, range.to)
     or (row.from == row.to and range.from <= row.from < range.to)
 }
 
-spec fn is_all_dead(stretch: TimeRange, rows: [Span], range: TimeRange) -> Bool {
+spec fn is_all_dead(stretch: TimeRange, rows: [Row], range: TimeRange) -> Bool {
   every time: Duration {
     if stretch.from <= time < stretch.to { is_dead_at(time, rows, range) }
   }
 }
 
 // Whether the time is in the range, and in a row of dead air.
-spec fn is_dead_at(time: Duration, rows: [Span], range: TimeRange) -> Bool {
+spec fn is_dead_at(time: Duration, rows: [Row], range: TimeRange) -> Bool {
   range.from <= time < range.to
     and any row in rows { row.show is none and row.from <= time < row.to }
 }
 
 // The gaps are in order and apart, and together they are all of the dead air in the range.
-spec fn are_the_gaps(gaps: [TimeRange], rows: [Span], range: TimeRange) -> Bool {
+spec fn are_the_gaps(gaps: [TimeRange], rows: [Row], range: TimeRange) -> Bool {
   (every later in 0..gaps.size {
     every earlier in 0..later { gaps[earlier].to < gaps[later].from }
   }) and every time: Duration { is_dead_at(time, rows, range) == is_in_a_gap(time, gaps) }
@@ -49,7 +49,7 @@ spec fn is_in_a_gap(time: Duration, gaps: [TimeRange]) -> Bool {
 }
 
 // Returns the time at which the expectation is first broken, or none if it held.
-pub fn failure_time(expectation: Expectation, rows: [Span]) -> Duration? {
+pub fn failure_time(expectation: Expectation, rows: [Row]) -> Duration? {
   proved require is_in_order(rows)
   claim (result is none) == is_borne_out(expectation, rows)
 
@@ -62,18 +62,18 @@ pub fn failure_time(expectation: Expectation, rows: [Span]) -> Duration? {
 }
 
 // Returns the start, cut to the range, of the first row that's in it and is `wanted`.
-fn first_start(rows: [Span], range: TimeRange, wanted: fn(Span) -> Bool) -> Duration? {
+fn first_start(rows: [Row], range: TimeRange, wanted: fn(Row) -> Bool) -> Duration? {
   first = try rows.first_where(row => is_in(row, range) and wanted(row))
   max(first.from, range.from)
 }
 
-fn is_in(row: Span, range: TimeRange) -> Bool {
+fn is_in(row: Row, range: TimeRange) -> Bool {
   row.from < range.to and (row.to > range.from or row.from >= range.from)
 }
 
-fn is_from(row: Span, source: Id) -> Bool { row.show is some((id, _)) and id == source }
+fn is_from(row: Row, source: Id) -> Bool { row.show is some((id, _)) and id == source }
 
-pub fn dead_air(rows: [Span]) -> Duration {
+pub fn dead_air(rows: [Row]) -> Duration {
   var total = 0s
   for row in rows {
     if row.show is none { total += row.to - row.from }
@@ -82,7 +82,7 @@ pub fn dead_air(rows: [Span]) -> Duration {
   total
 }
 
-pub fn longest_gap(rows: [Span], range: TimeRange) -> Duration {
+pub fn longest_gap(rows: [Row], range: TimeRange) -> Duration {
   proved require is_in_order(rows)
 
   gaps_in(rows, range).map(gap => gap.length()).max() else 0s
@@ -90,7 +90,7 @@ pub fn longest_gap(rows: [Span], range: TimeRange) -> Duration {
 
 // Returns the stretches of dead air, cut to the range. Two rows that only a show of no length comes
 // between make one gap.
-fn gaps_in(rows: [Span], range: TimeRange) -> List<TimeRange> {
+fn gaps_in(rows: [Row], range: TimeRange) -> List<TimeRange> {
   proved require is_in_order(rows)
   claim are_the_gaps(result, rows, range)
 

@@ -4,16 +4,16 @@ const news: Id = 0
 const music: Id = 1
 
 // Lays rows end to end from 0s. Each is given by its end in milliseconds, and its show.
-fn rows_until(ends: [(Int, (Id, Int)?)]) -> List<Span> {
-  var rows = List<Span>()
+fn rows_until(ends: [(Int, (Id, Int)?)]) -> List<Row> {
+  var rows = List<Row>()
   for (end, show) in ends {
-    rows.push(Span { from: rows.last()?.to else 0s, to: end * 1ms, show })
+    rows.push(Row { from: rows.last()?.to else 0s, to: end * 1ms, show })
   }
 
   rows
 }
 
-fn failure_in(rows: [Span], range: TimeRange, rule: Rule) -> Duration? {
+fn failure_in(rows: [Row], range: TimeRange, rule: Rule) -> Duration? {
   failure_time(Expectation { line_number: 1, range, rule, text: "" }, rows)
 }
 
@@ -54,7 +54,7 @@ test "a gap is cut to the range, and only a show that has a length ends it" {
 }
 
 // Goes through the range a millisecond at a time, and returns the one at which the rule is broken.
-fn model_failure(rows: [Span], range: TimeRange, rule: Rule) -> Duration? {
+fn model_failure(rows: [Row], range: TimeRange, rule: Rule) -> Duration? {
   var dead_ms = 0
   for now_ms in range.from.ms()..range.to.ms() {
     now = now_ms * 1ms

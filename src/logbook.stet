@@ -1,30 +1,30 @@
 // Turns a recording into the text that the engineer reads.
 import unicode
-import ./recording { Change, Entry, Event, Recording, changes_in, marks }
+import ./recording { AirChange, Entry, Event, Recording, changes_in, marks }
 import ./scenario { Scenario }
 import ./station { Id, Term }
 
 // A stretch of time with one source and term on air, or with dead air if `show` is none.
-pub data Span { from: Duration, to: Duration, show: (Id, Term)? }
+pub data Row { from: Duration, to: Duration, show: (Id, Term)? }
 
 // Returns the rows of "Who was on air".
-pub fn summary(recording: Recording) -> List<Span> {
+pub fn summary(recording: Recording) -> List<Row> {
   // They cover the whole run, in order, with no gap or overlap.
   claim result.size >= 1 and result[0].from == 0s and result[result.size - 1].to == recording.length
-  claim every span in result { span.from <= span.to }
+  claim every row in result { row.from <= row.to }
   claim every next in 1..result.size {
     result[next - 1].to == result[next].from and result[next - 1].show != result[next].show
   }
 
-  // Every command that was accepted is in a span of its source and term. Whenever the transmitter
-  // found nothing playing, that's in a span of dead air.
+  // Every command that was accepted is in a row of its source and term. Whenever the transmitter
+  // found nothing playing, that's in a row of dead air.
   claim every sample in recording.carried {
-    any span in result {
-      span.from <= sample.at <= span.to and span.show == sample.air.show()
+    any row in result {
+      row.from <= sample.at <= row.to and row.show == sample.air.show()
     }
   }
 
-  // It begins with dead air, and each later span begins with something that did happen.
+  // It begins with dead air, and each later row begins with something that did happen.
   claim result[0].show is none
   claim every next in 1..result.size {
     any sample in recording.carried {
@@ -36,7 +36,7 @@ pub fn summary(recording: Recording) -> List<Span> {
 }
 
 // Returns the same rows with their times as printed, which is cut to whole milliseconds.
-pub fn printed_summary(recording: Recording) -> List<Span> {
+pub fn printed_summary(recording: Recording) -> List<Row> {
   claim is_in_order(result)
   claim result.size == summary(recording).size
   claim every at, exact in summary(recording) {
@@ -45,56 +45,56 @@ pub fn printed_summary(recording: Recording) -> List<Span> {
   }
 
   summary(recording)
-    .map(span => Span { ..span, from: span.from.round_down(1ms), to: span.to.round_down(1ms) })
+    .map(row => Row { ..row, from: row.from.round_down(1ms), to: row.to.round_down(1ms) })
 }
 
 // Each row begins where the one before it ends.
-pub spec fn is_in_order(rows: [Span]) -> Bool {
+pub spec fn is_in_order(rows: [Row]) -> Bool {
   (every row in rows { row.from <= row.to })
     and every next in 1..rows.size { rows[next - 1].to == rows[next].from }
 }
 
-spec fn is_laid_out(spans: [Span], changes: [Change], length: Duration) -> Bool {
-  spans.size == changes.size and every at, span in spans {
-    (span.from, span.show) == (changes[at].from, changes[at].show)
-      and span.to == if at + 1 < changes.size { changes[at + 1].from } else { length }
+spec fn is_laid_out(rows: [Row], changes: [AirChange], length: Duration) -> Bool {
+  rows.size == changes.size and every at, row in rows {
+    (row.from, row.show) == (changes[at].from, changes[at].show)
+      and row.to == if at + 1 < changes.size { changes[at + 1].from } else { length }
   }
 }
 
-fn timeline(entries: [Entry], length: Duration) -> List<Span> {
+fn timeline(entries: [Entry], length: Duration) -> List<Row> {
   claim is_laid_out(result, changes_in(entries), length)
 
-  var spans = List<Span>(), current = Span { from: 0s, to: length, show: none }
+  var rows = List<Row>(), current = Row { from: 0s, to: length, show: none }
   for done, entry in entries {
-    invariant is_laid_out(spans + [current], changes_in(entries[..done]), length)
+    invariant is_laid_out(rows + [current], changes_in(entries[..done]), length)
 
     next = match entry.event {
-      :on_air(source, term) => Span { from: entry.at, to: length, show: (source, term) }
-      :dead_air(since) => Span { from: since, to: length, show: none }
+      :on_air(source, term) => Row { from: entry.at, to: length, show: (source, term) }
+      :dead_air(since) => Row { from: since, to: length, show: none }
       else => continue
     }
 
-    spans.push(Span { ..current, to: next.from })
+    rows.push(Row { ..current, to: next.from })
     current = next
   }
 
-  spans + [current]
+  rows + [current]
 }
 
 pub fn write(scenario: Scenario, recording: Recording) -> Text {
   names = scenario.names
-  events = recording.entries.map(entry => entry_row(entry, names))
-  spans = printed_summary(recording).map(span => span_row(span, names))
+  events = recording.entries.map(entry => entry_cells(entry, names))
+  rows = printed_summary(recording).map(row => row_cells(row, names))
   traffic = recording.traffic
 
   var text = unicode.format_table(events, [:right])
   text += "\nWho was on air\n"
-  text += unicode.format_table(spans, [:right, :left, :right])
+  text += unicode.format_table(rows, [:right, :left, :right])
   text += "\nMessages: {traffic.sent} sent, {traffic.lost} lost, {traffic.repeated} repeated "
   text + "(seed {scenario.seed})\n"
 }
 
-fn entry_row(entry: Entry, names: [Text]) -> List<Text> {
+fn entry_cells(entry: Entry, names: [Text]) -> List<Text> {
   [clock(entry.at), describe(entry.event, names)]
 }
 
@@ -117,9 +117,9 @@ fn describe(event: Event, names: [Text]) -> Text {
   }
 }
 
-fn span_row(span: Span, names: [Text]) -> List<Text> {
-  who = if span.show is some((source, term)) { "{names[source]} (term {term})" } else { "dead air" }
-  [clock(span.from), "to", clock(span.to), who]
+fn row_cells(row: Row, names: [Text]) -> List<Text> {
+  who = if row.show is some((source, term)) { "{names[source]} (term {term})" } else { "dead air" }
+  [clock(row.from), "to", clock(row.to), who]
 }
 
 pub fn clock(time: Duration) -> Text { "{time.seconds()}.{(time.ms() % 1000).zero_pad(3)}s" }
@@ -135,9 +135,9 @@ test "dead air is counted from the last command, and not from when it was notice
   ]
 
   expect timeline(entries, 9s) == [
-    Span { from: 0s, to: 1s, show: none },
-    Span { from: 1s, to: 3s, show: (0, 1) },
-    Span { from: 3s, to: 5s, show: (1, 2) },
-    Span { from: 5s, to: 9s, show: none },
+    Row { from: 0s, to: 1s, show: none },
+    Row { from: 1s, to: 3s, show: (0, 1) },
+    Row { from: 3s, to: 5s, show: (1, 2) },
+    Row { from: 5s, to: 9s, show: none },
   ]
 }

@@ -5,7 +5,7 @@
 import cli
 import io
 import system
-import ./report
+import ./printout
 import ./scenario
 import ./survey { RunCount, Seeds }
 
@@ -41,9 +41,9 @@ fn main() -> u8 {
   outcome = if options.runs is some(count) {
     seeds = Seeds.starting_at(seed, count)
       else return cli.report(cli.invalid("onair", "--runs goes past the last seed of 64 bits"))
-    report.of_many_runs(script, seeds)
+    printout.of_many_runs(script, seeds)
   } else {
-    report.of_one_run(script, seed)
+    printout.of_one_run(script, seed)
   }
 
   io.write_stdout(outcome.text) catch e { return report_error(3, "output was lost: {e}") }

@@ -67,25 +67,25 @@ pub fn Recording.new(
 }
 
 // By the log, this is on air from `from` until the next change.
-pub data Change { from: Duration, show: (Id, Term)? }
+pub data AirChange { from: Duration, show: (Id, Term)? }
 
-pub spec fn changes_in(entries: [Entry]) -> [Change] {
-  claim result.size >= 1 and result[0] == Change { from: 0s, show: none }
+pub spec fn changes_in(entries: [Entry]) -> [AirChange] {
+  claim result.size >= 1 and result[0] == AirChange { from: 0s, show: none }
 
-  entry = entries.last() else return [Change { from: 0s, show: none }]
+  entry = entries.last() else return [AirChange { from: 0s, show: none }]
   changes_in(entries[..entries.size - 1]) + change_of(entry)
 }
 
-pub spec fn changes_given(drafts: [Draft], heard: Set<Term>) -> [Change] {
-  draft = drafts.last() else return [Change { from: 0s, show: none }]
+pub spec fn changes_given(drafts: [Draft], heard: Set<Term>) -> [AirChange] {
+  draft = drafts.last() else return [AirChange { from: 0s, show: none }]
   earlier = changes_given(drafts[..drafts.size - 1], heard)
   if draft.condition.holds(heard) { earlier + change_of(draft.entry) } else { earlier }
 }
 
-spec fn change_of(entry: Entry) -> [Change] {
+spec fn change_of(entry: Entry) -> [AirChange] {
   match entry.event {
-    :on_air(source, term) => [Change { from: entry.at, show: (source, term) }]
-    :dead_air(since) => [Change { from: since, show: none }]
+    :on_air(source, term) => [AirChange { from: entry.at, show: (source, term) }]
+    :dead_air(since) => [AirChange { from: since, show: none }]
     else => []
   }
 }
@@ -97,7 +97,7 @@ pub spec fn last_show(carried: [Sample]) -> (Id, Term)? {
 }
 
 // The changes are in order and up to date, they leave out nothing, and they invent nothing.
-pub spec fn is_true_to(changes: [Change], carried: [Sample]) -> Bool {
+pub spec fn is_true_to(changes: [AirChange], carried: [Sample]) -> Bool {
   changes.size >= 1
     and carried.size >= 1
     and changes[changes.size - 1].from <= last_time(carried)
@@ -108,18 +108,18 @@ pub spec fn is_true_to(changes: [Change], carried: [Sample]) -> Bool {
     and every next in 1..changes.size { did_happen(changes[next - 1], changes[next], carried) }
 }
 
-spec fn is_shown(sample: Sample, changes: [Change]) -> Bool {
+spec fn is_shown(sample: Sample, changes: [AirChange]) -> Bool {
   any at in 0..changes.size { shows_at(changes, at, sample) }
 }
 
-spec fn shows_at(changes: [Change], at: Int, sample: Sample) -> Bool {
+spec fn shows_at(changes: [AirChange], at: Int, sample: Sample) -> Bool {
   0 <= at < changes.size
     and changes[at].show == sample.air.show()
     and changes[at].from <= sample.at
     and (at + 1 == changes.size or sample.at <= changes[at + 1].from)
 }
 
-spec fn did_happen(before: Change, change: Change, carried: [Sample]) -> Bool {
+spec fn did_happen(before: AirChange, change: AirChange, carried: [Sample]) -> Bool {
   before.from <= change.from and before.show != change.show and any sample in carried {
     sample.at == change.from and marks(sample, before.show, change.show)
   }
@@ -136,11 +136,11 @@ pub spec fn marks(sample: Sample, before: (Id, Term)?, after: (Id, Term)?) -> Bo
 
 // The changes that a log has to gain with a new sample. `has_ended` says that the last show was
 // over, so that it ends with its last command whatever follows.
-pub spec fn changes_for(sample: Sample, carried: [Sample], has_ended: Bool) -> [Change] {
+pub spec fn changes_for(sample: Sample, carried: [Sample], has_ended: Bool) -> [AirChange] {
   show = sample.air.show()
   if show == last_show(carried) { return [] }
-  silence = Change { from: last_time(carried), show: none }
-  next = Change { from: sample.at, show }
+  silence = AirChange { from: last_time(carried), show: none }
+  next = AirChange { from: sample.at, show }
   if has_ended and last_show(carried) is not none {
     if show is none { [silence] } else { [silence, next] }
   } else {
@@ -150,7 +150,7 @@ pub spec fn changes_for(sample: Sample, carried: [Sample], has_ended: Bool) -> [
 
 // Dead air may be dated back to the last sample, since no earlier sample is then left outside its
 // show.
-pub proof fn stays_true(changes: [Change], carried: [Sample], sample: Sample, has_ended: Bool) {
+pub proof fn stays_true(changes: [AirChange], carried: [Sample], sample: Sample, has_ended: Bool) {
   require is_true_to(changes, carried), last_time(carried) <= sample.at
   claim is_true_to(changes + changes_for(sample, carried, has_ended), carried + [sample])
 }

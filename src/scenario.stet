@@ -51,8 +51,8 @@ pub data Mistake { line_number: Int?, message: Text }
 
 type BadLine { message: Text }
 
-// What has been read so far.
-type Draft {
+// The settings that have been read so far.
+type Settings {
   studios: List<Text>? = none,
   length: Duration? = none,
   timeout: Duration? = none,
@@ -63,7 +63,7 @@ pub fn parse(text: Str) -> Script {
   lines = text.lines().map(line => words_before_comment(line))
 
   // The settings are read first, so that they can be anywhere in the file.
-  var draft = Draft {}
+  var settings = Settings {}
   for index, words in lines {
     if words.first_where(word => word.contains("#")) is some(word) {
       message =
@@ -72,12 +72,12 @@ pub fn parse(text: Str) -> Script {
     }
 
     if words is [] | ["at" | "expect", ..] { continue }
-    draft.read_setting(words) catch e {
+    settings.read_setting(words) catch e {
       fail Mistake { line_number: index + 1, message: e.message }
     }
   }
 
-  var script = draft.finish()
+  var script = settings.finish()
   for index, words in lines {
     script.read_line(words, index + 1) catch e {
       fail Mistake { line_number: index + 1, message: e.message }
@@ -136,7 +136,7 @@ fn Timing.time(self, seed: Int, cue_index: Int) -> Duration {
   }
 }
 
-fn Draft.read_setting(edit self, words: [Str]) {
+fn Settings.read_setting(edit self, words: [Str]) {
   was_set = match words {
     ["studios", _, ..] => replace(edit @studios, read_studios(words[1..])) is not none
     ["length", word] => replace(edit @length, read_duration(word)) is not none
@@ -150,7 +150,7 @@ fn Draft.read_setting(edit self, words: [Str]) {
   if was_set { fail BadLine { message: "`{words[0]}` is set twice" } }
 }
 
-fn Draft.finish(self) -> Script {
+fn Settings.finish(self) -> Script {
   studios = @studios else fail Mistake { line_number: none, message: "there's no `studios` line" }
   length = @length else fail Mistake { line_number: none, message: "there's no `length` line" }
   var station = Station { studios: studios.size }

@@ -17,7 +17,7 @@ type Simulation {
   drafts: List<Draft> = [],
   last_fed: Duration = 0s,
   rejected_terms: Set<Term> = Set(),
-  ended_terms: Set<Term> = Set(),  // Their studios have signed off, whether or not it was heard.
+  sent_sign_offs: Set<Term> = Set(),  // Their studios have signed off, whether or not it was heard.
 }
   // This is all that the cluster's proof asks of a network.
   claim @network.only_carries(@cluster.sent)
@@ -52,7 +52,7 @@ pub fn run(scenario: Scenario) -> Recording {
     } else {
       simulation.advance_to(scenario.length)
       traffic = simulation.network.traffic
-      entries = recording.settle(simulation.drafts, simulation.cluster.transmitter.ended_terms)
+      entries = recording.settle(simulation.drafts, simulation.cluster.transmitter.heard_sign_offs)
       return Recording(entries, scenario.length, traffic, simulation.cluster.carried)
     }
   }
@@ -122,7 +122,7 @@ fn Simulation.record_node(edit self, id: Id, ballot_before: Ballot, term_before:
 
   term = @cluster.nodes[id].winning_term()
   if term == term_before { return }
-  if @cluster.nodes[id].signed_off is some(ended) { _ = @ended_terms.add(ended) }
+  if @cluster.nodes[id].signed_off is some(ended) { _ = @sent_sign_offs.add(ended) }
   if term_before is some(ended) { @record(:stopped_feeding(id, ended)) }
   if term is some(begun) { @record(:won(id, begun)) }
 }
@@ -134,7 +134,7 @@ fn Simulation.step_transmitter(edit self, input: Input) {
   spec carried = @cluster.carried
   air_before = @cluster.transmitter.air
   response = @cluster.step_transmitter(input, @now)
-  ended: Term? = if air_before is :playing(show) and @ended_terms.has(show.term) {
+  ended: Term? = if air_before is :playing(show) and @sent_sign_offs.has(show.term) {
     show.term
   } else {
     none

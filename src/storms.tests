@@ -6,7 +6,7 @@ import ./scenario { Action, Cue, Scenario }
 import ./recording { Entry, Event }
 import ./simulation
 import ./station { Id, Station, Term }
-import ./logbook { Span }
+import ./logbook { Row }
 
 const storm_length = 40s
 const longest_delay = 3s
@@ -105,7 +105,7 @@ fn read_show(words: [Str]) -> (Id, Term)? {
   )
 }
 
-// The proofs stop at the entries and the spans.
+// The proofs stop at the entries and the rows.
 test "in any storm, the printed log and summary read back as what was recorded" (seed: u64) {
   var rng = random.new(seed)
   var scenario = any_storm(edit rng, storm_length)
@@ -123,15 +123,15 @@ test "in any storm, the printed log and summary read back as what was recorded" 
     if words is [_, "DEAD", "AIR", "since", since] { changes.push((read_ms(since), none)) }
   }
 
-  spans = logbook.summary(played)
-  expect changes == spans[1..].map(span => (some(span.from.ms()), span.show))
+  rows = logbook.summary(played)
+  expect changes == rows[1..].map(row => (some(row.from.ms()), row.show))
 
-  rows = rest.cut_text("\nMessages: ").0.lines()
-  expect rows.size == spans.size
-  for index, span in spans {
-    words = rows[index].words().list()
-    expect read_ms(words[0]) == span.from.ms() and read_ms(words[2]) == span.to.ms()
-    expect read_show(words[3..]) == span.show
+  lines = rest.cut_text("\nMessages: ").0.lines()
+  expect lines.size == rows.size
+  for index, row in rows {
+    words = lines[index].words().list()
+    expect read_ms(words[0]) == row.from.ms() and read_ms(words[2]) == row.to.ms()
+    expect read_show(words[3..]) == row.show
   }
 }
 
@@ -228,14 +228,14 @@ fn Offer.shown_until(self, scenario: Scenario) -> Duration {
 }
 
 // Returns the studios' shows that another source ended, other than during a handover to it.
-fn shows_cut_short(scenario: Scenario) -> List<Span> {
+fn shows_cut_short(scenario: Scenario) -> List<Row> {
   played = simulation.run(scenario)
   offers = offers_in(scenario, played.entries)
-  spans = logbook.summary(played)
-  var cut_short = List<Span>()
-  for index in 1..spans.size {
-    show = spans[index - 1]
-    (some((source, term)), some((next, _))) = (show.show, spans[index].show) else continue
+  rows = logbook.summary(played)
+  var cut_short = List<Row>()
+  for index in 1..rows.size {
+    show = rows[index - 1]
+    (some((source, term)), some((next, _))) = (show.show, rows[index].show) else continue
     if source == scenario.station.fallback() or next == source { continue }
 
     was_invited = offers.any(offer => {
@@ -342,7 +342,7 @@ test "any storm plays the same way with a longer timeout, if all else is as much
 
   expect slow.traffic == usual.traffic
   expect logbook.summary(slow) == logbook.summary(usual)
-    .map(span => Span { ..span, from: span.from * factor, to: span.to * factor })
+    .map(row => Row { ..row, from: row.from * factor, to: row.to * factor })
 }
 
 test "after any storm, a majority that can talk puts its best source on air to stay" (seed: u64) {
@@ -606,15 +606,13 @@ test "after any outage, a studio that can't win or feed doesn't keep the air dea
   var rng = random.new(seed)
   var outage = any_outage(edit rng)
   while outage.has_studio { outage = any_outage(edit rng) }
-  spans = logbook.summary(simulation.run(outage.scenario))
+  rows = logbook.summary(simulation.run(outage.scenario))
 
   // A studio may be on air instead: one that still feeds in its old term, which takes no majority,
   // or for a timeout, one that can feed the transmitter but has just stopped hearing from it.
   deadline = outage.ends + 6s
-  expect spans.any(
-    span => span.show is not none and span.from <= deadline and span.to > outage.ends
-  )
-  expect spans.last()?.show is not none
+  expect rows.any(row => row.show is not none and row.from <= deadline and row.to > outage.ends)
+  expect rows.last()?.show is not none
 }
 
 test "if the majority never left, the fallback player only waits its turn" (seed: u64) {
@@ -770,11 +768,11 @@ fn Faults.break_studio(edit self, edit rng: Rng, studio: Id, station: Station) {
   }
 }
 
-fn has_dead_air(rows: [Span], from: Duration, to: Duration) -> Bool {
+fn has_dead_air(rows: [Row], from: Duration, to: Duration) -> Bool {
   rows.any(row => row.show is none and max(row.from, from) < min(row.to, to))
 }
 
-fn source_at(rows: [Span], time: Duration) -> Id? {
+fn source_at(rows: [Row], time: Duration) -> Id? {
   rows.last_where(row => row.from <= time)?.show?.0
 }
 
@@ -932,7 +930,7 @@ test "a row ends at its last command just if its studio had ended, and that's ev
   expected = logbook.summary(simulation.run(lost)).filter(row => row.show?.0 == 0).map(row => {
     if not is_heard or row.to < ends { return row }
     was_accepted = last_command <= min(row.to, ends + delay)
-    Span { ..row, to: if was_accepted { last_command } else { last_command - 100ms } }
+    Row { ..row, to: if was_accepted { last_command } else { last_command - 100ms } }
   })
 
   expect logbook.summary(played).filter(row => row.show?.0 == 0) == expected

@@ -1,6 +1,6 @@
 // Plays a script on many seeds, and keeps only a few numbers from each run.
 import ./judge { is_borne_out }
-import ./logbook { Span, is_in_order }
+import ./logbook { Row, is_in_order }
 import ./scenario { Expectation, Script }
 import ./simulation
 
@@ -52,13 +52,13 @@ pub fn run(script: Script, seeds: Seeds) -> Survey {
 }
 
 // Plays one seed, and returns its rows of "Who was on air".
-pub fn rows_of(script: Script, seed: Int) -> List<Span> {
+pub fn rows_of(script: Script, seed: Int) -> List<Row> {
   claim is_in_order(result)
 
   logbook.printed_summary(simulation.run(script.with_seed(seed)))
 }
 
-fn Survey.add(edit self, expectations: [Expectation], rows: [Span], seed: Int) {
+fn Survey.add(edit self, expectations: [Expectation], rows: [Row], seed: Int) {
   proved require is_in_order(rows), @tallies.size == expectations.size
   claim @tallies.size == expectations.size
   claim every index, expectation in expectations {

@@ -25,8 +25,8 @@ pub type Transmitter {
   station: Station,
   // The last command that was accepted. It's saved before it takes effect.
   pub readonly latest: Command? = none,
-  // The terms whose shows have signed off. Only these, `latest` and the strikes survive a crash.
-  pub readonly ended_terms: Set<Term> = Set(),
+  // Only these, `latest` and the strikes survive a crash.
+  pub readonly heard_sign_offs: Set<Term> = Set(),
   pub readonly air: Air = :dead,
   dead_at: Duration = 0s,
   ready_studios: ReadyStudios,
@@ -43,10 +43,10 @@ pub type Transmitter {
   claim if @air is :playing(show) | :ended(show) { @latest == show }
 
   // A show that has signed off is never on air.
-  claim if @air is :playing(show) { not @ended_terms.has(show.term) }
+  claim if @air is :playing(show) { not @heard_sign_offs.has(show.term) }
 
 pub fn Transmitter.new(station: Station) -> Transmitter {
-  claim result.latest is none and result.ended_terms.is_empty()
+  claim result.latest is none and result.heard_sign_offs.is_empty()
   claim result.resume_wait.comeback is none and result.resume_wait.restarted_at == 0s
   claim result.ready_studios.electable_at is none
 
@@ -99,7 +99,7 @@ pub fn Transmitter.step(edit self, input: Input, now: Duration) -> Response {
 fn Transmitter.judge(self, command: Command, now: Duration) -> Verdict {
   if @air is :off { return :unheard }
   if command.term < @term() { return :older_term }
-  if @ended_terms.has(command.term) { return :signed_off }
+  if @heard_sign_offs.has(command.term) { return :signed_off }
   if @passes_over(command.source, now) { return :passed_over }
   latest = @latest else return :accepted
   if command.term > latest.term {
@@ -140,7 +140,7 @@ fn Transmitter.obey(edit self, command: Command, now: Duration) -> Verdict {
   claim if command.term > (old self).term() and old @air != :off {
     (result == :accepted)
       == ((old self).has_room_for(command.source)
-        and not (old @ended_terms).has(command.term)
+        and not (old @heard_sign_offs).has(command.term)
         and not (old self).passes_over(command.source, now))
   }
 
@@ -175,7 +175,7 @@ fn Transmitter.obey(edit self, command: Command, now: Duration) -> Verdict {
 // The term is kept even if it isn't on air, since its first command may still be on its way.
 fn Transmitter.hear_sign_off(edit self, term: Term) {
   if @air is :off { return }
-  _ = @ended_terms.add(term)
+  _ = @heard_sign_offs.add(term)
   if @air is :playing(show) and show.term == term { @air = :ended(show) }
 }
 
@@ -195,7 +195,7 @@ fn Transmitter.crash(edit self) {
   self = Transmitter {
     station: @station,
     latest: @latest,
-    ended_terms: @ended_terms,
+    heard_sign_offs: @heard_sign_offs,
     air: :off,
     ready_studios: ReadyStudios(@station),
     resume_wait: ResumeWait(@station),

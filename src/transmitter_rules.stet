@@ -55,8 +55,8 @@ spec fn TransmitterStep.protects_a_studios_show(self) -> Bool {
 // A running transmitter remembers each sign-off, and not even a crash makes it forget one.
 spec fn TransmitterStep.remembers_each_sign_off(self) -> Bool {
   every term: Term {
-    @after.ended_terms.has(term)
-      == (@before.ended_terms.has(term) or (@before.air != :off and is_sign_off(@input, term)))
+    @after.heard_sign_offs.has(term)
+      == (@before.heard_sign_offs.has(term) or (@before.air != :off and is_sign_off(@input, term)))
   }
 }
 
@@ -69,7 +69,7 @@ spec fn is_sign_off(input: Input, term: Term) -> Bool {
 // or it's an unsteady studio that isn't on air.
 spec fn TransmitterStep.accepts_unless_it_objects(self) -> Bool {
   :receive(Message { body: :feed(command), .. }) = @input else return true
-  if @before.air == :off or @before.ended_terms.has(command.term) { return true }
+  if @before.air == :off or @before.heard_sign_offs.has(command.term) { return true }
   if @before.may_pass_over(command.source, @now) { return true }
 
   is_due = (command.term > @before.term() and @before.has_room_for(command.source))

@@ -1,4 +1,4 @@
-// Checks the reports against a model that reads nothing but the printed logs.
+// Checks the printouts against a model that reads nothing but the printed logs.
 import random { Rng }
 import time
 import ./scenario
@@ -43,17 +43,21 @@ fn any_night(edit rng: Rng) -> Text {
 }
 
 // `who` is a source's name, or "dead".
-data Row { from: Int, to: Int, who: Text }
+data PrintedRow { from: Int, to: Int, who: Text }
 
-fn rows_in(log: Str) -> List<Row> {
+fn rows_in(log: Str) -> List<PrintedRow> {
   log.lines().filter_map(line => {
     [from, "to", to, who, ..] = line.words().list() else return none
-    Row { from: try time.parse_duration(from)?.ms(), to: try time.parse_duration(to)?.ms(), who }
+    PrintedRow {
+      from: try time.parse_duration(from)?.ms(),
+      to: try time.parse_duration(to)?.ms(),
+      who,
+    }
   })
 }
 
 // Returns the start and the length of each gap, found a millisecond at a time.
-fn Wish.gaps(self, rows: [Row]) -> List<(Int, Int)> {
+fn Wish.gaps(self, rows: [PrintedRow]) -> List<(Int, Int)> {
   var gaps = List<(Int, Int)>(), start = @from
   for now in @from..=@to {
     if now < @to and rows.any(row => row.who == "dead" and row.from <= now < row.to) { continue }
@@ -64,7 +68,7 @@ fn Wish.gaps(self, rows: [Row]) -> List<(Int, Int)> {
   gaps
 }
 
-fn Wish.broken_at(self, rows: [Row]) -> Int? {
+fn Wish.broken_at(self, rows: [PrintedRow]) -> Int? {
   if @kind == "gap" { return @gaps(rows).first_where(gap => gap.1 > @limit)?.0 }
   for row in rows {
     start = max(row.from, @from)
@@ -106,7 +110,7 @@ test "one run prints the log that it has with no expectations, and what its rows
   }
 
   expect of_one_run(script_with(wishes, night), seed)
-    == Report { text, has_failure: text.contains("FAILED") }
+    == Printout { text, has_failure: text.contains("FAILED") }
 }
 
 test "many runs total the logs that their seeds give alone" (first: i32) {
@@ -135,5 +139,5 @@ test "many runs total the logs that their seeds give alone" (first: i32) {
   dead_air = runs.map(rows => rows.filter(row => row.who == "dead").sum(row => row.to - row.from))
   text += "Dead air: {median_and_worst(dead_air, first)}\n"
   expect of_many_runs(script_with(wishes, night), Seeds { first, last: first + count - 1 })
-    == Report { text, has_failure: text.contains("FAILED") }
+    == Printout { text, has_failure: text.contains("FAILED") }
 }

@@ -5,10 +5,10 @@ import ./scenario { Expectation, Script }
 import ./simulation
 import ./survey { Seeds }
 
-pub data Report { text: Text, has_failure: Bool }
+pub data Printout { text: Text, has_failure: Bool }
 
 // Writes the log, and then how each expectation fared.
-pub fn of_one_run(script: Script, seed: Int) -> Report {
+pub fn of_one_run(script: Script, seed: Int) -> Printout {
   claim result.has_failure == any expectation in script.expectations {
     not judge.is_borne_out(expectation, survey.rows_of(script, seed))
   }
@@ -25,11 +25,11 @@ pub fn of_one_run(script: Script, seed: Int) -> Report {
     text += verdict_line(script.expectations[index], verdict)
   }
 
-  Report { text, has_failure: failures.any(failure => failure is not none) }
+  Printout { text, has_failure: failures.any(failure => failure is not none) }
 }
 
 // Writes how each expectation fared on all of the seeds, and how much dead air they had.
-pub fn of_many_runs(script: Script, seeds: Seeds) -> Report {
+pub fn of_many_runs(script: Script, seeds: Seeds) -> Printout {
   claim result.has_failure == any expectation in script.expectations {
     any seed in seeds.first..=seeds.last {
       not judge.is_borne_out(expectation, survey.rows_of(script, seed))
@@ -54,7 +54,7 @@ pub fn of_many_runs(script: Script, seeds: Seeds) -> Report {
   }
 
   text += spread_line("Dead air", found.dead_air, seeds)
-  Report { text, has_failure: found.tallies.any(tally => tally.first_failed_seed is not none) }
+  Printout { text, has_failure: found.tallies.any(tally => tally.first_failed_seed is not none) }
 }
 
 fn verdict_line(expectation: Expectation, verdict: Str) -> Text {
