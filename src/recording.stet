@@ -20,33 +20,6 @@ pub type Event =
 
 pub data Entry { at: Duration, event: Event }
 
-// Where a show's row ends can depend on a sign-off that's still on its way. So until the run is
-// over, an entry may be on condition that the transmitter hears a term's sign-off, or that it never
-// does.
-pub data Draft { entry: Entry, condition: Condition = :always }
-
-pub type Condition = always | heard(Term) | unheard(Term)
-
-fn Condition.holds(self, heard: Set<Term>) -> Bool {
-  match self {
-    :always => true
-    :heard(term) => heard.has(term)
-    :unheard(term) => not heard.has(term)
-  }
-}
-
-// Returns the log, given the terms whose sign-offs were heard.
-pub fn settle(drafts: [Draft], heard: Set<Term>) -> List<Entry> {
-  claim changes_in(result) == changes_given(drafts, heard)
-
-  var entries = List<Entry>()
-  for draft in drafts {
-    if draft.condition.holds(heard) { entries.push(draft.entry) }
-  }
-
-  entries
-}
-
 pub type Recording {
   pub readonly entries: List<Entry>,
   pub readonly length: Duration,
@@ -76,13 +49,7 @@ pub spec fn changes_in(entries: [Entry]) -> [AirChange] {
   changes_in(entries[..entries.size - 1]) + change_of(entry)
 }
 
-pub spec fn changes_given(drafts: [Draft], heard: Set<Term>) -> [AirChange] {
-  draft = drafts.last() else return [AirChange { from: 0s, show: none }]
-  earlier = changes_given(drafts[..drafts.size - 1], heard)
-  if draft.condition.holds(heard) { earlier + change_of(draft.entry) } else { earlier }
-}
-
-spec fn change_of(entry: Entry) -> [AirChange] {
+pub spec fn change_of(entry: Entry) -> [AirChange] {
   match entry.event {
     :on_air(source, term) => [AirChange { from: entry.at, show: (source, term) }]
     :dead_air(since) => [AirChange { from: since, show: none }]
@@ -132,25 +99,4 @@ pub spec fn marks(sample: Sample, before: (Id, Term)?, after: (Id, Term)?) -> Bo
   } else {
     sample.air.show() == after
   }
-}
-
-// The changes that a log has to gain with a new sample. `has_ended` says that the last show was
-// over, so that it ends with its last command whatever follows.
-pub spec fn changes_for(sample: Sample, carried: [Sample], has_ended: Bool) -> [AirChange] {
-  show = sample.air.show()
-  if show == last_show(carried) { return [] }
-  silence = AirChange { from: last_time(carried), show: none }
-  next = AirChange { from: sample.at, show }
-  if has_ended and last_show(carried) is not none {
-    if show is none { [silence] } else { [silence, next] }
-  } else {
-    if sample.air is :playing(_) | :off { [next] } else { [silence] }
-  }
-}
-
-// Dead air may be dated back to the last sample, since no earlier sample is then left outside its
-// show.
-pub proof fn stays_true(changes: [AirChange], carried: [Sample], sample: Sample, has_ended: Bool) {
-  require is_true_to(changes, carried), last_time(carried) <= sample.at
-  claim is_true_to(changes + changes_for(sample, carried, has_ended), carried + [sample])
 }

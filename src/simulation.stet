@@ -1,11 +1,10 @@
 // Plays a scenario on a cluster and a network, in simulated time, and records what happens.
 import ./cluster { Cluster, Sample }
-import ./messages { Air, Command, Message }
+import ./draft_log { DraftLog }
+import ./messages { Command, Message }
 import ./network { Network }
 import ./node { Ballot, Input }
-import ./recording {
-  Condition, Draft, Entry, Event, Recording, changes_given, is_true_to, last_show, last_time,
-}
+import ./recording { Entry, Event, Recording, last_show, last_time }
 import ./scenario { Cue, Scenario }
 import ./station { Id, Term }
 import ./transmitter { Verdict }
@@ -14,20 +13,16 @@ type Simulation {
   cluster: Cluster,
   network: Network,
   now: Duration = 0s,
-  drafts: List<Draft> = [],
-  last_fed: Duration = 0s,
+  log: DraftLog = DraftLog(),
   rejected_terms: Set<Term> = Set(),
-  sent_sign_offs: Set<Term> = Set(),  // Their studios have signed off, whether or not it was heard.
 }
   // This is all that the cluster's proof asks of a network.
   claim @network.only_carries(@cluster.sent)
 
-  // After every step, the log is true to all that the transmitter has carried, whichever sign-offs
-  // it goes on to hear.
-  claim every heard: Set<Term> { is_true_to(changes_given(@drafts, heard), @cluster.carried) }
+  // After every step, the log has all that the transmitter has carried, so it's true to that.
+  claim @log.carried == @cluster.carried
   claim last_show(@cluster.carried) == @cluster.transmitter.air.show()
   claim last_time(@cluster.carried) <= @now
-  claim if @cluster.transmitter.air is :playing(_) { @last_fed == last_time(@cluster.carried) }
 
 pub fn run(scenario: Scenario) -> Recording {
   claim result.length == scenario.length
@@ -52,7 +47,7 @@ pub fn run(scenario: Scenario) -> Recording {
     } else {
       simulation.advance_to(scenario.length)
       traffic = simulation.network.traffic
-      entries = recording.settle(simulation.drafts, simulation.cluster.transmitter.heard_sign_offs)
+      entries = simulation.log.settle(simulation.cluster.transmitter.heard_sign_offs)
       return Recording(entries, scenario.length, traffic, simulation.cluster.carried)
     }
   }
@@ -122,7 +117,7 @@ fn Simulation.record_node(edit self, id: Id, ballot_before: Ballot, term_before:
 
   term = @cluster.nodes[id].winning_term()
   if term == term_before { return }
-  if @cluster.nodes[id].signed_off is some(ended) { _ = @sent_sign_offs.add(ended) }
+  if @cluster.nodes[id].signed_off is some(ended) { @log.note_sent_sign_off(ended) }
   if term_before is some(ended) { @record(:stopped_feeding(id, ended)) }
   if term is some(begun) { @record(:won(id, begun)) }
 }
@@ -130,37 +125,9 @@ fn Simulation.record_node(edit self, id: Id, ballot_before: Ballot, term_before:
 fn Simulation.step_transmitter(edit self, input: Input) {
   proved require if input is :receive(message) { @cluster.sent.has(message) }
 
-  spec drafts = @drafts
-  spec carried = @cluster.carried
-  air_before = @cluster.transmitter.air
   response = @cluster.step_transmitter(input, @now)
-  ended: Term? = if air_before is :playing(show) and @sent_sign_offs.has(show.term) {
-    show.term
-  } else {
-    none
-  }
-
-  if air_event(air_before, @cluster.transmitter.air, @last_fed, @now) is some(event) {
-    draft_change(edit @drafts, Entry { at: @now, event }, ended, @last_fed)
-  }
-
-  if response.verdict is some(:accepted) { @last_fed = @now }
-
-  // The log has gained just what this step calls for. Without this fact, the proof is slow.
-  spec sample = Sample { at: @now, air: @cluster.transmitter.air }
-  prove every heard: Set<Term> { is_true_to(changes_given(@drafts, heard), @cluster.carried) } by {
-    spec changes = changes_given(drafts, heard)
-    spec has_ended = ended is some(term) and heard.has(term)
-    prove changes_given(@drafts, heard)
-      == changes
-        + if @cluster.carried == carried {
-          []
-        } else {
-          recording.changes_for(sample, carried, has_ended)
-        }
-
-    recording.stays_true(changes, carried, sample, has_ended)
-  }
+  air = @cluster.transmitter.air
+  if response.verdict is some(:accepted) or air is not :playing(_) { @log.note_air(air, @now) }
 
   @send(response.outbox)
   if response.verdict is some(verdict) and input is :receive(Message { body: :feed(command), .. }) {
@@ -178,31 +145,8 @@ fn Simulation.record_rejection(edit self, command: Command, verdict: Verdict) {
   if @rejected_terms.add(command.term) { @record(event) }
 }
 
-fn air_event(before: Air, after: Air, last_fed: Duration, now: Duration) -> Event? {
-  match (before, after) {
-    (:playing(earlier), :playing(show)) if earlier.term == show.term => none
-    (_, :playing(show)) => :on_air(show.source, show.term)
-    (:playing(_), :off) => :dead_air(now)
-    (:playing(_), _) => :dead_air(last_fed)
-    else => none
-  }
-}
-
-// If the show that's leaving the air had `ended`, and the transmitter ever hears so, its row ends
-// with its last command.
-fn draft_change(edit drafts: List<Draft>, entry: Entry, ended: Term?, last_fed: Duration) {
-  var condition = Condition.always
-  if ended is some(term) {
-    silence = Entry { at: entry.at, event: :dead_air(last_fed) }
-    drafts.push(Draft { entry: silence, condition: :heard(term) })
-    if entry.event is :dead_air(_) { condition = :unheard(term) }
-  }
-
-  drafts.push(Draft { entry, condition })
-}
-
 fn Simulation.record(edit self, event: Event) {
   proved require event is not :on_air(_, _) | :dead_air(_)
 
-  @drafts.push(Draft { entry: Entry { at: @now, event } })
+  @log.add(Entry { at: @now, event })
 }
