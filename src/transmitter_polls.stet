@@ -6,8 +6,11 @@ fn Transmitter.hear_poll(edit self, from: Id, poll: Poll, now: Duration) {
 
   // This comes first, since the poll may be the one that makes its studio unsteady.
   @probation.hear_poll(from, poll, @term(), now)
-  if @is_steady_studio(from, now) { @ready_studios.hear(poll.readiness, now) }
-  if @air is not :playing(_) { @time_wait_for_air(from, poll, now) }
+  if @is_steady_studio(from, now) {
+    @ready_studios.hear(poll.readiness, now)
+  } else if @air is not :playing(_) {
+    @time_wait_for_air(from, poll, now)
+  }
 }
 
 fn Transmitter.is_steady_studio(self, id: Id, now: Duration) -> Bool {
