@@ -418,7 +418,10 @@ fn Node.stand_if_due(edit self, called_at: Duration?, now: Duration) -> List<Mes
   if not (is_majority(canvass.backers) and @may_stand(called_at, now)) { return [] }
 
   // Any majority has a voter from each term that was won, so this is newer than the transmitter's.
-  term = max(canvass.newest_term, @ballot.term) + 1
+  @stand(max(canvass.newest_term, @ballot.term) + 1, now)
+}
+
+fn Node.stand(edit self, term: Term, now: Duration) -> List<Message> {
   @cast(Ballot { term, candidate: @id }, now)
   @role = :standing(Election { term, began: now, votes: @only_self() })
   @requests(now)

@@ -26,7 +26,8 @@ fn Transmitter.time_wait_for_air(edit self, from: Id, poll: Poll, now: Duration)
   }
 }
 
-fn Transmitter.answer(self, to: Id, asked_at: Duration, now: Duration) -> List<Message> {
+// This runs for every poll and command, and is measurably faster inline.
+inline fn Transmitter.answer(self, to: Id, asked_at: Duration, now: Duration) -> List<Message> {
   report = @report(to, asked_at, now) else return []
   [Message { from: @station.transmitter(), to, body: :report(report) }]
 }
