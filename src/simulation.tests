@@ -1,4 +1,5 @@
 import ./scenario as scenarios
+import ./tests/helpers/listening { heard_in, shows_in, wins_in }
 
 fn read_scenario(text: Str) -> Scenario {
   script = scenarios.parse(text)
@@ -10,17 +11,6 @@ fn read_scenario(text: Str) -> Scenario {
 fn station_with(cues: Str) -> Scenario {
   lines = cues.split(';').map(cue => "at {cue}\n").join("")
   read_scenario("studios news music sport\nlength 1m\n{lines}")
-}
-
-// Returns what listeners hear, as "news, dead, music".
-fn heard_in(scenario: Scenario) -> Text {
-  var heard = List<Text>()
-  for entry in run(scenario).entries {
-    if entry.event is :on_air(source, _) { heard.push(scenario.names[source]) }
-    if entry.event is :dead_air(_) { heard.push("dead") }
-  }
-
-  heard.join(", ")
 }
 
 // Checks the cues on a quiet network, and then on a slow one that loses and repeats messages.
@@ -113,11 +103,6 @@ test "under light loss, such a studio seldom costs the fallback player over one 
   expect late <= 2
 }
 
-fn wins_in(scenario: Scenario) -> List<(Id, Term)> {
-  run(scenario).entries
-    .filter_map(entry => if entry.event is :won(id, term) { (id, term) } else { none })
-}
-
 const slow_network = "0s delay 450ms 450ms"
 
 test "a winner stays on air when a round trip takes nearly a timeout" {
@@ -170,16 +155,6 @@ test "a studio that isn't feeding has nothing to hand over, and stays ready" {
   scenario = station_with("0s ready news; 5s ready music; 10s handover music sport; 20s crash news")
   expect run(scenario).entries.has(Entry { at: 10s, event: :nothing_to_hand_over(1) })
   expect heard_in(scenario) == "news, dead, music"
-}
-
-// Returns each time that a source went on air, as "music 1, news 2" with the terms.
-fn shows_in(scenario: Scenario) -> Text {
-  run(scenario).entries
-    .filter_map(entry => {
-      :on_air(source, term) = entry.event else return none
-      "{scenario.names[source]} {term}"
-    })
-    .join(", ")
 }
 
 test "a ready studio goes ahead of the fallback player when a majority comes back" {

@@ -7,6 +7,7 @@ import ./recording { Entry, Event }
 import ./simulation
 import ./station { Id, Station, Term }
 import ./logbook { Row }
+import ./tests/helpers/listening { last_switch, switches_in }
 
 const storm_length = 40s
 const longest_delay = 3s
@@ -54,17 +55,6 @@ fn any_storm(edit rng: Rng, length: Duration) -> Scenario {
   }
 
   scenario
-}
-
-// Returns each change of what's on air: its time, and the source, or none for dead air.
-fn changes_in(entries: [Entry]) -> List<(Duration, Id?)> {
-  var changes = List<(Duration, Id?)>()
-  for entry in entries {
-    if entry.event is :on_air(source, _) { changes.push((entry.at, source)) }
-    if entry.event is :dead_air(_) { changes.push((entry.at, none)) }
-  }
-
-  changes
 }
 
 test "in any storm, each term has one winner, and only the newest is on air" (seed: u64) {
@@ -368,12 +358,12 @@ test "after any storm, a majority that can talk puts its best source on air to s
   // A studio that kept failing in the storm has to recover first.
   entries = simulation.run(scenario).entries
   was_passed_over = entries.any(entry => entry.event is :passed_over(id) and ready.has(id))
-  (since, source) = changes_in(entries).last() else (0s, none)
-  expect since < storm_length + if was_passed_over { 20s } else { 15s }
+  last = last_switch(entries)
+  expect last.at < storm_length + if was_passed_over { 20s } else { 15s }
   if ready.is_empty() {
-    expect source == if majority.has(station.fallback()) { station.fallback() } else { none }
+    expect last.source() == if majority.has(station.fallback()) { station.fallback() } else { none }
   } else {
-    expect source is some(studio) and ready.has(studio)
+    expect last.source() is some(studio) and ready.has(studio)
   }
 }
 
@@ -395,11 +385,11 @@ test "when a source crashes or ends, a ready studio follows it, and the fallback
   for id in ready { scenario.cue(5s, :ready(id, true)) }
   scenario.cue(gone_at, each(Action.crash(source), Action.ready(source, false)))
 
-  changes = changes_in(simulation.run(scenario).entries)
-  expect changes.size == 3
-  expect changes[0].1 == source and changes[1].1 is none
-  expect changes[2].1 is some(next) and ready.has(next)
-  expect changes[2].0 < gone_at + 10s
+  switches = switches_in(simulation.run(scenario).entries)
+  expect switches.size == 3
+  expect switches[0].source() == source and switches[1].source() is none
+  expect switches[2].source() is some(next) and ready.has(next)
+  expect switches[2].at < gone_at + 10s
 }
 
 test "a ready studio gets the air to stay, if round trips take less than a timeout" (seed: u64) {
@@ -413,8 +403,8 @@ test "a ready studio gets the air to stay, if round trips take less than a timeo
   scenario.cue(0s, :network(:delay(Delay { shortest: shortest * 1ms, longest: longest * 1ms })))
   for id in ready { scenario.cue(0s, :ready(id, true)) }
 
-  (since, source) = changes_in(simulation.run(scenario).entries).last() else (0s, none)
-  expect since < 20s and source is some(studio) and ready.has(studio)
+  last = last_switch(simulation.run(scenario).entries)
+  expect last.at < 20s and last.source() is some(studio) and ready.has(studio)
 }
 
 // Makes the network sound at `at`, with a majority running and only `source` ready. Returns the
@@ -599,7 +589,7 @@ test "after any outage, the fallback player doesn't go ahead of a ready studio" 
     old_terms.retain(old_term => old_term != term)
   }
 
-  expect changes_in(entries).last() is some((_, some(source))) and source != fallback
+  expect last_switch(entries).source() is some(source) and source != fallback
 }
 
 test "after any outage, a studio that can't win or feed doesn't keep the air dead" (seed: u64) {
@@ -637,9 +627,10 @@ test "if the majority never left, the fallback player only waits its turn" (seed
 
   // It takes up to two beats and a round trip to hear of the dead air, three timeouts to wait, and
   // five messages in a row to get on air.
-  [_, (dead_at, none), (on_air_at, next)] = changes_in(simulation.run(scenario).entries)
+  [_, silence, next] = switches_in(simulation.run(scenario).entries)
     else panic("expected a show, dead air and the fallback player")
-  expect next == station.fallback() and on_air_at <= dead_at + 3.2s + delay * 7
+  expect silence.show is none and next.source() == station.fallback()
+  expect next.at <= silence.at + 3.2s + delay * 7
 }
 
 // Returns actions that keep a candidate off the air. Its requests may still reach the `ready`.
@@ -688,9 +679,9 @@ test "the fallback player doesn't go ahead of a ready studio when other candidat
     for action in any_mishap(edit rng, candidate, ready, station) { scenario.cue(at, action) }
   }
 
-  changes = changes_in(simulation.run(scenario).entries).filter(change => change.0 > 8s)
-  expect changes.all(change => change.1 != station.fallback())
-  expect changes.last() is some((_, some(_)))
+  switches = switches_in(simulation.run(scenario).entries).filter(switch => switch.at > 8s)
+  expect switches.all(switch => switch.source() != station.fallback())
+  expect switches.last()?.show is not none
 }
 
 // The next test adds light loss.
@@ -736,9 +727,9 @@ test "under light loss, a studio that can't win or feed doesn't keep the air dea
 
   // Two lost answers show loss, so it waits at most twice, and a timeout to be sure of the second.
   // It waits a third time if one machine's answers are lost twice in a row, as in an outage.
-  changes = changes_in(simulation.run(scenario).entries)
-  expect changes.map(change => change.1) == [source, none, station.fallback()]
-  expect changes[2].0 <= changes[1].0 + 11s
+  switches = switches_in(simulation.run(scenario).entries)
+  expect switches.map(switch => switch.source()) == [source, none, station.fallback()]
+  expect switches[2].at <= switches[1].at + 11s
 }
 
 // The rest of these tests play faults that recur, on a network that otherwise loses nothing.
