@@ -7,55 +7,11 @@ import ./recording { Entry, Event }
 import ./simulation
 import ./station { Id, Station, Term }
 import ./logbook { Row }
+import ./tests/helpers/drawn {
+  add_cue, any_delay, any_station, any_storm, fixed_delay, last_arrival, quick_delay, storm_length,
+}
+import ./tests/helpers/faults { Faults, any_fault, breakdowns, handicaps, impose }
 import ./tests/helpers/listening { last_switch, switches_in }
-
-const storm_length = 40s
-const longest_delay = 3s
-const quick_delay = 100ms
-
-fn Scenario.cue(edit self, at: Duration, action: Action) {
-  @cues.push(Cue { at, action, text: "{action}" })
-}
-
-// Returns a station of 1 to 7 studios, to which nothing happens yet.
-fn any_station(edit rng: Rng, length: Duration) -> Scenario {
-  station = Station { studios: rng.between(1, 7) }
-  Scenario { station, names: [], seed: rng.below(1 << 30), length, cues: [] }
-}
-
-fn any_delay(edit rng: Rng, limit: Duration) -> Action {
-  longest = rng.between(0, limit.ms())
-  :network(:delay(Delay { shortest: rng.between(0, longest) * 1ms, longest: longest * 1ms }))
-}
-
-fn any_action(edit rng: Rng, station: Station) -> Action {
-  studio = rng.below(station.studios)
-  machine = rng.below(station.machines())
-  match rng.below(20) {
-    0..=2 => :ready(studio, true)
-    3 => :ready(studio, false)
-    4 => :handover(studio, (studio + rng.between(1, station.studios)) % station.voters())
-    5..=6 => :crash(machine)
-    7..=11 => :restart(machine)
-    12 => :network(:loss(rng.below(60)))
-    13 => :network(:repeat(rng.below(101)))
-    14 => any_delay(edit rng, if rng.chance(0.3) { longest_delay } else { 400ms })
-    15 => :network(:partition([machine, rng.below(station.machines())]))
-    16 => :network(:cut(machine, rng.below(station.machines())))
-    else => :network(:heal)
-  }
-}
-
-fn any_storm(edit rng: Rng, length: Duration) -> Scenario {
-  var scenario = any_station(edit rng, length), at = 0s
-  longest_gap = rng.between(100, 2000)
-  while at < storm_length {
-    scenario.cue(at, any_action(edit rng, scenario.station))
-    at += rng.below(longest_gap) * 1ms
-  }
-
-  scenario
-}
 
 test "in any storm, each term has one winner, and only the newest is on air" (seed: u64) {
   var rng = random.new(seed)
@@ -164,19 +120,6 @@ fn endings_in(scenario: Scenario, entries: [Entry]) -> Map<Term, Duration> {
   endings
 }
 
-// Returns the latest that a message can arrive, if it's sent by `time`.
-fn Scenario.last_arrival(self, time: Duration) -> Duration {
-  var longest = 20ms, latest = 0s  // This is the default delay.
-  for cue in @cues {
-    :network(:delay(delay)) = cue.action else continue
-    if cue.at > time { break }
-    latest = max(latest, cue.at + longest)
-    longest = delay.longest
-  }
-
-  max(latest, time + longest)
-}
-
 // A handover that a feeding studio was given. It ends when it's called off or replaced, or the
 // studio stops feeding.
 data Offer { source: Id, term: Term, successor: Id, began: Duration, ended: Duration? = none }
@@ -214,7 +157,7 @@ fn end_offers(edit offers: List<Offer>, source: Id, at: Duration) {
 // Returns the last time that the transmitter can have shown the offer. It shows a command until
 // the next, or for a timeout and a beat.
 fn Offer.shown_until(self, scenario: Scenario) -> Duration {
-  if @ended is some(ended) { scenario.last_arrival(ended) + 1.1s } else { scenario.length }
+  if @ended is some(ended) { last_arrival(scenario, ended) + 1.1s } else { scenario.length }
 }
 
 // Returns the studios' shows that another source ended, other than during a handover to it.
@@ -253,23 +196,23 @@ test "a studio whose election an outage held up doesn't cut in later" (seed: u64
   [source, rival] = rng.sample(List.filled_by(scenario.station.studios, id => id), 2)
     else panic("expected two studios")
 
-  scenario.cue(0s, any_delay(edit rng, quick_delay))
-  scenario.cue(0s, :ready(source, true))
-  scenario.cue(4s, :ready(rival, true))
-  scenario.cue(5s, :network(:partition([source])))
+  add_cue(edit scenario, 0s, any_delay(edit rng, quick_delay))
+  add_cue(edit scenario, 0s, :ready(source, true))
+  add_cue(edit scenario, 4s, :ready(rival, true))
+  add_cue(edit scenario, 5s, :network(:partition([source])))
 
   // The source gets the transmitter back, the rival gets the other voters, and then all is well.
   var at = 6s + rng.below(1200) * 1ms
-  scenario.cue(at, :network(:heal))
-  scenario.cue(at, :network(:partition([source, transmitter])))
+  add_cue(edit scenario, at, :network(:heal))
+  add_cue(edit scenario, at, :network(:partition([source, transmitter])))
   if rng.chance(0.5) {
-    scenario.cue(at, :network(:partition([rival])))
+    add_cue(edit scenario, at, :network(:partition([rival])))
     at += rng.below(2000) * 1ms
-    scenario.cue(at, :network(:heal))
-    scenario.cue(at, :network(:partition([source, transmitter])))
+    add_cue(edit scenario, at, :network(:heal))
+    add_cue(edit scenario, at, :network(:partition([source, transmitter])))
   }
 
-  scenario.cue(at + rng.below(3000) * 1ms, :network(:heal))
+  add_cue(edit scenario, at + rng.below(3000) * 1ms, :network(:heal))
   expect shows_cut_short(scenario) == []
 }
 
@@ -281,19 +224,20 @@ test "nobody cuts in on a handover that was ignored, called off or replaced" (se
   [source, successor, other] = rng.sample(List.filled_by(scenario.station.studios, id => id), 3)
     else panic("expected three studios")
 
-  scenario.cue(0s, :network(:loss(rng.below(11))))
-  scenario.cue(0s, :network(:repeat(rng.below(101))))
-  scenario.cue(0s, any_delay(edit rng, 300ms))
-  scenario.cue(rng.below(2) * 1s, :ready(source, true))
+  add_cue(edit scenario, 0s, :network(:loss(rng.below(11))))
+  add_cue(edit scenario, 0s, :network(:repeat(rng.below(101))))
+  add_cue(edit scenario, 0s, any_delay(edit rng, 300ms))
+  add_cue(edit scenario, rng.below(2) * 1s, :ready(source, true))
   offered_at = 1s + rng.below(4000) * 1ms
-  scenario.cue(offered_at, :handover(source, successor))
+  add_cue(edit scenario, offered_at, :handover(source, successor))
 
   ended_at = offered_at + rng.below(2000) * 1ms
-  scenario.cue(
+  add_cue(
+    edit scenario,
     ended_at,
     if rng.chance(0.6) { :ready(source, true) } else { :handover(source, other) },
   )
-  scenario.cue(ended_at + rng.below(8000) * 1ms, :ready(successor, true))
+  add_cue(edit scenario, ended_at + rng.below(8000) * 1ms, :ready(successor, true))
   expect shows_cut_short(scenario) == []
 }
 
@@ -310,14 +254,10 @@ fn Scenario.slowed(self, factor: Int) -> Scenario {
       cue.action
     }
 
-    slow.cue(cue.at * factor, action)
+    add_cue(edit slow, cue.at * factor, action)
   }
 
   slow
-}
-
-fn fixed_delay(delay: Duration) -> Action {
-  :network(:delay(Delay { shortest: delay, longest: delay }))
 }
 
 // The other tests of timing all use the default timeout.
@@ -346,13 +286,15 @@ test "after any storm, a majority that can talk puts its best source on air to s
   ready = majority.filter(id => station.is_studio(id) and rng.chance(0.4))
   reachable: List<Id> = majority + [station.transmitter()]
 
-  scenario.cue(storm_length, :network(:heal))
-  scenario.cue(storm_length, :network(:partition(reachable)))
-  scenario.cue(storm_length, :network(:loss(rng.below(11))))
-  scenario.cue(storm_length, any_delay(edit rng, 300ms))
+  add_cue(edit scenario, storm_length, :network(:heal))
+  add_cue(edit scenario, storm_length, :network(:partition(reachable)))
+  add_cue(edit scenario, storm_length, :network(:loss(rng.below(11))))
+  add_cue(edit scenario, storm_length, any_delay(edit rng, 300ms))
   for id in reachable {
-    scenario.cue(storm_length, :restart(id))
-    if station.is_studio(id) { scenario.cue(storm_length, :ready(id, ready.has(id))) }
+    add_cue(edit scenario, storm_length, :restart(id))
+    if station.is_studio(id) {
+      add_cue(edit scenario, storm_length, :ready(id, ready.has(id)))
+    }
   }
 
   // A studio that kept failing in the storm has to recover first.
@@ -378,12 +320,12 @@ test "when a source crashes or ends, a ready studio follows it, and the fallback
   ready = rng.sample(others, rng.between(1, others.size))
   gone_at = 10s + rng.below(1000) * 1ms
 
-  scenario.cue(0s, :ready(source, true))
-  scenario.cue(5s, :network(:loss(rng.below(11))))
-  scenario.cue(5s, :network(:repeat(rng.below(101))))
-  scenario.cue(5s, any_delay(edit rng, 300ms))
-  for id in ready { scenario.cue(5s, :ready(id, true)) }
-  scenario.cue(gone_at, each(Action.crash(source), Action.ready(source, false)))
+  add_cue(edit scenario, 0s, :ready(source, true))
+  add_cue(edit scenario, 5s, :network(:loss(rng.below(11))))
+  add_cue(edit scenario, 5s, :network(:repeat(rng.below(101))))
+  add_cue(edit scenario, 5s, any_delay(edit rng, 300ms))
+  for id in ready { add_cue(edit scenario, 5s, :ready(id, true)) }
+  add_cue(edit scenario, gone_at, each(Action.crash(source), Action.ready(source, false)))
 
   switches = switches_in(simulation.run(scenario).entries)
   expect switches.size == 3
@@ -400,8 +342,12 @@ test "a ready studio gets the air to stay, if round trips take less than a timeo
   studios = List.filled_by(scenario.station.studios, id => id)
   ready = rng.sample(studios, rng.between(1, studios.size))
 
-  scenario.cue(0s, :network(:delay(Delay { shortest: shortest * 1ms, longest: longest * 1ms })))
-  for id in ready { scenario.cue(0s, :ready(id, true)) }
+  add_cue(edit scenario, 0s, :network(:delay(Delay {
+    shortest: shortest * 1ms,
+    longest: longest * 1ms,
+  })))
+
+  for id in ready { add_cue(edit scenario, 0s, :ready(id, true)) }
 
   last = last_switch(simulation.run(scenario).entries)
   expect last.at < 20s and last.source() is some(studio) and ready.has(studio)
@@ -412,10 +358,10 @@ test "a ready studio gets the air to stay, if round trips take less than a timeo
 fn Scenario.calm(edit self, edit rng: Rng, at: Duration, source: Id) -> List<Id> {
   longest = @station.timeout / 50
   shortest = if rng.chance(0.5) { longest } else { 0s }
-  @cue(at, :network(:loss(0)))
-  @cue(at, :network(:delay(Delay { shortest, longest })))
-  @impose(at, Faults {})
-  for studio in 0..@station.studios { @cue(at, :ready(studio, studio == source)) }
+  add_cue(edit self, at, :network(:loss(0)))
+  add_cue(edit self, at, :network(:delay(Delay { shortest, longest })))
+  impose(edit self, at, Faults {})
+  for studio in 0..@station.studios { add_cue(edit self, at, :ready(studio, studio == source)) }
 
   studios: List<Id> = List.filled_by(@station.studios, id => id)
   rng.sample(studios.filter(id => id != source), rng.between(0, @station.studios / 2))
@@ -427,16 +373,16 @@ fn Scenario.expect_prompt_fill(edit self, edit rng: Rng, at: Duration, source: I
   timeout = @station.timeout
   is_handover = rng.chance(0.3)
   if is_handover and spare.first() is some(successor) {
-    @cue(at - timeout * rng.below(100) / 100, :handover(source, successor))
+    add_cue(edit self, at - timeout * rng.below(100) / 100, :handover(source, successor))
   }
 
   for id in spare {
-    if not is_handover { @cue(at - timeout, :ready(id, true)) }
+    if not is_handover { add_cue(edit self, at - timeout, :ready(id, true)) }
     leaves_at = if rng.chance(0.5) { at } else { at - timeout * rng.below(100) / 100 }
-    @cue(leaves_at, if rng.chance(0.7) { :crash(id) } else { :ready(id, false) })
+    add_cue(edit self, leaves_at, if rng.chance(0.7) { :crash(id) } else { :ready(id, false) })
   }
 
-  @cue(at, :ready(source, false))
+  add_cue(edit self, at, :ready(source, false))
   @cues.sort_by(cue => cue.at)
   @length = at + timeout * 3
 
@@ -472,25 +418,12 @@ test "after any storm, two calm timeouts are enough for it to follow within a ti
   last_stir = simulation.run(scenario).entries
       .last_where(entry => entry.event is :cue(_) | :voted(_, _))?.at
     else panic("expected a cue")
-  calm_at = max(last_stir + 2s, scenario.last_arrival(storm_length) + 1s)
+  calm_at = max(last_stir + 2s, last_arrival(scenario, storm_length) + 1s)
   ends = calm_at + rng.below(100) * 1ms
   scenario.expect_prompt_fill(edit rng, ends, source, spare)
 }
 
 // The next tests play outages on a network that loses nothing.
-
-// What's broken for a while. A cut is one way.
-data Faults { down: List<Id> = [], cuts: List<(Id, Id)> = [] }
-
-fn Faults.can_talk(self, a: Id, b: Id) -> Bool {
-  not (@down.has(a) or @down.has(b) or @cuts.has((a, b)) or @cuts.has((b, a)))
-}
-
-// Whether the node can reach the transmitter and a majority.
-fn Faults.lets_through(self, id: Id, station: Station) -> Bool {
-  reached = List.filled_by(station.voters(), voter => @can_talk(id, voter))
-  @can_talk(id, station.transmitter()) and reached.count(can => can) * 2 > station.voters()
-}
 
 fn any_faults(edit rng: Rng, station: Station) -> Faults {
   var faults = Faults {}
@@ -498,9 +431,9 @@ fn any_faults(edit rng: Rng, station: Station) -> Faults {
     machine = rng.below(station.machines())
     others = List.filled_by(station.machines(), id => id).filter(id => id != machine)
     match rng.below(5) {
-      0 => faults.down.push(machine)
-      1 => for other in others { faults.cuts += [(machine, other), (other, machine)] }
-      2 => faults.cuts.push((machine, station.transmitter()))
+      0 => faults.add(:down, machine, station)
+      1 => faults.add(:isolated, machine, station)
+      2 => faults.add(:cannot_feed, machine, station)
       else => faults.cuts.push((others[rng.below(others.size)], machine))
     }
   }
@@ -516,19 +449,13 @@ fn any_faults_for_fallback(edit rng: Rng, station: Station, is_let_through: Bool
   }
 }
 
-// From `at` on, these are the only faults.
-fn Scenario.impose(edit self, at: Duration, faults: Faults) {
-  @cue(at, :network(:heal))
-  for (from, to) in faults.cuts { @cue(at, :network(:cut(from, to))) }
-  for id in 0..@station.machines() {
-    @cue(at, if faults.down.has(id) { :crash(id) } else { :restart(id) })
-  }
-}
-
 // Half of the time the sign-off is cut off, so that the fallback player has its usual wait.
 fn Scenario.end_show(edit self, edit rng: Rng, at: Duration, source: Id) {
-  if rng.chance(0.5) { @cue(at, :network(:cut(source, @station.transmitter()))) }
-  @cue(at, :ready(source, false))
+  if rng.chance(0.5) {
+    add_cue(edit self, at, :network(:cut(source, @station.transmitter())))
+  }
+
+  add_cue(edit self, at, :ready(source, false))
 }
 
 // The outage keeps the fallback player from the transmitter or a majority, from `begins` until
@@ -541,24 +468,24 @@ fn any_outage(edit rng: Rng) -> Outage {
   station = scenario.station
   longest = rng.between(0, quick_delay.ms())
   delay = Delay { shortest: rng.between(0, longest) * 1ms, longest: longest * 1ms }
-  scenario.cue(0s, :network(:delay(delay)))
+  add_cue(edit scenario, 0s, :network(:delay(delay)))
 
   source = rng.below(station.studios)
-  scenario.cue(0s, :ready(source, true))
-  scenario.impose(5s, any_faults(edit rng, station))
+  add_cue(edit scenario, 0s, :ready(source, true))
+  impose(edit scenario, 5s, any_faults(edit rng, station))
   if rng.chance(0.8) { scenario.end_show(edit rng, 6s, source) }
 
   // A shorter outage might not touch any message.
   shortest_outage = station.beat() + delay.longest
   begins = 6s + rng.below(6000) * 1ms
   ends = begins + shortest_outage + rng.below(if rng.chance(0.5) { 1000 } else { 8000 }) * 1ms
-  scenario.impose(begins, any_faults_for_fallback(edit rng, station, false))
+  impose(edit scenario, begins, any_faults_for_fallback(edit rng, station, false))
 
   ready = List.filled_by(station.studios, _ => rng.chance(0.3))
-  for studio, is_ready in ready { scenario.cue(begins, :ready(studio, is_ready)) }
+  for studio, is_ready in ready { add_cue(edit scenario, begins, :ready(studio, is_ready)) }
 
   after = any_faults_for_fallback(edit rng, station, true)
-  scenario.impose(ends, after)
+  impose(edit scenario, ends, after)
   scenario.length = ends + 10s
   var has_studio = false
   for studio, is_ready in ready {
@@ -614,12 +541,12 @@ test "if the majority never left, the fallback player only waits its turn" (seed
   faults = any_faults_for_fallback(edit rng, station, true)
   ends = 6s + rng.below(1000) * 1ms
 
-  scenario.cue(0s, :network(:delay(Delay { shortest: delay, longest: delay })))
-  scenario.cue(0s, :ready(source, true))
-  scenario.impose(5s, faults)
+  add_cue(edit scenario, 0s, :network(:delay(Delay { shortest: delay, longest: delay })))
+  add_cue(edit scenario, 0s, :ready(source, true))
+  impose(edit scenario, 5s, faults)
   for studio in 0..station.studios {
     if not faults.lets_through(studio, station) and studio != source {
-      scenario.cue(5s, :ready(studio, true))
+      add_cue(edit scenario, 5s, :ready(studio, true))
     }
   }
 
@@ -658,14 +585,14 @@ test "the fallback player doesn't go ahead of a ready studio when other candidat
   ready = rng.sample(studios, failures + rng.between(1, 2))
 
   // The fallback player has to be elected if a studio was on air, and otherwise only resumes.
-  scenario.cue(0s, any_delay(edit rng, quick_delay))
-  scenario.cue(0s, :ready(0, rng.chance(0.5)))
-  scenario.cue(5s, :ready(0, false))
-  scenario.cue(5s, :network(:partition([station.transmitter()])))
-  if rng.chance(0.5) { scenario.cue(5s, :crash(station.transmitter())) }
-  for id in ready { scenario.cue(6s, :ready(id, true)) }
+  add_cue(edit scenario, 0s, any_delay(edit rng, quick_delay))
+  add_cue(edit scenario, 0s, :ready(0, rng.chance(0.5)))
+  add_cue(edit scenario, 5s, :ready(0, false))
+  add_cue(edit scenario, 5s, :network(:partition([station.transmitter()])))
+  if rng.chance(0.5) { add_cue(edit scenario, 5s, :crash(station.transmitter())) }
+  for id in ready { add_cue(edit scenario, 6s, :ready(id, true)) }
   var at = 8s + rng.below(100) * 1ms
-  scenario.impose(at, Faults {})
+  impose(edit scenario, at, Faults {})
 
   for _ in 0..failures {
     stand = simulation.run(scenario).entries.first_where(
@@ -676,7 +603,9 @@ test "the fallback player doesn't go ahead of a ready studio when other candidat
     ) else break
     :voted(candidate, _) = stand.event else panic("expected a vote")
     at = stand.at + rng.below(20) * 1ms
-    for action in any_mishap(edit rng, candidate, ready, station) { scenario.cue(at, action) }
+    for action in any_mishap(edit rng, candidate, ready, station) {
+      add_cue(edit scenario, at, action)
+    }
   }
 
   switches = switches_in(simulation.run(scenario).entries).filter(switch => switch.at > 8s)
@@ -694,15 +623,6 @@ fn Faults.leave_bare_majority(edit self, station: Station) {
   }
 }
 
-// Keeps the studio from feeding, from hearing the transmitter, or from winning.
-fn Faults.hobble(edit self, edit rng: Rng, studio: Id, station: Station) {
-  match rng.below(3) {
-    0 => @cuts.push((studio, station.transmitter()))
-    1 => @cuts.push((station.transmitter(), studio))
-    else => for other in 0..station.studios { @cuts.push((other, studio)) }
-  }
-}
-
 test "under light loss, a studio that can't win or feed doesn't keep the air dead" (seed: u64) {
   var rng = random.new(seed)
   var scenario = any_station(edit rng, 20s)
@@ -712,16 +632,16 @@ test "under light loss, a studio that can't win or feed doesn't keep the air dea
     rng.sample(List.filled_by(station.studios, id => id), 2) else panic("expected two studios")
 
   var faults = Faults {}
-  faults.hobble(edit rng, hobbled, station)
+  faults.add(any_fault(edit rng, handicaps), hobbled, station)
   if rng.chance(0.8) { faults.leave_bare_majority(station) }
   expect faults.lets_through(station.fallback(), station)
   expect not faults.lets_through(hobbled, station)
 
-  scenario.cue(0s, :ready(source, true))
-  scenario.impose(5s, faults)
-  scenario.cue(5s, :network(:loss(if rng.chance(0.6) { 1 } else { rng.between(2, 10) })))
-  scenario.cue(5s, any_delay(edit rng, quick_delay))
-  scenario.cue(5s, :ready(hobbled, true))
+  add_cue(edit scenario, 0s, :ready(source, true))
+  impose(edit scenario, 5s, faults)
+  add_cue(edit scenario, 5s, :network(:loss(if rng.chance(0.6) { 1 } else { rng.between(2, 10) })))
+  add_cue(edit scenario, 5s, any_delay(edit rng, quick_delay))
+  add_cue(edit scenario, 5s, :ready(hobbled, true))
   ends = 6s + rng.below(1000) * 1ms
   scenario.end_show(edit rng, ends, source)
 
@@ -741,21 +661,9 @@ fn Scenario.repeat_faults(edit self, cycle: Cycle, faults: Faults, lasting: Faul
   both = Faults { down: faults.down + lasting.down, cuts: faults.cuts + lasting.cuts }
   var at = cycle.begins
   while at < cycle.ends {
-    @impose(at, both)
-    @impose(min(at + cycle.down, cycle.ends), lasting)
+    impose(edit self, at, both)
+    impose(edit self, min(at + cycle.down, cycle.ends), lasting)
     at += cycle.period
-  }
-}
-
-// Adds a fault that keeps the studio from feeding, from hearing the transmitter, or from winning.
-fn Faults.break_studio(edit self, edit rng: Rng, studio: Id, station: Station) {
-  others = List.filled_by(station.machines(), id => id).filter(id => id != studio)
-  match rng.below(5) {
-    0 => @down.push(studio)
-    1 => for other in others { @cuts += [(studio, other), (other, studio)] }
-    2 => @cuts.push((studio, station.transmitter()))
-    3 => @cuts.push((station.transmitter(), studio))
-    else => for voter in 0..station.voters() { @cuts.push((voter, studio)) }
   }
 }
 
@@ -779,17 +687,21 @@ test "studios that keep failing leave the air to the best other source, until th
   failing = rng.sample(studios.filter(id => id != gone and id != healthy), rng.between(1, 2))
 
   var faults = Faults {}
-  for studio in failing { faults.break_studio(edit rng, studio, station) }
+  for studio in failing { faults.add(any_fault(edit rng, breakdowns), studio, station) }
   has_healthy = rng.chance(0.5)
   var lasting = Faults { down: [gone] }
   if has_healthy and rng.chance(0.3) { lasting.down.push(station.fallback()) }
 
   // At first the air has the fallback player, a studio that's about to crash, or a failing one.
-  scenario.cue(0s, any_delay(edit rng, quick_delay))
-  scenario.cue(0s, :ready(if rng.chance(0.5) { gone } else { failing[0] }, rng.chance(0.7)))
+  add_cue(edit scenario, 0s, any_delay(edit rng, quick_delay))
+  add_cue(
+    edit scenario,
+    0s,
+    :ready(if rng.chance(0.5) { gone } else { failing[0] }, rng.chance(0.7)),
+  )
   begins = 10s + rng.below(1000) * 1ms
-  for studio in failing { scenario.cue(begins, :ready(studio, true)) }
-  scenario.cue(begins, :ready(healthy, has_healthy))
+  for studio in failing { add_cue(edit scenario, begins, :ready(studio, true)) }
+  add_cue(edit scenario, begins, :ready(healthy, has_healthy))
 
   // A link that's down for less than a timeout does no harm.
   down = rng.between(if faults.cuts.is_empty() { 0 } else { 1300 }, 4000) * 1ms
@@ -833,17 +745,17 @@ fn expect_no_lasting_wait(seed: u64) {
 
   // The fallback player has to be elected if a studio was on air, and otherwise only resumes.
   var lasting = Faults { down: [gone] }
-  lasting.hobble(edit rng, hobbled, station)
-  scenario.cue(0s, any_delay(edit rng, 50ms))
-  scenario.cue(0s, :ready(gone, rng.chance(0.5)))
-  scenario.impose(10s, lasting)
-  scenario.cue(10s, :ready(hobbled, true))
+  lasting.add(any_fault(edit rng, handicaps), hobbled, station)
+  add_cue(edit scenario, 0s, any_delay(edit rng, 50ms))
+  add_cue(edit scenario, 0s, :ready(gone, rng.chance(0.5)))
+  impose(edit scenario, 10s, lasting)
+  add_cue(edit scenario, 10s, :ready(hobbled, true))
 
   down = rng.between(50, if rng.chance(0.5) { 300 } else { 2500 }) * 1ms
   period = down + rng.between(1700, if rng.chance(0.7) { 5000 } else { 10_000 }) * 1ms
   cycle = Cycle { begins: 10s + rng.below(2000) * 1ms, ends: 80s, period, down }
   scenario.repeat_faults(cycle, any_dropout(edit rng, station), lasting)
-  scenario.cue(55s, :ready(healthy, true))
+  add_cue(edit scenario, 55s, :ready(healthy, true))
   scenario.cues = scenario.cues.filter(cue => cue.at < scenario.length).sorted_by(cue => cue.at)
 
   // It has twenty timeouts, apart from the first outage.
@@ -883,14 +795,17 @@ test "a row ends at its last command just if its studio had ended, and that's ev
 
   // Studio 0's commands arrive 10ms after each tenth of a second. Its row may end with a successor,
   // with the transmitter's crash, or with neither, and before or after it goes unready.
-  scenario.cue(0s, fixed_delay(10ms))
-  scenario.cue(0s, :ready(0, true))
-  scenario.cue(4s, :handover(0, 1))
-  if rng.chance(0.6) { scenario.cue(5s + rng.below(1500) * 1ms, :ready(1, true)) }
+  add_cue(edit scenario, 0s, fixed_delay(10ms))
+  add_cue(edit scenario, 0s, :ready(0, true))
+  add_cue(edit scenario, 4s, :handover(0, 1))
+  if rng.chance(0.6) {
+    add_cue(edit scenario, 5s + rng.below(1500) * 1ms, :ready(1, true))
+  }
+
   crashes_at = if rng.chance(0.6) { 5s + rng.below(1500) * 1ms + 300us } else { 11.999s }
   restarts_at = min(crashes_at + rng.between(1, 1000) * 1ms, 11.9995s)
-  scenario.cue(crashes_at, :crash(transmitter))
-  scenario.cue(restarts_at, :restart(transmitter))
+  add_cue(edit scenario, crashes_at, :crash(transmitter))
+  add_cue(edit scenario, restarts_at, :restart(transmitter))
 
   // The sign-off is the last that's heard of it, and may never arrive.
   ends = 5s + rng.below(1000) * 1ms + 100us
@@ -901,7 +816,7 @@ test "a row ends at its last command just if its studio had ended, and that's ev
     fixed_delay(10ms),
     :network(:partition([0])),
   ] {
-    scenario.cue(ends, action)
+    add_cue(edit scenario, ends, action)
   }
 
   scenario.cues.sort_by(cue => cue.at)
@@ -913,7 +828,7 @@ test "a row ends at its last command just if its studio had ended, and that's ev
   // Without the sign-off, the same run shows how the rows would end if it were never heard.
   var lost = Scenario { ..scenario, cues: [] }
   for cue in scenario.cues {
-    if cue.action == :ready(0, false) { lost.cue(ends, :network(:partition([0]))) }
+    if cue.action == :ready(0, false) { add_cue(edit lost, ends, :network(:partition([0]))) }
     lost.cues.push(cue)
   }
 
