@@ -1,5 +1,6 @@
 // These tests run the real main on a simulated machine.
 import server/scenarios { CommandResult, run_command }
+import ./tests/helpers/cycles { Cycle }
 
 const voter_crash: [u8] = embed "../scenarios/voter-crash.txt"
 const storm: [u8] = embed "../scenarios/storm.txt"
@@ -706,16 +707,6 @@ test "a crash isn't a sign-off, and nor is unready in a studio that isn't feedin
   })
 }
 
-// Returns lines that do `first` at each of these seconds, and `then` that many milliseconds later.
-fn recurring(from: Int, to: Int, period: Int, first: Str, later_ms: Int, then: Str) -> Text {
-  var lines = ""
-  for second in from..to by period {
-    lines += "at {second}s {first}\nat {second * 1000 + later_ms}ms {then}\n"
-  }
-
-  lines
-}
-
 const three_studios = "studios news music sport\n"
 
 // news crashes, and music, which is ready, can't reach the transmitter.
@@ -729,7 +720,8 @@ const music_cut_off = """
 
 test "the fallback player fills in for a studio with a flapping link, until that ends"
     with scenarios {
-  flaps = recurring(11, 59, 2, "heal", 100, "cut music transmitter") + "at 59s heal\n"
+  cycle = Cycle { begins: 11s, ends: 59s, period: 2s, lasts: 100ms }
+  flaps = cycle.lines("heal", "cut music transmitter") + "at 59s heal\n"
   expectations = """
     length 90s
     expect 10s..90s gap 20s
@@ -741,7 +733,8 @@ test "the fallback player fills in for a studio with a flapping link, until that
 }
 
 test "a studio with a flapping link doesn't keep a healthy one off the air" with scenarios {
-  flaps = recurring(11, 60, 2, "heal", 100, "cut music transmitter")
+  cycle = Cycle { begins: 11s, ends: 60s, period: 2s, lasts: 100ms }
+  flaps = cycle.lines("heal", "cut music transmitter")
   expectations = """
     length 60s
     at 5s ready sport
@@ -753,7 +746,8 @@ test "a studio with a flapping link doesn't keep a healthy one off the air" with
 }
 
 test "a studio that's on air doesn't keep it with one command now and then" with scenarios {
-  flaps = recurring(12, 60, 4, "heal", 100, "partition news")
+  cycle = Cycle { begins: 12s, ends: 60s, period: 4s, lasts: 100ms }
+  flaps = cycle.lines("heal", "partition news")
   input = """
     length 60s
     at 0s ready news
@@ -767,11 +761,8 @@ test "a studio that's on air doesn't keep it with one command now and then" with
 
 test "a studio whose link flaps quickly doesn't keep taking the air from the fallback player"
     with scenarios {
-  var flaps = ""
-  for ms in 11_000..59_000 by 1500 {
-    flaps += "at {ms}ms heal\nat {ms + 100}ms cut music transmitter\n"
-  }
-
+  cycle = Cycle { begins: 11s, ends: 59s, period: 1.5s, lasts: 100ms }
+  flaps = cycle.lines("heal", "cut music transmitter")
   input = """
     length 60s
     at 5s ready music
@@ -783,8 +774,9 @@ test "a studio whose link flaps quickly doesn't keep taking the air from the fal
 }
 
 test "the log says that a studio is passed over" with scenarios {
+  cycle = Cycle { begins: 10s, ends: 30s, period: 4s, lasts: 2s }
   with_tool(() => {
-    flaps = recurring(10, 30, 4, "partition news", 2000, "heal")
+    flaps = cycle.lines("partition news", "heal")
     log = run_command("", input: "{three_studios}length 30s\nat 0s ready news\n{flaps}").stdout
     expect log.lines().filter(line => line.contains("passed"))
       == ["16.016s    news is passed over, since it keeps failing"]
@@ -793,6 +785,7 @@ test "the log says that a studio is passed over" with scenarios {
 
 // The longest gap is an outage, a trial of two timeouts, and a beat or two on each side.
 test "a studio that keeps failing still has the air if nobody else could take it" with scenarios {
+  cycle = Cycle { begins: 10s, ends: 55s, period: 6s, lasts: 2s }
   others = each("at 5s crash fallback\n", "at 5s crash music\nat 5s crash sport\n")
   input = """
     length 60s
@@ -801,14 +794,12 @@ test "a studio that keeps failing still has the air if nobody else could take it
     expect 56.4s..60s on news
     """
 
-  expect_held(
-    20,
-    three_studios + others + recurring(10, 55, 6, "partition news", 2000, "heal") + input,
-  )
+  expect_held(20, three_studios + others + cycle.lines("partition news", "heal") + input)
 }
 
 test "a studio that keeps failing gives way even if the fallback player needs its vote"
     with scenarios {
+  cycle = Cycle { begins: 10s, ends: 55s, period: 6s, lasts: 4s }
   input = """
     length 60s
     at 0s ready news
@@ -816,10 +807,11 @@ test "a studio that keeps failing gives way even if the fallback player needs it
     expect 31s..60s on fallback
     """
 
-  expect_held(20, three_studios + recurring(10, 55, 6, "partition news", 4000, "heal") + input)
+  expect_held(20, three_studios + cycle.lines("partition news", "heal") + input)
 }
 
 test "a studio isn't blamed for outages that the other sources have too" with scenarios {
+  cycle = Cycle { begins: 10s, ends: 60s, period: 5s, lasts: 1.5s }
   (outage, end) = each(("loss 100%", "loss 0%"), ("crash transmitter", "restart transmitter"))
   input = """
     length 60s
@@ -829,10 +821,11 @@ test "a studio isn't blamed for outages that the other sources have too" with sc
     expect 56.7s..60s on news
     """
 
-  expect_held(20, three_studios + recurring(10, 60, 5, outage, 1500, end) + input)
+  expect_held(20, three_studios + cycle.lines(outage, end) + input)
 }
 
 test "short dropouts don't stop the fallback player from standing" with scenarios {
+  cycle = Cycle { begins: 12s, ends: 60s, period: 3s, lasts: 200ms }
   input = """
     length 60s
     at 0s ready news
@@ -843,12 +836,13 @@ test "short dropouts don't stop the fallback player from standing" with scenario
     expect 31s..60s on fallback
     """
 
-  expect_held(20, three_studios + recurring(12, 60, 3, "loss 100%", 200, "loss 0%") + input)
+  expect_held(20, three_studios + cycle.lines("loss 100%", "loss 0%") + input)
 }
 
 test "a transmitter that keeps restarting doesn't stop the fallback player from resuming"
     with scenarios {
-  restarts = recurring(10, 90, 5, "crash transmitter", 50, "restart transmitter")
+  cycle = Cycle { begins: 10s, ends: 90s, period: 5s, lasts: 50ms }
+  restarts = cycle.lines("crash transmitter", "restart transmitter")
   input = """
     length 90s
     at 4s cut transmitter music

@@ -1,4 +1,5 @@
 import ./scenario as scenarios
+import ./tests/helpers/cycles { Cycle }
 import ./tests/helpers/listening { heard_in, shows_in, wins_in }
 
 fn read_scenario(text: Str) -> Scenario {
@@ -7,10 +8,10 @@ fn read_scenario(text: Str) -> Scenario {
 }
 
 // Three studios and the fallback player vote, so a majority is three. The cues are separated by
-// semicolons.
-fn station_with(cues: Str) -> Scenario {
-  lines = cues.split(';').map(cue => "at {cue}\n").join("")
-  read_scenario("studios news music sport\nlength 1m\n{lines}")
+// semicolons, and any whole `lines` follow them.
+fn station_with(cues: Str, lines: Str = "") -> Scenario {
+  first_lines = cues.split(';').map(cue => "at {cue}\n").join("")
+  read_scenario("studios news music sport\nlength 1m\n{first_lines}{lines}")
 }
 
 // Checks the cues on a quiet network, and then on a slow one that loses and repeats messages.
@@ -295,14 +296,12 @@ test "a studio that keeps looking electable but never wins costs twelve timeouts
   outage = each("0s heal", "0s ready news; 5s unready news")  // It resumes, or has to be elected.
 
   // Every two seconds, music reaches the other studios for one beat.
-  cuts = ["cut music news", "cut music sport", "cut music fallback"]
-  var cues = "0s delay 50ms 50ms; {outage}; 5s partition transmitter; 6s ready music"
-  for second in 10..30 by 2 {
-    cues += "; {second}s heal; {second}s cut music fallback"
-    for cut in cuts { cues += "; {second}.1s {cut}" }
-  }
+  cycle = Cycle { begins: 10s, ends: 30s, period: 2s, lasts: 100ms }
+  flaps =
+    cycle.lines("heal; cut music fallback", "cut music news; cut music sport; cut music fallback")
+  cues = "0s delay 50ms 50ms; {outage}; 5s partition transmitter; 6s ready music"
 
-  entries = run(station_with(cues)).entries
+  entries = run(station_with(cues, flaps)).entries
   shows = entries.filter(entry => entry.at > 5s and entry.event is :on_air(_, _))
   expect shows is [show] and show.event is :on_air(3, _) and 22s < show.at < 23s
 }
@@ -367,51 +366,44 @@ test "answers that were lost in an earlier wait don't make a single outage look 
 }
 
 test "long after outages have stopped recurring, a studio goes first after another" {
-  var cues = "4s cut transmitter music; 5s ready music"
-  for second in 10..=25 by 5 {
-    cues += "; {second}s crash transmitter; {second}.05s restart transmitter"
-  }
-
-  heard = heard_in(station_with("{cues}; 46s partition transmitter; 50s heal"))
+  cycle = Cycle { begins: 10s, ends: 30s, period: 5s, lasts: 50ms }
+  restarts = cycle.lines("crash transmitter", "restart transmitter")
+  cues = "4s cut transmitter music; 5s ready music; 46s partition transmitter; 50s heal"
+  heard = heard_in(station_with(cues, restarts))
   expect heard.ends_with("fallback, dead, music")
 }
 
 test "an overdue fallback player with a flapping link doesn't keep a studio from being elected" {
-  var cues = "0s delay 10ms 10ms; 0s cut fallback transmitter; 40s ready news"
-  for second in 1..59 {
-    cues += "; {second}s heal; {second}.1s cut fallback transmitter"
-  }
-
-  scenario = station_with(cues)
-  expect heard_in(Scenario {
-    ..scenario,
-    cues: scenario.cues.filter(cue => cue.at < 44s),
-    length: 44s,
-  }).ends_with("news")
+  cycle = Cycle { begins: 1s, ends: 44s, period: 1s, lasts: 100ms }
+  cues = "0s delay 10ms 10ms; 0s cut fallback transmitter; 40s ready news"
+  scenario = station_with(cues, cycle.lines("heal", "cut fallback transmitter"))
+  expect heard_in(Scenario { ..scenario, length: 44s }).ends_with("news")
 }
 
 test "an overdue fallback player doesn't keep standing while the transmitter is down" {
   for period_ms in 3000..3400 by 5 {
-    var cues = "0s delay 0ms 1ms; 0s ready news; 10s crash news"
-    for ms in 10_689..35_000 by period_ms {
-      cues += "; {ms}ms crash transmitter; {ms + 1545}ms restart transmitter"
-    }
-
-    expect wins_in(Scenario { ..station_with(cues), length: 40s }) == [(0, 1), (3, 2)]
+    cycle = Cycle { begins: 10.689s, ends: 35s, period: period_ms * 1ms, lasts: 1.545s }
+    restarts = cycle.lines("crash transmitter", "restart transmitter")
+    scenario = station_with("0s delay 0ms 1ms; 0s ready news; 10s crash news", restarts)
+    expect wins_in(Scenario { ..scenario, length: 40s }) == [(0, 1), (3, 2)]
   }
 }
 
 test "two studios that can't win don't take turns to keep the air dead" {
-  var cues = "0s delay 95ms 95ms; 0s ready m3; 11s crash m3; 11s ready m0; 11s ready m7"
-  for ms in 10_980..40_000 by 1952 {
-    for voter in List.filled_by(8, id => "m{id}") + ["fallback"] {
-      cues += "; {ms}ms cut {voter} m0; {ms}ms cut {voter} m7"
-    }
+  voters = List.filled_by(8, id => "m{id}") + ["fallback"]
+  cuts = voters.map(voter => "cut {voter} m0; cut {voter} m7").join(";")
+  cycle = Cycle { begins: 10.98s, ends: 40s, period: 1.952s, lasts: 1.797s }
+  input = """
+    studios m0 m1 m2 m3 m4 m5 m6 m7
+    length 1m
+    at 0s delay 95ms 95ms
+    at 0s ready m3
+    at 11s crash m3
+    at 11s ready m0
+    at 11s ready m7
 
-    cues += "; {ms + 1797}ms heal"
-  }
+    """
 
-  lines = cues.split(';').map(cue => "at {cue}\n").join("")
-  scenario = read_scenario("studios m0 m1 m2 m3 m4 m5 m6 m7\nlength 1m\n{lines}")
+  scenario = read_scenario(input + cycle.lines(cuts, "heal"))
   expect run(scenario).entries.any(entry => entry.event is :on_air(8, _) and entry.at < 31s)
 }

@@ -7,6 +7,7 @@ import ./recording { Entry, Event }
 import ./simulation
 import ./station { Id, Station, Term }
 import ./logbook { Row }
+import ./tests/helpers/cycles { Cycle }
 import ./tests/helpers/drawn {
   add_cue, any_delay, any_station, any_storm, fixed_delay, last_arrival, quick_delay, storm_length,
 }
@@ -654,19 +655,6 @@ test "under light loss, a studio that can't win or feed doesn't keep the air dea
 
 // The rest of these tests play faults that recur, on a network that otherwise loses nothing.
 
-// The faults are there for `down` of each `period`, from `begins` until `ends`.
-data Cycle { begins: Duration, ends: Duration, period: Duration, down: Duration }
-
-fn Scenario.repeat_faults(edit self, cycle: Cycle, faults: Faults, lasting: Faults) {
-  both = Faults { down: faults.down + lasting.down, cuts: faults.cuts + lasting.cuts }
-  var at = cycle.begins
-  while at < cycle.ends {
-    impose(edit self, at, both)
-    impose(edit self, min(at + cycle.down, cycle.ends), lasting)
-    at += cycle.period
-  }
-}
-
 fn has_dead_air(rows: [Row], from: Duration, to: Duration) -> Bool {
   rows.any(row => row.show is none and max(row.from, from) < min(row.to, to))
 }
@@ -706,7 +694,8 @@ test "studios that keep failing leave the air to the best other source, until th
   // A link that's down for less than a timeout does no harm.
   down = rng.between(if faults.cuts.is_empty() { 0 } else { 1300 }, 4000) * 1ms
   up = rng.between(100, if rng.chance(0.5) { 500 } else { 4000 }) * 1ms
-  scenario.repeat_faults(Cycle { begins, ends: 60s, period: down + up, down }, faults, lasting)
+  cycle = Cycle { begins, ends: 60s, period: down + up, lasts: down }
+  cycle.impose_on(edit scenario, faults, lasting)
 
   rows = logbook.summary(simulation.run(scenario))
   expect rows.all(row => row.show is not none or row.to - row.from <= 20s)
@@ -753,8 +742,8 @@ fn expect_no_lasting_wait(seed: u64) {
 
   down = rng.between(50, if rng.chance(0.5) { 300 } else { 2500 }) * 1ms
   period = down + rng.between(1700, if rng.chance(0.7) { 5000 } else { 10_000 }) * 1ms
-  cycle = Cycle { begins: 10s + rng.below(2000) * 1ms, ends: 80s, period, down }
-  scenario.repeat_faults(cycle, any_dropout(edit rng, station), lasting)
+  cycle = Cycle { begins: 10s + rng.below(2000) * 1ms, ends: 80s, period, lasts: down }
+  cycle.impose_on(edit scenario, any_dropout(edit rng, station), lasting)
   add_cue(edit scenario, 55s, :ready(healthy, true))
   scenario.cues = scenario.cues.filter(cue => cue.at < scenario.length).sorted_by(cue => cue.at)
 
