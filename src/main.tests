@@ -51,111 +51,107 @@ test "the log of an election in which the deciding voter crashes" with scenarios
 }
 
 test "the log of elections among studios, with the fallback player down" with scenarios {
-  with_tool(() => {
-    input = """
-      studios news music sport talk
-      length 10s
-      at 0s crash fallback
-      at 0s delay 10ms 10ms
-      at 0s ready music
-      at 2s ready news
-      at 5s crash music
-      """
+  input = """
+    studios news music sport talk
+    length 10s
+    at 0s crash fallback
+    at 0s delay 10ms 10ms
+    at 0s ready music
+    at 2s ready news
+    at 5s crash music
+    """
 
-    stdout = """
-      0.000s  > crash fallback
-      0.000s  > delay 10ms 10ms
-      0.000s  > ready music
-      0.436s    music stands for term 1
-      0.446s    news votes for music in term 1
-      0.446s    sport votes for music in term 1
-      0.446s    talk votes for music in term 1
-      0.456s    music wins term 1
-      0.466s  ON AIR: music (term 1)
-      2.000s  > ready news
-      5.000s  > crash music
-      5.000s    music stops feeding in term 1
-      5.983s  DEAD AIR since 4.926s
-      6.120s    news stands for term 2
-      6.130s    sport votes for news in term 2
-      6.130s    talk votes for news in term 2
-      6.140s    news wins term 2
-      6.150s  ON AIR: news (term 2)
+  stdout = """
+    0.000s  > crash fallback
+    0.000s  > delay 10ms 10ms
+    0.000s  > ready music
+    0.436s    music stands for term 1
+    0.446s    news votes for music in term 1
+    0.446s    sport votes for music in term 1
+    0.446s    talk votes for music in term 1
+    0.456s    music wins term 1
+    0.466s  ON AIR: music (term 1)
+    2.000s  > ready news
+    5.000s  > crash music
+    5.000s    music stops feeding in term 1
+    5.983s  DEAD AIR since 4.926s
+    6.120s    news stands for term 2
+    6.130s    sport votes for news in term 2
+    6.130s    talk votes for news in term 2
+    6.140s    news wins term 2
+    6.150s  ON AIR: news (term 2)
 
-      Who was on air
-      0.000s  to   0.466s  dead air
-      0.466s  to   4.926s  music (term 1)
-      4.926s  to   6.150s  dead air
-      6.150s  to  10.000s  news (term 2)
+    Who was on air
+    0.000s  to   0.466s  dead air
+    0.466s  to   4.926s  music (term 1)
+    4.926s  to   6.150s  dead air
+    6.150s  to  10.000s  news (term 2)
 
-      Messages: 896 sent, 0 lost, 0 repeated (seed 1)
+    Messages: 896 sent, 0 lost, 0 repeated (seed 1)
 
-      """
+    """
 
-    expect run_command("", input: input) == CommandResult { stdout }
-  })
+  expect_output(input, stdout)
 }
 
 test "the log of a rejected studio and of the transmitter's own outage" with scenarios {
-  with_tool(() => {
-    input = """
-      studios news music
-      length 10s
-      at 0s delay 10ms 10ms
-      at 0s ready news
-      at 1s ready music
-      at 2s partition news
-      at 5s heal
-      at 5s cut transmitter news
-      at 6s crash transmitter
-      at 7s restart transmitter
-      at 8s handover news music
-      at 8s unready news
-      at 9s handover news music
-      """
+  input = """
+    studios news music
+    length 10s
+    at 0s delay 10ms 10ms
+    at 0s ready news
+    at 1s ready music
+    at 2s partition news
+    at 5s heal
+    at 5s cut transmitter news
+    at 6s crash transmitter
+    at 7s restart transmitter
+    at 8s handover news music
+    at 8s unready news
+    at 9s handover news music
+    """
 
-    stdout = """
-      0.000s  > delay 10ms 10ms
-      0.000s  > ready news
-      0.120s    news stands for term 1
-      0.130s    music votes for news in term 1
-      0.130s    fallback votes for news in term 1
-      0.140s    news wins term 1
-      0.150s  ON AIR: news (term 1)
-      1.000s  > ready music
-      2.000s  > partition news
-      2.975s  DEAD AIR since 1.910s
-      3.645s    music stands for term 2
-      3.655s    fallback votes for music in term 2
-      3.665s    music wins term 2
-      3.675s  ON AIR: music (term 2)
-      5.000s  > heal
-      5.000s  > cut transmitter news
-      5.010s    transmitter rejects news: term 1 is older than 2
-      6.000s  > crash transmitter
-      6.000s  DEAD AIR since 6.000s
-      7.000s  > restart transmitter
-      7.035s  ON AIR: music (term 2)
-      8.000s  > handover news music
-      8.000s  > unready news
-      8.000s    news stops feeding in term 1
-      9.000s  > handover news music
-      9.000s    news isn't feeding, so it has nothing to hand over
+  stdout = """
+    0.000s  > delay 10ms 10ms
+    0.000s  > ready news
+    0.120s    news stands for term 1
+    0.130s    music votes for news in term 1
+    0.130s    fallback votes for news in term 1
+    0.140s    news wins term 1
+    0.150s  ON AIR: news (term 1)
+    1.000s  > ready music
+    2.000s  > partition news
+    2.975s  DEAD AIR since 1.910s
+    3.645s    music stands for term 2
+    3.655s    fallback votes for music in term 2
+    3.665s    music wins term 2
+    3.675s  ON AIR: music (term 2)
+    5.000s  > heal
+    5.000s  > cut transmitter news
+    5.010s    transmitter rejects news: term 1 is older than 2
+    6.000s  > crash transmitter
+    6.000s  DEAD AIR since 6.000s
+    7.000s  > restart transmitter
+    7.035s  ON AIR: music (term 2)
+    8.000s  > handover news music
+    8.000s  > unready news
+    8.000s    news stops feeding in term 1
+    9.000s  > handover news music
+    9.000s    news isn't feeding, so it has nothing to hand over
 
-      Who was on air
-      0.000s  to   0.150s  dead air
-      0.150s  to   1.910s  news (term 1)
-      1.910s  to   3.675s  dead air
-      3.675s  to   6.000s  music (term 2)
-      6.000s  to   7.035s  dead air
-      7.035s  to  10.000s  music (term 2)
+    Who was on air
+    0.000s  to   0.150s  dead air
+    0.150s  to   1.910s  news (term 1)
+    1.910s  to   3.675s  dead air
+    3.675s  to   6.000s  music (term 2)
+    6.000s  to   7.035s  dead air
+    7.035s  to  10.000s  music (term 2)
 
-      Messages: 812 sent, 129 lost, 0 repeated (seed 1)
+    Messages: 812 sent, 129 lost, 0 repeated (seed 1)
 
-      """
+    """
 
-    expect run_command("", input: input) == CommandResult { stdout }
-  })
+  expect_output(input, stdout)
 }
 
 test "the log says once why a winner didn't get on air" with scenarios {
@@ -205,47 +201,45 @@ test "writing the drawn times in place of their ranges gives the same log" with 
 }
 
 test "a drawn time keeps its place in a tie, and an expectation follows the log" with scenarios {
-  with_tool(() => {
-    input = """
-      studios news music
-      length 10s
-      at 0s ready news
-      at 5s..5.001s crash news
-      at 5s restart news
-      expect 8s..10s on news
-      """
+  input = """
+    studios news music
+    length 10s
+    at 0s ready news
+    at 5s..5.001s crash news
+    at 5s restart news
+    expect 8s..10s on news
+    """
 
-    stdout = """
-      0.000s  > ready news
-      0.122s    news stands for term 1
-      0.128s    fallback votes for news in term 1
-      0.139s    music votes for news in term 1
-      0.141s    news wins term 1
-      0.149s  ON AIR: news (term 1)
-      5.000s  > crash news
-      5.000s    news stops feeding in term 1
-      5.000s  > restart news
-      5.975s  DEAD AIR since 4.917s
-      6.127s    news stands for term 2
-      6.135s    music votes for news in term 2
-      6.142s    fallback votes for news in term 2
-      6.144s    news wins term 2
-      6.151s  ON AIR: news (term 2)
+  stdout = """
+    0.000s  > ready news
+    0.122s    news stands for term 1
+    0.128s    fallback votes for news in term 1
+    0.139s    music votes for news in term 1
+    0.141s    news wins term 1
+    0.149s  ON AIR: news (term 1)
+    5.000s  > crash news
+    5.000s    news stops feeding in term 1
+    5.000s  > restart news
+    5.975s  DEAD AIR since 4.917s
+    6.127s    news stands for term 2
+    6.135s    music votes for news in term 2
+    6.142s    fallback votes for news in term 2
+    6.144s    news wins term 2
+    6.151s  ON AIR: news (term 2)
 
-      Who was on air
-      0.000s  to   0.149s  dead air
-      0.149s  to   4.917s  news (term 1)
-      4.917s  to   6.151s  dead air
-      6.151s  to  10.000s  news (term 2)
+    Who was on air
+    0.000s  to   0.149s  dead air
+    0.149s  to   4.917s  news (term 1)
+    4.917s  to   6.151s  dead air
+    6.151s  to  10.000s  news (term 2)
 
-      Messages: 796 sent, 0 lost, 0 repeated (seed 1)
+    Messages: 796 sent, 0 lost, 0 repeated (seed 1)
 
-      line 6: expect 8s..10s on news: held
+    line 6: expect 8s..10s on news: held
 
-      """
+    """
 
-    expect run_command("", input: input) == CommandResult { stdout }
-  })
+  expect_output(input, stdout)
 }
 
 test "an expectation that fails gives its time and exit code 4, and leaves the log alone"
@@ -267,158 +261,152 @@ test "an expectation that fails gives its time and exit code 4, and leaves the l
 }
 
 test "expectations hold up to the millisecond that's printed" with scenarios {
-  with_tool(() => {
-    input = """
-      studios news music
-      length 20s
-      at 0s delay 10ms 10ms
-      at 0s ready news
-      at 5s ready music
-      at 10s crash news
-      expect 1s..9.910s on news
-      expect 1s..9.911s on news
-      expect   0s..11.675s  off music   # up to its first command
-      expect 5s..20s off news
-      expect 1s..20s gap 1765ms
-      expect 1s..20s gap 1764ms
-      expect 11s..20s gap 1s
-      expect 11s..20s gap 0s
-      """
+  input = """
+    studios news music
+    length 20s
+    at 0s delay 10ms 10ms
+    at 0s ready news
+    at 5s ready music
+    at 10s crash news
+    expect 1s..9.910s on news
+    expect 1s..9.911s on news
+    expect   0s..11.675s  off music   # up to its first command
+    expect 5s..20s off news
+    expect 1s..20s gap 1765ms
+    expect 1s..20s gap 1764ms
+    expect 11s..20s gap 1s
+    expect 11s..20s gap 0s
+    """
 
-    stdout = """
-       0.000s  > delay 10ms 10ms
-       0.000s  > ready news
-       0.120s    news stands for term 1
-       0.130s    music votes for news in term 1
-       0.130s    fallback votes for news in term 1
-       0.140s    news wins term 1
-       0.150s  ON AIR: news (term 1)
-       5.000s  > ready music
-      10.000s  > crash news
-      10.000s    news stops feeding in term 1
-      10.975s  DEAD AIR since 9.910s
-      11.645s    music stands for term 2
-      11.655s    fallback votes for music in term 2
-      11.665s    music wins term 2
-      11.675s  ON AIR: music (term 2)
+  stdout = """
+     0.000s  > delay 10ms 10ms
+     0.000s  > ready news
+     0.120s    news stands for term 1
+     0.130s    music votes for news in term 1
+     0.130s    fallback votes for news in term 1
+     0.140s    news wins term 1
+     0.150s  ON AIR: news (term 1)
+     5.000s  > ready music
+    10.000s  > crash news
+    10.000s    news stops feeding in term 1
+    10.975s  DEAD AIR since 9.910s
+    11.645s    music stands for term 2
+    11.655s    fallback votes for music in term 2
+    11.665s    music wins term 2
+    11.675s  ON AIR: music (term 2)
 
-      Who was on air
-       0.000s  to   0.150s  dead air
-       0.150s  to   9.910s  news (term 1)
-       9.910s  to  11.675s  dead air
-      11.675s  to  20.000s  music (term 2)
+    Who was on air
+     0.000s  to   0.150s  dead air
+     0.150s  to   9.910s  news (term 1)
+     9.910s  to  11.675s  dead air
+    11.675s  to  20.000s  music (term 2)
 
-      Messages: 1401 sent, 0 lost, 0 repeated (seed 1)
+    Messages: 1401 sent, 0 lost, 0 repeated (seed 1)
 
-      line 7: expect 1s..9.910s on news: held
-      line 8: expect 1s..9.911s on news: FAILED at 9.910s
-      line 9: expect 0s..11.675s off music: held
-      line 10: expect 5s..20s off news: FAILED at 5.000s
-      line 11: expect 1s..20s gap 1765ms: held
-      line 12: expect 1s..20s gap 1764ms: FAILED at 9.910s
-      line 13: expect 11s..20s gap 1s: held
-      line 14: expect 11s..20s gap 0s: FAILED at 11.000s
+    line 7: expect 1s..9.910s on news: held
+    line 8: expect 1s..9.911s on news: FAILED at 9.910s
+    line 9: expect 0s..11.675s off music: held
+    line 10: expect 5s..20s off news: FAILED at 5.000s
+    line 11: expect 1s..20s gap 1765ms: held
+    line 12: expect 1s..20s gap 1764ms: FAILED at 9.910s
+    line 13: expect 11s..20s gap 1s: held
+    line 14: expect 11s..20s gap 0s: FAILED at 11.000s
 
-      """
+    """
 
-    expect run_command("", input: input) == CommandResult { exit_code: 4, stdout }
-  })
+  expect_output(input, stdout, exit_code: 4)
 }
 
 test "a handover leaves no gap" with scenarios {
-  with_tool(() => {
-    input = """
-      expect 1s..30s gap 0s
-      studios news music
-      length 30s
-      at 0s ready news
-      at 5s ready music
-      at 10s handover news music
-      expect 11s..30s on music
-      expect 0s..30s off fallback
-      """
+  input = """
+    expect 1s..30s gap 0s
+    studios news music
+    length 30s
+    at 0s ready news
+    at 5s ready music
+    at 10s handover news music
+    expect 11s..30s on music
+    expect 0s..30s off fallback
+    """
 
-    stdout = """
-       0.000s  > ready news
-       0.122s    news stands for term 1
-       0.128s    fallback votes for news in term 1
-       0.139s    music votes for news in term 1
-       0.141s    news wins term 1
-       0.149s  ON AIR: news (term 1)
-       5.000s  > ready music
-      10.000s  > handover news music
-      10.148s    music stands for term 2
-      10.155s    news votes for music in term 2
-      10.159s    fallback votes for music in term 2
-      10.167s    music wins term 2
-      10.181s  ON AIR: music (term 2)
-      10.219s    transmitter rejects news: term 1 is older than 2
-      10.232s    news stops feeding in term 1
+  stdout = """
+     0.000s  > ready news
+     0.122s    news stands for term 1
+     0.128s    fallback votes for news in term 1
+     0.139s    music votes for news in term 1
+     0.141s    news wins term 1
+     0.149s  ON AIR: news (term 1)
+     5.000s  > ready music
+    10.000s  > handover news music
+    10.148s    music stands for term 2
+    10.155s    news votes for music in term 2
+    10.159s    fallback votes for music in term 2
+    10.167s    music wins term 2
+    10.181s  ON AIR: music (term 2)
+    10.219s    transmitter rejects news: term 1 is older than 2
+    10.232s    news stops feeding in term 1
 
-      Who was on air
-       0.000s  to   0.149s  dead air
-       0.149s  to  10.181s  news (term 1)
-      10.181s  to  30.000s  music (term 2)
+    Who was on air
+     0.000s  to   0.149s  dead air
+     0.149s  to  10.181s  news (term 1)
+    10.181s  to  30.000s  music (term 2)
 
-      Messages: 2420 sent, 0 lost, 0 repeated (seed 1)
+    Messages: 2420 sent, 0 lost, 0 repeated (seed 1)
 
-      line 1: expect 1s..30s gap 0s: held
-      line 7: expect 11s..30s on music: held
-      line 8: expect 0s..30s off fallback: held
+    line 1: expect 1s..30s gap 0s: held
+    line 7: expect 11s..30s on music: held
+    line 8: expect 0s..30s off fallback: held
 
-      """
+    """
 
-    expect run_command("", input: input) == CommandResult { stdout }
-  })
+  expect_output(input, stdout)
 }
 
 test "a show of no length is in a range, and doesn't end a gap" with scenarios {
-  with_tool(() => {
-    input = """
-      studios news music
-      length 10s
-      at 0s delay 10ms 10ms
-      at 0s ready news
-      at 141ms crash news
-      expect 0s..150ms off news
-      expect 150ms..10s off news
-      expect 0s..10s gap 4399ms
-      expect 0s..10s gap 4400ms
-      """
+  input = """
+    studios news music
+    length 10s
+    at 0s delay 10ms 10ms
+    at 0s ready news
+    at 141ms crash news
+    expect 0s..150ms off news
+    expect 150ms..10s off news
+    expect 0s..10s gap 4399ms
+    expect 0s..10s gap 4400ms
+    """
 
-    stdout = """
-      0.000s  > delay 10ms 10ms
-      0.000s  > ready news
-      0.120s    news stands for term 1
-      0.130s    music votes for news in term 1
-      0.130s    fallback votes for news in term 1
-      0.140s    news wins term 1
-      0.141s  > crash news
-      0.141s    news stops feeding in term 1
-      0.150s  ON AIR: news (term 1)
-      1.175s  DEAD AIR since 0.150s
-      4.370s    fallback stands for term 2
-      4.380s    music votes for fallback in term 2
-      4.390s    fallback wins term 2
-      4.400s  ON AIR: fallback (term 2)
+  stdout = """
+    0.000s  > delay 10ms 10ms
+    0.000s  > ready news
+    0.120s    news stands for term 1
+    0.130s    music votes for news in term 1
+    0.130s    fallback votes for news in term 1
+    0.140s    news wins term 1
+    0.141s  > crash news
+    0.141s    news stops feeding in term 1
+    0.150s  ON AIR: news (term 1)
+    1.175s  DEAD AIR since 0.150s
+    4.370s    fallback stands for term 2
+    4.380s    music votes for fallback in term 2
+    4.390s    fallback wins term 2
+    4.400s  ON AIR: fallback (term 2)
 
-      Who was on air
-      0.000s  to   0.150s  dead air
-      0.150s  to   0.150s  news (term 1)
-      0.150s  to   4.400s  dead air
-      4.400s  to  10.000s  fallback (term 2)
+    Who was on air
+    0.000s  to   0.150s  dead air
+    0.150s  to   0.150s  news (term 1)
+    0.150s  to   4.400s  dead air
+    4.400s  to  10.000s  fallback (term 2)
 
-      Messages: 629 sent, 0 lost, 0 repeated (seed 1)
+    Messages: 629 sent, 0 lost, 0 repeated (seed 1)
 
-      line 6: expect 0s..150ms off news: held
-      line 7: expect 150ms..10s off news: FAILED at 0.150s
-      line 8: expect 0s..10s gap 4399ms: FAILED at 0.000s
-      line 9: expect 0s..10s gap 4400ms: held
+    line 6: expect 0s..150ms off news: held
+    line 7: expect 150ms..10s off news: FAILED at 0.150s
+    line 8: expect 0s..10s gap 4399ms: FAILED at 0.000s
+    line 9: expect 0s..10s gap 4400ms: held
 
-      """
+    """
 
-    expect run_command("", input: input) == CommandResult { exit_code: 4, stdout }
-  })
+  expect_output(input, stdout, exit_code: 4)
 }
 
 test "many runs say how often each expectation failed, and with which seed" with scenarios {
@@ -622,89 +610,85 @@ test "under loss, it still follows a show's end" with scenarios {
 }
 
 test "the silence after a show's end is short, but it's dead air" with scenarios {
-  with_tool(() => {
-    input = """
-      studios news music
-      length 20s
-      at 0s ready news
-      at 10s unready news
-      expect 9s..12s gap 0s
-      """
+  input = """
+    studios news music
+    length 20s
+    at 0s ready news
+    at 10s unready news
+    expect 9s..12s gap 0s
+    """
 
-    stdout = """
-       0.000s  > ready news
-       0.122s    news stands for term 1
-       0.128s    fallback votes for news in term 1
-       0.139s    music votes for news in term 1
-       0.141s    news wins term 1
-       0.149s  ON AIR: news (term 1)
-      10.000s  > unready news
-      10.000s    news stops feeding in term 1
-      10.014s  DEAD AIR since 9.906s
-      10.666s    fallback stands for term 2
-      10.681s    news votes for fallback in term 2
-      10.683s    music votes for fallback in term 2
-      10.686s    fallback wins term 2
-      10.703s  ON AIR: fallback (term 2)
+  stdout = """
+     0.000s  > ready news
+     0.122s    news stands for term 1
+     0.128s    fallback votes for news in term 1
+     0.139s    music votes for news in term 1
+     0.141s    news wins term 1
+     0.149s  ON AIR: news (term 1)
+    10.000s  > unready news
+    10.000s    news stops feeding in term 1
+    10.014s  DEAD AIR since 9.906s
+    10.666s    fallback stands for term 2
+    10.681s    news votes for fallback in term 2
+    10.683s    music votes for fallback in term 2
+    10.686s    fallback wins term 2
+    10.703s  ON AIR: fallback (term 2)
 
-      Who was on air
-       0.000s  to   0.149s  dead air
-       0.149s  to   9.906s  news (term 1)
-       9.906s  to  10.703s  dead air
-      10.703s  to  20.000s  fallback (term 2)
+    Who was on air
+     0.000s  to   0.149s  dead air
+     0.149s  to   9.906s  news (term 1)
+     9.906s  to  10.703s  dead air
+    10.703s  to  20.000s  fallback (term 2)
 
-      Messages: 1631 sent, 0 lost, 0 repeated (seed 1)
+    Messages: 1631 sent, 0 lost, 0 repeated (seed 1)
 
-      line 5: expect 9s..12s gap 0s: FAILED at 9.906s
+    line 5: expect 9s..12s gap 0s: FAILED at 9.906s
 
-      """
+    """
 
-    expect run_command("", input: input) == CommandResult { exit_code: 4, stdout }
-  })
+  expect_output(input, stdout, exit_code: 4)
 }
 
 test "a crash isn't a sign-off, and nor is unready in a studio that isn't feeding" with scenarios {
-  with_tool(() => {
-    input = """
-      studios news music
-      length 20s
-      at 0s ready news
-      at 2s ready music
-      at 5s unready music
-      at 10s crash news
-      at 10.5s unready news
-      """
+  input = """
+    studios news music
+    length 20s
+    at 0s ready news
+    at 2s ready music
+    at 5s unready music
+    at 10s crash news
+    at 10.5s unready news
+    """
 
-    stdout = """
-       0.000s  > ready news
-       0.122s    news stands for term 1
-       0.128s    fallback votes for news in term 1
-       0.139s    music votes for news in term 1
-       0.141s    news wins term 1
-       0.149s  ON AIR: news (term 1)
-       2.000s  > ready music
-       5.000s  > unready music
-      10.000s  > crash news
-      10.000s    news stops feeding in term 1
-      10.500s  > unready news
-      10.975s  DEAD AIR since 9.906s
-      14.279s    fallback stands for term 2
-      14.288s    music votes for fallback in term 2
-      14.293s    fallback wins term 2
-      14.300s  ON AIR: fallback (term 2)
+  stdout = """
+     0.000s  > ready news
+     0.122s    news stands for term 1
+     0.128s    fallback votes for news in term 1
+     0.139s    music votes for news in term 1
+     0.141s    news wins term 1
+     0.149s  ON AIR: news (term 1)
+     2.000s  > ready music
+     5.000s  > unready music
+    10.000s  > crash news
+    10.000s    news stops feeding in term 1
+    10.500s  > unready news
+    10.975s  DEAD AIR since 9.906s
+    14.279s    fallback stands for term 2
+    14.288s    music votes for fallback in term 2
+    14.293s    fallback wins term 2
+    14.300s  ON AIR: fallback (term 2)
 
-      Who was on air
-       0.000s  to   0.149s  dead air
-       0.149s  to   9.906s  news (term 1)
-       9.906s  to  14.300s  dead air
-      14.300s  to  20.000s  fallback (term 2)
+    Who was on air
+     0.000s  to   0.149s  dead air
+     0.149s  to   9.906s  news (term 1)
+     9.906s  to  14.300s  dead air
+    14.300s  to  20.000s  fallback (term 2)
 
-      Messages: 1427 sent, 0 lost, 0 repeated (seed 1)
+    Messages: 1427 sent, 0 lost, 0 repeated (seed 1)
 
-      """
+    """
 
-    expect run_command("", input: input) == CommandResult { stdout }
-  })
+  expect_output(input, stdout)
 }
 
 const three_studios = "studios news music sport\n"
