@@ -1,12 +1,13 @@
 // These tests run the real main on a simulated machine.
 import server/scenarios { CommandResult, run_command }
 import ./tests/helpers/cycles { Cycle }
+import ./tests/helpers/written { three_studios }
 
 const voter_crash: [u8] = embed "../scenarios/voter-crash.txt"
 const storm: [u8] = embed "../scenarios/storm.txt"
 const takeover: [u8] = embed "../scenarios/takeover.txt"
 
-fn with_tool(scene: fn()) {
+pub fn with_tool(scene: fn()) {
   scenarios.run(main, autostart: false, () => {
     scenarios.write_file("voter-crash", voter_crash)
     scenarios.write_file("storm", storm)
@@ -19,6 +20,15 @@ fn with_tool(scene: fn()) {
 pub fn expect_output(input: Str, stdout: Str, exit_code: u8 = 0) {
   with_tool(() => {
     expect run_command("", input: input) == CommandResult { exit_code, stdout }
+  })
+}
+
+// Plays the scenario on that many seeds, and checks that its expectations hold in each.
+pub fn expect_held(runs: Int, input: Str) {
+  with_tool(() => {
+    result = run_command("--runs {runs}", input: input)
+    expect result.stdout.lines().filter(line => line.contains("FAILED")) == []
+    expect result.exit_code == 0
   })
 }
 
@@ -526,15 +536,6 @@ test "each kind of bad input has its message and exit code" with scenarios {
   })
 }
 
-// Plays the scenario on that many seeds, and checks that its expectations hold in each.
-fn expect_held(runs: Int, input: Str) {
-  with_tool(() => {
-    result = run_command("--runs {runs}", input: input)
-    expect result.stdout.lines().filter(line => line.contains("FAILED")) == []
-    expect result.exit_code == 0
-  })
-}
-
 test "the fallback player follows a show's end within a timeout" with scenarios {
   input = """
     studios news music
@@ -690,8 +691,6 @@ test "a crash isn't a sign-off, and nor is unready in a studio that isn't feedin
 
   expect_output(input, stdout)
 }
-
-const three_studios = "studios news music sport\n"
 
 // news crashes, and music, which is ready, can't reach the transmitter.
 const music_cut_off = """

@@ -1,26 +1,6 @@
-import ./scenario as scenarios
 import ./tests/helpers/cycles { Cycle }
 import ./tests/helpers/listening { heard_in, shows_in, wins_in }
-
-fn read_scenario(text: Str) -> Scenario {
-  script = scenarios.parse(text)
-  script.with_seed(script.seed)
-}
-
-// Three studios and the fallback player vote, so a majority is three. The cues are separated by
-// semicolons, and any whole `lines` follow them.
-fn station_with(cues: Str, lines: Str = "") -> Scenario {
-  first_lines = cues.split(';').map(cue => "at {cue}\n").join("")
-  read_scenario("studios news music sport\nlength 1m\n{first_lines}{lines}")
-}
-
-// Checks the cues on a quiet network, and then on a slow one that loses and repeats messages.
-fn expect_heard(cues: Str, expected: Str) {
-  weather = each("0s heal", "0s loss 10%; 0s repeat 20%; 0s delay 0ms 100ms")
-  for seed in 0..10 {
-    expect heard_in(Scenario { ..station_with("{weather}; {cues}"), seed }) == expected
-  }
-}
+import ./tests/helpers/written { expect_heard, read_scenario, station_with }
 
 test "the fallback player fills in until a studio is ready, and after its show" {
   expect_heard("10s ready music; 20s unready music", "fallback, music, dead, fallback")

@@ -1,18 +1,18 @@
 // Plays random scenarios, and checks the rules in NOTES.md against their logs.
 import random { Rng }
 import time
-import ./network { Delay }
-import ./scenario { Action, Cue, Scenario }
-import ./recording { Entry, Event }
-import ./simulation
-import ./station { Id, Station, Term }
-import ./logbook { Row }
+import /src/logbook { Row }
+import /src/network { Delay }
+import /src/recording { Entry }
+import /src/scenario { Action, Cue, Scenario }
+import /src/simulation
+import /src/station { Id, Station, Term }
 import ./tests/helpers/cycles { Cycle }
 import ./tests/helpers/drawn {
   add_cue, any_delay, any_station, any_storm, fixed_delay, last_arrival, quick_delay, storm_length,
 }
 import ./tests/helpers/faults { Faults, any_fault, breakdowns, handicaps, impose }
-import ./tests/helpers/listening { last_switch, switches_in }
+import ./tests/helpers/listening { endings_in, last_switch, switches_in }
 
 test "in any storm, each term has one winner, and only the newest is on air" (seed: u64) {
   var rng = random.new(seed)
@@ -101,24 +101,6 @@ test "in any storm, dead air is logged at a crash or a sign-off, or within a bea
     expect entry.at - since <= 1.1s
     expect entry.at - since >= 1s or may_have_signed_off
   }
-}
-
-// Returns the terms in which a studio went unready while it was feeding, and when it did.
-fn endings_in(scenario: Scenario, entries: [Entry]) -> Map<Term, Duration> {
-  var endings = Map<Term, Duration>(), cues_done = 0
-  for index, entry in entries {
-    if entry.event is not :cue(_) { continue }
-    if scenario.cues[cues_done].action is :ready(studio, false)
-        and entries.get(index + 1) is some(next)
-        and next.event is :stopped_feeding(id, term)
-        and (id, next.at) == (studio, entry.at) {
-      endings[term] = entry.at
-    }
-
-    cues_done += 1
-  }
-
-  endings
 }
 
 // A handover that a feeding studio was given. It ends when it's called off or replaced, or the

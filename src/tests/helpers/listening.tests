@@ -1,4 +1,4 @@
-// Plays a scenario, and says who was on air.
+// Finds out from a run's log who won, who was on air, and whose show ended.
 import /src/recording { Entry }
 import /src/scenario { Scenario }
 import /src/simulation
@@ -40,4 +40,22 @@ pub fn shows_in(scenario: Scenario) -> Text {
 pub fn wins_in(scenario: Scenario) -> List<(Id, Term)> {
   simulation.run(scenario).entries
     .filter_map(entry => if entry.event is :won(id, term) { (id, term) } else { none })
+}
+
+// Returns the terms in which a studio went unready while it was feeding, and when it did.
+pub fn endings_in(scenario: Scenario, entries: [Entry]) -> Map<Term, Duration> {
+  var endings = Map<Term, Duration>(), cues_done = 0
+  for index, entry in entries {
+    if entry.event is not :cue(_) { continue }
+    if scenario.cues[cues_done].action is :ready(studio, false)
+        and entries.get(index + 1) is some(next)
+        and next.event is :stopped_feeding(id, term)
+        and (id, next.at) == (studio, entry.at) {
+      endings[term] = entry.at
+    }
+
+    cues_done += 1
+  }
+
+  endings
 }
