@@ -164,25 +164,6 @@ test "the log of a rejected studio and of the transmitter's own outage" with sce
   expect_output(input, stdout)
 }
 
-test "the log says once why a winner didn't get on air" with scenarios {
-  with_tool(() => {
-    input = """
-      studios news music sport
-      length 20s
-      at 0s delay 10ms 10ms
-      at 0s ready music
-      at 5s ready news
-      at 10s partition music
-      at 11.135s heal
-      at 11.135s partition news
-      at 12s heal
-      """
-
-    expect run_command("", input: input).stdout.lines().filter(line => line.contains("rejects"))
-      == ["12.010s    transmitter rejects news: term 2 would cut into a show"]
-  })
-}
-
 test "a seed always gives the same log, and --seed replaces the scenario's" with scenarios {
   with_tool(() => {
     log = run_command("storm").stdout

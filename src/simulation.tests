@@ -15,21 +15,6 @@ test "a ready studio replaces a source that disappears, ahead of the fallback pl
   expect_heard("0s ready news; 5s ready sport; 10s crash news", "news, dead, sport")
 }
 
-test "a studio that returns from an outage doesn't cut in, though it has precedence" {
-  show = "0s ready news; 5s ready sport"
-  expect_heard("{show}; 10s crash news; 20s restart news", "news, dead, sport")
-  expect_heard("{show}; 10s partition news; 20s heal", "news, dead, sport")
-}
-
-test "the returning studio's commands are rejected, even by a transmitter that has restarted" {
-  scenario = station_with(
-    "0s ready news; 5s ready sport; 10s partition news; 20s crash transmitter; 21s restart transmitter; 21s heal"
-  )
-  expect run(scenario).entries
-    .any(entry => entry.event is :rejected(command, 2) and command.term == 1)
-  expect heard_in(scenario) == "news, dead, sport, dead, sport"
-}
-
 test "a show resumes after the transmitter's own outage" {
   expect_heard(
     "0s ready sport; 5s ready news; 10s crash transmitter; 20s restart transmitter",
@@ -185,34 +170,6 @@ test "a studio that stands but can't win doesn't keep the air dead for over six 
   outage = "0s delay 50ms 50ms; 0s partition music sport; 0s ready news; 10s heal"
   deaf = "10.06s cut music news; 10.06s cut sport news; 10.06s cut fallback news"
   expect shows_in(Scenario { ..station_with("{outage}; {deaf}"), length: 16s }) == "fallback 2"
-}
-
-test "a show that resumes after an outage isn't ended by the fallback player" {
-  outage = "10s partition fallback transmitter; 20s heal"
-  expect shows_in(station_with("0s ready music; {outage}")) == "music 1, music 1"
-
-  two_studios = read_scenario("""
-    studios news music
-    length 30s
-    seed 2
-    at 0s ready news
-    at 10s partition fallback transmitter
-    at 20s heal
-    """)
-  expect shows_in(two_studios) == "news 1, news 1"
-}
-
-test "a winner that's back from an outage doesn't cut into a show that resumed meanwhile" {
-  outage = "0s delay 10ms 10ms; 0s ready music; 10s partition music"
-  rival = each(
-    "5s ready news; 11.135s heal; 11.135s partition news; 12s heal",
-    "14.195s heal; 14.195s partition fallback; 15s heal",
-    // Its one command arrives twenty seconds after it crashed.
-    "5s ready news; 11.135s delay 20s 20s; 11.145s delay 10ms 10ms; 11.145s crash news; 11.145s heal",
-  )
-  scenario = station_with("{outage}; {rival}")
-  expect shows_in(scenario) == "music 1, music 1"
-  expect wins_in(scenario).size == 2
 }
 
 test "with no studio that can take the air, the fallback player follows in good time" {

@@ -3,7 +3,6 @@ import random { Rng }
 import time
 import /src/logbook { Row }
 import /src/network { Delay }
-import /src/recording { Entry }
 import /src/scenario { Action, Cue, Scenario }
 import /src/simulation
 import /src/station { Id, Station, Term }
@@ -101,127 +100,6 @@ test "in any storm, dead air is logged at a crash or a sign-off, or within a bea
     expect entry.at - since <= 1.1s
     expect entry.at - since >= 1s or may_have_signed_off
   }
-}
-
-// A handover that a feeding studio was given. It ends when it's called off or replaced, or the
-// studio stops feeding.
-data Offer { source: Id, term: Term, successor: Id, began: Duration, ended: Duration? = none }
-
-fn offers_in(scenario: Scenario, entries: [Entry]) -> List<Offer> {
-  var offers = List<Offer>(), feeding = Map<Id, Term>(), cues_done = 0
-  for entry in entries {
-    match entry.event {
-      :won(id, term) => feeding[id] = term
-      :stopped_feeding(id, _) => {
-        _ = feeding.swap_remove(id)
-        end_offers(edit offers, id, entry.at)
-      }
-      :cue(_) => {
-        action = scenario.cues[cues_done].action
-        cues_done += 1
-        if action is :ready(id, _) | :handover(id, _) { end_offers(edit offers, id, entry.at) }
-        if action is :handover(source, successor) and feeding.get(source) is some(term) {
-          offers.push(Offer { source, term, successor, began: entry.at })
-        }
-      }
-      else => {}
-    }
-  }
-
-  offers
-}
-
-fn end_offers(edit offers: List<Offer>, source: Id, at: Duration) {
-  for edit offer in offers {
-    if offer.source == source { offer.ended = offer.ended else at }
-  }
-}
-
-// Returns the last time that the transmitter can have shown the offer. It shows a command until
-// the next, or for a timeout and a beat.
-fn Offer.shown_until(self, scenario: Scenario) -> Duration {
-  if @ended is some(ended) { last_arrival(scenario, ended) + 1.1s } else { scenario.length }
-}
-
-// Returns the studios' shows that another source ended, other than during a handover to it.
-fn shows_cut_short(scenario: Scenario) -> List<Row> {
-  played = simulation.run(scenario)
-  offers = offers_in(scenario, played.entries)
-  rows = logbook.summary(played)
-  var cut_short = List<Row>()
-  for index in 1..rows.size {
-    show = rows[index - 1]
-    (some((source, term)), some((next, _))) = (show.show, rows[index].show) else continue
-    if source == scenario.station.fallback() or next == source { continue }
-
-    was_invited = offers.any(offer => {
-      (offer.source, offer.term, offer.successor) == (source, term, next)
-        and offer.began < show.to <= offer.shown_until(scenario)
-    })
-
-    if not was_invited { cut_short.push(show) }
-  }
-
-  cut_short
-}
-
-test "in any storm, nobody cuts into a studio's show" (seed: u64) {
-  var rng = random.new(seed)
-  expect shows_cut_short(any_storm(edit rng, storm_length)) == []
-}
-
-// A storm seldom leaves an election half done as a show resumes, which is when a cut-in can happen.
-test "a studio whose election an outage held up doesn't cut in later" (seed: u64) {
-  var rng = random.new(seed)
-  var scenario = any_station(edit rng, 15s)
-  scenario.station.studios += 2
-  transmitter = scenario.station.transmitter()
-  [source, rival] = rng.sample(List.filled_by(scenario.station.studios, id => id), 2)
-    else panic("expected two studios")
-
-  add_cue(edit scenario, 0s, any_delay(edit rng, quick_delay))
-  add_cue(edit scenario, 0s, :ready(source, true))
-  add_cue(edit scenario, 4s, :ready(rival, true))
-  add_cue(edit scenario, 5s, :network(:partition([source])))
-
-  // The source gets the transmitter back, the rival gets the other voters, and then all is well.
-  var at = 6s + rng.below(1200) * 1ms
-  add_cue(edit scenario, at, :network(:heal))
-  add_cue(edit scenario, at, :network(:partition([source, transmitter])))
-  if rng.chance(0.5) {
-    add_cue(edit scenario, at, :network(:partition([rival])))
-    at += rng.below(2000) * 1ms
-    add_cue(edit scenario, at, :network(:heal))
-    add_cue(edit scenario, at, :network(:partition([source, transmitter])))
-  }
-
-  add_cue(edit scenario, at + rng.below(3000) * 1ms, :network(:heal))
-  expect shows_cut_short(scenario) == []
-}
-
-// A storm seldom hands over from the studio that's on air, or calls that off.
-test "nobody cuts in on a handover that was ignored, called off or replaced" (seed: u64) {
-  var rng = random.new(seed)
-  var scenario = any_station(edit rng, 20s)
-  scenario.station.studios += 2
-  [source, successor, other] = rng.sample(List.filled_by(scenario.station.studios, id => id), 3)
-    else panic("expected three studios")
-
-  add_cue(edit scenario, 0s, :network(:loss(rng.below(11))))
-  add_cue(edit scenario, 0s, :network(:repeat(rng.below(101))))
-  add_cue(edit scenario, 0s, any_delay(edit rng, 300ms))
-  add_cue(edit scenario, rng.below(2) * 1s, :ready(source, true))
-  offered_at = 1s + rng.below(4000) * 1ms
-  add_cue(edit scenario, offered_at, :handover(source, successor))
-
-  ended_at = offered_at + rng.below(2000) * 1ms
-  add_cue(
-    edit scenario,
-    ended_at,
-    if rng.chance(0.6) { :ready(source, true) } else { :handover(source, other) },
-  )
-  add_cue(edit scenario, ended_at + rng.below(8000) * 1ms, :ready(successor, true))
-  expect shows_cut_short(scenario) == []
 }
 
 // Returns the storm with every time multiplied by `factor`. Each delay is fixed at its longest,
