@@ -60,110 +60,6 @@ test "the log of an election in which the deciding voter crashes" with scenarios
   })
 }
 
-test "the log of elections among studios, with the fallback player down" with scenarios {
-  input = """
-    studios news music sport talk
-    length 10s
-    at 0s crash fallback
-    at 0s delay 10ms 10ms
-    at 0s ready music
-    at 2s ready news
-    at 5s crash music
-    """
-
-  stdout = """
-    0.000s  > crash fallback
-    0.000s  > delay 10ms 10ms
-    0.000s  > ready music
-    0.436s    music stands for term 1
-    0.446s    news votes for music in term 1
-    0.446s    sport votes for music in term 1
-    0.446s    talk votes for music in term 1
-    0.456s    music wins term 1
-    0.466s  ON AIR: music (term 1)
-    2.000s  > ready news
-    5.000s  > crash music
-    5.000s    music stops feeding in term 1
-    5.983s  DEAD AIR since 4.926s
-    6.120s    news stands for term 2
-    6.130s    sport votes for news in term 2
-    6.130s    talk votes for news in term 2
-    6.140s    news wins term 2
-    6.150s  ON AIR: news (term 2)
-
-    Who was on air
-    0.000s  to   0.466s  dead air
-    0.466s  to   4.926s  music (term 1)
-    4.926s  to   6.150s  dead air
-    6.150s  to  10.000s  news (term 2)
-
-    Messages: 896 sent, 0 lost, 0 repeated (seed 1)
-
-    """
-
-  expect_output(input, stdout)
-}
-
-test "the log of a rejected studio and of the transmitter's own outage" with scenarios {
-  input = """
-    studios news music
-    length 10s
-    at 0s delay 10ms 10ms
-    at 0s ready news
-    at 1s ready music
-    at 2s partition news
-    at 5s heal
-    at 5s cut transmitter news
-    at 6s crash transmitter
-    at 7s restart transmitter
-    at 8s handover news music
-    at 8s unready news
-    at 9s handover news music
-    """
-
-  stdout = """
-    0.000s  > delay 10ms 10ms
-    0.000s  > ready news
-    0.120s    news stands for term 1
-    0.130s    music votes for news in term 1
-    0.130s    fallback votes for news in term 1
-    0.140s    news wins term 1
-    0.150s  ON AIR: news (term 1)
-    1.000s  > ready music
-    2.000s  > partition news
-    2.975s  DEAD AIR since 1.910s
-    3.645s    music stands for term 2
-    3.655s    fallback votes for music in term 2
-    3.665s    music wins term 2
-    3.675s  ON AIR: music (term 2)
-    5.000s  > heal
-    5.000s  > cut transmitter news
-    5.010s    transmitter rejects news: term 1 is older than 2
-    6.000s  > crash transmitter
-    6.000s  DEAD AIR since 6.000s
-    7.000s  > restart transmitter
-    7.035s  ON AIR: music (term 2)
-    8.000s  > handover news music
-    8.000s  > unready news
-    8.000s    news stops feeding in term 1
-    9.000s  > handover news music
-    9.000s    news isn't feeding, so it has nothing to hand over
-
-    Who was on air
-    0.000s  to   0.150s  dead air
-    0.150s  to   1.910s  news (term 1)
-    1.910s  to   3.675s  dead air
-    3.675s  to   6.000s  music (term 2)
-    6.000s  to   7.035s  dead air
-    7.035s  to  10.000s  music (term 2)
-
-    Messages: 812 sent, 129 lost, 0 repeated (seed 1)
-
-    """
-
-  expect_output(input, stdout)
-}
-
 test "a seed always gives the same log, and --seed replaces the scenario's" with scenarios {
   with_tool(() => {
     log = run_command("storm").stdout

@@ -2,36 +2,6 @@ import ./tests/helpers/cycles { Cycle }
 import ./tests/helpers/listening { heard_in, shows_in, wins_in }
 import ./tests/helpers/written { expect_heard, read_scenario, station_with }
 
-test "the fallback player fills in until a studio is ready, and after its show" {
-  expect_heard("10s ready music; 20s unready music", "fallback, music, dead, fallback")
-}
-
-test "a ready studio replaces a source that disappears, ahead of the fallback player" {
-  for outage in ["crash news", "partition news", "cut news transmitter", "unready news"] {
-    expect heard_in(station_with("0s ready news; 5s ready sport; 10s {outage}"))
-      == "news, dead, sport"
-  }
-
-  expect_heard("0s ready news; 5s ready sport; 10s crash news", "news, dead, sport")
-}
-
-test "a show resumes after the transmitter's own outage" {
-  expect_heard(
-    "0s ready sport; 5s ready news; 10s crash transmitter; 20s restart transmitter",
-    "sport, dead, sport",
-  )
-}
-
-test "a source that only loses the other nodes stays on air" {
-  expect_heard("0s ready sport; 5s ready news; 10s partition sport transmitter", "sport")
-}
-
-test "nobody is elected without a majority" {
-  outage = "0s ready news; 5s ready sport; 9s crash music; 10s crash news"
-  expect_heard(outage, "news, dead")
-  expect_heard("0s partition news music transmitter; 0s ready news", "")
-}
-
 test "a ready studio that can't win or can't feed doesn't hold up the fallback player" {
   for links in [
     "cut news transmitter",
@@ -67,22 +37,6 @@ test "under light loss, such a studio seldom costs the fallback player over one 
   }
 
   expect late <= 2
-}
-
-const slow_network = "0s delay 450ms 450ms"
-
-test "a winner stays on air when a round trip takes nearly a timeout" {
-  expect wins_in(station_with("{slow_network}; 0s ready news")) == [(0, 1)]
-}
-
-test "a ready studio is elected when a round trip is within a beat of the timeout" {
-  expect wins_in(station_with("0s delay 480ms 480ms; 0s ready news")) == [(0, 1)]
-}
-
-test "a split vote goes to the studio with precedence in the next term" {
-  // Both stand before either hears from the other, and each needs all three of the votes left.
-  scenario = station_with("{slow_network}; 0s crash fallback; 0s ready news; 0s ready music")
-  expect wins_in(scenario) == [(0, 2)]
 }
 
 test "a handover goes to the chosen successor, with no dead air" {

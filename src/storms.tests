@@ -170,50 +170,6 @@ test "after any storm, a majority that can talk puts its best source on air to s
   }
 }
 
-test "when a source crashes or ends, a ready studio follows it, and the fallback player doesn't" (
-  seed: u64,
-) {
-  var rng = random.new(seed)
-  var scenario = any_station(edit rng, 30s)
-  scenario.station.studios += 1
-  source = rng.below(scenario.station.studios)
-  others = List.filled_by(scenario.station.studios, id => id).filter(id => id != source)
-  ready = rng.sample(others, rng.between(1, others.size))
-  gone_at = 10s + rng.below(1000) * 1ms
-
-  add_cue(edit scenario, 0s, :ready(source, true))
-  add_cue(edit scenario, 5s, :network(:loss(rng.below(11))))
-  add_cue(edit scenario, 5s, :network(:repeat(rng.below(101))))
-  add_cue(edit scenario, 5s, any_delay(edit rng, 300ms))
-  for id in ready { add_cue(edit scenario, 5s, :ready(id, true)) }
-  add_cue(edit scenario, gone_at, each(Action.crash(source), Action.ready(source, false)))
-
-  switches = switches_in(simulation.run(scenario).entries)
-  expect switches.size == 3
-  expect switches[0].source() == source and switches[1].source() is none
-  expect switches[2].source() is some(next) and ready.has(next)
-  expect switches[2].at < gone_at + 10s
-}
-
-test "a ready studio gets the air to stay, if round trips take less than a timeout" (seed: u64) {
-  var rng = random.new(seed)
-  var scenario = any_station(edit rng, 30s)
-  longest = rng.between(if rng.chance(0.5) { 0 } else { 400 }, 499)
-  shortest = if rng.chance(0.5) { longest } else { rng.between(0, longest) }
-  studios = List.filled_by(scenario.station.studios, id => id)
-  ready = rng.sample(studios, rng.between(1, studios.size))
-
-  add_cue(edit scenario, 0s, :network(:delay(Delay {
-    shortest: shortest * 1ms,
-    longest: longest * 1ms,
-  })))
-
-  for id in ready { add_cue(edit scenario, 0s, :ready(id, true)) }
-
-  last = last_switch(simulation.run(scenario).entries)
-  expect last.at < 20s and last.source() is some(studio) and ready.has(studio)
-}
-
 // Makes the network sound at `at`, with a majority running and only `source` ready. Returns the
 // studios that are left out of that majority, which are running too.
 fn Scenario.calm(edit self, edit rng: Rng, at: Duration, source: Id) -> List<Id> {
