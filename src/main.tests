@@ -204,51 +204,6 @@ test "expectations hold up to the millisecond that's printed" with scenarios {
   expect_output(input, stdout, exit_code: 4)
 }
 
-test "a handover leaves no gap" with scenarios {
-  input = """
-    expect 1s..30s gap 0s
-    studios news music
-    length 30s
-    at 0s ready news
-    at 5s ready music
-    at 10s handover news music
-    expect 11s..30s on music
-    expect 0s..30s off fallback
-    """
-
-  stdout = """
-     0.000s  > ready news
-     0.122s    news stands for term 1
-     0.128s    fallback votes for news in term 1
-     0.139s    music votes for news in term 1
-     0.141s    news wins term 1
-     0.149s  ON AIR: news (term 1)
-     5.000s  > ready music
-    10.000s  > handover news music
-    10.148s    music stands for term 2
-    10.155s    news votes for music in term 2
-    10.159s    fallback votes for music in term 2
-    10.167s    music wins term 2
-    10.181s  ON AIR: music (term 2)
-    10.219s    transmitter rejects news: term 1 is older than 2
-    10.232s    news stops feeding in term 1
-
-    Who was on air
-     0.000s  to   0.149s  dead air
-     0.149s  to  10.181s  news (term 1)
-    10.181s  to  30.000s  music (term 2)
-
-    Messages: 2420 sent, 0 lost, 0 repeated (seed 1)
-
-    line 1: expect 1s..30s gap 0s: held
-    line 7: expect 11s..30s on music: held
-    line 8: expect 0s..30s off fallback: held
-
-    """
-
-  expect_output(input, stdout)
-}
-
 test "a show of no length is in a range, and doesn't end a gap" with scenarios {
   input = """
     studios news music

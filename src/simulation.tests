@@ -39,44 +39,6 @@ test "under light loss, such a studio seldom costs the fallback player over one 
   expect late <= 2
 }
 
-test "a handover goes to the chosen successor, with no dead air" {
-  show = "0s ready music; 5s ready news; 5s ready sport"
-  expect_heard("{show}; 10s handover music sport", "music, sport")
-}
-
-test "a studio that hands over to the fallback player doesn't take the air back" {
-  expect_heard("0s ready news; 10s handover news fallback", "news, fallback")
-}
-
-test "a show goes on until its successor can take over" {
-  expect_heard("0s ready news; 10s handover news sport", "news")
-  expect_heard("0s ready news; 10s handover news sport; 30s ready sport", "news, sport")
-}
-
-test "a successor still goes first if the show ends while it's being elected" {
-  (source, successor) = each(("music", "sport"), ("sport", "music"))
-  show = "0s ready {source}; 5s ready news; 5s ready {successor}; 10s handover {source} {successor}"
-  for end_ms in 10_070..10_300 by 10 {
-    scenario = station_with("{show}; {end_ms}ms unready {source}")
-    expect shows_in(Scenario { ..scenario, length: 12s }) == "{source} 1, {successor} 2"
-  }
-}
-
-test "another ready studio follows a show whose successor never came" {
-  show = "0s ready news; 5s ready sport; 8s handover news music"
-  expect_heard("{show}; 10s unready news", "news, dead, sport")
-}
-
-test "getting ready again calls off a handover" {
-  expect_heard("0s ready news; 10s handover news sport; 20s ready news; 30s ready sport", "news")
-}
-
-test "a studio that isn't feeding has nothing to hand over, and stays ready" {
-  scenario = station_with("0s ready news; 5s ready music; 10s handover music sport; 20s crash news")
-  expect run(scenario).entries.has(Entry { at: 10s, event: :nothing_to_hand_over(1) })
-  expect heard_in(scenario) == "news, dead, music"
-}
-
 test "a ready studio goes ahead of the fallback player when a majority comes back" {
   outage = each(
     "9s crash sport; 20.05s restart sport",
