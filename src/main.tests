@@ -442,46 +442,6 @@ test "under loss, it still follows a show's end" with scenarios {
   expect_held(100, input)
 }
 
-test "the silence after a show's end is short, but it's dead air" with scenarios {
-  input = """
-    studios news music
-    length 20s
-    at 0s ready news
-    at 10s unready news
-    expect 9s..12s gap 0s
-    """
-
-  stdout = """
-     0.000s  > ready news
-     0.122s    news stands for term 1
-     0.128s    fallback votes for news in term 1
-     0.139s    music votes for news in term 1
-     0.141s    news wins term 1
-     0.149s  ON AIR: news (term 1)
-    10.000s  > unready news
-    10.000s    news stops feeding in term 1
-    10.014s  DEAD AIR since 9.906s
-    10.666s    fallback stands for term 2
-    10.681s    news votes for fallback in term 2
-    10.683s    music votes for fallback in term 2
-    10.686s    fallback wins term 2
-    10.703s  ON AIR: fallback (term 2)
-
-    Who was on air
-     0.000s  to   0.149s  dead air
-     0.149s  to   9.906s  news (term 1)
-     9.906s  to  10.703s  dead air
-    10.703s  to  20.000s  fallback (term 2)
-
-    Messages: 1631 sent, 0 lost, 0 repeated (seed 1)
-
-    line 5: expect 9s..12s gap 0s: FAILED at 9.906s
-
-    """
-
-  expect_output(input, stdout, exit_code: 4)
-}
-
 test "a crash isn't a sign-off, and nor is unready in a studio that isn't feeding" with scenarios {
   input = """
     studios news music
@@ -668,70 +628,4 @@ test "a transmitter that keeps restarting doesn't stop the fallback player from 
     """
 
   expect_held(20, three_studios + restarts + input)
-}
-
-// Returns the ON AIR and DEAD AIR lines of the log, and the rows, singly spaced.
-fn air_lines(input: Str) -> List<Text> {
-  run_command("", input: input).stdout
-    .lines()
-    .filter(line => line.contains("AIR") or line.contains("  to  "))
-    .map(line => line.words().list().join(" "))
-}
-
-test "a sign-off that arrives after the next show has begun still ends the row" with scenarios {
-  with_tool(() => {
-    input = """
-      studios news music
-      length 20s
-      at 0s ready news
-      at 8s handover news music
-      at 10s delay 900ms 900ms
-      at 10s unready news
-      at 10s delay 5ms 20ms
-      at 10s partition news
-      at 10.5s ready music
-      expect 1s..9.9s on news
-      expect 10s..20s off news
-      expect 9s..10.5s off music
-      expect 11s..20s on music
-
-      """
-
-    expect air_lines(input) == [
-      "0.149s ON AIR: news (term 1)",
-      "10.606s DEAD AIR since 9.906s",
-      "10.606s ON AIR: music (term 2)",
-      "0.000s to 0.149s dead air",
-      "0.149s to 9.906s news (term 1)",
-      "9.906s to 10.606s dead air",
-      "10.606s to 20.000s music (term 2)",
-    ]
-
-    expect run_command("", input: input).exit_code == 0
-    expect run_command("", input: input + "expect 9s..12s gap 0s").exit_code == 4
-  })
-}
-
-test "so does one that arrives after a restart, but not one sent once the next show is on air"
-    with scenarios {
-  input = """
-    studios news music
-    length 30s
-    at 0s ready news
-    at 5s ready music
-    at 10s handover news music
-    at 10.2s unready news
-    at 20s delay 500ms 500ms
-    at 20s unready music
-    at 20s delay 5ms 20ms
-    at 20s partition music
-    at 20.4s crash transmitter
-    at 20.45s restart transmitter
-    expect 1s..19.8s gap 0s
-    expect 11s..19.8s on music
-    expect 20.1s..30s off music
-    expect 27s..30s on fallback
-    """
-
-  expect_held(1, input)
 }

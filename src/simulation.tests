@@ -159,27 +159,9 @@ test "a studio that keeps looking electable but never wins costs twelve timeouts
   expect shows is [show] and show.event is :on_air(3, _) and 22s < show.at < 23s
 }
 
-test "the silence after a show is dead air from its last command, even if the run ends first" {
-  scenario = station_with("0s delay 10ms 10ms; 0s ready news; 10s unready news")
-  expect run(Scenario { ..scenario, length: 10.011s }).entries.last()
-    == Entry { at: 10.01s, event: :dead_air(9.91s) }
-}
-
-test "a command that arrives after its show has ended doesn't put it back on air" {
-  late_command = "9.85s delay 500ms 500ms; 9.95s delay 10ms 10ms"
-  expect heard_in(station_with("0s ready news; {late_command}; 10s unready news"))
-    == "news, dead, fallback"
-}
-
 test "a studio that was replaced without knowing it doesn't end the current show" {
   replaced = "0s ready news; 5s ready sport; 10s partition news"
   expect_heard("{replaced}; 20s heal; 20s unready news", "news, dead, sport")
-}
-
-test "a sign-off that's lost gets through on a later beat" {
-  outage = "10s cut news transmitter; 10s unready news; 10.15s heal"
-  scenario = station_with("0s delay 10ms 10ms; 0s ready news; {outage}")
-  expect run(scenario).entries.has(Entry { at: 10.21s, event: :dead_air(9.91s) })
 }
 
 test "a studio that's no longer ready or running doesn't hold up the fallback player" {

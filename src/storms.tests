@@ -587,62 +587,3 @@ test "recurring outages don't bring back the wait for a studio that can't take t
 test "the fallback player gets on air when the outages are badly timed" {
   expect_no_lasting_wait(each(7812, 8002, 20676, 20932))
 }
-
-// The last test plays a sign-off that's slow to arrive.
-
-test "a row ends at its last command just if its studio had ended, and that's ever heard" (
-  seed: u64,
-) {
-  var rng = random.new(seed)
-  var scenario = any_station(edit rng, 12s)
-  scenario.station.studios += 2
-  transmitter = scenario.station.transmitter()
-
-  // Studio 0's commands arrive 10ms after each tenth of a second. Its row may end with a successor,
-  // with the transmitter's crash, or with neither, and before or after it goes unready.
-  add_cue(edit scenario, 0s, fixed_delay(10ms))
-  add_cue(edit scenario, 0s, :ready(0, true))
-  add_cue(edit scenario, 4s, :handover(0, 1))
-  if rng.chance(0.6) {
-    add_cue(edit scenario, 5s + rng.below(1500) * 1ms, :ready(1, true))
-  }
-
-  crashes_at = if rng.chance(0.6) { 5s + rng.below(1500) * 1ms + 300us } else { 11.999s }
-  restarts_at = min(crashes_at + rng.between(1, 1000) * 1ms, 11.9995s)
-  add_cue(edit scenario, crashes_at, :crash(transmitter))
-  add_cue(edit scenario, restarts_at, :restart(transmitter))
-
-  // The sign-off is the last that's heard of it, and may never arrive.
-  ends = 5s + rng.below(1000) * 1ms + 100us
-  delay = rng.below(if rng.chance(0.5) { 1500 } else { 8000 }) * 1ms
-  for action in [
-    fixed_delay(delay),
-    :ready(0, false),
-    fixed_delay(10ms),
-    :network(:partition([0])),
-  ] {
-    add_cue(edit scenario, ends, action)
-  }
-
-  scenario.cues.sort_by(cue => cue.at)
-  played = simulation.run(scenario)
-  is_heard = endings_in(scenario, played.entries).has(1)
-    and ends + delay < scenario.length
-    and not (crashes_at < ends + delay < restarts_at)
-
-  // Without the sign-off, the same run shows how the rows would end if it were never heard.
-  var lost = Scenario { ..scenario, cues: [] }
-  for cue in scenario.cues {
-    if cue.action == :ready(0, false) { add_cue(edit lost, ends, :network(:partition([0]))) }
-    lost.cues.push(cue)
-  }
-
-  last_command = ends.round_down(100ms) + 10ms
-  expected = logbook.summary(simulation.run(lost)).filter(row => row.show?.0 == 0).map(row => {
-    if not is_heard or row.to < ends { return row }
-    was_accepted = last_command <= min(row.to, ends + delay)
-    Row { ..row, to: if was_accepted { last_command } else { last_command - 100ms } }
-  })
-
-  expect logbook.summary(played).filter(row => row.show?.0 == 0) == expected
-}

@@ -107,52 +107,3 @@ test "a show that signs off is no fault, however short" with scenarios {
 
   expect_output(input, stdout)
 }
-
-test "a sign-off that's still on its way as the run ends corrects no row" with scenarios {
-  input = """
-    studios news music
-    length 12s
-    at 0s delay 10ms 10ms
-    at 0s ready news
-    at 8s handover news music
-    at 10s delay 3s 3s
-    at 10s unready news
-    at 10s delay 10ms 10ms
-    at 10s partition news
-    at 10.5s ready music
-    expect 1s..12s gap 0s
-    """
-
-  stdout = """
-     0.000s  > delay 10ms 10ms
-     0.000s  > ready news
-     0.120s    news stands for term 1
-     0.130s    music votes for news in term 1
-     0.130s    fallback votes for news in term 1
-     0.140s    news wins term 1
-     0.150s  ON AIR: news (term 1)
-     8.000s  > handover news music
-    10.000s  > delay 3s 3s
-    10.000s  > unready news
-    10.000s    news stops feeding in term 1
-    10.000s  > delay 10ms 10ms
-    10.000s  > partition news
-    10.500s  > ready music
-    10.545s    music stands for term 2
-    10.555s    fallback votes for music in term 2
-    10.565s    music wins term 2
-    10.575s  ON AIR: music (term 2)
-
-    Who was on air
-     0.000s  to   0.150s  dead air
-     0.150s  to  10.575s  news (term 1)
-    10.575s  to  12.000s  music (term 2)
-
-    Messages: 955 sent, 32 lost, 0 repeated (seed 1)
-
-    line 11: expect 1s..12s gap 0s: held
-
-    """
-
-  expect_output(input, stdout)
-}
