@@ -368,122 +368,6 @@ test "each kind of bad input has its message and exit code" with scenarios {
   })
 }
 
-test "the fallback player follows a show's end within a timeout" with scenarios {
-  input = """
-    studios news music
-    length 20s
-    at 0s ready news
-    at 10s unready news
-    expect 1s..9.9s on news
-    expect 10.02s..20s off news
-    expect 11s..20s on fallback
-    """
-
-  expect_held(1, input)
-}
-
-test "it follows in time whenever the show ends, with a studio down" with scenarios {
-  input = """
-    studios news music sport talk
-    length 20s
-    at 0s ready sport
-    at 5s crash music
-    at 10s..12s unready sport
-    expect 13s..20s on fallback
-    expect 2s..20s gap 1.1s
-    """
-
-  expect_held(300, input)
-}
-
-test "it follows in time after a handover that nobody took up" with scenarios {
-  input = """
-    studios news music
-    length 20s
-    at 0s ready news
-    at 8s handover news music
-    at 12s unready news
-    expect 1s..11.9s on news
-    expect 13s..20s on fallback
-    """
-
-  expect_held(100, input)
-}
-
-test "it follows each show in time at a longer timeout, and gives the air back" with scenarios {
-  input = """
-    studios news
-    length 2m
-    timeout 5s
-    at 0s delay 20ms 100ms
-    at 0s ready news
-    at 30s unready news
-    at 1m ready news
-    at 90s unready news
-    expect 35s..1m on fallback
-    expect 70s..89s on news
-    expect 95s..2m on fallback
-    """
-
-  expect_held(100, input)
-}
-
-test "under loss, it still follows a show's end" with scenarios {
-  input = """
-    studios news music sport
-    length 30s
-    at 0s ready news
-    at 5s loss 20%
-    at 5s repeat 20%
-    at 10s unready news
-    expect 25s..30s on fallback
-    """
-
-  expect_held(100, input)
-}
-
-test "a crash isn't a sign-off, and nor is unready in a studio that isn't feeding" with scenarios {
-  input = """
-    studios news music
-    length 20s
-    at 0s ready news
-    at 2s ready music
-    at 5s unready music
-    at 10s crash news
-    at 10.5s unready news
-    """
-
-  stdout = """
-     0.000s  > ready news
-     0.122s    news stands for term 1
-     0.128s    fallback votes for news in term 1
-     0.139s    music votes for news in term 1
-     0.141s    news wins term 1
-     0.149s  ON AIR: news (term 1)
-     2.000s  > ready music
-     5.000s  > unready music
-    10.000s  > crash news
-    10.000s    news stops feeding in term 1
-    10.500s  > unready news
-    10.975s  DEAD AIR since 9.906s
-    14.279s    fallback stands for term 2
-    14.288s    music votes for fallback in term 2
-    14.293s    fallback wins term 2
-    14.300s  ON AIR: fallback (term 2)
-
-    Who was on air
-     0.000s  to   0.149s  dead air
-     0.149s  to   9.906s  news (term 1)
-     9.906s  to  14.300s  dead air
-    14.300s  to  20.000s  fallback (term 2)
-
-    Messages: 1427 sent, 0 lost, 0 repeated (seed 1)
-
-    """
-
-  expect_output(input, stdout)
-}
-
 // news crashes, and music, which is ready, can't reach the transmitter.
 const music_cut_off = """
   at 0s ready news

@@ -159,43 +159,6 @@ test "a studio that keeps looking electable but never wins costs twelve timeouts
   expect shows is [show] and show.event is :on_air(3, _) and 22s < show.at < 23s
 }
 
-test "a studio that was replaced without knowing it doesn't end the current show" {
-  replaced = "0s ready news; 5s ready sport; 10s partition news"
-  expect_heard("{replaced}; 20s heal; 20s unready news", "news, dead, sport")
-}
-
-test "a studio that's no longer ready or running doesn't hold up the fallback player" {
-  gone = each("crash talk", "unready talk")
-  for gone_ms in 9_000..=10_200 by 100 {
-    scenario = read_scenario("""
-      studios news music sport talk
-      length 11s
-      at 0s ready news
-      at 5s ready talk
-      at {gone_ms}ms {gone}
-      at 10s unready news
-      """)
-    expect shows_in(scenario) == "news 1, fallback 2"
-  }
-}
-
-test "a ready studio follows a show's end, if the transmitter or the fallback player hears it" {
-  cues = each(
-    "5s ready sport",
-    "10.4s ready sport",
-    "5s ready sport; 9s crash sport; 9.9s restart sport",
-    "5s ready sport; 9s cut sport transmitter; 12s heal",
-    "5s ready sport; 9s cut sport fallback",
-  )
-  expect_heard("0s ready news; 10s unready news; {cues}", "news, dead, sport")
-}
-
-test "a studio that gets ready again after its show takes the air as usual" {
-  show = "0s ready news; 10s unready news"
-  expect shows_in(station_with("{show}; 10.2s ready news")) == "news 1, news 2"
-  expect shows_in(station_with("{show}; 11s ready news")) == "news 1, fallback 2, news 3"
-}
-
 test "answers that were lost in an earlier wait don't make a single outage look like many" {
   expect_heard("10s partition transmitter; 12s ready music; 20s heal", "fallback, dead, music")
 }

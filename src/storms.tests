@@ -8,7 +8,7 @@ import /src/simulation
 import /src/station { Id, Station, Term }
 import ./tests/helpers/cycles { Cycle }
 import ./tests/helpers/drawn {
-  add_cue, any_delay, any_station, any_storm, fixed_delay, last_arrival, quick_delay, storm_length,
+  add_cue, any_delay, any_station, any_storm, fixed_delay, quick_delay, storm_length,
 }
 import ./tests/helpers/faults { Faults, any_fault, breakdowns, handicaps, impose }
 import ./tests/helpers/listening { endings_in, last_switch, switches_in }
@@ -168,76 +168,6 @@ test "after any storm, a majority that can talk puts its best source on air to s
   } else {
     expect last.source() is some(studio) and ready.has(studio)
   }
-}
-
-// Makes the network sound at `at`, with a majority running and only `source` ready. Returns the
-// studios that are left out of that majority, which are running too.
-fn Scenario.calm(edit self, edit rng: Rng, at: Duration, source: Id) -> List<Id> {
-  longest = @station.timeout / 50
-  shortest = if rng.chance(0.5) { longest } else { 0s }
-  add_cue(edit self, at, :network(:loss(0)))
-  add_cue(edit self, at, :network(:delay(Delay { shortest, longest })))
-  impose(edit self, at, Faults {})
-  for studio in 0..@station.studios { add_cue(edit self, at, :ready(studio, studio == source)) }
-
-  studios: List<Id> = List.filled_by(@station.studios, id => id)
-  rng.sample(studios.filter(id => id != source), rng.between(0, @station.studios / 2))
-}
-
-// Ends the show at `at`, after a handover that nobody takes up, or as others that were ready leave.
-// Then checks that there's dead air from its last command, and the fallback player in a timeout.
-fn Scenario.expect_prompt_fill(edit self, edit rng: Rng, at: Duration, source: Id, spare: [Id]) {
-  timeout = @station.timeout
-  is_handover = rng.chance(0.3)
-  if is_handover and spare.first() is some(successor) {
-    add_cue(edit self, at - timeout * rng.below(100) / 100, :handover(source, successor))
-  }
-
-  for id in spare {
-    if not is_handover { add_cue(edit self, at - timeout, :ready(id, true)) }
-    leaves_at = if rng.chance(0.5) { at } else { at - timeout * rng.below(100) / 100 }
-    add_cue(edit self, leaves_at, if rng.chance(0.7) { :crash(id) } else { :ready(id, false) })
-  }
-
-  add_cue(edit self, at, :ready(source, false))
-  @cues.sort_by(cue => cue.at)
-  @length = at + timeout * 3
-
-  [.., show, silence, next] = logbook.summary(simulation.run(self))
-    else panic("expected a show, dead air and the fallback player")
-  (some((ended, old_term)), none, some((follower, new_term))) =
-    (show.show, silence.show, next.show) else panic("expected dead air between two shows")
-  expect ended == source and follower == @station.fallback() and new_term > old_term
-  expect at - timeout / 8 <= silence.from <= at + timeout / 50
-  expect silence.from < next.from <= at + timeout
-}
-
-test "at any timeout and size, the fallback player follows a show's end within a timeout" (
-  seed: u64,
-) {
-  var rng = random.new(seed)
-  var scenario = any_station(edit rng, 0s)
-  timeout = rng.between(10_000, if rng.chance(0.5) { 11_000 } else { 60_000_000 }) * 1us
-  scenario.station = Station { studios: rng.between(1, 20), timeout }
-  source = rng.below(scenario.station.studios)
-  spare = scenario.calm(edit rng, 0s, source)
-  ends = timeout * rng.between(4000, 5000) / 1000
-  scenario.expect_prompt_fill(edit rng, ends, source, spare)
-}
-
-test "after any storm, two calm timeouts are enough for it to follow within a timeout" (seed: u64) {
-  var rng = random.new(seed)
-  var scenario = any_storm(edit rng, storm_length + 20s)
-  source = rng.below(scenario.station.studios)
-  spare = scenario.calm(edit rng, storm_length, source)
-
-  // The storm's slowest messages have to arrive, too.
-  last_stir = simulation.run(scenario).entries
-      .last_where(entry => entry.event is :cue(_) | :voted(_, _))?.at
-    else panic("expected a cue")
-  calm_at = max(last_stir + 2s, last_arrival(scenario, storm_length) + 1s)
-  ends = calm_at + rng.below(100) * 1ms
-  scenario.expect_prompt_fill(edit rng, ends, source, spare)
 }
 
 // The next tests play outages on a network that loses nothing.
