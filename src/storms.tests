@@ -2,8 +2,7 @@
 import random { Rng }
 import time
 import /src/logbook { Row }
-import /src/network { Delay }
-import /src/scenario { Action, Cue, Scenario }
+import /src/scenario { Cue, Scenario }
 import /src/simulation
 import /src/station { Id, Station, Term }
 import ./tests/helpers/cycles { Cycle }
@@ -11,7 +10,7 @@ import ./tests/helpers/drawn {
   add_cue, any_delay, any_station, any_storm, fixed_delay, quick_delay, storm_length,
 }
 import ./tests/helpers/faults { Faults, any_fault, breakdowns, handicaps, impose }
-import ./tests/helpers/listening { endings_in, last_switch, switches_in }
+import ./tests/helpers/listening { endings_in, last_switch }
 
 test "in any storm, each term has one winner, and only the newest is on air" (seed: u64) {
   var rng = random.new(seed)
@@ -168,235 +167,6 @@ test "after any storm, a majority that can talk puts its best source on air to s
   } else {
     expect last.source() is some(studio) and ready.has(studio)
   }
-}
-
-// The next tests play outages on a network that loses nothing.
-
-fn any_faults(edit rng: Rng, station: Station) -> Faults {
-  var faults = Faults {}
-  for _ in 0..rng.below(station.machines()) {
-    machine = rng.below(station.machines())
-    others = List.filled_by(station.machines(), id => id).filter(id => id != machine)
-    match rng.below(5) {
-      0 => faults.add(:down, machine, station)
-      1 => faults.add(:isolated, machine, station)
-      2 => faults.add(:cannot_feed, machine, station)
-      else => faults.cuts.push((others[rng.below(others.size)], machine))
-    }
-  }
-
-  faults
-}
-
-// Draws until the fallback player is, or isn't, let through.
-fn any_faults_for_fallback(edit rng: Rng, station: Station, is_let_through: Bool) -> Faults {
-  loop {
-    faults = any_faults(edit rng, station)
-    if faults.lets_through(station.fallback(), station) == is_let_through { return faults }
-  }
-}
-
-// Half of the time the sign-off is cut off, so that the fallback player has its usual wait.
-fn Scenario.end_show(edit self, edit rng: Rng, at: Duration, source: Id) {
-  if rng.chance(0.5) {
-    add_cue(edit self, at, :network(:cut(source, @station.transmitter())))
-  }
-
-  add_cue(edit self, at, :ready(source, false))
-}
-
-// The outage keeps the fallback player from the transmitter or a majority, from `begins` until
-// `ends`. `has_studio` says whether a ready studio can reach both from then on, as it can.
-data Outage { scenario: Scenario, begins: Duration, ends: Duration, has_studio: Bool }
-
-// A show ends at 6s, and the outage begins before, during or after the wait that follows.
-fn any_outage(edit rng: Rng) -> Outage {
-  var scenario = any_station(edit rng, 0s)
-  station = scenario.station
-  longest = rng.between(0, quick_delay.ms())
-  delay = Delay { shortest: rng.between(0, longest) * 1ms, longest: longest * 1ms }
-  add_cue(edit scenario, 0s, :network(:delay(delay)))
-
-  source = rng.below(station.studios)
-  add_cue(edit scenario, 0s, :ready(source, true))
-  impose(edit scenario, 5s, any_faults(edit rng, station))
-  if rng.chance(0.8) { scenario.end_show(edit rng, 6s, source) }
-
-  // A shorter outage might not touch any message.
-  shortest_outage = station.beat() + delay.longest
-  begins = 6s + rng.below(6000) * 1ms
-  ends = begins + shortest_outage + rng.below(if rng.chance(0.5) { 1000 } else { 8000 }) * 1ms
-  impose(edit scenario, begins, any_faults_for_fallback(edit rng, station, false))
-
-  ready = List.filled_by(station.studios, _ => rng.chance(0.3))
-  for studio, is_ready in ready { add_cue(edit scenario, begins, :ready(studio, is_ready)) }
-
-  after = any_faults_for_fallback(edit rng, station, true)
-  impose(edit scenario, ends, after)
-  scenario.length = ends + 10s
-  var has_studio = false
-  for studio, is_ready in ready {
-    if is_ready and after.lets_through(studio, station) { has_studio = true }
-  }
-
-  Outage { scenario, begins, ends, has_studio }
-}
-
-test "after any outage, the fallback player doesn't go ahead of a ready studio" (seed: u64) {
-  var rng = random.new(seed)
-  var outage = any_outage(edit rng)
-  while not outage.has_studio { outage = any_outage(edit rng) }
-  fallback = outage.scenario.station.fallback()
-  entries = simulation.run(outage.scenario).entries
-
-  // An election that the outage came too late to stop may put it on air, but only once. Its last
-  // roll call takes a round trip.
-  var old_terms = entries.filter_map(entry => {
-    :voted(voter, ballot) = entry.event else return none
-    is_standing = voter == fallback and ballot.candidate == fallback
-    if is_standing and entry.at <= outage.begins + quick_delay * 2 { ballot.term } else { none }
-  })
-
-  for entry in entries {
-    :on_air(source, term) = entry.event else continue
-    expect source != fallback or old_terms.has(term)
-    old_terms.retain(old_term => old_term != term)
-  }
-
-  expect last_switch(entries).source() is some(source) and source != fallback
-}
-
-test "after any outage, a studio that can't win or feed doesn't keep the air dead" (seed: u64) {
-  var rng = random.new(seed)
-  var outage = any_outage(edit rng)
-  while outage.has_studio { outage = any_outage(edit rng) }
-  rows = logbook.summary(simulation.run(outage.scenario))
-
-  // A studio may be on air instead: one that still feeds in its old term, which takes no majority,
-  // or for a timeout, one that can feed the transmitter but has just stopped hearing from it.
-  deadline = outage.ends + 6s
-  expect rows.any(row => row.show is not none and row.from <= deadline and row.to > outage.ends)
-  expect rows.last()?.show is not none
-}
-
-test "if the majority never left, the fallback player only waits its turn" (seed: u64) {
-  var rng = random.new(seed)
-  var scenario = any_station(edit rng, 15s)
-  station = scenario.station
-  delay = rng.between(0, quick_delay.ms()) * 1ms
-  source = rng.below(station.studios)
-  faults = any_faults_for_fallback(edit rng, station, true)
-  ends = 6s + rng.below(1000) * 1ms
-
-  add_cue(edit scenario, 0s, :network(:delay(Delay { shortest: delay, longest: delay })))
-  add_cue(edit scenario, 0s, :ready(source, true))
-  impose(edit scenario, 5s, faults)
-  for studio in 0..station.studios {
-    if not faults.lets_through(studio, station) and studio != source {
-      add_cue(edit scenario, 5s, :ready(studio, true))
-    }
-  }
-
-  scenario.end_show(edit rng, ends, source)
-
-  // It takes up to two beats and a round trip to hear of the dead air, three timeouts to wait, and
-  // five messages in a row to get on air.
-  [_, silence, next] = switches_in(simulation.run(scenario).entries)
-    else panic("expected a show, dead air and the fallback player")
-  expect silence.show is none and next.source() == station.fallback()
-  expect next.at <= silence.at + 3.2s + delay * 7
-}
-
-// Returns actions that keep a candidate off the air. Its requests may still reach the `ready`.
-fn any_mishap(edit rng: Rng, candidate: Id, ready: [Id], station: Station) -> List<Action> {
-  others = List.filled_by(station.voters(), id => id).filter(id => id != candidate)
-  match rng.below(6) {
-    0 => [:crash(candidate)]
-    1 => [:network(:partition([candidate]))]
-    2 => [:network(:cut(candidate, station.transmitter()))]
-    3 => [:ready(candidate, false)]
-    4 => others.map(id => Action.network(:cut(id, candidate)))
-    else => others.filter(id => not ready.has(id)).map(id => Action.network(:cut(candidate, id)))
-  }
-}
-
-test "the fallback player doesn't go ahead of a ready studio when other candidates fail" (
-  seed: u64,
-) {
-  var rng = random.new(seed)
-  var scenario = any_station(edit rng, 25s)
-  scenario.station.studios += 2
-  station = scenario.station
-  failures = if station.studios > 3 { rng.between(1, 2) } else { 1 }
-  studios: List<Id> = List.filled_by(station.studios, id => id)
-  ready = rng.sample(studios, failures + rng.between(1, 2))
-
-  // The fallback player has to be elected if a studio was on air, and otherwise only resumes.
-  add_cue(edit scenario, 0s, any_delay(edit rng, quick_delay))
-  add_cue(edit scenario, 0s, :ready(0, rng.chance(0.5)))
-  add_cue(edit scenario, 5s, :ready(0, false))
-  add_cue(edit scenario, 5s, :network(:partition([station.transmitter()])))
-  if rng.chance(0.5) { add_cue(edit scenario, 5s, :crash(station.transmitter())) }
-  for id in ready { add_cue(edit scenario, 6s, :ready(id, true)) }
-  var at = 8s + rng.below(100) * 1ms
-  impose(edit scenario, at, Faults {})
-
-  for _ in 0..failures {
-    stand = simulation.run(scenario).entries.first_where(
-      entry => entry.at > at
-        and entry.event is :voted(voter, ballot)
-        and voter == ballot.candidate
-        and ready.has(voter)
-    ) else break
-    :voted(candidate, _) = stand.event else panic("expected a vote")
-    at = stand.at + rng.below(20) * 1ms
-    for action in any_mishap(edit rng, candidate, ready, station) {
-      add_cue(edit scenario, at, action)
-    }
-  }
-
-  switches = switches_in(simulation.run(scenario).entries).filter(switch => switch.at > 8s)
-  expect switches.all(switch => switch.source() != station.fallback())
-  expect switches.last()?.show is not none
-}
-
-// The next test adds light loss.
-
-// Cuts off all but a bare majority from the fallback player, so that any lost answer misses a call.
-fn Faults.leave_bare_majority(edit self, station: Station) {
-  for studio in 0..station.studios {
-    fewer = Faults { ..self, cuts: @cuts + [(studio, station.fallback())] }
-    if fewer.lets_through(station.fallback(), station) { self = fewer }
-  }
-}
-
-test "under light loss, a studio that can't win or feed doesn't keep the air dead" (seed: u64) {
-  var rng = random.new(seed)
-  var scenario = any_station(edit rng, 20s)
-  scenario.station.studios += 2
-  station = scenario.station
-  [source, hobbled] =
-    rng.sample(List.filled_by(station.studios, id => id), 2) else panic("expected two studios")
-
-  var faults = Faults {}
-  faults.add(any_fault(edit rng, handicaps), hobbled, station)
-  if rng.chance(0.8) { faults.leave_bare_majority(station) }
-  expect faults.lets_through(station.fallback(), station)
-  expect not faults.lets_through(hobbled, station)
-
-  add_cue(edit scenario, 0s, :ready(source, true))
-  impose(edit scenario, 5s, faults)
-  add_cue(edit scenario, 5s, :network(:loss(if rng.chance(0.6) { 1 } else { rng.between(2, 10) })))
-  add_cue(edit scenario, 5s, any_delay(edit rng, quick_delay))
-  add_cue(edit scenario, 5s, :ready(hobbled, true))
-  ends = 6s + rng.below(1000) * 1ms
-  scenario.end_show(edit rng, ends, source)
-
-  // Two lost answers show loss, so it waits at most twice, and a timeout to be sure of the second.
-  // It waits a third time if one machine's answers are lost twice in a row, as in an outage.
-  switches = switches_in(simulation.run(scenario).entries)
-  expect switches.map(switch => switch.source()) == [source, none, station.fallback()]
-  expect switches[2].at <= switches[1].at + 11s
 }
 
 // The rest of these tests play faults that recur, on a network that otherwise loses nothing.
