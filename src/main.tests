@@ -368,121 +368,6 @@ test "each kind of bad input has its message and exit code" with scenarios {
   })
 }
 
-// news crashes, and music, which is ready, can't reach the transmitter.
-const music_cut_off = """
-  at 0s ready news
-  at 5s ready music
-  at 5s cut music transmitter
-  at 10s crash news
-
-  """
-
-test "the fallback player fills in for a studio with a flapping link, until that ends"
-    with scenarios {
-  cycle = Cycle { begins: 11s, ends: 59s, period: 2s, lasts: 100ms }
-  flaps = cycle.lines("heal", "cut music transmitter") + "at 59s heal\n"
-  expectations = """
-    length 90s
-    expect 10s..90s gap 20s
-    expect 31s..59s on fallback
-    expect 80s..90s on music
-    """
-
-  expect_held(20, three_studios + music_cut_off + flaps + expectations)
-}
-
-test "a studio with a flapping link doesn't keep a healthy one off the air" with scenarios {
-  cycle = Cycle { begins: 11s, ends: 60s, period: 2s, lasts: 100ms }
-  flaps = cycle.lines("heal", "cut music transmitter")
-  expectations = """
-    length 60s
-    at 5s ready sport
-    expect 10s..60s gap 20s
-    expect 31s..60s on sport
-    """
-
-  expect_held(20, three_studios + music_cut_off + flaps + expectations)
-}
-
-test "a studio that's on air doesn't keep it with one command now and then" with scenarios {
-  cycle = Cycle { begins: 12s, ends: 60s, period: 4s, lasts: 100ms }
-  flaps = cycle.lines("heal", "partition news")
-  input = """
-    length 60s
-    at 0s ready news
-    at 10s partition news
-    expect 10s..60s gap 20s
-    expect 31s..60s on fallback
-    """
-
-  expect_held(20, three_studios + flaps + input)
-}
-
-test "a studio whose link flaps quickly doesn't keep taking the air from the fallback player"
-    with scenarios {
-  cycle = Cycle { begins: 11s, ends: 59s, period: 1.5s, lasts: 100ms }
-  flaps = cycle.lines("heal", "cut music transmitter")
-  input = """
-    length 60s
-    at 5s ready music
-    at 5s cut music transmitter
-    expect 31s..60s on fallback
-    """
-
-  expect_held(20, three_studios + flaps + input)
-}
-
-test "the log says that a studio is passed over" with scenarios {
-  cycle = Cycle { begins: 10s, ends: 30s, period: 4s, lasts: 2s }
-  with_tool(() => {
-    flaps = cycle.lines("partition news", "heal")
-    log = run_command("", input: "{three_studios}length 30s\nat 0s ready news\n{flaps}").stdout
-    expect log.lines().filter(line => line.contains("passed"))
-      == ["16.016s    news is passed over, since it keeps failing"]
-  })
-}
-
-// The longest gap is an outage, a trial of two timeouts, and a beat or two on each side.
-test "a studio that keeps failing still has the air if nobody else could take it" with scenarios {
-  cycle = Cycle { begins: 10s, ends: 55s, period: 6s, lasts: 2s }
-  others = each("at 5s crash fallback\n", "at 5s crash music\nat 5s crash sport\n")
-  input = """
-    length 60s
-    at 0s ready news
-    expect 10s..60s gap 4.4s
-    expect 56.4s..60s on news
-    """
-
-  expect_held(20, three_studios + others + cycle.lines("partition news", "heal") + input)
-}
-
-test "a studio that keeps failing gives way even if the fallback player needs its vote"
-    with scenarios {
-  cycle = Cycle { begins: 10s, ends: 55s, period: 6s, lasts: 4s }
-  input = """
-    length 60s
-    at 0s ready news
-    at 5s crash music
-    expect 31s..60s on fallback
-    """
-
-  expect_held(20, three_studios + cycle.lines("partition news", "heal") + input)
-}
-
-test "a studio isn't blamed for outages that the other sources have too" with scenarios {
-  cycle = Cycle { begins: 10s, ends: 60s, period: 5s, lasts: 1.5s }
-  (outage, end) = each(("loss 100%", "loss 0%"), ("crash transmitter", "restart transmitter"))
-  input = """
-    length 60s
-    at 0s ready news
-    at 5s ready music
-    expect 1s..60s gap 1.7s
-    expect 56.7s..60s on news
-    """
-
-  expect_held(20, three_studios + cycle.lines(outage, end) + input)
-}
-
 test "short dropouts don't stop the fallback player from standing" with scenarios {
   cycle = Cycle { begins: 12s, ends: 60s, period: 3s, lasts: 200ms }
   input = """

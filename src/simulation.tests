@@ -1,6 +1,6 @@
 import ./tests/helpers/cycles { Cycle }
 import ./tests/helpers/listening { heard_in, wins_in }
-import ./tests/helpers/written { read_scenario, station_with }
+import ./tests/helpers/written { station_with }
 
 test "long after outages have stopped recurring, a studio goes first after another" {
   cycle = Cycle { begins: 10s, ends: 30s, period: 5s, lasts: 50ms }
@@ -24,23 +24,4 @@ test "an overdue fallback player doesn't keep standing while the transmitter is 
     scenario = station_with("0s delay 0ms 1ms; 0s ready news; 10s crash news", restarts)
     expect wins_in(Scenario { ..scenario, length: 40s }) == [(0, 1), (3, 2)]
   }
-}
-
-test "two studios that can't win don't take turns to keep the air dead" {
-  voters = List.filled_by(8, id => "m{id}") + ["fallback"]
-  cuts = voters.map(voter => "cut {voter} m0; cut {voter} m7").join(";")
-  cycle = Cycle { begins: 10.98s, ends: 40s, period: 1.952s, lasts: 1.797s }
-  input = """
-    studios m0 m1 m2 m3 m4 m5 m6 m7
-    length 1m
-    at 0s delay 95ms 95ms
-    at 0s ready m3
-    at 11s crash m3
-    at 11s ready m0
-    at 11s ready m7
-
-    """
-
-  scenario = read_scenario(input + cycle.lines(cuts, "heal"))
-  expect run(scenario).entries.any(entry => entry.event is :on_air(8, _) and entry.at < 31s)
 }

@@ -7,9 +7,9 @@ import /src/simulation
 import /src/station { Id, Station, Term }
 import ./tests/helpers/cycles { Cycle }
 import ./tests/helpers/drawn {
-  add_cue, any_delay, any_station, any_storm, fixed_delay, quick_delay, storm_length,
+  add_cue, any_delay, any_station, any_storm, fixed_delay, storm_length,
 }
-import ./tests/helpers/faults { Faults, any_fault, breakdowns, handicaps, impose }
+import ./tests/helpers/faults { Faults, any_fault, handicaps, impose }
 import ./tests/helpers/listening { endings_in, last_switch }
 
 test "in any storm, each term has one winner, and only the newest is on air" (seed: u64) {
@@ -167,63 +167,6 @@ test "after any storm, a majority that can talk puts its best source on air to s
   } else {
     expect last.source() is some(studio) and ready.has(studio)
   }
-}
-
-// The rest of these tests play faults that recur, on a network that otherwise loses nothing.
-
-fn has_dead_air(rows: [Row], from: Duration, to: Duration) -> Bool {
-  rows.any(row => row.show is none and max(row.from, from) < min(row.to, to))
-}
-
-fn source_at(rows: [Row], time: Duration) -> Id? {
-  rows.last_where(row => row.from <= time)?.show?.0
-}
-
-test "studios that keep failing leave the air to the best other source, until they recover" (
-  seed: u64,
-) {
-  var rng = random.new(seed)
-  var scenario = any_station(edit rng, 85s)
-  scenario.station.studios = rng.between(8, 9)  // A majority is left whatever fails.
-  station = scenario.station
-  studios: List<Id> = List.filled_by(station.studios, id => id)
-  [gone, healthy, ..] = rng.sample(studios, 2) else panic("expected two studios")
-  failing = rng.sample(studios.filter(id => id != gone and id != healthy), rng.between(1, 2))
-
-  var faults = Faults {}
-  for studio in failing { faults.add(any_fault(edit rng, breakdowns), studio, station) }
-  has_healthy = rng.chance(0.5)
-  var lasting = Faults { down: [gone] }
-  if has_healthy and rng.chance(0.3) { lasting.down.push(station.fallback()) }
-
-  // At first the air has the fallback player, a studio that's about to crash, or a failing one.
-  add_cue(edit scenario, 0s, any_delay(edit rng, quick_delay))
-  add_cue(
-    edit scenario,
-    0s,
-    :ready(if rng.chance(0.5) { gone } else { failing[0] }, rng.chance(0.7)),
-  )
-  begins = 10s + rng.below(1000) * 1ms
-  for studio in failing { add_cue(edit scenario, begins, :ready(studio, true)) }
-  add_cue(edit scenario, begins, :ready(healthy, has_healthy))
-
-  // A link that's down for less than a timeout does no harm.
-  down = rng.between(if faults.cuts.is_empty() { 0 } else { 1300 }, 4000) * 1ms
-  up = rng.between(100, if rng.chance(0.5) { 500 } else { 4000 }) * 1ms
-  cycle = Cycle { begins, ends: 60s, period: down + up, lasts: down }
-  cycle.impose_on(edit scenario, faults, lasting)
-
-  rows = logbook.summary(simulation.run(scenario))
-  expect rows.all(row => row.show is not none or row.to - row.from <= 20s)
-
-  // The time runs from the second outage if the first finds the studio off the air. One failing
-  // studio may only show what it's like once the other is passed over.
-  was_on_air = source_at(rows, begins - 1s) is some(source) and failing.has(source)
-  harm_began = if was_on_air { begins } else { begins + down + up }
-  settled = harm_began + 20s * failing.size
-  expect not has_dead_air(rows, settled, scenario.length)
-  expect source_at(rows, 80s) != station.fallback()
-  if has_healthy { expect source_at(rows, settled) != station.fallback() }
 }
 
 // Returns faults that keep the fallback player from the transmitter, or from a majority.

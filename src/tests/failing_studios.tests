@@ -1,6 +1,14 @@
 // A studio that keeps failing is passed over, while another source can take its place.
-import server/scenarios
-import ../main { expect_output }
+import random
+import server/scenarios { run_command }
+import /src/logbook { Row }
+import /src/main { expect_held, expect_output, with_tool }
+import /src/simulation
+import /src/station { Id }
+import ./helpers/cycles { Cycle }
+import ./helpers/drawn { add_cue, any_delay, any_station, quick_delay }
+import ./helpers/faults { Faults, any_fault, breakdowns }
+import ./helpers/written { read_scenario, three_studios }
 
 test "two outages on air have a studio passed over, until sixteen timeouts without a fault"
     with scenarios {
@@ -67,6 +75,115 @@ test "two outages on air have a studio passed over, until sixteen timeouts witho
   expect_output(input, stdout)
 }
 
+test "the log says that a studio is passed over" with scenarios {
+  cycle = Cycle { begins: 10s, ends: 30s, period: 4s, lasts: 2s }
+  with_tool(() => {
+    flaps = cycle.lines("partition news", "heal")
+    log = run_command("", input: "{three_studios}length 30s\nat 0s ready news\n{flaps}").stdout
+    expect log.lines().filter(line => line.contains("passed"))
+      == ["16.016s    news is passed over, since it keeps failing"]
+  })
+}
+
+// news crashes, and music, which is ready, can't reach the transmitter.
+const music_cut_off = """
+  at 0s ready news
+  at 5s ready music
+  at 5s cut music transmitter
+  at 10s crash news
+
+  """
+
+test "the fallback player fills in for a studio with a flapping link, until that ends"
+    with scenarios {
+  cycle = Cycle { begins: 11s, ends: 59s, period: 2s, lasts: 100ms }
+  flaps = cycle.lines("heal", "cut music transmitter") + "at 59s heal\n"
+  expectations = """
+    length 90s
+    expect 10s..90s gap 20s
+    expect 31s..59s on fallback
+    expect 80s..90s on music
+    """
+
+  expect_held(20, three_studios + music_cut_off + flaps + expectations)
+}
+
+test "a studio with a flapping link doesn't keep a healthy one off the air" with scenarios {
+  cycle = Cycle { begins: 11s, ends: 60s, period: 2s, lasts: 100ms }
+  flaps = cycle.lines("heal", "cut music transmitter")
+  expectations = """
+    length 60s
+    at 5s ready sport
+    expect 10s..60s gap 20s
+    expect 31s..60s on sport
+    """
+
+  expect_held(20, three_studios + music_cut_off + flaps + expectations)
+}
+
+test "a studio that's on air doesn't keep it with one command now and then" with scenarios {
+  cycle = Cycle { begins: 12s, ends: 60s, period: 4s, lasts: 100ms }
+  flaps = cycle.lines("heal", "partition news")
+  input = """
+    length 60s
+    at 0s ready news
+    at 10s partition news
+    expect 10s..60s gap 20s
+    expect 31s..60s on fallback
+    """
+
+  expect_held(20, three_studios + flaps + input)
+}
+
+test "a studio whose link flaps quickly doesn't keep taking the air from the fallback player"
+    with scenarios {
+  cycle = Cycle { begins: 11s, ends: 59s, period: 1.5s, lasts: 100ms }
+  flaps = cycle.lines("heal", "cut music transmitter")
+  input = """
+    length 60s
+    at 5s ready music
+    at 5s cut music transmitter
+    expect 31s..60s on fallback
+    """
+
+  expect_held(20, three_studios + flaps + input)
+}
+
+test "a studio that keeps failing gives way even if the fallback player needs its vote"
+    with scenarios {
+  cycle = Cycle { begins: 10s, ends: 55s, period: 6s, lasts: 4s }
+  input = """
+    length 60s
+    at 0s ready news
+    at 5s crash music
+    expect 31s..60s on fallback
+    """
+
+  expect_held(20, three_studios + cycle.lines("partition news", "heal") + input)
+}
+
+test "two studios that can't win don't take turns to keep the air dead" {
+  voters = List.filled_by(8, id => "m{id}") + ["fallback"]
+  cuts = voters.map(voter => "cut {voter} m0; cut {voter} m7").join(";")
+  cycle = Cycle { begins: 10.98s, ends: 40s, period: 1.952s, lasts: 1.797s }
+  input = """
+    studios m0 m1 m2 m3 m4 m5 m6 m7
+    length 1m
+    at 0s delay 95ms 95ms
+    at 0s ready m3
+    at 11s crash m3
+    at 11s ready m0
+    at 11s ready m7
+
+    """
+
+  scenario = read_scenario(input + cycle.lines(cuts, "heal"))
+  expect simulation.run(scenario).entries
+    .any(entry => entry.event is :on_air(8, _) and entry.at < 31s)
+}
+
+// It still has the air if nobody else could take it, or if the fault isn't its own.
+
 test "with no other source running, an unsteady studio only waits two timeouts" with scenarios {
   input = """
     studios news music
@@ -117,4 +234,89 @@ test "with no other source running, an unsteady studio only waits two timeouts" 
     """
 
   expect_output(input, stdout)
+}
+
+// The longest gap is an outage, a trial of two timeouts, and a beat or two on each side.
+test "a studio that keeps failing still has the air if nobody else could take it" with scenarios {
+  cycle = Cycle { begins: 10s, ends: 55s, period: 6s, lasts: 2s }
+  others = each("at 5s crash fallback\n", "at 5s crash music\nat 5s crash sport\n")
+  input = """
+    length 60s
+    at 0s ready news
+    expect 10s..60s gap 4.4s
+    expect 56.4s..60s on news
+    """
+
+  expect_held(20, three_studios + others + cycle.lines("partition news", "heal") + input)
+}
+
+test "a studio isn't blamed for outages that the other sources have too" with scenarios {
+  cycle = Cycle { begins: 10s, ends: 60s, period: 5s, lasts: 1.5s }
+  (outage, end) = each(("loss 100%", "loss 0%"), ("crash transmitter", "restart transmitter"))
+  input = """
+    length 60s
+    at 0s ready news
+    at 5s ready music
+    expect 1s..60s gap 1.7s
+    expect 56.7s..60s on news
+    """
+
+  expect_held(20, three_studios + cycle.lines(outage, end) + input)
+}
+
+// The last test plays random faults, on a network that otherwise loses nothing.
+
+fn has_dead_air(rows: [Row], from: Duration, to: Duration) -> Bool {
+  rows.any(row => row.show is none and max(row.from, from) < min(row.to, to))
+}
+
+fn source_at(rows: [Row], time: Duration) -> Id? {
+  rows.last_where(row => row.from <= time)?.show?.0
+}
+
+test "studios that keep failing leave the air to the best other source, until they recover" (
+  seed: u64,
+) {
+  var rng = random.new(seed)
+  var scenario = any_station(edit rng, 85s)
+  scenario.station.studios = rng.between(8, 9)  // A majority is left whatever fails.
+  station = scenario.station
+  studios: List<Id> = List.filled_by(station.studios, id => id)
+  [gone, healthy, ..] = rng.sample(studios, 2) else panic("expected two studios")
+  failing = rng.sample(studios.filter(id => id != gone and id != healthy), rng.between(1, 2))
+
+  var faults = Faults {}
+  for studio in failing { faults.add(any_fault(edit rng, breakdowns), studio, station) }
+  has_healthy = rng.chance(0.5)
+  var lasting = Faults { down: [gone] }
+  if has_healthy and rng.chance(0.3) { lasting.down.push(station.fallback()) }
+
+  // At first the air has the fallback player, a studio that's about to crash, or a failing one.
+  add_cue(edit scenario, 0s, any_delay(edit rng, quick_delay))
+  add_cue(
+    edit scenario,
+    0s,
+    :ready(if rng.chance(0.5) { gone } else { failing[0] }, rng.chance(0.7)),
+  )
+  begins = 10s + rng.below(1000) * 1ms
+  for studio in failing { add_cue(edit scenario, begins, :ready(studio, true)) }
+  add_cue(edit scenario, begins, :ready(healthy, has_healthy))
+
+  // A link that's down for less than a timeout does no harm.
+  down = rng.between(if faults.cuts.is_empty() { 0 } else { 1300 }, 4000) * 1ms
+  up = rng.between(100, if rng.chance(0.5) { 500 } else { 4000 }) * 1ms
+  cycle = Cycle { begins, ends: 60s, period: down + up, lasts: down }
+  cycle.impose_on(edit scenario, faults, lasting)
+
+  rows = logbook.summary(simulation.run(scenario))
+  expect rows.all(row => row.show is not none or row.to - row.from <= 20s)
+
+  // The time runs from the second outage if the first finds the studio off the air. One failing
+  // studio may only show what it's like once the other is passed over.
+  was_on_air = source_at(rows, begins - 1s) is some(source) and failing.has(source)
+  harm_began = if was_on_air { begins } else { begins + down + up }
+  settled = harm_began + 20s * failing.size
+  expect not has_dead_air(rows, settled, scenario.length)
+  expect source_at(rows, 80s) != station.fallback()
+  if has_healthy { expect source_at(rows, settled) != station.fallback() }
 }
