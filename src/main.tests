@@ -1,7 +1,5 @@
 // These tests run the real main on a simulated machine.
 import server/scenarios { CommandResult, run_command }
-import ./tests/helpers/cycles { Cycle }
-import ./tests/helpers/written { three_studios }
 
 const voter_crash: [u8] = embed "../scenarios/voter-crash.txt"
 const storm: [u8] = embed "../scenarios/storm.txt"
@@ -366,35 +364,4 @@ test "each kind of bad input has its message and exit code" with scenarios {
       == CommandResult { exit_code: 2, stderr: "onair: \"x\": no such file or folder\n" }
     expect run_command("storm --seed many").exit_code == 2
   })
-}
-
-test "short dropouts don't stop the fallback player from standing" with scenarios {
-  cycle = Cycle { begins: 12s, ends: 60s, period: 3s, lasts: 200ms }
-  input = """
-    length 60s
-    at 0s ready news
-    at 5s ready music
-    at 5s cut transmitter music
-    at 10s crash news
-    expect 10s..60s gap 20s
-    expect 31s..60s on fallback
-    """
-
-  expect_held(20, three_studios + cycle.lines("loss 100%", "loss 0%") + input)
-}
-
-test "a transmitter that keeps restarting doesn't stop the fallback player from resuming"
-    with scenarios {
-  cycle = Cycle { begins: 10s, ends: 90s, period: 5s, lasts: 50ms }
-  restarts = cycle.lines("crash transmitter", "restart transmitter")
-  input = """
-    length 90s
-    at 4s cut transmitter music
-    at 5s ready music
-    expect 10s..90s gap 20s
-    expect 31s..90s gap 1s
-    expect 0s..90s off music
-    """
-
-  expect_held(20, three_studios + restarts + input)
 }

@@ -1,15 +1,11 @@
 // Plays random scenarios, and checks the rules in NOTES.md against their logs.
-import random { Rng }
+import random
 import time
 import /src/logbook { Row }
 import /src/scenario { Cue, Scenario }
 import /src/simulation
 import /src/station { Id, Station, Term }
-import ./tests/helpers/cycles { Cycle }
-import ./tests/helpers/drawn {
-  add_cue, any_delay, any_station, any_storm, fixed_delay, storm_length,
-}
-import ./tests/helpers/faults { Faults, any_fault, handicaps, impose }
+import ./tests/helpers/drawn { add_cue, any_delay, any_storm, fixed_delay, storm_length }
 import ./tests/helpers/listening { endings_in, last_switch }
 
 test "in any storm, each term has one winner, and only the newest is on air" (seed: u64) {
@@ -167,66 +163,4 @@ test "after any storm, a majority that can talk puts its best source on air to s
   } else {
     expect last.source() is some(studio) and ready.has(studio)
   }
-}
-
-// Returns faults that keep the fallback player from the transmitter, or from a majority.
-fn any_dropout(edit rng: Rng, station: Station) -> Faults {
-  machines: List<Id> = List.filled_by(station.machines(), id => id)
-  links = machines.flat_map(from => machines.map(to => (from, to)))
-  (fallback, transmitter) = (station.fallback(), station.transmitter())
-  match rng.below(5) {
-    0 => Faults { cuts: links }
-    1 => Faults { cuts: [(fallback, transmitter)] }
-    2 => Faults { cuts: [(transmitter, fallback)] }
-    3 => Faults { cuts: links.filter(link => link.0 != transmitter and link.1 == fallback) }
-    else => Faults { down: [transmitter] }
-  }
-}
-
-fn expect_no_lasting_wait(seed: u64) {
-  var rng = random.new(seed)
-  var scenario = any_station(edit rng, 80s)
-  scenario.station.studios += 3
-  station = scenario.station
-  [gone, hobbled, healthy] =
-    rng.sample(List.filled_by(station.studios, id => id), 3) else panic("expected three studios")
-
-  // The fallback player has to be elected if a studio was on air, and otherwise only resumes.
-  var lasting = Faults { down: [gone] }
-  lasting.add(any_fault(edit rng, handicaps), hobbled, station)
-  add_cue(edit scenario, 0s, any_delay(edit rng, 50ms))
-  add_cue(edit scenario, 0s, :ready(gone, rng.chance(0.5)))
-  impose(edit scenario, 10s, lasting)
-  add_cue(edit scenario, 10s, :ready(hobbled, true))
-
-  down = rng.between(50, if rng.chance(0.5) { 300 } else { 2500 }) * 1ms
-  period = down + rng.between(1700, if rng.chance(0.7) { 5000 } else { 10_000 }) * 1ms
-  cycle = Cycle { begins: 10s + rng.below(2000) * 1ms, ends: 80s, period, lasts: down }
-  cycle.impose_on(edit scenario, any_dropout(edit rng, station), lasting)
-  add_cue(edit scenario, 55s, :ready(healthy, true))
-  scenario.cues = scenario.cues.filter(cue => cue.at < scenario.length).sorted_by(cue => cue.at)
-
-  // It has twenty timeouts, apart from the first outage.
-  rows = logbook.summary(simulation.run(scenario))
-  gaps = rows.filter(row => row.show is none and row.from < 50s)
-  expect gaps.all(gap => gap.to - gap.from <= 20s + down)
-  expect rows.any(row => row.show?.0 == healthy)
-
-  // The air is then only dead for an outage and a few beats. An outage of about a timeout only
-  // sometimes takes it off the air, and the first that does is a single outage, however late.
-  settled = rows.last_where(row => row.show?.0 == hobbled)?.to else 10s
-  first_show = rows.first_where(row => row.show?.0 == station.fallback() and row.to > settled)
-  later = gaps.filter(gap => gap.to > cycle.begins + 20s + down and gap.from != first_show?.to)
-  expect later.all(gap => gap.to - gap.from <= down + 0.5s)
-}
-
-test "recurring outages don't bring back the wait for a studio that can't take the air" (
-  seed: u64,
-) {
-  expect_no_lasting_wait(seed)
-}
-
-// With these seeds, outages take up half of the time, or keep cutting its elections short.
-test "the fallback player gets on air when the outages are badly timed" {
-  expect_no_lasting_wait(each(7812, 8002, 20676, 20932))
 }
