@@ -1,12 +1,12 @@
-// Plays random scenarios, and checks the rules in NOTES.md against their logs.
+// What holds in any storm, which is a long run of random actions.
 import random
 import time
 import /src/logbook { Row }
 import /src/scenario { Cue, Scenario }
 import /src/simulation
 import /src/station { Id, Station, Term }
-import ./tests/helpers/drawn { add_cue, any_delay, any_storm, fixed_delay, storm_length }
-import ./tests/helpers/listening { endings_in, last_switch }
+import ./helpers/drawn { add_cue, any_delay, any_storm, fixed_delay, storm_length }
+import ./helpers/listening { endings_in, last_switch }
 
 test "in any storm, each term has one winner, and only the newest is on air" (seed: u64) {
   var rng = random.new(seed)
