@@ -29,7 +29,7 @@ test "four silences make a studio unsteady, if another source was heard meanwhil
   expect not after_four_silences([]).is_unsteady(0, 10s)
 }
 
-test "it's steady again sixteen timeouts after its last fault, even if the transmitter restarts" {
+test "a studio is steady sixteen timeouts after its last fault, even if the transmitter restarts" {
   var probation = after_four_silences([fallback_id])
   if each(true, false) { probation.restart(10s) }
   probation.play(100, 259, [0, fallback_id])
@@ -40,7 +40,7 @@ test "it's steady again sixteen timeouts after its last fault, even if the trans
   expect not probation.is_unsteady(0, 28s)
 }
 
-test "staying away neither adds strikes nor clears them" {
+test "a studio that stays away neither gains strikes nor loses them" {
   var once = Probation(two_studios, 0s), often = after_four_silences([fallback_id])
   for start in 100..1000 by 50 {
     once.restart(start * 100ms)

@@ -19,7 +19,7 @@ test "a call is met by the transmitter and a majority, whichever voters are in i
   expect roll_call.has_held(3s, 3s)
 }
 
-test "one missed call starts the span again, unless its answers were only late" {
+test "one missed call starts a roll call's span again, unless its answers were only late" {
   too_few: List<Id> = if each(true, false) { [0, 0, 5] } else { [0, 1, 2, 3] }
   var roll_call = RollCall(fallback_id, five_voters)
   roll_call.call_on(0, 28, enough)
@@ -47,7 +47,7 @@ test "missed calls are put down to loss once the transmitter's answers have flic
   expect roll_call.has_held(3s, 3s) == is_loss
 }
 
-test "a studio's lost answers show loss too, but one outage or two longer ones don't" {
+test "a studio's lost answers show loss, but one outage or two longer ones don't" {
   (missed_by_first, missed_by_second, is_loss) = each(
     ([3, 9], [28, 29], true),
     ([3, 28], [5, 29], true),
@@ -100,7 +100,7 @@ test "loss in an earlier wait doesn't stand in for calls that were never made" {
   expect not roll_call.has_held(3s, each(5.1s, 1m))
 }
 
-test "a span has only held if the roll was called on each of its beats" (
+test "a roll call has only held for a span if it was called on each of its beats" (
   was_called: List<Bool>,
   span_beats: u8,
 ) {
@@ -115,7 +115,7 @@ test "a span has only held if the roll was called on each of its beats" (
     == (last_beats.size == span and not last_beats.has(false))
 }
 
-test "nobody is found ready only if no ready answer came in the span, and no call was missed" {
+test "a roll call only finds nobody ready if no ready answer came, and no call was missed" {
   var roll_call = RollCall(fallback_id, five_voters)
   roll_call.call_on(0, 7, enough)
   roll_call.hear(2, 200ms, is_ready: true)

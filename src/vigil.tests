@@ -5,7 +5,7 @@ fn Vigil.find(edit self, situation: Situation, first: Int, end: Int) {
 
 fn new_vigil() -> Vigil { Vigil(Station { studios: 2 }) }
 
-test "one outage never makes it overdue, however long it is and the waits are" (
+test "one outage never makes the fallback player overdue, however long it is and the waits are" (
   before: u8,
   during: u8,
   after: u8,
@@ -19,7 +19,7 @@ test "one outage never makes it overdue, however long it is and the waits are" (
   expect not vigil.is_overdue()
 }
 
-test "after two outages, it's overdue once it has waited twelve timeouts in all" {
+test "after two outages, the fallback player is overdue once it has waited twelve timeouts in all" {
   var vigil = new_vigil()
   vigil.find(:waiting(0s), 0, 20)
   vigil.find(:cut_off, 20, 600)
@@ -36,7 +36,7 @@ test "after two outages, it's overdue once it has waited twelve timeouts in all"
   expect not vigil.is_overdue()
 }
 
-test "a wait to resume isn't repeated, until it has been on air for twenty timeouts" {
+test "the fallback player doesn't wait to resume again until it has had twenty timeouts on air" {
   (beats_on_air, is_overdue) = each((1, true), (199, true), (200, false))
   var vigil = new_vigil()
   vigil.find(:on_air, 0, 10)

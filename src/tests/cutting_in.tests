@@ -19,7 +19,7 @@ test "a studio that returns from an outage doesn't cut in, though it has precede
   expect_heard("{show}; 10s partition news; 20s heal", "news, dead, sport")
 }
 
-test "the returning studio's commands are rejected, even by a transmitter that has restarted" {
+test "a replaced studio's commands are rejected, even by a transmitter that has restarted" {
   scenario = station_with(
     "0s ready news; 5s ready sport; 10s partition news; 20s crash transmitter; 21s restart transmitter; 21s heal"
   )

@@ -121,7 +121,7 @@ test "a studio with a flapping link doesn't keep a healthy one off the air" with
   expect_held(20, three_studios + music_cut_off + flaps + expectations)
 }
 
-test "a studio that's on air doesn't keep it with one command now and then" with scenarios {
+test "a studio doesn't keep the air with one command now and then" with scenarios {
   cycle = Cycle { begins: 12s, ends: 60s, period: 4s, lasts: 100ms }
   flaps = cycle.lines("heal", "partition news")
   input = """

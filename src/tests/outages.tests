@@ -149,7 +149,7 @@ test "a studio that keeps looking electable but never wins costs twelve timeouts
   expect shows is [show] and show.event is :on_air(3, _) and 22s < show.at < 23s
 }
 
-test "lost roll calls don't let such a studio keep the fallback player off the air" {
+test "lost roll calls don't let a studio that can't win or feed keep the fallback player off" {
   loss = each(1, 10, 33)
   links = each("cut transmitter news", "cut music news; 0s cut sport news")
   for seed in 0..5 {
@@ -158,7 +158,7 @@ test "lost roll calls don't let such a studio keep the fallback player off the a
   }
 }
 
-test "under light loss, such a studio seldom costs the fallback player over one more wait" {
+test "under light loss, a deaf studio seldom costs the fallback player over one more wait" {
   set_time_limit(120s)
 
   // Only a bare majority hears the roll call, so every lost message misses a call.

@@ -110,7 +110,7 @@ test "a sign-off that arrives after the next show has begun still ends the row" 
   })
 }
 
-test "so does one that arrives after a restart, but not one sent once the next show is on air"
+test "a sign-off that arrives after a restart ends the row, but one sent in the next show doesn't"
     with scenarios {
   input = """
     studios news music
@@ -183,7 +183,7 @@ test "a sign-off that's still on its way as the run ends corrects no row" with s
   expect_output(input, stdout)
 }
 
-test "a row ends at its last command just if its studio had ended, and that's ever heard" (
+test "a row ends at its last command just if its studio had signed off, and that's ever heard" (
   seed: u64,
 ) {
   var rng = random.new(seed)

@@ -26,7 +26,7 @@ test "the fallback player follows a show's end within a timeout" with scenarios 
   expect_held(1, input)
 }
 
-test "it follows in time whenever the show ends, with a studio down" with scenarios {
+test "with a studio down, the fallback player follows in time whenever a show ends" with scenarios {
   input = """
     studios news music sport talk
     length 20s
@@ -40,7 +40,7 @@ test "it follows in time whenever the show ends, with a studio down" with scenar
   expect_held(300, input)
 }
 
-test "it follows in time after a handover that nobody took up" with scenarios {
+test "the fallback player follows in time after a handover that nobody took up" with scenarios {
   input = """
     studios news music
     length 20s
@@ -54,7 +54,8 @@ test "it follows in time after a handover that nobody took up" with scenarios {
   expect_held(100, input)
 }
 
-test "it follows each show in time at a longer timeout, and gives the air back" with scenarios {
+test "at a longer timeout, the fallback player follows each show in time, and gives the air back"
+    with scenarios {
   input = """
     studios news
     length 2m
@@ -72,7 +73,7 @@ test "it follows each show in time at a longer timeout, and gives the air back" 
   expect_held(100, input)
 }
 
-test "under loss, it still follows a show's end" with scenarios {
+test "under loss, the fallback player still follows a show's end" with scenarios {
   input = """
     studios news music sport
     length 30s
@@ -328,7 +329,9 @@ test "at any timeout and size, the fallback player follows a show's end within a
   scenario.expect_prompt_fill(edit rng, ends, source, spare)
 }
 
-test "after any storm, two calm timeouts are enough for it to follow within a timeout" (seed: u64) {
+test "two calm timeouts after any storm, the fallback player follows a show's end in a timeout" (
+  seed: u64,
+) {
   var rng = random.new(seed)
   var scenario = any_storm(edit rng, storm_length + 20s)
   source = rng.below(scenario.station.studios)
