@@ -145,7 +145,10 @@ fn any_dropout(edit rng: Rng, station: Station) -> Faults {
   }
 }
 
-fn expect_no_lasting_wait(seed: u64) {
+// The `hobbled` studio is ready from 10s on but can't take the air. The `healthy` one is from 55s.
+data RecurringOutage { scenario: Scenario, cycle: Cycle, hobbled: Id, healthy: Id }
+
+fn draw_outages(seed: u64) -> RecurringOutage {
   var rng = random.new(seed)
   var scenario = any_station(edit rng, 80s)
   scenario.station.studios += 3
@@ -167,8 +170,15 @@ fn expect_no_lasting_wait(seed: u64) {
   cycle.impose_on(edit scenario, any_dropout(edit rng, station), lasting)
   add_cue(edit scenario, 55s, :ready(healthy, true))
   scenario.cues = scenario.cues.filter(cue => cue.at < scenario.length).sorted_by(cue => cue.at)
+  RecurringOutage { scenario, cycle, hobbled, healthy }
+}
 
-  // It has twenty timeouts, apart from the first outage.
+fn expect_no_lasting_wait(seed: u64) {
+  RecurringOutage { scenario, cycle, hobbled, healthy } = draw_outages(seed)
+  station = scenario.station
+  down = cycle.lasts
+
+  // The fallback player has twenty timeouts, apart from the first outage.
   rows = logbook.summary(simulation.run(scenario))
   gaps = rows.filter(row => row.show is none and row.from < 50s)
   expect gaps.all(gap => gap.to - gap.from <= 20s + down)
@@ -191,4 +201,11 @@ test "recurring outages don't bring back the wait for a studio that can't take t
 // With these seeds, outages take up half of the time, or keep cutting its elections short.
 test "the fallback player gets on air when the outages are badly timed" {
   expect_no_lasting_wait(each(7812, 8002, 20676, 20932))
+}
+
+// A helper that drew its numbers in another order would leave those seeds testing nothing special.
+test "the seeds of the badly timed outages still draw those outages" {
+  drawn = [u64(7812), 8002, 20676, 20932].map(seed => draw_outages(seed))
+  expect drawn.map(one => (one.cycle.period, one.cycle.lasts, one.scenario.cues.size))
+    == [(3.265s, 1.545s, 444), (4.402s, 2.165s, 697), (6.488s, 2.341s, 303), (2.994s, 1s, 845)]
 }
