@@ -2,6 +2,8 @@
 // and so do those in tests/ that use the helpers here.
 import server/scenarios { CommandResult, run_command }
 
+const readme: [u8] = embed "../README.md"
+const outage: [u8] = embed "../scenarios/outage.txt"
 const voter_crash: [u8] = embed "../scenarios/voter-crash.txt"
 const storm: [u8] = embed "../scenarios/storm.txt"
 const takeover: [u8] = embed "../scenarios/takeover.txt"
@@ -108,6 +110,19 @@ test "the runs may end at the last seed of 64 bits, and no later" with scenarios
       refused = run_command(arguments, input: input)
       expect refused.exit_code == 2 and refused.stdout == "" and refused.stderr.contains("--runs")
     }
+  })
+}
+
+fn as_code_block(text: Str) -> Text {
+  text.lines().map(line => if line.is_empty() { "\n" } else { "    {line}\n" }).join("")
+}
+
+test "README.md's first scenario runs as shown" with scenarios {
+  with_tool(() => {
+    expect readme.contains(as_code_block(outage.utf8_lossy()))
+    result = run_command("", input: outage)
+    expect result.exit_code == 0 and result.stdout.contains("Who was on air")
+    expect readme.contains(as_code_block(result.stdout))
   })
 }
 
