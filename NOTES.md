@@ -17,71 +17,68 @@ None.
    twenty timeouts, even if its fault recurs. Once the air is filled, the same recurring fault doesn't
    bring the wait back. This doesn't cover a bouncing `ready` switch, which can keep the air dead for
    as long as it bounces, since a show that signs off is no fault, however short.
-8. The same scenario and seed always give the same log.
+8. The same scenario and seed always give the same run, alone or as one of many. Expectations never
+   change it, and nor does writing the drawn times in place of their ranges.
 9. An expectation is reported as held exactly when "Who was on air" bears it out, in every run played.
-10. Each of many runs is the very run that `--seed` gives alone.
-11. Expectations never change a run, and writing the drawn times in place of their ranges gives the
-    same log. A scenario with neither prints only its log.
-12. On a sound network, as README.md defines it, a show that ends with `unready` is followed by the
+10. On a sound network, as README.md defines it, a show that ends with `unready` is followed by the
     fallback player within one timeout, unless a ready studio goes first, or stood in the last two
     timeouts. The fallback player doesn't play in between.
-13. "Who was on air" never counts the silence after such an ending as part of the show, once the
-    transmitter has heard its sign-off, however late.
-14. Only a studio that goes `unready` while it's feeding signs off. A run with none has no trace of
-    rules 12 and 13, even in its count of messages.
+11. Only a studio that goes `unready` while it's feeding signs off. Once the transmitter has heard
+    that, however late, "Who was on air" never counts the silence after it as part of the show.
 
 ## Other rules that a user would notice
-- The fallback player votes, as every studio does, ready or not. The transmitter doesn't.
+
+### Taking the air
 - A source that loses the other nodes but still reaches the transmitter stays on air. One that loses
-  only the transmitter is replaced.
-- If no ready studio and no fallback player reaches the transmitter, the air stays dead.
-- A studio that becomes ready displaces the fallback player, by an election, but not another studio.
-  One that only becomes ready or reachable during the fallback player's wait may not go first.
+  only the transmitter is replaced, but only by a ready node that reaches the transmitter.
+- A source that's cut off or whose transmitter restarts resumes in its old term, if nobody replaced
+  it and it isn't passed over. A restarted transmitter waits a timeout for it before it reports dead
+  air.
+- A studio that hears a request for votes from an earlier studio waits two timeouts, and then its
+  turn again, before it stands. The fallback player does so for any studio, but waits one timeout.
 - Readiness survives a crash, like a switch on the desk, and can be changed while a studio is down.
+
+### Handovers and sign-offs
 - A handover has no time limit. The studio is unready from then on, and `ready` calls the handover
-  off, if the transmitter hears of that before the successor is on air.
-  A studio that isn't feeding ignores it.
+  off, if the transmitter hears of that before the successor is on air. A studio that isn't feeding
+  ignores a handover.
 - After a handover to the fallback player, any other ready studio takes the air from it.
 - If a studio goes `unready` during a handover that the transmitter has heard of, its successor still
   needn't wait its turn, until a timeout after the last command. Other studios wait at least half a
   timeout for it.
-- A command that arrives after its studio's sign-off is rejected and isn't logged, even after the
-  transmitter's restart.
-- A sign-off is only repeated while its show is reported on air. If none arrives, no row is corrected,
-  even if the studio later polls as unready.
-- A studio that goes `unready` at the very time of the transmitter's crash ended before it if that
-  line is written first.
-- As a show ends, a ready studio that's cut off looks like one that's down, so it may not go first.
-- A source that's cut off or whose transmitter restarts resumes in its old term, if nobody replaced
-  it and it isn't passed over. A restarted transmitter waits a timeout for it before it reports dead
-  air.
-- A studio gets strikes whether or not it's ready. A bad link is one strike however long it lasts, and
-  another if a studio that couldn't hear the transmitter then isn't heard either.
-- The transmitter hears a source clearly if seven of a timeout's ten polls arrive, and say that it's
-  ready and can hear the transmitter.
-- The log says that a studio is passed over as it learns so, if it's ready and the air is otherwise
-  open to it. Its rejected commands aren't logged.
-- The fallback player's wait to resume starts as it reaches the transmitter, since it needs no
+- If no sign-off arrives, no row is corrected, even if the studio later polls as unready.
+
+### The fallback player's wait
+- A studio that only becomes ready or reachable during the fallback player's wait may not go first.
+- The wait to resume starts as the fallback player reaches the transmitter, since it needs no
   majority.
-- A winner that doesn't hear within a timeout that it's on air gives up its term.
-- A restarted voter refuses all but its last candidate for two timeouts.
+- A voter misses the roll call for a timeout after it votes or restarts.
 - The roll call takes it as loss when a single answer, from any machine, goes missing twice in twenty
   timeouts, at least two calls apart. So outages of one beat each can look like loss too.
 - A missed roll call counts as an outage towards being overdue, whatever caused it, but not once the
   fallback player is first on air. An outage of its own show only counts if a studio is ready.
 - A fallback player that crashes forgets that it was overdue.
-- A voter misses the roll call for a timeout after it votes or restarts.
-- A studio that hears a request for votes from an earlier studio waits two timeouts, and then its
-  turn again, before it stands. The fallback player does so for any studio, but waits one timeout.
+
+### Strikes
+- A studio gets strikes whether or not it's ready. A bad link is one strike however long it lasts, and
+  another if a studio that couldn't hear the transmitter then isn't heard either.
+- The transmitter hears a source clearly if seven of a timeout's ten polls arrive, and say that it's
+  ready and can hear the transmitter.
+
+### The log
 - Dead air is logged when the transmitter notices it or hears a sign-off, and counted from the last
-  accepted command. A gap that it doesn't learn of, of up to 1.1 timeouts, counts as part of the show
-  before it, even if it ends with the transmitter's crash or the end of the run.
-- Only the first rejected command of each term is logged, and repeated commands aren't.
-- Actions at the same time happen in the order written. One at or after `length` is a mistake.
-  Crashing a machine that's down, or restarting one that's running, does nothing.
-- A change to the network doesn't affect messages that are already on their way.
+  accepted command.
+- Only the first rejected command of each term is logged. A command isn't logged at all if it's a
+  repeat, or is rejected because its studio has signed off or is passed over.
+- The log says that a studio is passed over as it learns so, if it's ready and the air is otherwise
+  open to it.
 - The count of lost messages includes those that were cut off, but not those that reach a machine
   that's down.
+
+### Scenarios and options
+- An action at or after `length` is a mistake. Crashing a machine that's down, or restarting one
+  that's running, does nothing.
+- A change to the network doesn't affect messages that are already on their way.
 - A drawn time depends only on the seed, its range and how many `at` lines come before it. So fixing
   one line's time leaves the others' alone, but adding an `at` line above them draws them afresh.
 - A row of dead air that has no length breaks an `on` expectation, but is no gap.
