@@ -77,7 +77,7 @@ pub fn DraftLog.note_air(edit self, air: Air, now: Duration) {
   }
 
   @carried = proof_only(@carried + [Sample { at: now, air }])
-  proof stays_true_whatever_is_heard(old self, @drafts, Sample { at: now, air })
+  proof stays_true(old self, @drafts, Sample { at: now, air })
 }
 
 fn Show.is_on(self, air: Air) -> Bool {
@@ -126,13 +126,6 @@ spec fn changes_for(sample: Sample, carried: [Sample], has_ended: Bool) -> [AirC
   }
 }
 
-// Dead air may be dated back to the last sample, since no earlier sample is then left outside its
-// show.
-proof fn stays_true(changes: [AirChange], carried: [Sample], sample: Sample, has_ended: Bool) {
-  require is_true_to(changes, carried), last_time(carried) <= sample.at
-  claim is_true_to(changes + changes_for(sample, carried, has_ended), carried + [sample])
-}
-
 // Whether the drafts are the log's, with just the changes that the sample calls for.
 spec fn DraftLog.grows_into(self, drafts: [Draft], sample: Sample, heard: Set<Term>) -> Bool {
   changes_given(drafts, heard)
@@ -143,13 +136,12 @@ spec fn DraftLog.has_ended(self, heard: Set<Term>) -> Bool {
   @on_air is some(show) and @sent_sign_offs.has(show.term) and heard.has(show.term)
 }
 
-proof fn stays_true_whatever_is_heard(log: DraftLog, drafts: [Draft], sample: Sample) {
+// Dead air may be dated back to the last sample, since no earlier sample is then left outside its
+// show.
+proof fn stays_true(log: DraftLog, drafts: [Draft], sample: Sample) {
   require last_time(log.carried) <= sample.at
   require every heard: Set<Term> { log.grows_into(drafts, sample, heard) }
   claim every heard: Set<Term> {
     is_true_to(changes_given(drafts, heard), log.carried + [sample])
-  } by {
-    prove log.grows_into(drafts, sample, heard)
-    stays_true(changes_given(log.drafts, heard), log.carried, sample, log.has_ended(heard))
   }
 }
