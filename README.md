@@ -73,9 +73,9 @@ that can't be read, 3 if output was lost, and otherwise 4 if an expectation fail
 
 A scenario has one setting or action on each line.
 
-    studios news music     # Required. Earlier studios get the first chance to stand.
+    studios news music     # Required. Earlier studios get the first chance to be elected.
     length 30s             # Required. Times look like 250ms, 1.5s or 1h30m.
-    timeout 1s             # The air is dead after this much silence. The default is 1s, the least 10ms.
+    timeout 1s             # Dead air is noticed after this long. It's 1s by default, at least 10ms.
     seed 1                 # This is the default. The same seed gives the same log.
     at 0s ready news
     at 10s crash news
@@ -232,17 +232,17 @@ The transmitter gives a studio a *strike* for each of these faults (src/probatio
 
 With four strikes a studio is *unsteady*, until it has gone sixteen timeouts without a fault. Any
 other node is *steady*. An outage on air is two strikes, so it usually takes two outages. A lost
-term is two strikes while another studio is unsteady, but is forgotten after twelve timeouts, since
-it may be only a split vote. A strike only counts if the transmitter was hearing another ready
-source clearly, so an outage of the whole network is nobody's fault.
+term is forgotten sooner, after twelve timeouts, since it may be only a split vote. It counts as two
+strikes while another studio is unsteady. A strike only counts if the transmitter was hearing
+another ready source clearly, so an outage of the whole network is nobody's fault.
 
 An unsteady studio doesn't count as ready, though one that's on air stays on. Otherwise it's *passed
 over* while a steady source is feeding or could be elected. The air isn't open to it and its
 commands are rejected, so it can't stand, resume or take up a handover, and other ready studios call
 the roll as in rule 7. The fallback player or a healthy studio therefore has the air within twenty
-timeouts of the first dead air that it causes, and keeps it. With no such source, the studio is
-still better than dead air, and only waits two timeouts in every twelve, to see if one comes
-forward.
+timeouts of the first dead air that the failing one causes, and keeps it. With no steady source, an
+unsteady studio is still better than dead air, and only waits two timeouts in every twelve, to see
+if one comes forward.
 
 ### When other outages keep coming
 
